@@ -1,0 +1,37 @@
+// The command: it reads a folder of records, and prints what the other modules make of them.
+import cli
+import io
+import system
+import ./records { BadRecords, Files, read_herd }
+import ./sheet { Sheet }
+
+const exit_bad_input: u8 = 2
+const exit_output_lost: u8 = 3
+
+// Cross-checks a herd's recorded parents.
+data Options { folder: cli.File }
+
+Options is cli.Cli { folder as "FOLDER" }
+
+fn read_files(folder: Path) -> Files {
+  Files { animals: io.read_text("{folder}/{Sheet.animals.file}") }
+}
+
+fn complain(message: Str) -> u8 {
+  io.report(exit_bad_input, "pedigree: {system.unquoted_line(message)}")
+}
+
+fn main() -> u8 {
+  options = cli.read<Options>("pedigree") catch e { return cli.report(e) }
+  files = read_files(options.folder.path()) catch e { return complain(e.unquoted()) }
+  herd = read_herd(files) catch BadRecords { problems } {
+    for problem in problems { _ = complain(problem.text()) }
+    return exit_bad_input
+  }
+
+  io.with_stdout(add => add("Read {herd.animals.size.with_noun("animal")}.\n")) catch e {
+    return io.report(exit_output_lost, "pedigree: the report is incomplete: {e}")
+  }
+
+  0
+}

@@ -1,0 +1,54 @@
+const header = "tag,sex,born_from,born_to,dam,sire\n"
+
+fn problems(files: Files) -> List<Text> {
+  _ = read_herd(files) catch e { return e.problems.map(problem => problem.text()) }
+  []
+}
+
+test "a parent is found however its tag is typed, even in a later row" {
+  herd = read_herd(Files { animals: "{header}c1,M,2024-01-01,2024-02-01, d1 ,B9\nD1,cow,,,,\n" })
+  expect herd.animals[0].dam is :known(dam) and Int(dam) == 1
+  expect herd.animals[0].sire == :unknown_tag("B9")
+  expect herd.animals[1].dam == :blank
+  expect herd.animals[1].life.born == Span { first: long_ago, last: far_future }
+}
+
+test "a spreadsheet's export is read" {
+  animals =
+    "\u{feff}Notes, Tag ,SEX,born_from,born_to,dam,sire,twin\r\n\"a, b\",A,f,,,,,Yes\r\n,,,,,,,\r\n"
+  herd = read_herd(Files { animals })
+  expect herd.animals.size == 1 and herd.animals[0].tag == "A" and herd.animals[0].is_twin
+}
+
+test "every bad row is reported, with its line" {
+  animals = """
+    tag,sex,born_from,born_to,dam,sire,died,twin
+    ,F,,,,,,
+    A,X,,,,,,
+
+    B,F,2023-02-29,,,,,
+    C,F,2023-02-02,2023-02-01,,,,
+    D,F,2023-02-02,,,,2023-02-01,
+    E,F,,,,,,perhaps
+    """
+  expect problems(Files { animals }) == [
+    "animals.csv line 2: tag is blank",
+    "animals.csv line 3: sex is \"X\", and not F or M",
+    "animals.csv line 5: born_from is \"2023-02-29\", and not a date such as 2024-03-31",
+    "animals.csv line 6: born_to is before born_from",
+    "animals.csv line 7: died is before born_from",
+    "animals.csv line 8: twin is \"perhaps\", and not yes or no",
+  ]
+}
+
+test "a file of the wrong shape is refused" {
+  expect problems(Files { animals: "tag,sex,born_from,born_to,dam\n" })
+    == ["animals.csv line 1: there's no column called sire"]
+  expect problems(Files { animals: "{header}A,F\n" })
+    == ["animals.csv line 2: a row has a different number of cells than the header"]
+}
+
+test "two animals can't share a tag" {
+  expect problems(Files { animals: "{header}a1,F,,,,\nA1,M,,,,\n" })
+    == ["animals.csv line 3: A1 is already on line 2"]
+}

@@ -1,0 +1,69 @@
+// Reads the cells of the station's CSV files, and collects what's wrong with them.
+import csv
+import printf
+import unicode
+import ./days { Day, parse_day }
+
+pub table Sheet | file: Str     | required_columns: Str {
+  animals       | "animals.csv" | "tag sex born_from born_to dam sire"
+}
+
+// Something that has to be mended before the records can be checked.
+pub data Problem { sheet: Sheet, line: Int, message: Text }
+
+pub fn Problem.text(self) -> Text { "{@sheet.file} line {@line}: {@message}" }
+
+// What's wrong with the row that's being read.
+pub data BadRow { message: Text }
+
+pub type Row { pub readonly line: Int, reader: read csv.Reader }
+
+// A name as it was typed, which is safe to print, and the key that all its spellings share.
+pub data Name { text: Text, key: Text }
+
+pub fn Name.new(typed: Str) -> Name {
+  Name { text: printf.replace_control_chars(unicode.trim(typed)), key: unicode.name_key(typed) }
+}
+
+// Returns none if the cell is blank, or the column is an optional one that was left out.
+pub fn Row.name(self, column: Str) -> Name? {
+  name = Name(try @reader.get(column))
+  if name.key.is_empty() { none } else { name }
+}
+
+pub fn Row.required_name(self, column: Str) -> Name {
+  @name(column) else fail BadRow { message: "{column} is blank" }
+}
+
+pub fn Row.day(self, column: Str) -> Day? {
+  typed = try @name(column)
+  day = parse_day(typed.text)
+    else fail BadRow { message: "{column} is \"{typed.text}\", and not a date such as 2024-03-31" }
+  day
+}
+
+// Passes each row to `handle`. A bad row doesn't stop the rest, so that one run reports them all.
+pub fn read_rows(sheet: Sheet, text: Str, handle: fn(Row) fails BadRow) -> List<Problem> {
+  var problems = List<Problem>()
+  {
+    var reader = csv.named_reader(text, ',')
+    reader.rename_columns(name => unicode.name_key(name))
+    for column in sheet.required_columns.words() {
+      if not reader.names.has(column) {
+        problems.push(Problem { sheet, line: 1, message: "there's no column called {column}" })
+      }
+    }
+
+    if not problems.is_empty() { return problems }
+    while reader.next() {
+      if reader.row.all(cell => cell.is_blank()) { continue }
+      handle(Row { line: reader.line, reader }) catch bad {
+        problems.push(Problem { sheet, line: reader.line, message: bad.message })
+      }
+    }
+  } catch e {
+    problems.push(Problem { sheet, line: e.line, message: "{e.kind.message()}" })
+  }
+
+  problems
+}
