@@ -16,7 +16,8 @@ pub type Parent = blank | unknown_tag(Text) | known(AnimalId)
 pub data Life { born: Span, died: Day? }
 
 pub data Animal {
-  tag: Text,
+  tag: Text,  // the one that it wears now
+  former_tags: List<Text> = [],
   line: Int,  // in animals.csv
   sex: Sex,
   life: Life,
@@ -25,4 +26,12 @@ pub data Animal {
   sire: Parent = :blank,
 }
 
-pub data Herd { animals: List<Animal> }
+// The animal's tag, with any others that the records may know it by.
+pub fn Animal.full_name(self) -> Text {
+  if @former_tags.is_empty() { @tag } else { "{@tag} (was {@former_tags.join(", ")})" }
+}
+
+pub data Herd {
+  animals: List<Animal>,
+  by_tag: Map<Text, AnimalId> = Map(),  // has the key of every tag, old or current
+}

@@ -13,8 +13,15 @@ data Options { folder: cli.File }
 
 Options is cli.Cli { folder as "FOLDER" }
 
+fn read_optional(folder: Path, sheet: Sheet) -> Text? {
+  io.read_text("{folder}/{sheet.file}") catch io.Error { reason: :missing, .. } { none }
+}
+
 fn read_files(folder: Path) -> Files {
-  Files { animals: io.read_text("{folder}/{Sheet.animals.file}") }
+  Files {
+    animals: io.read_text("{folder}/{Sheet.animals.file}"),
+    tags: read_optional(folder, :tags),
+  }
 }
 
 fn complain(message: Str) -> u8 {

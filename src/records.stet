@@ -2,32 +2,44 @@
 import ./days { Span, far_future, long_ago }
 import ./herd { Animal, AnimalId, Herd, Life, Parent, Sex }
 import ./sheet { BadRow, Name, Problem, Row, read_rows }
+import ./tags { Change, Clash, Clashes }
 
-pub data Files { animals: Text }
+// A file that's none isn't there.
+pub data Files { animals: Text, tags: Text? = none }
 
 pub data BadRecords { problems: List<Problem> }
 
 // An animal whose tags haven't been looked up yet.
 data AnimalRow { animal: Animal, tag: Name, dam: Name?, sire: Name? }
 
-pub fn read_herd(files: Files) -> Herd {
-  var rows = List<AnimalRow>()
-  refuse(read_rows(:animals, files.animals, row => rows.push(read_animal(row))))
+data ChangeRow { line: Int, day: Int, old_tag: Name, new_tag: Name }
 
-  var herd = Herd { animals: rows.map(row => row.animal) }
-  var owners = Map<Text, AnimalId>(), problems = List<Problem>()
-  for id: AnimalId, animal in herd.animals {
-    first = owners.get_or_insert(rows[Int(id)].tag.key, id)
-    if first != id {
-      message = "{animal.tag} is already on line {herd.animals[first].line}"
-      problems.push(Problem { sheet: :animals, line: animal.line, message })
-    }
+fn ChangeRow.keys(self) -> Change { Change { old_tag: @old_tag.key, new_tag: @new_tag.key } }
+
+pub fn read_herd(files: Files) -> Herd {
+  var rows = List<AnimalRow>(), changes = List<ChangeRow>()
+  var problems = read_rows(:animals, files.animals, row => rows.push(read_animal(row)))
+  if files.tags is some(text) {
+    problems += read_rows(:tags, text, row => changes.push(read_change(row)))
   }
 
   refuse(problems)
-  for at, edit animal in herd.animals {
-    animal.dam = find_parent(owners, rows[at].dam)
-    animal.sire = find_parent(owners, rows[at].sire)
+  owners = tags.identify(
+    rows.map(row => row.tag.key),
+    changes.map(change => change.keys()),
+  ) catch Clashes { all } {
+    fail BadRecords { problems: all.map(clash => clash_problem(clash, rows, changes)) }
+  }
+
+  var herd = Herd { animals: rows.map(row => row.animal) }
+  for id, own_changes in changes.group_by(change => owners[change.old_tag.key]) {
+    retag(edit herd.animals[id], own_changes.sorted_by(change => change.day))
+  }
+
+  for tag, id in owners { herd.by_tag[tag] = AnimalId.at(herd.animals, id) }
+  for id, row in rows {
+    herd.animals[id].dam = find_parent(herd, row.dam)
+    herd.animals[id].sire = find_parent(herd, row.sire)
   }
 
   herd
@@ -37,9 +49,49 @@ fn refuse(take problems: List<Problem>) {
   if not problems.is_empty() { fail BadRecords { problems } }
 }
 
-fn find_parent(owners: Map<Text, AnimalId>, tag: Name?) -> Parent {
+fn clash_problem(clash: Clash, rows: [AnimalRow], changes: [ChangeRow]) -> Problem {
+  match clash {
+    :repeated(id, first) => {
+      message = "{rows[id].tag.text} is already on line {rows[first].animal.line}"
+      Problem { sheet: :animals, line: rows[id].animal.line, message }
+    }
+    :joins_two(at, one, other) => {
+      lines = "lines {rows[one].animal.line} and {rows[other].animal.line} of animals.csv"
+      message =
+        "this makes one animal of {rows[one].tag.text} and {rows[other].tag.text}, on {lines}"
+      Problem { sheet: :tags, line: changes[at].line, message }
+    }
+    :no_animal(at) => {
+      message = "no animal has the tag {changes[at].old_tag.text} or {changes[at].new_tag.text}"
+      Problem { sheet: :tags, line: changes[at].line, message }
+    }
+  }
+}
+
+// Takes the animal's own changes, oldest first.
+fn retag(edit animal: Animal, changes: [ChangeRow]) {
+  current = changes[tags.latest_change(changes.map(change => change.keys()))].new_tag
+  animal.tag = current.text
+  var seen = Set.of([current.key])
+  for change in changes {
+    for tag in [change.old_tag, change.new_tag] {
+      if seen.add(tag.key) { animal.former_tags.push(tag.text) }
+    }
+  }
+}
+
+fn find_parent(herd: Herd, tag: Name?) -> Parent {
   name = tag else return :blank
-  if owners.get(name.key) is some(id) { :known(id) } else { :unknown_tag(name.text) }
+  if herd.by_tag.get(name.key) is some(id) { :known(id) } else { :unknown_tag(name.text) }
+}
+
+fn read_change(row: Row) -> ChangeRow {
+  ChangeRow {
+    line: row.line,
+    day: row.day("date") else long_ago,
+    old_tag: row.required_name("old_tag"),
+    new_tag: row.required_name("new_tag"),
+  }
 }
 
 fn read_animal(row: Row) -> AnimalRow {

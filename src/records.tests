@@ -52,3 +52,22 @@ test "two animals can't share a tag" {
   expect problems(Files { animals: "{header}a1,F,,,,\nA1,M,,,,\n" })
     == ["animals.csv line 3: A1 is already on line 2"]
 }
+
+test "a parent is the same animal under each of its tags" {
+  herd = read_herd(Files {
+    animals: "{header}D2,F,,,,\nC1,F,,,D1,\nC2,F,,,d3,\n",
+    tags: "old_tag,new_tag,date\nD2,D3,2023-01-01\nD1,D2,2021-01-01\n",
+  })
+
+  expect herd.animals[0].full_name() == "D3 (was D1, D2)"
+  expect herd.animals[1].dam is :known(dam) and Int(dam) == 0
+  expect herd.animals[2].dam == herd.animals[1].dam
+}
+
+test "a tag change has to belong to just one animal" {
+  animals = "{header}A,F,,,,\nB,F,,,,\n"
+  expect problems(Files { animals, tags: "old_tag,new_tag\nA,C\nB,C\nX,Y\n" }) == [
+    "tags.csv line 3: this makes one animal of B and A, on lines 3 and 2 of animals.csv",
+    "tags.csv line 4: no animal has the tag X or Y",
+  ]
+}

@@ -6,6 +6,7 @@ import ./days { Day, parse_day }
 
 pub table Sheet | file: Str     | required_columns: Str {
   animals       | "animals.csv" | "tag sex born_from born_to dam sire"
+  tags          | "tags.csv"    | "old_tag new_tag"
 }
 
 // Something that has to be mended before the records can be checked.
