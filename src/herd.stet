@@ -5,10 +5,13 @@ pub type AnimalId = index of Herd.animals
 
 pub type Sex = female | male
 
-pub table Role | sex: Sex {
-  dam          | :female
-  sire         | :male
+pub table Role | sex: Sex | title: Str {
+  dam          | :female  | "Dam"
+  sire         | :male    | "Sire"
 }
+
+// One of the two places for a parent in a calf's record.
+pub data Link { calf: AnimalId, role: Role }
 
 // What a calf's row says about one of its parents.
 pub type Parent = blank | unknown_tag(Text) | known(AnimalId)
@@ -34,4 +37,20 @@ pub fn Animal.full_name(self) -> Text {
 pub data Herd {
   animals: List<Animal>,
   by_tag: Map<Text, AnimalId> = Map(),  // has the key of every tag, old or current
+}
+
+pub fn Herd.recorded(self, link: Link) -> read Parent {
+  match link.role {
+    :dam => @animals[link.calf].dam
+    :sire => @animals[link.calf].sire
+  }
+}
+
+pub fn Herd.parent(self, link: Link) -> AnimalId? {
+  if @recorded(link) is :known(id) { id } else { none }
+}
+
+// For a link that a check has already followed.
+pub fn Herd.known_parent(self, link: Link) -> AnimalId {
+  @parent(link) else panic("this link was found by way of its parent")
 }

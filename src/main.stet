@@ -3,8 +3,11 @@ import cli
 import io
 import system
 import ./records { BadRecords, Files, read_herd }
+import ./report
+import ./review { Review }
 import ./sheet { Sheet }
 
+const exit_doubts: u8 = 1
 const exit_bad_input: u8 = 2
 const exit_output_lost: u8 = 3
 
@@ -36,9 +39,10 @@ fn main() -> u8 {
     return exit_bad_input
   }
 
-  io.with_stdout(add => add("Read {herd.animals.size.with_noun("animal")}.\n")) catch e {
+  review = Review(herd)
+  io.with_stdout(add => report.write_report(herd, review, add)) catch e {
     return io.report(exit_output_lost, "pedigree: the report is incomplete: {e}")
   }
 
-  0
+  if review.doubts.is_empty() { 0 } else { exit_doubts }
 }

@@ -5,7 +5,25 @@ const header = "tag,sex,born_from,born_to,dam,sire\n"
 
 test "a herd with nothing wrong exits with 0" with scenarios {
   scenarios.run(main, autostart: false, files: [("herd/animals.csv", "{header}A,F,,,,\n")], () => {
-    expect run_command("herd") == CommandResult { stdout: "Read 1 animal.\n" }
+    stdout = "Read 1 animal.\nNo recorded parent conflicts with these records.\n"
+    expect run_command("herd") == CommandResult { stdout }
+  })
+}
+
+test "a doubtful parent is shown with its evidence, and exits with 1" with scenarios {
+  animals = "{header}B1,M,,,,\nC,F,2024-03-01,2024-04-30,B1,\n"
+  files = [("herd/animals.csv", animals.bytes), ("herd/tags.csv", "old_tag,new_tag\nB1,B2\n".bytes)]
+  scenarios.run(main, autostart: false, files: files, () => {
+    stdout = """
+      Read 2 animals.
+      Found 1 doubtful parent.
+
+      C, born between 2024-03-01 and 2024-04-30 (animals.csv line 3)
+        Dam B2 (was B1) is excluded.
+          - B2 is male (animals.csv line 2).
+
+      """
+    expect run_command("herd") == CommandResult { exit_code: 1, stdout }
   })
 }
 

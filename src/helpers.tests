@@ -1,0 +1,14 @@
+// Builds small herds for the other tests.
+import ./herd { AnimalId, Herd, Link }
+import ./records { Files, read_herd }
+
+// Takes the rows of animals.csv, without its header.
+pub fn herd_of(animals: Str) -> Herd {
+  read_herd(Files { animals: "tag,sex,born_from,born_to,dam,sire,died,twin\n{animals}" }) catch e {
+    panic("{e.problems[0].text()}")
+  }
+}
+
+pub fn id_of(herd: Herd, tag: Str) -> AnimalId { herd.by_tag[tag.lower_ascii()] }
+
+pub fn link_name(herd: Herd, link: Link) -> Text { "{link.role} of {herd.animals[link.calf].tag}" }

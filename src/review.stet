@@ -1,0 +1,24 @@
+// All that the checker has concluded about a herd.
+import ./conflicts { Conflict, find_conflicts }
+import ./herd { Herd, Link }
+
+pub type Review {
+  pub readonly conflicts: List<Conflict>,
+  // Each doubtful parent, with the positions of the conflicts that put it in doubt.
+  pub readonly doubts: Map<Link, List<Int>>,
+}
+
+pub fn Review.new(herd: Herd) -> Review {
+  conflicts = find_conflicts(herd)
+  var doubts = Map<Link, List<Int>>()
+  for at, conflict in conflicts {
+    for link in conflict.links { doubts.get_or_insert(link, []).push(at) }
+  }
+
+  Review { conflicts, doubts }
+}
+
+// In the order of animals.csv, with a calf's dam before its sire.
+pub fn Review.doubtful_links(self) -> List<Link> {
+  @doubts.keys().sorted_by(link => (Int(link.calf), Int(link.role)))
+}
