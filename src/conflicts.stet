@@ -1,18 +1,23 @@
 // Finds the places where the records contradict a recorded parent.
-import ./herd { AnimalId, Herd, Link, Role }
+import ./ancestry
+import ./herd { Herd, Link }
 
-pub type Reason = unknown_tag | wrong_sex
+pub type Reason = unknown_tag | wrong_sex | ancestry_loop(number: Int)
 
 // `links` has the recorded parents that the conflict puts in doubt.
 pub data Conflict { links: List<Link>, reason: Reason }
 
+// Whether this rules its parent out. One that's shared only shows that one of its parents is wrong.
+pub fn Conflict.excludes(self) -> Bool { @links.size == 1 }
+
 pub fn find_conflicts(herd: Herd) -> List<Conflict> {
   var found = List<Conflict>()
-  for calf: AnimalId, _ in herd.animals {
-    for role in Role.all {
-      link = Link { calf, role }
-      for reason in against_parent(herd, link) { found.push(Conflict { links: [link], reason }) }
-    }
+  for at, links in ancestry.find_loops(herd) {
+    found.push(Conflict { links, reason: :ancestry_loop(at + 1) })
+  }
+
+  for link in herd.links() {
+    for reason in against_parent(herd, link) { found.push(Conflict { links: [link], reason }) }
   }
 
   found

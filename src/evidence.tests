@@ -20,3 +20,10 @@ test "a parent has to be in the herd, and of the right sex" {
 test "a parent that's left blank isn't in doubt" {
   expect findings(herd_of("D,F,,,,,,\nC,M,,,D,,,")).is_empty()
 }
+
+test "a loop puts all of its links in doubt" {
+  herd = herd_of("A,F,,,,B,,\nB,M,,,A,,,")
+  expect findings(herd)
+    == ["sire of A, dam of B: This makes the calf its own ancestor: see loop 1."]
+  expect describe_loop(herd, find_conflicts(herd)[0].links) == "A's sire is B, whose dam is A."
+}

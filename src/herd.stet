@@ -39,6 +39,16 @@ pub data Herd {
   by_tag: Map<Text, AnimalId> = Map(),  // has the key of every tag, old or current
 }
 
+// Both links of every animal, whether or not a parent is recorded there.
+pub fn Herd.links(self) -> List<Link> {
+  var links = List<Link>()
+  for calf: AnimalId, _ in @animals {
+    for role in Role.all { links.push(Link { calf, role }) }
+  }
+
+  links
+}
+
 pub fn Herd.recorded(self, link: Link) -> read Parent {
   match link.role {
     :dam => @animals[link.calf].dam

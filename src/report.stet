@@ -13,10 +13,21 @@ pub fn write_report(herd: Herd, review: Review, add: fn([u8]) fails io.Error) {
   }
 
   add("Found {links.size.with_noun("doubtful parent")}.\n")
+  add(loops_section(herd, review))
   for own_links in links.chunks_by(link => link.calf) {
     add("\n{heading(herd, own_links[0].calf)}")
     for link in own_links { add(parent_section(herd, review, link)) }
   }
+}
+
+// A loop is written out once, since each of its links would otherwise repeat all the others.
+fn loops_section(herd: Herd, review: Review) -> Text {
+  lines = review.conflicts.filter_map(conflict => {
+    :ancestry_loop(number) = conflict.reason else return none
+    "  {number}. {evidence.describe_loop(herd, conflict.links)}\n"
+  })
+
+  if lines.is_empty() { "" } else { "\nAncestry loops\n{lines.join("")}" }
 }
 
 fn heading(herd: Herd, id: AnimalId) -> Text {
@@ -33,7 +44,8 @@ fn parent_name(herd: Herd, link: Link) -> Text {
 }
 
 fn parent_section(herd: Herd, review: Review, link: Link) -> Text {
-  var text = "  {link.role.title} {parent_name(herd, link)} is excluded.\n"
+  verdict = if review.is_excluded(link) { "excluded" } else { "doubtful" }
+  var text = "  {link.role.title} {parent_name(herd, link)} is {verdict}.\n"
   for at in review.doubts[link] {
     text += "    - {evidence.describe(herd, review.conflicts[at]).join("\n        ")}\n"
   }

@@ -18,6 +18,10 @@ pub fn Review.new(herd: Herd) -> Review {
   Review { conflicts, doubts }
 }
 
+pub fn Review.is_excluded(self, link: Link) -> Bool {
+  @doubts.get(link) is some(positions) and positions.any(at => @conflicts[at].excludes())
+}
+
 // In the order of animals.csv, with a calf's dam before its sire.
 pub fn Review.doubtful_links(self) -> List<Link> {
   @doubts.keys().sorted_by(link => (Int(link.calf), Int(link.role)))
