@@ -18,6 +18,62 @@ pub fn parse_day(text: Str) -> Day? { (try time.Date.parse(text)).day_number() }
 
 pub fn Span.is_empty(self) -> Bool { @last < @first }
 
+pub spec fn Span.has(self, day: Int) -> Bool { @first <= day <= @last }
+
+pub fn Span.intersection(self, other: Span) -> Span {
+  Span { first: max(@first, other.first), last: min(@last, other.last) }
+}
+
+pub fn Span.overlaps(self, other: Span) -> Bool { not @intersection(other).is_empty() }
+
+// A set of days. Its spans may overlap, and are in no order.
+pub type Days { pub readonly spans: List<Span> }
+  claim every span in @spans { span.first <= span.last }
+
+pub spec fn Days.has(self, day: Int) -> Bool {
+  any span in @spans { span.has(day) }
+}
+
+pub fn Days.new() -> Days { Days { spans: [] } }
+
+pub fn Days.of(span: Span) -> Days {
+  claim every day: Int { result.has(day) == span.has(day) }
+
+  var days = Days()
+  days.add(span)
+  days
+}
+
+pub fn Days.is_empty(self) -> Bool {
+  claim result == every day: Int { not @has(day) }
+
+  prove if @spans.size > 0 { @has(@spans[0].first) }
+  @spans.is_empty()
+}
+
+pub fn Days.add(edit self, span: Span) {
+  claim every day: Int { @has(day) == ((old self).has(day) or span.has(day)) }
+
+  if not span.is_empty() { @spans.push(span) }
+}
+
+pub fn Days.remove(edit self, gap: Span) {
+  claim every day: Int { @has(day) == ((old self).has(day) and not gap.has(day)) }
+
+  if not @spans.any(span => span.overlaps(gap)) { return }
+  var kept = Days()
+  for at, span in @spans {
+    invariant every day: Int {
+      kept.has(day) == (not gap.has(day) and any done in @spans[..at] { done.has(day) })
+    }
+
+    kept.add(Span { first: span.first, last: min(span.last, gap.first - 1) })
+    kept.add(Span { first: max(span.first, gap.last + 1), last: span.last })
+  }
+
+  self = kept
+}
+
 fn day_text(day: Int) -> Text {
   if time.DayNumber.of(day) is some(number) { return "{time.Date.from_day_number(number)}" }
   if day < 0 { "before 0000-01-01" } else { "after 9999-12-31" }

@@ -1,0 +1,145 @@
+// The rules about dates. Each works out which days in a calf's birth range a parent leaves open.
+import ./days { Days, Span }
+import ./herd { Life }
+
+pub type DayCount = Int where 1 <= it <= 9_999
+
+pub data Limits {
+  min_gestation: DayCount = 260,
+  max_gestation: DayCount = 305,
+  calving_gap: DayCount = 280,   // the least time between two calvings of one cow
+  breeding_age: DayCount = 180,  // the least age at a conception
+} where min_gestation <= max_gestation
+
+// Twins may be born on either side of midnight.
+const twin_gap = 1
+
+// Another calf of the same dam. `is_marked_twin` says that the records call both calves twins.
+pub data Sibling { born: Span, is_marked_twin: Bool } where born.first <= born.last
+
+// Which siblings may have been born along with the calf.
+pub type Twins = any_sibling | marked_only
+
+pub type DamFit = fits | only_as_twin | no_day
+
+// The rules for one day at a time, which the claims hold the code to.
+
+spec fn is_alive(life: Life, day: Int) -> Bool { not (life.died is some(died) and died < day) }
+
+spec fn could_calve(dam: Life, day: Int, limits: Limits) -> Bool {
+  is_alive(dam, day) and day - limits.min_gestation - dam.born.first >= limits.breeding_age
+}
+
+spec fn are_spaced(day: Int, other_day: Int, may_be_twins: Bool, limits: Limits) -> Bool {
+  apart = max(day - other_day, other_day - day)
+  apart >= limits.calving_gap or (may_be_twins and apart <= 1)
+}
+
+spec fn leaves_room(sibling: Sibling, day: Int, twins: Twins, limits: Limits) -> Bool {
+  may_be_twins = twins is :any_sibling or sibling.is_marked_twin
+  any other_day in sibling.born.first..=sibling.born.last {
+    are_spaced(day, other_day, may_be_twins, limits)
+  }
+}
+
+spec fn suits_dam(day: Int, dam: Life, siblings: [Sibling], twins: Twins, limits: Limits) -> Bool {
+  could_calve(dam, day, limits)
+    and every sibling in siblings { leaves_room(sibling, day, twins, limits) }
+}
+
+// The days on which a cow was old enough to calve, and not yet dead.
+pub fn calving_life(dam: Life, limits: Limits) -> Span {
+  Span {
+    first: dam.born.first + limits.breeding_age + limits.min_gestation,
+    last: dam.died else Int.max_value(),
+  }
+}
+
+// The days that are within the calving gap of every day on which a calf may have been born.
+pub fn too_close_to(born: Span, limits: Limits) -> Span {
+  Span { first: born.last - limits.calving_gap + 1, last: born.first + limits.calving_gap - 1 }
+}
+
+spec fn room_at_ends(sibling: Sibling, day: Int, twins: Twins, limits: Limits) -> Bool {
+  may_be_twins = twins is :any_sibling or sibling.is_marked_twin
+  day - sibling.born.first >= limits.calving_gap
+    or sibling.born.last - day >= limits.calving_gap
+    or (may_be_twins and sibling.born.first - 1 <= day <= sibling.born.last + 1)
+}
+
+// Of a sibling's days, only the first, the last and the calf's own need to be tried.
+proof fn ends_decide(sibling: Sibling, day: Int, twins: Twins, limits: Limits) {
+  claim leaves_room(sibling, day, twins, limits) == room_at_ends(sibling, day, twins, limits)
+
+  may_be_twins = twins is :any_sibling or sibling.is_marked_twin
+  prove if are_spaced(day, sibling.born.first, may_be_twins, limits) {
+    leaves_room(sibling, day, twins, limits)
+  }
+
+  prove if are_spaced(day, sibling.born.last, may_be_twins, limits) {
+    leaves_room(sibling, day, twins, limits)
+  }
+
+  prove if sibling.born.has(day) and are_spaced(day, day, may_be_twins, limits) {
+    leaves_room(sibling, day, twins, limits)
+  }
+}
+
+fn make_room(edit days: Days, sibling: Sibling, twins: Twins, limits: Limits) {
+  claim every day: Int {
+    days.has(day) == ((old days).has(day) and leaves_room(sibling, day, twins, limits))
+  }
+
+  prove every day: Int {
+    leaves_room(sibling, day, twins, limits) == room_at_ends(sibling, day, twins, limits)
+  } by {
+    ends_decide(sibling, day, twins, limits)
+  }
+
+  close = too_close_to(sibling.born, limits)
+  if twins is :any_sibling or sibling.is_marked_twin {
+    days.remove(Span { first: close.first, last: sibling.born.first - twin_gap - 1 })
+    days.remove(Span { first: sibling.born.last + twin_gap + 1, last: close.last })
+  } else {
+    days.remove(close)
+  }
+}
+
+pub fn calving_days(
+  born: Span,
+  dam: Life,
+  siblings: [Sibling],
+  twins: Twins,
+  limits: Limits,
+) -> Days {
+  claim every day: Int {
+    result.has(day) == (born.has(day) and suits_dam(day, dam, siblings, twins, limits))
+  }
+
+  var days = Days.of(born.intersection(calving_life(dam, limits)))
+  for at, sibling in siblings {
+    invariant every day: Int {
+      days.has(day) == (born.has(day) and suits_dam(day, dam, siblings[..at], twins, limits))
+    }
+
+    make_room(edit days, sibling, twins, limits)
+  }
+
+  days
+}
+
+pub fn dam_fit(born: Span, dam: Life, siblings: [Sibling], limits: Limits) -> DamFit {
+  // A dam is excluded on dates just when no day in the birth range works, even for twins.
+  claim (result is :no_day) == every day: Int {
+    not (born.has(day) and suits_dam(day, dam, siblings, :any_sibling, limits))
+  }
+
+  // No doubt is raised if some day works without calling on twins that nobody recorded.
+  claim (result is :fits) == any day: Int {
+    born.has(day) and suits_dam(day, dam, siblings, :marked_only, limits)
+  }
+
+  if calving_days(born, dam, siblings, :any_sibling, limits).is_empty() { return :no_day }
+  if calving_days(born, dam, siblings, :marked_only, limits).is_empty() { return :only_as_twin }
+  :fits
+}

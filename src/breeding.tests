@@ -1,0 +1,50 @@
+import ./days { all_time }
+
+const limits = Limits {}
+const ageless = Life { born: all_time, died: none }
+
+fn span(first: Int, last: Int) -> Span { Span { first, last } }
+
+fn sibling(first: Int, last: Int) -> Sibling {
+  Sibling { born: span(first, last), is_marked_twin: false }
+}
+
+test "one day in the birth range is enough for a young dam" {
+  dam = Life { born: span(0, 90), died: none }
+  expect dam_fit(span(300, 440), dam, [], limits) == :fits
+  expect dam_fit(span(300, 439), dam, [], limits) == :no_day
+}
+
+test "a dam may die on the day that she calves" {
+  dam = Life { born: all_time, died: 1000 }
+  expect dam_fit(span(1000, 1090), dam, [], limits) == :fits
+  expect dam_fit(span(1001, 1090), dam, [], limits) == :no_day
+}
+
+test "the calving gap is measured between the far ends of two ranges" {
+  expect dam_fit(span(200, 280), ageless, [sibling(0, 60)], limits) == :fits
+  expect dam_fit(span(200, 279), ageless, [sibling(0, 60)], limits) == :no_day
+  expect dam_fit(span(0, 60), ageless, [sibling(200, 280)], limits) == :fits
+  expect dam_fit(span(1, 60), ageless, [sibling(200, 280)], limits) == :no_day
+}
+
+test "calves whose ranges touch could be twins" {
+  expect dam_fit(span(61, 90), ageless, [sibling(0, 60)], limits) == :only_as_twin
+  expect dam_fit(span(62, 90), ageless, [sibling(0, 60)], limits) == :no_day
+
+  marked = Sibling { born: span(0, 60), is_marked_twin: true }
+  expect dam_fit(span(61, 90), ageless, [marked], limits) == :fits
+  expect dam_fit(span(62, 90), ageless, [marked], limits) == :no_day
+}
+
+test "two siblings may leave no day between them, though each leaves some" {
+  expect dam_fit(span(200, 400), ageless, [sibling(0, 0), sibling(560, 560)], limits) == :fits
+  expect dam_fit(span(200, 400), ageless, [sibling(0, 0), sibling(559, 559)], limits) == :no_day
+}
+
+test "a birth that isn't dated excludes nobody" {
+  expect dam_fit(span(0, 0), ageless, [Sibling { born: all_time, is_marked_twin: false }], limits)
+    == :fits
+  expect dam_fit(all_time, Life { born: span(0, 0), died: none }, [sibling(900, 900)], limits)
+    == :fits
+}
