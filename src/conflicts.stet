@@ -1,30 +1,41 @@
 // Finds the places where the records contradict a recorded parent.
 import ./ancestry
-import ./herd { Herd, Link }
+import ./breeding { DamFit, Limits, dam_fit }
+import ./calvings { Calvings, as_siblings }
+import ./herd { AnimalId, Herd, Link }
 
-pub type Reason = unknown_tag | wrong_sex | ancestry_loop(number: Int)
+pub type Reason =
+  | unknown_tag
+  | wrong_sex
+  | ancestry_loop(number: Int)
+  | wrong_age  // too young, or already dead
+  | too_close(siblings: List<AnimalId>)
+  | only_as_twin(siblings: List<AnimalId>)
 
 // `links` has the recorded parents that the conflict puts in doubt.
 pub data Conflict { links: List<Link>, reason: Reason }
 
 // Whether this rules its parent out. One that's shared only shows that one of its parents is wrong.
-pub fn Conflict.excludes(self) -> Bool { @links.size == 1 }
+pub fn Conflict.excludes(self) -> Bool { @links.size == 1 and @reason is not :only_as_twin(_) }
 
-pub fn find_conflicts(herd: Herd) -> List<Conflict> {
+pub fn find_conflicts(herd: Herd, limits: Limits) -> List<Conflict> {
   var found = List<Conflict>()
   for at, links in ancestry.find_loops(herd) {
     found.push(Conflict { links, reason: :ancestry_loop(at + 1) })
   }
 
+  calvings = Calvings(herd, _ => true)
   for link in herd.links() {
-    for reason in against_parent(herd, link) { found.push(Conflict { links: [link], reason }) }
+    for reason in against_parent(herd, calvings, link, limits) {
+      found.push(Conflict { links: [link], reason })
+    }
   }
 
   found
 }
 
 // What's wrong with one parent, whoever the other may be.
-fn against_parent(herd: Herd, link: Link) -> List<Reason> {
+fn against_parent(herd: Herd, calvings: Calvings, link: Link, limits: Limits) -> List<Reason> {
   parent = match herd.recorded(link) {
     :blank => return []
     :unknown_tag(_) => return [:unknown_tag]
@@ -33,5 +44,61 @@ fn against_parent(herd: Herd, link: Link) -> List<Reason> {
 
   var reasons = List<Reason>()
   if herd.animals[parent].sex != link.role.sex { reasons.push(:wrong_sex) }
+  if link.role is :dam {
+    siblings = calvings.near(herd, link.calf, parent, limits)
+    reasons += against_dam_dates(herd, link.calf, parent, siblings, limits)
+  }
+
   reasons
+}
+
+fn against_dam_dates(
+  herd: Herd,
+  calf: AnimalId,
+  dam: AnimalId,
+  siblings: [AnimalId],
+  limits: Limits,
+) -> List<Reason> {
+  verdict = fit_beside(herd, calf, dam, siblings, limits)
+  if verdict is :fits { return [] }
+  if fit_beside(herd, calf, dam, [], limits) is :no_day { return [:wrong_age] }
+
+  // Each sibling that's a conflict by itself gets its own, since mending one leaves the others.
+  var reasons = List<Reason>(), is_explained = false
+  for sibling in siblings {
+    fit = fit_beside(herd, calf, dam, [sibling], limits)
+    if fit == verdict { is_explained = true }
+    if crowding(fit, [sibling]) is some(reason) { reasons.push(reason) }
+  }
+
+  if is_explained { return reasons }
+
+  // It takes several siblings together, so leave out any that make no difference.
+  var needed = copy siblings
+  for sibling in siblings {
+    fewer = needed.filter(other => other != sibling)
+    if fit_beside(herd, calf, dam, fewer, limits) == verdict { needed = fewer }
+  }
+
+  if crowding(verdict, needed) is some(reason) { reasons.push(reason) }
+  reasons
+}
+
+fn fit_beside(
+  herd: Herd,
+  calf: AnimalId,
+  dam: AnimalId,
+  siblings: [AnimalId],
+  limits: Limits,
+) -> DamFit {
+  born = herd.animals[calf].life.born
+  dam_fit(born, herd.animals[dam].life, as_siblings(herd, calf, siblings), limits)
+}
+
+fn crowding(fit: DamFit, siblings: [AnimalId]) -> Reason? {
+  match fit {
+    :fits => none
+    :only_as_twin => :only_as_twin(siblings)
+    :no_day => :too_close(siblings)
+  }
 }

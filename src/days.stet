@@ -74,7 +74,7 @@ pub fn Days.remove(edit self, gap: Span) {
   self = kept
 }
 
-fn day_text(day: Int) -> Text {
+pub fn day_text(day: Int) -> Text {
   if time.DayNumber.of(day) is some(number) { return "{time.Date.from_day_number(number)}" }
   if day < 0 { "before 0000-01-01" } else { "after 9999-12-31" }
 }

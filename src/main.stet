@@ -2,6 +2,7 @@
 import cli
 import io
 import system
+import ./breeding { DayCount, Limits }
 import ./records { BadRecords, Files, read_herd }
 import ./report
 import ./review { Review }
@@ -12,9 +13,30 @@ const exit_bad_input: u8 = 2
 const exit_output_lost: u8 = 3
 
 // Cross-checks a herd's recorded parents.
-data Options { folder: cli.File }
+data Options {
+  folder: cli.File,
+  min_gestation: DayCount = Limits {}.min_gestation,  // the shortest pregnancy
+  max_gestation: DayCount = Limits {}.max_gestation,  // the longest pregnancy
+  calving_gap: DayCount = Limits {}.calving_gap,  // the least time between two calvings of one cow
+  breeding_age: DayCount = Limits {}.breeding_age,  // the least age of a parent at conception
+} where min_gestation <= max_gestation, "--min-gestation is above --max-gestation"
 
-Options is cli.Cli { folder as "FOLDER" }
+Options is cli.Cli {
+  folder as "FOLDER",
+  min_gestation as "--min-gestation DAYS",
+  max_gestation as "--max-gestation DAYS",
+  calving_gap as "--calving-gap DAYS",
+  breeding_age as "--breeding-age DAYS"
+}
+
+fn Options.limits(self) -> Limits {
+  Limits {
+    min_gestation: @min_gestation,
+    max_gestation: @max_gestation,
+    calving_gap: @calving_gap,
+    breeding_age: @breeding_age,
+  }
+}
 
 fn read_optional(folder: Path, sheet: Sheet) -> Text? {
   io.read_text("{folder}/{sheet.file}") catch io.Error { reason: :missing, .. } { none }
@@ -39,7 +61,7 @@ fn main() -> u8 {
     return exit_bad_input
   }
 
-  review = Review(herd)
+  review = Review(herd, options.limits())
   io.with_stdout(add => report.write_report(herd, review, add)) catch e {
     return io.report(exit_output_lost, "pedigree: the report is incomplete: {e}")
   }

@@ -42,3 +42,13 @@ test "records that can't be read exit with 2" with scenarios {
     }
   })
 }
+
+test "the breeding limits can be changed, but have to make sense" with scenarios {
+  animals = "{header}D,F,2020-01-01,2020-01-01,,\nC,F,2021-06-01,2021-06-01,D,\n"
+  scenarios.run(main, autostart: false, files: [("herd/animals.csv", animals)], () => {
+    expect run_command("herd").exit_code == 0
+    expect run_command("herd --breeding-age 365").exit_code == 1
+    expect run_command("herd --breeding-age 0").exit_code == 2
+    expect run_command("herd --min-gestation 306").stderr.contains("is above --max-gestation")
+  })
+}

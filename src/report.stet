@@ -47,7 +47,7 @@ fn parent_section(herd: Herd, review: Review, link: Link) -> Text {
   verdict = if review.is_excluded(link) { "excluded" } else { "doubtful" }
   var text = "  {link.role.title} {parent_name(herd, link)} is {verdict}.\n"
   for at in review.doubts[link] {
-    text += "    - {evidence.describe(herd, review.conflicts[at]).join("\n        ")}\n"
+    text += "    - {evidence.describe(herd, review.conflicts[at], review.limits).join("\n        ")}\n"
   }
 
   text

@@ -1,21 +1,23 @@
 // All that the checker has concluded about a herd.
+import ./breeding { Limits }
 import ./conflicts { Conflict, find_conflicts }
 import ./herd { Herd, Link }
 
 pub type Review {
+  pub readonly limits: Limits,
   pub readonly conflicts: List<Conflict>,
   // Each doubtful parent, with the positions of the conflicts that put it in doubt.
   pub readonly doubts: Map<Link, List<Int>>,
 }
 
-pub fn Review.new(herd: Herd) -> Review {
-  conflicts = find_conflicts(herd)
+pub fn Review.new(herd: Herd, limits: Limits) -> Review {
+  conflicts = find_conflicts(herd, limits)
   var doubts = Map<Link, List<Int>>()
   for at, conflict in conflicts {
     for link in conflict.links { doubts.get_or_insert(link, []).push(at) }
   }
 
-  Review { conflicts, doubts }
+  Review { limits, conflicts, doubts }
 }
 
 pub fn Review.is_excluded(self, link: Link) -> Bool {
