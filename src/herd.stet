@@ -1,5 +1,6 @@
 // A herd's records, once they've been read. Animals are known by their ids here, and not by tags.
 import ./days { Day, Span }
+import ./paddocks { Stay, stays_of }
 
 pub type AnimalId = index of Herd.animals
 
@@ -27,6 +28,7 @@ pub data Animal {
   is_twin: Bool,
   dam: Parent = :blank,
   sire: Parent = :blank,
+  stays: List<Stay> = stays_of([]),
 }
 
 // The animal's tag, with any others that the records may know it by.
@@ -37,6 +39,7 @@ pub fn Animal.full_name(self) -> Text {
 pub data Herd {
   animals: List<Animal>,
   by_tag: Map<Text, AnimalId> = Map(),  // has the key of every tag, old or current
+  paddocks: List<Text> = [],
 }
 
 // Both links of every animal, whether or not a parent is recorded there.

@@ -46,6 +46,7 @@ fn read_files(folder: Path) -> Files {
   Files {
     animals: io.read_text("{folder}/{Sheet.animals.file}"),
     tags: read_optional(folder, :tags),
+    movements: read_optional(folder, :movements),
   }
 }
 

@@ -1,11 +1,12 @@
 // Turns the text of the station's files into a Herd.
 import ./days { Span, far_future, long_ago }
 import ./herd { Animal, AnimalId, Herd, Life, Parent, Sex }
-import ./sheet { BadRow, Name, Problem, Row, read_rows }
+import ./paddocks { Move, PaddockId, stays_of }
+import ./sheet { BadRow, Name, Numbering, Problem, Row, read_rows }
 import ./tags { Change, Clash, Clashes }
 
 // A file that's none isn't there.
-pub data Files { animals: Text, tags: Text? = none }
+pub data Files { animals: Text, tags: Text? = none, movements: Text? = none }
 
 pub data BadRecords { problems: List<Problem> }
 
@@ -17,6 +18,13 @@ data ChangeRow { line: Int, day: Int, old_tag: Name, new_tag: Name }
 fn ChangeRow.keys(self) -> Change { Change { old_tag: @old_tag.key, new_tag: @new_tag.key } }
 
 pub fn read_herd(files: Files) -> Herd {
+  var herd = read_identities(files), problems = List<Problem>()
+  if files.movements is some(text) { problems += read_movements(edit herd, text) }
+  refuse(problems)
+  herd
+}
+
+fn read_identities(files: Files) -> Herd {
   var rows = List<AnimalRow>(), changes = List<ChangeRow>()
   var problems = read_rows(:animals, files.animals, row => rows.push(read_animal(row)))
   if files.tags is some(text) {
@@ -83,6 +91,26 @@ fn retag(edit animal: Animal, changes: [ChangeRow]) {
 fn find_parent(herd: Herd, tag: Name?) -> Parent {
   name = tag else return :blank
   if herd.by_tag.get(name.key) is some(id) { :known(id) } else { :unknown_tag(name.text) }
+}
+
+// A row about an unknown animal is refused, since leaving out a move could exclude a true sire.
+fn find_animal(herd: Herd, row: Row) -> AnimalId {
+  tag = row.required_name("tag")
+  herd.by_tag.get(tag.key) else fail BadRow { message: "no animal has the tag {tag.text}" }
+}
+
+fn read_movements(edit herd: Herd, text: Str) -> List<Problem> {
+  var moves = Map<AnimalId, List<Move>>(), paddocks = Numbering()
+  problems = read_rows(:movements, text, row => {
+    id = find_animal(herd, row)
+    paddock = row.name("paddock").map(name => PaddockId(paddocks.number(name)))
+    move = Move { day: row.required_day("date"), paddock, line: row.line }
+    moves.get_or_insert(id, []).push(move)
+  })
+
+  for id, own_moves in moves { herd.animals[id].stays = stays_of(own_moves) }
+  herd.paddocks = paddocks.names
+  problems
 }
 
 fn read_change(row: Row) -> ChangeRow {

@@ -71,3 +71,20 @@ test "a tag change has to belong to just one animal" {
     "tags.csv line 4: no animal has the tag X or Y",
   ]
 }
+
+test "moves under different tags are one animal's" {
+  herd = read_herd(Files {
+    animals: "{header}A,F,,,,\n",
+    tags: "old_tag,new_tag\nA,B\n",
+    movements: "tag,date,paddock\nB,1970-01-21,north\nA,1970-01-11,River\nB,1970-01-31,NORTH\n",
+  })
+
+  expect herd.paddocks == ["north", "River"]
+  expect herd.animals[0].stays.map(stay => stay.days.last) == [10, 20, 30, far_future]
+}
+
+test "a move needs an animal and a date" {
+  movements = "tag,date,paddock\nX,2024-01-01,North\nA,,North\n"
+  expect problems(Files { animals: "{header}A,F,,,,\n", movements })
+    == ["movements.csv line 2: no animal has the tag X", "movements.csv line 3: date is blank"]
+}

@@ -4,9 +4,10 @@ import printf
 import unicode
 import ./days { Day, parse_day }
 
-pub table Sheet | file: Str     | required_columns: Str {
-  animals       | "animals.csv" | "tag sex born_from born_to dam sire"
-  tags          | "tags.csv"    | "old_tag new_tag"
+pub table Sheet | file: Str       | required_columns: Str {
+  animals       | "animals.csv"   | "tag sex born_from born_to dam sire"
+  tags          | "tags.csv"      | "old_tag new_tag"
+  movements     | "movements.csv" | "tag date paddock"
 }
 
 // Something that has to be mended before the records can be checked.
@@ -41,6 +42,22 @@ pub fn Row.day(self, column: Str) -> Day? {
   day = parse_day(typed.text)
     else fail BadRow { message: "{column} is \"{typed.text}\", and not a date such as 2024-03-31" }
   day
+}
+
+pub fn Row.required_day(self, column: Str) -> Day {
+  @day(column) else fail BadRow { message: "{column} is blank" }
+}
+
+// Numbers names as they're first seen, and keeps that spelling of each.
+pub type Numbering { numbers: Map<Text, Int> = Map(), pub readonly names: List<Text> = [] }
+
+pub fn Numbering.new() -> Numbering { Numbering {} }
+
+pub fn Numbering.number(edit self, name: Name) -> Int {
+  if @numbers.get(name.key) is some(number) { return number }
+  @numbers[name.key] = @names.size
+  @names.push(name.text)
+  @names.size - 1
 }
 
 // Passes each row to `handle`. A bad row doesn't stop the rest, so that one run reports them all.

@@ -1,0 +1,77 @@
+// Where animals were, and when two of them could have met.
+import ./days { Day, Days, Span, far_future, long_ago }
+
+// A position in the herd's list of paddocks.
+pub type PaddockId = distinct Int
+
+// A row of movements.csv. A move to no paddock says that the animal's whereabouts are unknown.
+pub data Move { day: Day, paddock: PaddockId?, line: Int }
+
+// `move` is none for the time before the animal's first.
+pub data Stay { days: Span, move: Move? }
+
+pub fn Stay.paddock(self) -> PaddockId? { (try @move).paddock }
+
+// Turns one animal's moves, in any order, into stays that cover all time. On the day of a move it
+// was in both paddocks. Moves on the same day have no order, so each lasts until a later day's.
+pub fn stays_of(moves: [Move]) -> List<Stay> {
+  var stays = List<Stay>(), until = far_future, earliest = far_future
+  for move in reverse moves.sorted_by(move => move.day) {
+    if move.day < earliest { until = replace(edit earliest, move.day) }
+    stays.push(Stay { days: Span { first: move.day, last: until }, move })
+  }
+
+  stays.push(Stay { days: Span { first: long_ago, last: earliest }, move: none })
+  stays.reversed()
+}
+
+spec fn are_apart(one: Stay, other: Stay) -> Bool {
+  one.move is some(Move { paddock: some(here), .. })
+    and other.move is some(Move { paddock: some(there), .. })
+    and here != there
+}
+
+spec fn could_visit(stay: Stay, others: [Stay], day: Int) -> Bool {
+  stay.days.has(day) and any other in others { other.days.has(day) and not are_apart(stay, other) }
+}
+
+// Two animals could have met unless the records put them in different paddocks.
+pub spec fn could_meet(one: [Stay], other: [Stay], day: Int) -> Bool {
+  any stay in one { could_visit(stay, other, day) }
+}
+
+pub fn meetings(one: [Stay], other: [Stay], window: Span) -> Days {
+  claim every day: Int {
+    result.has(day) == (window.has(day) and could_meet(one, other, day))
+  }
+
+  var days = Days()
+  for at, stay in one {
+    invariant every day: Int {
+      days.has(day) == (window.has(day) and could_meet(one[..at], other, day))
+    }
+
+    if stay.days.overlaps(window) { add_visits(edit days, stay, other, window) }
+  }
+
+  days
+}
+
+fn add_visits(edit days: Days, stay: Stay, others: [Stay], window: Span) {
+  claim every day: Int {
+    days.has(day) == ((old days).has(day) or (window.has(day) and could_visit(stay, others, day)))
+  }
+
+  for at, other in others {
+    invariant every day: Int {
+      days.has(day)
+        == ((old days).has(day) or (window.has(day) and could_visit(stay, others[..at], day)))
+    }
+
+    if stay.paddock() is some(here) and other.paddock() is some(there) and here != there {
+      continue
+    }
+
+    days.add(window.intersection(stay.days).intersection(other.days))
+  }
+}
