@@ -1,6 +1,7 @@
 // The rules about dates. Each works out which days in a calf's birth range a parent leaves open.
 import ./days { Days, Span }
-import ./herd { Life }
+import ./herd { Animal, Life }
+import ./paddocks { could_meet, meetings }
 
 pub type DayCount = Int where 1 <= it <= 9_999
 
@@ -21,6 +22,8 @@ pub data Sibling { born: Span, is_marked_twin: Bool } where born.first <= born.l
 pub type Twins = any_sibling | marked_only
 
 pub type DamFit = fits | only_as_twin | no_day
+
+pub type PairFit = fits | never_met | no_shared_day
 
 // The rules for one day at a time, which the claims hold the code to.
 
@@ -45,6 +48,22 @@ spec fn leaves_room(sibling: Sibling, day: Int, twins: Twins, limits: Limits) ->
 spec fn suits_dam(day: Int, dam: Life, siblings: [Sibling], twins: Twins, limits: Limits) -> Bool {
   could_calve(dam, day, limits)
     and every sibling in siblings { leaves_room(sibling, day, twins, limits) }
+}
+
+spec fn could_sire(sire: Life, conceived: Int, limits: Limits) -> Bool {
+  is_alive(sire, conceived) and conceived - sire.born.first >= limits.breeding_age
+}
+
+spec fn suits_sire(day: Int, sire: Life, limits: Limits) -> Bool {
+  any conceived in day - limits.max_gestation..=day - limits.min_gestation {
+    could_sire(sire, conceived, limits)
+  }
+}
+
+spec fn suits_mating(day: Int, dam: Animal, sire: Animal, limits: Limits) -> Bool {
+  any conceived in day - limits.max_gestation..=day - limits.min_gestation {
+    could_sire(sire.life, conceived, limits) and could_meet(sire.stays, dam.stays, conceived)
+  }
 }
 
 // The days on which a cow was old enough to calve, and not yet dead.
@@ -142,4 +161,67 @@ pub fn dam_fit(born: Span, dam: Life, siblings: [Sibling], limits: Limits) -> Da
   if calving_days(born, dam, siblings, :any_sibling, limits).is_empty() { return :no_day }
   if calving_days(born, dam, siblings, :marked_only, limits).is_empty() { return :only_as_twin }
   :fits
+}
+
+// The days on which a bull was old enough to breed, and not yet dead.
+pub fn siring_life(sire: Life, limits: Limits) -> Span {
+  Span { first: sire.born.first + limits.breeding_age, last: sire.died else Int.max_value() }
+}
+
+pub fn conception_window(born: Span, limits: Limits) -> Span {
+  Span { first: born.first - limits.max_gestation, last: born.last - limits.min_gestation }
+}
+
+// The days on which this bull could have sired a calf that was born in this range.
+pub fn siring_window(born: Span, sire: Life, limits: Limits) -> Span {
+  conception_window(born, limits).intersection(siring_life(sire, limits))
+}
+
+pub fn sire_fits(born: Span, sire: Life, limits: Limits) -> Bool {
+  require born.first <= born.last
+
+  // A sire is excluded by his age or his death just when no day in the birth range works.
+  claim result == any day: Int { born.has(day) and suits_sire(day, sire, limits) }
+
+  window = siring_window(born, sire, limits)
+  spec day = max(born.first, window.first + limits.min_gestation)
+  prove if window.first <= window.last {
+    could_sire(sire, window.first, limits) and born.has(day) and suits_sire(day, sire, limits)
+  }
+
+  not window.is_empty()
+}
+
+// The days in the birth range that follow a day on which these two could have mated.
+pub fn mating_days(born: Span, dam: Animal, sire: Animal, limits: Limits) -> Days {
+  claim every day: Int {
+    result.has(day) == (born.has(day) and suits_mating(day, dam, sire, limits))
+  }
+
+  met = meetings(sire.stays, dam.stays, siring_window(born, sire.life, limits))
+  met.later_by(limits.min_gestation, limits.max_gestation).within(born)
+}
+
+pub fn pair_fit(
+  born: Span,
+  dam: Animal,
+  sire: Animal,
+  siblings: [Sibling],
+  limits: Limits,
+) -> PairFit {
+  // A bull was elsewhere just when he couldn't have been with the dam for any day in the range.
+  claim (result is :never_met)
+    == every day: Int { not (born.has(day) and suits_mating(day, dam, sire, limits)) }
+
+  // Two parents fit just when one and the same day works for both.
+  claim (result is :fits) == any day: Int {
+    born.has(day)
+      and suits_mating(day, dam, sire, limits)
+      and suits_dam(day, dam.life, siblings, :any_sibling, limits)
+  }
+
+  mated = mating_days(born, dam, sire, limits)
+  if mated.is_empty() { return :never_met }
+  calved = calving_days(born, dam.life, siblings, :any_sibling, limits)
+  if mated.overlaps(calved) { :fits } else { :no_shared_day }
 }

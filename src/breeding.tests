@@ -1,4 +1,5 @@
-import ./days { all_time }
+import ./days { Day, all_time }
+import ./paddocks { Move, PaddockId, stays_of }
 
 const limits = Limits {}
 const ageless = Life { born: all_time, died: none }
@@ -47,4 +48,33 @@ test "a birth that isn't dated excludes nobody" {
     == :fits
   expect dam_fit(all_time, Life { born: span(0, 0), died: none }, [sibling(900, 900)], limits)
     == :fits
+}
+
+test "a bull has to be old enough and alive at conception, but not at the birth" {
+  sire = Life { born: span(0, 90), died: 1000 }
+  expect sire_fits(span(300, 440), sire, limits) and not sire_fits(span(300, 439), sire, limits)
+  expect sire_fits(span(1305, 1400), sire, limits) and not sire_fits(span(1306, 1400), sire, limits)
+  expect not sire_fits(span(300, 600), Life { born: span(0, 90), died: 179 }, limits)
+}
+
+// An animal with no dates, and these moves from paddock to paddock.
+fn moved(moves: [(Day, Int)]) -> Animal {
+  stays =
+    stays_of(moves.map(((day, paddock)) => Move { day, paddock: PaddockId(paddock), line: 0 }))
+  Animal { tag: "", line: 0, sex: :female, life: ageless, is_twin: false, stays }
+}
+
+test "a single day together is enough, at either end of the gestation" {
+  dam = moved([(0, 1)])
+  visitor = moved([(0, 2), (1000, 1), (1001, 2)])
+  expect pair_fit(span(1200, 1260), dam, visitor, [], limits) == :fits
+  expect pair_fit(span(1200, 1259), dam, visitor, [], limits) == :never_met
+  expect pair_fit(span(1306, 1400), dam, visitor, [], limits) == :fits
+  expect pair_fit(span(1307, 1400), dam, visitor, [], limits) == :never_met
+}
+
+test "both parents have to fit the same day" {
+  (dam, sire) = (moved([(0, 1)]), moved([(0, 1), (1000, 2)]))
+  expect pair_fit(span(1200, 1400), dam, sire, [sibling(1025, 1025)], limits) == :fits
+  expect pair_fit(span(1200, 1400), dam, sire, [sibling(1026, 1026)], limits) == :no_shared_day
 }

@@ -74,6 +74,70 @@ pub fn Days.remove(edit self, gap: Span) {
   self = kept
 }
 
+pub fn Days.within(self, window: Span) -> Days {
+  claim every day: Int { result.has(day) == (@has(day) and window.has(day)) }
+
+  var kept = Days()
+  for at, span in @spans {
+    invariant every day: Int {
+      kept.has(day) == (window.has(day) and any done in @spans[..at] { done.has(day) })
+    }
+
+    kept.add(span.intersection(window))
+  }
+
+  kept
+}
+
+pub fn Days.overlaps(self, other: Days) -> Bool {
+  claim result == any day: Int { @has(day) and other.has(day) }
+
+  for at, span in @spans {
+    invariant every day: Int {
+      not (other.has(day) and any done in @spans[..at] { done.has(day) })
+    }
+
+    if not other.within(span).is_empty() { return true }
+  }
+
+  false
+}
+
+// The days that come from `least` to `most` days after one of these.
+pub fn Days.later_by(self, least: Int, most: Int) -> Days {
+  require least <= most
+  claim every day: Int {
+    result.has(day) == any earlier in day - most..=day - least { @has(earlier) }
+  }
+
+  var later = Days()
+  for at, span in @spans {
+    invariant every day: Int {
+      later.has(day) == any done in @spans[..at] { done.first + least <= day <= done.last + most }
+    }
+
+    later.add(Span { first: span.first + least, last: span.last + most })
+  }
+
+  prove every day: Int {
+    later.has(day) == any earlier in day - most..=day - least { @has(earlier) }
+  } by {
+    has_earlier_day(self, day, least, most)
+  }
+
+  later
+}
+
+proof fn has_earlier_day(days: Days, day: Int, least: Int, most: Int) {
+  require least <= most
+  claim (any span in days.spans { span.first + least <= day <= span.last + most })
+    == any earlier in day - most..=day - least { days.has(earlier) }
+
+  if days.spans.first_where(span => span.first + least <= day <= span.last + most) is some(span) {
+    prove days.has(max(span.first, day - most))
+  }
+}
+
 pub fn day_text(day: Int) -> Text {
   if time.DayNumber.of(day) is some(number) { return "{time.Date.from_day_number(number)}" }
   if day < 0 { "before 0000-01-01" } else { "after 9999-12-31" }
