@@ -1,8 +1,8 @@
 // Finds the places where the records contradict a recorded parent.
 import ./ancestry
-import ./breeding { DamFit, Limits, dam_fit }
+import ./breeding { DamFit, Limits, dam_fit, pair_fit, sire_fits }
 import ./calvings { Calvings, as_siblings }
-import ./herd { AnimalId, Herd, Link }
+import ./herd { AnimalId, Herd, Link, Role }
 
 pub type Reason =
   | unknown_tag
@@ -11,6 +11,8 @@ pub type Reason =
   | wrong_age  // too young, or already dead
   | too_close(siblings: List<AnimalId>)
   | only_as_twin(siblings: List<AnimalId>)
+  | elsewhere
+  | no_shared_day(siblings: List<AnimalId>)
 
 // `links` has the recorded parents that the conflict puts in doubt.
 pub data Conflict { links: List<Link>, reason: Reason }
@@ -25,9 +27,43 @@ pub fn find_conflicts(herd: Herd, limits: Limits) -> List<Conflict> {
   }
 
   calvings = Calvings(herd, _ => true)
-  for link in herd.links() {
-    for reason in against_parent(herd, calvings, link, limits) {
-      found.push(Conflict { links: [link], reason })
+  for calf: AnimalId, _ in herd.animals {
+    for role in Role.all {
+      link = Link { calf, role }
+      for reason in against_parent(herd, calvings, link, limits) {
+        found.push(Conflict { links: [link], reason })
+      }
+    }
+
+    found += against_pair(herd, calvings, calf, limits)
+  }
+
+  found
+}
+
+// What's wrong with two parents together, beyond what's wrong with each.
+fn against_pair(herd: Herd, calvings: Calvings, calf: AnimalId, limits: Limits) -> List<Conflict> {
+  dam_link = Link { calf, role: :dam }
+  sire_link = Link { calf, role: :sire }
+  dam = herd.parent(dam_link) else return []
+  sire = herd.parent(sire_link) else return []
+  born = herd.animals[calf].life.born
+  siblings = calvings.near(herd, calf, dam, limits)
+
+  var found = List<Conflict>()
+  match pair_fit(
+    born,
+    herd.animals[dam],
+    herd.animals[sire],
+    as_siblings(herd, calf, siblings),
+    limits,
+  ) {
+    :fits => {}
+    :never_met => if sire_fits(born, herd.animals[sire].life, limits) {
+      found.push(Conflict { links: [sire_link], reason: :elsewhere })
+    }
+    :no_shared_day => if fit_beside(herd, calf, dam, siblings, limits) is not :no_day {
+      found.push(Conflict { links: [dam_link, sire_link], reason: :no_shared_day(siblings) })
     }
   }
 
@@ -47,6 +83,8 @@ fn against_parent(herd: Herd, calvings: Calvings, link: Link, limits: Limits) ->
   if link.role is :dam {
     siblings = calvings.near(herd, link.calf, parent, limits)
     reasons += against_dam_dates(herd, link.calf, parent, siblings, limits)
+  } else if not sire_fits(herd.animals[link.calf].life.born, herd.animals[parent].life, limits) {
+    reasons.push(:wrong_age)
   }
 
   reasons

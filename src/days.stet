@@ -138,6 +138,19 @@ proof fn has_earlier_day(days: Days, day: Int, least: Int, most: Int) {
   }
 }
 
+pub fn Days.words(self) -> Text {
+  var merged = List<Span>()
+  for span in @spans.sorted_by(span => span.first) {
+    if edit merged.last() is some(previous) and span.first <= previous.last + 1 {
+      previous.last = max(previous.last, span.last)
+    } else {
+      merged.push(span)
+    }
+  }
+
+  merged.map(span => span.words()).join(", or ")
+}
+
 pub fn day_text(day: Int) -> Text {
   if time.DayNumber.of(day) is some(number) { return "{time.Date.from_day_number(number)}" }
   if day < 0 { "before 0000-01-01" } else { "after 9999-12-31" }
@@ -162,3 +175,7 @@ expect Span { first: long_ago + 300, last: 0 }.words() == "on or before 1970-01-
 expect Span { first: 0, last: far_future - 300 }.words() == "on or after 1970-01-01"
 expect all_time.words() == "at any time"
 expect day_text(-800_000) == "before 0000-01-01"
+
+expect Days {
+  spans: [Span { first: 9, last: 9 }, Span { first: 2, last: 3 }, Span { first: 0, last: 1 }],
+}.words() == "between 1970-01-01 and 1970-01-04, or on 1970-01-10"

@@ -1,29 +1,72 @@
 // Puts a conflict into words, with the records that it rests on.
-import ./breeding { Limits, calving_life }
+import ./breeding { Limits, calving_days, conception_window, mating_days, siring_window }
+import ./calvings { as_siblings }
 import ./conflicts { Conflict }
-import ./days { day_text, long_ago }
-import ./herd { Animal, AnimalId, Herd, Link }
+import ./days { day_text }
+import ./grounds { Ground, grounds_of }
+import ./herd { Animal, AnimalId, Herd, Link, Role }
+import ./paddocks { Stay }
 
 // Returns a sentence that says what's wrong, and then a line for each detail.
 pub fn describe(herd: Herd, conflict: Conflict, limits: Limits) -> List<Text> {
-  link = conflict.links[0]
+  details = grounds_of(herd, conflict, limits).map(ground => describe_ground(herd, ground))
+  [summary(herd, conflict, limits)] + details
+}
+
+pub fn describe_loop(herd: Herd, links: [Link]) -> Text {
+  steps = links.map(link => "{link.role} is {herd.animals[herd.known_parent(link)].tag}")
+  "{herd.animals[links[0].calf].tag}'s {steps.join(", whose ")}."
+}
+
+fn parent(herd: Herd, calf: AnimalId, role: Role) -> read Animal {
+  herd.animals[herd.known_parent(Link { calf, role })]
+}
+
+fn summary(herd: Herd, conflict: Conflict, limits: Limits) -> Text {
+  Link { calf, role } = conflict.links[0]
+  born = herd.animals[calf].life.born
   match conflict.reason {
-    :unknown_tag => ["No animal has this tag, or ever had it."]
+    :unknown_tag => "No animal has this tag, or ever had it."
     :wrong_sex => {
-      parent = herd.animals[herd.known_parent(link)]
-      ["{parent.tag} is {parent.sex} (animals.csv line {parent.line})."]
+      animal = parent(herd, calf, role)
+      "{animal.tag} is {animal.sex} (animals.csv line {animal.line})."
     }
-    :ancestry_loop(number) => ["This makes the calf its own ancestor: see loop {number}."]
-    :wrong_age =>
-      ["No day in the birth range falls in her breeding life."] + age_details(herd, link, limits)
-    :too_close(siblings) => {
-      ["No day in the birth range is {limits.calving_gap} days clear of her other calves."]
-        + dam_details(herd, link, siblings, limits)
+    :ancestry_loop(number) => "This makes the calf its own ancestor: see loop {number}."
+    :wrong_age if role is :dam => "No day in the birth range falls in the dam's breeding life."
+    :wrong_age => {
+      conceived = conception_window(born, limits).words()
+      "The calf was conceived {conceived}, outside the sire's breeding life."
     }
-    :only_as_twin(siblings) => {
-      ["The calf is too close to another of hers, unless they're twins."]
-        + dam_details(herd, link, siblings, limits)
+    :too_close(_) =>
+      "No day in the birth range is {limits.calving_gap} days clear of her other calves."
+    :only_as_twin(_) => "The calf is too close to another of hers, unless they're twins."
+    :elsewhere => {
+      dam = parent(herd, calf, :dam)
+      window = siring_window(born, parent(herd, calf, :sire).life, limits).words()
+      "He was never with the dam, {dam.tag}, while he could have sired the calf: {window}."
     }
+    :no_shared_day(others) => {
+      dam = parent(herd, calf, :dam)
+      siblings = as_siblings(herd, calf, others)
+      calved = calving_days(born, dam.life, siblings, :any_sibling, limits).words()
+      sired = mating_days(born, dam, parent(herd, calf, :sire), limits).words()
+      "The dam could have calved {calved}, but a calf by this sire was born {sired}."
+    }
+  }
+}
+
+fn describe_ground(herd: Herd, ground: Ground) -> Text {
+  match ground {
+    :too_young(id, role, until) => {
+      verb = if role is :dam { "calve" } else { "breed" }
+      "{birth(herd.animals[id])}, and was too young to {verb} before {day_text(until)}."
+    }
+    :dead(id, day) => {
+      animal = herd.animals[id]
+      "{animal.tag} died on {day_text(day)} (animals.csv line {animal.line})."
+    }
+    :sibling(id) => "{birth(herd.animals[id])}."
+    :stay(id, stay) => "{herd.animals[id].tag} {whereabouts(herd, stay)}."
   }
 }
 
@@ -31,28 +74,10 @@ fn birth(animal: Animal) -> Text {
   "{animal.tag} was born {animal.life.born.words()} (animals.csv line {animal.line})"
 }
 
-fn dam_details(herd: Herd, link: Link, siblings: [AnimalId], limits: Limits) -> List<Text> {
-  siblings.map(sibling => "{birth(herd.animals[sibling])}.") + age_details(herd, link, limits)
-}
-
-// The parent's birth and death, where they rule out any of the calf's days.
-fn age_details(herd: Herd, link: Link, limits: Limits) -> List<Text> {
-  parent = herd.animals[herd.known_parent(link)]
-  needed = herd.animals[link.calf].life.born
-  able = calving_life(parent.life, limits)
-  var lines = List<Text>()
-  if parent.life.born.first != long_ago and able.first > needed.first {
-    lines.push("{birth(parent)}, and was too young to calve before {day_text(able.first)}.")
+fn whereabouts(herd: Herd, stay: Stay) -> Text {
+  if stay.move is some(move) and move.paddock is some(paddock) {
+    "was in {herd.paddocks[Int(paddock)]} {stay.days.words()} (movements.csv line {move.line})"
+  } else {
+    "could have been anywhere {stay.days.words()}"
   }
-
-  if able.last < needed.last {
-    lines.push("{parent.tag} died on {day_text(able.last)} (animals.csv line {parent.line}).")
-  }
-
-  lines
-}
-
-pub fn describe_loop(herd: Herd, links: [Link]) -> Text {
-  steps = links.map(link => "{link.role} is {herd.animals[herd.known_parent(link)].tag}")
-  "{herd.animals[links[0].calf].tag}'s {steps.join(", whose ")}."
 }

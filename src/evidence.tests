@@ -36,9 +36,9 @@ test "a dam has to be old enough, and alive" {
     B,F,2023-01-02,2023-03-01,D,,,
     """)
   expect findings(herd) == [
-    "dam of A: No day in the birth range falls in her breeding life.",
+    "dam of A: No day in the birth range falls in the dam's breeding life.",
     "D was born between 2020-01-01 and 2020-03-01 (animals.csv line 2), and was too young to calve before 2021-03-16.",
-    "dam of B: No day in the birth range falls in her breeding life.",
+    "dam of B: No day in the birth range falls in the dam's breeding life.",
     "D died on 2023-01-01 (animals.csv line 2).",
   ]
 }
@@ -73,5 +73,46 @@ test "a calf may be squeezed out between two others" {
     "dam of B: No day in the birth range is 280 days clear of her other calves.",
     "A was born on 2023-01-01 (animals.csv line 3).",
     "C was born on 2024-06-01 (animals.csv line 5).",
+  ]
+}
+
+test "a sire has to be old enough, and alive" {
+  herd = herd_of("""
+    S,M,2020-01-01,2020-03-01,,,2023-01-01,
+    A,F,2021-01-01,2021-03-15,,S,,
+    B,F,2023-11-03,2023-12-01,,S,,
+    """)
+  expect findings(herd) == [
+    "sire of A: The calf was conceived between 2020-03-02 and 2020-06-28, outside the sire's breeding life.",
+    "S was born between 2020-01-01 and 2020-03-01 (animals.csv line 2), and was too young to breed before 2020-06-29.",
+    "sire of B: The calf was conceived between 2023-01-02 and 2023-03-16, outside the sire's breeding life.",
+    "S died on 2023-01-01 (animals.csv line 2).",
+  ]
+}
+
+test "a bull that was elsewhere is shown with both animals' stays" {
+  herd = herd_of(
+    "D,F,,,,,,\nS,M,,,,,,\nC,F,2024-01-01,2024-01-31,D,S,,",
+    "D,2022-01-01,North\nS,2022-01-01,North\nS,2023-02-01,River\nS,2023-04-01,Hill",
+  )
+  expect findings(herd) == [
+    "sire of C: He was never with the dam, D, while he could have sired the calf: between 2023-03-02 and 2023-05-16.",
+    "S was in River between 2023-02-01 and 2023-04-01 (movements.csv line 4).",
+    "S was in Hill on or after 2023-04-01 (movements.csv line 5).",
+    "D was in North on or after 2022-01-01 (movements.csv line 2).",
+  ]
+}
+
+test "parents that fit different days are both in doubt" {
+  herd = herd_of(
+    "D,F,,,,,,\nS,M,,,,,,\nA,F,2023-06-01,2023-06-01,D,,,\nC,F,2024-01-01,2024-04-30,D,S,,",
+    "D,2022-01-01,North\nS,2022-01-01,North\nS,2023-04-01,Hill",
+  )
+  expect findings(herd) == [
+    "dam of C, sire of C: The dam could have calved between 2024-03-07 and 2024-04-30, but a calf by this sire was born between 2024-01-01 and 2024-01-31.",
+    "A was born on 2023-06-01 (animals.csv line 4).",
+    "S was in North between 2022-01-01 and 2023-04-01 (movements.csv line 3).",
+    "S was in Hill on or after 2023-04-01 (movements.csv line 4).",
+    "D was in North on or after 2022-01-01 (movements.csv line 2).",
   ]
 }

@@ -2,11 +2,14 @@
 import ./herd { AnimalId, Herd, Link }
 import ./records { Files, read_herd }
 
-// Takes the rows of animals.csv, without its header.
-pub fn herd_of(animals: Str) -> Herd {
-  read_herd(Files { animals: "tag,sex,born_from,born_to,dam,sire,died,twin\n{animals}" }) catch e {
-    panic("{e.problems[0].text()}")
+// Takes the rows of each file, without its header.
+pub fn herd_of(animals: Str, movements: Str = "") -> Herd {
+  files = Files {
+    animals: "tag,sex,born_from,born_to,dam,sire,died,twin\n{animals}",
+    movements: "tag,date,paddock\n{movements}",
   }
+
+  read_herd(files) catch e { panic("{e.problems[0].text()}") }
 }
 
 pub fn id_of(herd: Herd, tag: Str) -> AnimalId { herd.by_tag[tag.lower_ascii()] }

@@ -21,7 +21,13 @@ pub fn Review.new(herd: Herd, limits: Limits) -> Review {
 }
 
 pub fn Review.is_excluded(self, link: Link) -> Bool {
-  @doubts.get(link) is some(positions) and positions.any(at => @conflicts[at].excludes())
+  positions = @doubts.get(link) else return false
+
+  // That a bull was never with the dam can't exclude him if she may be the wrong cow.
+  is_dam_doubted = @doubts.has(Link { calf: link.calf, role: :dam })
+  positions.any(at => {
+    @conflicts[at].excludes() and not (@conflicts[at].reason is :elsewhere and is_dam_doubted)
+  })
 }
 
 // In the order of animals.csv, with a calf's dam before its sire.

@@ -1,0 +1,62 @@
+// The records that a conflict rests on, apart from the calf's own row.
+import ./breeding { Limits, calving_life, conception_window, siring_life, siring_window }
+import ./conflicts { Conflict }
+import ./days { long_ago }
+import ./herd { AnimalId, Herd, Link, Role }
+import ./paddocks { Stay }
+
+pub type Ground =
+  | too_young(parent: AnimalId, role: Role, until: Int)
+  | dead(parent: AnimalId, day: Int)
+  | sibling(AnimalId)
+  | stay(animal: AnimalId, Stay)
+
+pub fn grounds_of(herd: Herd, conflict: Conflict, limits: Limits) -> List<Ground> {
+  link = conflict.links[0]
+  match conflict.reason {
+    :unknown_tag | :wrong_sex | :ancestry_loop(_) => []
+    :wrong_age => age_grounds(herd, link, limits)
+    :too_close(siblings) | :only_as_twin(siblings) => dam_grounds(herd, link, siblings, limits)
+    :elsewhere => mating_grounds(herd, link.calf, limits)
+    :no_shared_day(siblings) =>
+      dam_grounds(herd, link, siblings, limits) + mating_grounds(herd, link.calf, limits)
+  }
+}
+
+fn dam_grounds(herd: Herd, link: Link, siblings: [AnimalId], limits: Limits) -> List<Ground> {
+  siblings.map(sibling => Ground.sibling(sibling)) + age_grounds(herd, link, limits)
+}
+
+// The parent's birth and death, where they rule out any of the calf's days.
+fn age_grounds(herd: Herd, link: Link, limits: Limits) -> List<Ground> {
+  parent = herd.known_parent(link)
+  life = herd.animals[parent].life
+  born = herd.animals[link.calf].life.born
+  (needed, able) = match link.role {
+    :dam => (born, calving_life(life, limits))
+    :sire => (conception_window(born, limits), siring_life(life, limits))
+  }
+
+  var grounds = List<Ground>()
+  if life.born.first != long_ago and able.first > needed.first {
+    grounds.push(:too_young(parent, link.role, able.first))
+  }
+
+  if able.last < needed.last { grounds.push(:dead(parent, able.last)) }
+  grounds
+}
+
+fn mating_grounds(herd: Herd, calf: AnimalId, limits: Limits) -> List<Ground> {
+  sire_link = Link { calf, role: :sire }
+  sire = herd.known_parent(sire_link)
+  dam = herd.known_parent(Link { calf, role: :dam })
+  window = siring_window(herd.animals[calf].life.born, herd.animals[sire].life, limits)
+  var grounds = age_grounds(herd, sire_link, limits)
+  for animal in [sire, dam] {
+    for stay in herd.animals[animal].stays {
+      if stay.days.overlaps(window) { grounds.push(:stay(animal, stay)) }
+    }
+  }
+
+  grounds
+}
