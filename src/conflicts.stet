@@ -3,6 +3,7 @@ import ./ancestry
 import ./breeding { DamFit, Limits, dam_fit, pair_fit, sire_fits }
 import ./calvings { Calvings, as_siblings }
 import ./herd { AnimalId, Herd, Link, Role }
+import ./markers { MarkerId, disagreements }
 
 pub type Reason =
   | unknown_tag
@@ -11,6 +12,7 @@ pub type Reason =
   | wrong_age  // too young, or already dead
   | too_close(siblings: List<AnimalId>)
   | only_as_twin(siblings: List<AnimalId>)
+  | markers(List<MarkerId>)
   | elsewhere
   | no_shared_day(siblings: List<AnimalId>)
 
@@ -67,7 +69,24 @@ fn against_pair(herd: Herd, calvings: Calvings, calf: AnimalId, limits: Limits) 
     }
   }
 
+  // If one parent fails by itself, that's reason enough for the pair to, and says nothing of the
+  // other.
+  if [dam, sire].all(parent => mismatches(herd, calf, parent).is_empty()) {
+    failed = disagreements(
+      herd.animals[calf].readings,
+      herd.animals[dam].readings,
+      herd.animals[sire].readings,
+    )
+    if not failed.is_empty() {
+      found.push(Conflict { links: [dam_link, sire_link], reason: :markers(failed) })
+    }
+  }
+
   found
+}
+
+fn mismatches(herd: Herd, calf: AnimalId, parent: AnimalId) -> List<MarkerId> {
+  disagreements(herd.animals[calf].readings, herd.animals[parent].readings, Map())
 }
 
 // What's wrong with one parent, whoever the other may be.
@@ -87,6 +106,8 @@ fn against_parent(herd: Herd, calvings: Calvings, link: Link, limits: Limits) ->
     reasons.push(:wrong_age)
   }
 
+  failed = mismatches(herd, link.calf, parent)
+  if not failed.is_empty() { reasons.push(:markers(failed)) }
   reasons
 }
 

@@ -5,6 +5,7 @@ import ./conflicts { Conflict }
 import ./days { day_text }
 import ./grounds { Ground, grounds_of }
 import ./herd { Animal, AnimalId, Herd, Link, Role }
+import ./markers { Allele, MarkerId }
 import ./paddocks { Stay }
 
 // Returns a sentence that says what's wrong, and then a line for each detail.
@@ -40,6 +41,14 @@ fn summary(herd: Herd, conflict: Conflict, limits: Limits) -> Text {
     :too_close(_) =>
       "No day in the birth range is {limits.calving_gap} days clear of her other calves."
     :only_as_twin(_) => "The calf is too close to another of hers, unless they're twins."
+    :markers(failed) => {
+      count = failed.size.with_noun("marker")
+      if conflict.links.size == 1 {
+        "At {count}, the calf has no copy that could have come from this parent."
+      } else {
+        "Either parent could fit, but at {count} the calf can't have one copy from each."
+      }
+    }
     :elsewhere => {
       dam = parent(herd, calf, :dam)
       window = siring_window(born, parent(herd, calf, :sire).life, limits).words()
@@ -67,6 +76,10 @@ fn describe_ground(herd: Herd, ground: Ground) -> Text {
     }
     :sibling(id) => "{birth(herd.animals[id])}."
     :stay(id, stay) => "{herd.animals[id].tag} {whereabouts(herd, stay)}."
+    :marker(marker, animals) => {
+      results = animals.map(id => result_of(herd, herd.animals[id], marker))
+      "{herd.markers[Int(marker)]}: {results.join(", ")}."
+    }
   }
 }
 
@@ -80,4 +93,16 @@ fn whereabouts(herd: Herd, stay: Stay) -> Text {
   } else {
     "could have been anywhere {stay.days.words()}"
   }
+}
+
+// Where a marker disagrees, every animal in the conflict has a result for it.
+fn result_of(herd: Herd, animal: Animal, marker: MarkerId) -> Text {
+  reading = animal.readings[marker]
+  copies =
+    "{allele_name(herd, reading.genotype.first)}/{allele_name(herd, reading.genotype.second)}"
+  "{animal.tag} has {copies} (markers.csv line {reading.line})"
+}
+
+fn allele_name(herd: Herd, allele: Allele?) -> Str {
+  if allele is some(id) { herd.alleles[Int(id)] } else { "?" }
 }

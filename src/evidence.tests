@@ -116,3 +116,25 @@ test "parents that fit different days are both in doubt" {
     "D was in North on or after 2022-01-01 (movements.csv line 2).",
   ]
 }
+
+const trio = "D,F,,,,,,\nS,M,,,,,,\nC,F,,,D,S,,"
+
+test "a marker that excludes one parent leaves the other alone" {
+  markers = "C,M1,A,B\nD,M1,A,A\nS,M1,C,C\nC,M2,A,B\nD,M2,A,A\nS,M2,A,A"
+  expect findings(herd_of(trio, markers: markers)) == [
+    "sire of C: At 1 marker, the calf has no copy that could have come from this parent.",
+    "M1: C has A/B (markers.csv line 2), S has C/C (markers.csv line 4).",
+  ]
+}
+
+test "parents that can only have given the same copy are both in doubt" {
+  expect findings(herd_of(trio, markers: "C,M1,A,\nD,M1,B,B\nS,M1,B,C")) == [
+    "dam of C, sire of C: Either parent could fit, but at 1 marker the calf can't have one copy from each.",
+    "M1: C has A/? (markers.csv line 2), D has B/B (markers.csv line 3), S has B/C (markers.csv line 4).",
+  ]
+}
+
+test "a marker that wasn't read is no conflict" {
+  blank = each("", "0", "-", "?", "NA")
+  expect findings(herd_of(trio, markers: "C,M1,A,B\nD,M1,A,A\nS,M1,{blank},{blank}")).is_empty()
+}

@@ -3,6 +3,7 @@ import ./breeding { Limits, calving_life, conception_window, siring_life, siring
 import ./conflicts { Conflict }
 import ./days { long_ago }
 import ./herd { AnimalId, Herd, Link, Role }
+import ./markers { MarkerId }
 import ./paddocks { Stay }
 
 pub type Ground =
@@ -10,6 +11,7 @@ pub type Ground =
   | dead(parent: AnimalId, day: Int)
   | sibling(AnimalId)
   | stay(animal: AnimalId, Stay)
+  | marker(MarkerId, animals: List<AnimalId>)  // the calf, and then its parents
 
 pub fn grounds_of(herd: Herd, conflict: Conflict, limits: Limits) -> List<Ground> {
   link = conflict.links[0]
@@ -17,6 +19,10 @@ pub fn grounds_of(herd: Herd, conflict: Conflict, limits: Limits) -> List<Ground
     :unknown_tag | :wrong_sex | :ancestry_loop(_) => []
     :wrong_age => age_grounds(herd, link, limits)
     :too_close(siblings) | :only_as_twin(siblings) => dam_grounds(herd, link, siblings, limits)
+    :markers(failed) => {
+      animals = [link.calf] + conflict.links.map(each => herd.known_parent(each))
+      failed.map(marker => Ground.marker(marker, animals))
+    }
     :elsewhere => mating_grounds(herd, link.calf, limits)
     :no_shared_day(siblings) =>
       dam_grounds(herd, link, siblings, limits) + mating_grounds(herd, link.calf, limits)

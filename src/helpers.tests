@@ -3,10 +3,11 @@ import ./herd { AnimalId, Herd, Link }
 import ./records { Files, read_herd }
 
 // Takes the rows of each file, without its header.
-pub fn herd_of(animals: Str, movements: Str = "") -> Herd {
+pub fn herd_of(animals: Str, movements: Str = "", markers: Str = "") -> Herd {
   files = Files {
     animals: "tag,sex,born_from,born_to,dam,sire,died,twin\n{animals}",
     movements: "tag,date,paddock\n{movements}",
+    markers: "tag,marker,allele1,allele2\n{markers}",
   }
 
   read_herd(files) catch e { panic("{e.problems[0].text()}") }

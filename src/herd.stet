@@ -1,5 +1,6 @@
 // A herd's records, once they've been read. Animals are known by their ids here, and not by tags.
 import ./days { Day, Span }
+import ./markers { Readings }
 import ./paddocks { Stay, stays_of }
 
 pub type AnimalId = index of Herd.animals
@@ -29,6 +30,7 @@ pub data Animal {
   dam: Parent = :blank,
   sire: Parent = :blank,
   stays: List<Stay> = stays_of([]),
+  readings: Readings = Map(),
 }
 
 // The animal's tag, with any others that the records may know it by.
@@ -40,6 +42,8 @@ pub data Herd {
   animals: List<Animal>,
   by_tag: Map<Text, AnimalId> = Map(),  // has the key of every tag, old or current
   paddocks: List<Text> = [],
+  markers: List<Text> = [],
+  alleles: List<Text> = [],
 }
 
 // Both links of every animal, whether or not a parent is recorded there.

@@ -47,6 +47,7 @@ fn read_files(folder: Path) -> Files {
     animals: io.read_text("{folder}/{Sheet.animals.file}"),
     tags: read_optional(folder, :tags),
     movements: read_optional(folder, :movements),
+    markers: read_optional(folder, :markers),
   }
 }
 

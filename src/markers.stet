@@ -98,3 +98,11 @@ pub fn count_backing(calf: Readings, parent: Readings) -> Int {
 
   calf.count((marker, reading) => backs(reading.genotype, genotype_at(parent, marker)))
 }
+
+// Whether this says all that an earlier or later test of the same marker does, and perhaps more.
+pub fn Genotype.includes(self, other: Genotype) -> Bool {
+  ((other.first is none or other.first == @first)
+      and (other.second is none or other.second == @second))
+    or ((other.first is none or other.first == @second)
+      and (other.second is none or other.second == @first))
+}

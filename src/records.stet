@@ -1,12 +1,13 @@
 // Turns the text of the station's files into a Herd.
 import ./days { Span, far_future, long_ago }
 import ./herd { Animal, AnimalId, Herd, Life, Parent, Sex }
+import ./markers { Allele, Genotype, MarkerId, Reading, untested }
 import ./paddocks { Move, PaddockId, stays_of }
 import ./sheet { BadRow, Name, Numbering, Problem, Row, read_rows }
 import ./tags { Change, Clash, Clashes }
 
 // A file that's none isn't there.
-pub data Files { animals: Text, tags: Text? = none, movements: Text? = none }
+pub data Files { animals: Text, tags: Text? = none, movements: Text? = none, markers: Text? = none }
 
 pub data BadRecords { problems: List<Problem> }
 
@@ -20,6 +21,7 @@ fn ChangeRow.keys(self) -> Change { Change { old_tag: @old_tag.key, new_tag: @ne
 pub fn read_herd(files: Files) -> Herd {
   var herd = read_identities(files), problems = List<Problem>()
   if files.movements is some(text) { problems += read_movements(edit herd, text) }
+  if files.markers is some(text) { problems += read_markers(edit herd, text) }
   refuse(problems)
   herd
 }
@@ -111,6 +113,47 @@ fn read_movements(edit herd: Herd, text: Str) -> List<Problem> {
   for id, own_moves in moves { herd.animals[id].stays = stays_of(own_moves) }
   herd.paddocks = paddocks.names
   problems
+}
+
+fn read_markers(edit herd: Herd, text: Str) -> List<Problem> {
+  var markers = Numbering(), alleles = Numbering()
+  problems = read_rows(:markers, text, row => {
+    id = find_animal(herd, row)
+    marker = MarkerId(markers.number(row.required_name("marker")))
+    first = read_allele(row, "allele1", edit alleles)
+    second = read_allele(row, "allele2", edit alleles)
+    add_reading(edit herd.animals[id], marker, Reading {
+      genotype: Genotype { first, second },
+      line: row.line,
+    })
+  })
+
+  herd.markers = markers.names
+  herd.alleles = alleles.names
+  problems
+}
+
+fn read_allele(row: Row, column: Str, edit alleles: Numbering) -> Allele? {
+  name = try row.name(column)
+
+  // Laboratories write these for a copy that they couldn't read.
+  if name.key is "0" | "-" | "--" | "?" | "." | "na" | "n/a" { return none }
+  Allele(alleles.number(name))
+}
+
+// Of two tests of one marker, this keeps the one that read more.
+fn add_reading(edit animal: Animal, marker: MarkerId, reading: Reading) {
+  if reading.genotype == untested { return }
+  if animal.readings.get(marker) is some(earlier) {
+    if earlier.genotype.includes(reading.genotype) { return }
+    if not reading.genotype.includes(earlier.genotype) {
+      fail BadRow {
+        message: "{animal.tag} has a different result for this marker on line {earlier.line}",
+      }
+    }
+  }
+
+  animal.readings[marker] = reading
 }
 
 fn read_change(row: Row) -> ChangeRow {

@@ -88,3 +88,11 @@ test "a move needs an animal and a date" {
   expect problems(Files { animals: "{header}A,F,,,,\n", movements })
     == ["movements.csv line 2: no animal has the tag X", "movements.csv line 3: date is blank"]
 }
+
+test "a marker may be tested again, but not with a different result" {
+  animals = "{header}A,F,,,,\n"
+  markers = "tag,marker,allele1,allele2\nA,M,1,\nA,m,2,1\nA,M,1,2\nA,M,,\nA,M,2,\n"
+  expect read_herd(Files { animals, markers }).animals[0].readings[MarkerId(0)].line == 3
+  expect problems(Files { animals, markers: "{markers}A,M,1,1\n" })
+    == ["markers.csv line 7: A has a different result for this marker on line 3"]
+}

@@ -8,6 +8,7 @@ pub table Sheet | file: Str       | required_columns: Str {
   animals       | "animals.csv"   | "tag sex born_from born_to dam sire"
   tags          | "tags.csv"      | "old_tag new_tag"
   movements     | "movements.csv" | "tag date paddock"
+  markers       | "markers.csv"   | "tag marker allele1 allele2"
 }
 
 // Something that has to be mended before the records can be checked.
