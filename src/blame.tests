@@ -1,0 +1,95 @@
+import ./conflicts { find_conflicts }
+import ./helpers { herd_of, link_name }
+
+fn entry_name(herd: Herd, entry: Entry) -> Text {
+  match entry {
+    :parent(link) => link_name(herd, link)
+    :twin_marks(_, _) => "twin marks"
+    :birth(id) => "birth of {herd.animals[id].tag}"
+    :sex(id) => "sex of {herd.animals[id].tag}"
+    :death(id) => "death of {herd.animals[id].tag}"
+    :move(id, _) => "move of {herd.animals[id].tag}"
+    :sample(id) => "sample of {herd.animals[id].tag}"
+    :reading(id, _) => "reading of {herd.animals[id].tag}"
+  }
+}
+
+fn blamed(herd: Herd) -> List<Text> {
+  assign_blame(herd, find_conflicts(herd, Limits {}), Limits {}).map(blame => {
+    ([blame.entry] + blame.ties).map(entry => entry_name(herd, entry)).join(" or ")
+  })
+}
+
+// Rows that give these animals the same result at each of `count` markers.
+fn alike(tags: Str, allele: Str, count: Int = 10) -> Text {
+  var rows = ""
+  for tag in tags.words() {
+    for marker in 0..count { rows += "{tag},M{marker},{allele},{allele}\n" }
+  }
+
+  rows
+}
+
+// Rows for calves C0, C1 and so on, born in January 2024 to S and to dams D0, D1 and so on.
+fn calves_of_s(count: Int) -> Text {
+  List.filled_by(count, at => "D{at},F,,,,,,\nC{at},F,2024-01-01,2024-01-31,D{at},S,,\n").join("")
+}
+
+test "one odd calf is a wrong guess, but many point to the bull's own record" {
+  young = "S,M,2023-01-01,2023-01-31,,,,\n"
+  expect blamed(herd_of(young + calves_of_s(1))) == ["sire of C0"]
+  expect blamed(herd_of(young + calves_of_s(4))) == ["birth of S"]
+  expect blamed(herd_of("S,M,,,,,2022-01-01,\n" + calves_of_s(4))) == ["death of S"]
+  expect blamed(herd_of("S,F,,,,,,\n" + calves_of_s(4))) == ["sex of S"]
+}
+
+test "a loop is put down to the link that the dates are against too" {
+  herd = herd_of(
+    "A,F,2015-01-01,2015-02-01,C,,,\nB,F,2018-01-01,2018-02-01,A,,,\nC,F,2021-01-01,2021-02-01,B,,,"
+  )
+  expect blamed(herd) == ["dam of A"]
+}
+
+test "two calves of one season tie, until markers back one or both" {
+  animals = "D,F,,,,,,\nA,F,2024-01-01,2024-01-31,D,,,\nB,F,2024-01-01,2024-01-31,D,,,"
+  expect blamed(herd_of(animals)) == ["dam of A or dam of B"]
+  expect blamed(herd_of(animals, markers: alike("D A", "x"))) == ["dam of B"]
+  expect blamed(herd_of(animals, markers: alike("D A B", "x"))) == ["twin marks"]
+}
+
+test "when the bull was elsewhere, markers move the blame to the dam and then to a move" {
+  animals = "S,M,,,,,,\n" + calves_of_s(1)
+  movements = "S,2022-01-01,Hill\nD0,2022-01-01,North"
+  expect blamed(herd_of(animals, movements)) == ["sire of C0"]
+  expect blamed(herd_of(animals, movements, alike("S C0", "x"))) == ["dam of C0"]
+  expect blamed(herd_of(animals, movements, alike("S C0 D0", "x"))) == ["birth of C0"]
+
+  three = "S,M,,,,,,\n" + calves_of_s(3)
+  more_moves = "{movements}\nD1,2022-01-01,North\nD2,2022-01-01,North"
+  expect blamed(herd_of(three, more_moves, alike("S C0 D0 C1 D1 C2 D2", "x"))) == ["move of S"]
+}
+
+test "a bull's move isn't blamed while other calves bear it out" {
+  var movements = "S,2022-01-01,Hill\n"
+  for at in 0..6 {
+    movements += "D{at},2022-01-01,{if at < 4 { "North" } else { "Hill" }}\n"
+  }
+
+  expect blamed(herd_of("S,M,,,,,,\n" + calves_of_s(6), movements))
+    == ["sire of C0", "sire of C1", "sire of C2", "sire of C3"]
+}
+
+test "a sample is blamed when it fits none of many calves, and not when it fits some" {
+  animals = "S,M,,,,,,\n" + calves_of_s(9)
+  calves = alike("C0 C1 C2 C3 C4 C5 C6 C7", "x")
+  expect blamed(herd_of(animals, markers: calves + alike("S", "y"))) == ["sample of S"]
+  expect blamed(herd_of(animals, markers: calves + alike("S C8", "y"))).size == 8
+}
+
+test "one failure among a hundred markers looks like a misreading, but not one among ten" {
+  animals = "S,M,,,,,,\n" + calves_of_s(1)
+  odd = "S,odd,x,x\nC0,odd,y,y\n"
+  expect blamed(herd_of(animals, markers: odd + alike("S C0", "x"))) == ["sire of C0"]
+  expect blamed(herd_of(animals, markers: odd + alike("S C0", "x", 100)))
+    == ["reading of C0 or reading of S"]
+}

@@ -1,0 +1,125 @@
+// The entries in the records that could be wrong, and how far each is trusted.
+import ./breeding { Limits, conception_window }
+import ./conflicts { Conflict }
+import ./grounds { Ground, grounds_of }
+import ./herd { AnimalId, Herd, Link }
+import ./markers { MarkerId, count_backing }
+
+pub type Entry =
+  | parent(Link)
+  | twin_marks(AnimalId, AnimalId)  // that these two aren't marked as twins
+  | birth(AnimalId)
+  | sex(AnimalId)
+  | death(AnimalId)
+  | move(AnimalId, line: Int)
+  | sample(AnimalId)  // all of an animal's marker results
+  | reading(AnimalId, MarkerId)
+
+// The entries that have a part in a conflict. One of them has to be wrong.
+pub fn suspects(herd: Herd, conflict: Conflict, limits: Limits) -> Set<Entry> {
+  link = conflict.links[0]
+  var found = Set.of(conflict.links.map(each => Entry.parent(each)))
+  match conflict.reason {
+    :unknown_tag | :ancestry_loop(_) | :markers(_) => {}
+    :wrong_sex => found.extend([:sex(herd.known_parent(link))])
+    :wrong_age | :too_close(_) | :no_shared_day(_) => found.extend([:birth(link.calf)])
+    :elsewhere => found.extend([:parent(Link { ..link, role: :dam }), :birth(link.calf)])
+    :only_as_twin(siblings) => {
+      found.extend([:birth(link.calf)])
+      found.extend(
+        siblings.map(other => Entry.twin_marks(min(link.calf, other), max(link.calf, other)))
+      )
+    }
+  }
+
+  grounds = grounds_of(herd, conflict, limits)
+  for ground in grounds {
+    found.extend(entries_behind(ground, is_alone: grounds.size == 1))
+  }
+
+  found
+}
+
+fn entries_behind(ground: Ground, is_alone: Bool) -> List<Entry> {
+  match ground {
+    :too_young(parent, _, _) => [:birth(parent)]
+    :dead(parent, _) => [:death(parent)]
+    :sibling(other) => [:parent(Link { calf: other, role: :dam }), :birth(other)]
+    :stay(animal, stay) => if stay.move is some(move) { [:move(animal, move.line)] } else { [] }
+    :marker(marker, animals) => {
+      // A misreading could explain one marker that disagrees, but not several.
+      readings = if is_alone { animals.map(animal => Entry.reading(animal, marker)) } else { [] }
+      animals.map(animal => Entry.sample(animal)) + readings
+    }
+  }
+}
+
+// Parents are often a guess, and births an estimate. The rest is seen or measured.
+fn base_trust(entry: Entry) -> Int {
+  match entry {
+    :parent(link) => if link.role is :sire { 2 } else { 3 }
+    :twin_marks(_, _) => 4
+    :birth(_) => 5
+    :sex(_) => 6
+    :death(_) | :move(_, _) | :sample(_) => 7
+    :reading(_, _) => 9
+  }
+}
+
+const most_trust_from_markers = 10
+
+// What the rest of the records say in favor of each entry.
+pub type Trust { extra: Map<Entry, Int> }
+
+pub fn Trust.new(herd: Herd, conflicts: [Conflict], limits: Limits) -> Trust {
+  var doubted = Set<Link>(), failed_markers = Map<Link, Int>()
+  for conflict in conflicts {
+    doubted.extend(conflict.links)
+    :markers(failed) = conflict.reason else continue
+    for link in conflict.links { failed_markers[link] = failed.size }
+  }
+
+  var trust = Trust { extra: Map() }
+  for link in herd.links() {
+    parent = herd.parent(link) else continue
+    backing = count_backing(herd.animals[link.calf].readings, herd.animals[parent].readings)
+    trust.weigh_markers(link, parent, backing, failed_markers.get(link) else 0)
+    if link.role is :sire and not doubted.has(link) {
+      trust.weigh_mating(herd, link.calf, parent, limits)
+    }
+  }
+
+  trust
+}
+
+pub fn Trust.of(self, entry: Entry) -> Int { base_trust(entry) + (@extra.get(entry) else 0) }
+
+fn Trust.raise(edit self, entry: Entry, points: Int) { @extra.get_or_insert(entry, 0) += points }
+
+// Markers that agree back the parent, and also show that neither sample was mixed up.
+fn Trust.weigh_markers(edit self, link: Link, parent: AnimalId, backing: Int, failed: Int) {
+  if backing == 0 or failed > 1 { return }
+
+  // A lone failure only looks like a misreading when a great many markers agree.
+  points = min(if failed == 1 { backing / 10 } else { backing }, most_trust_from_markers)
+  @raise(:parent(link), points)
+  @raise(:sample(link.calf), points)
+  @raise(:sample(parent), points)
+}
+
+// A bull's move is borne out by each calf whose dam was in the same paddock at conception.
+fn Trust.weigh_mating(edit self, herd: Herd, calf: AnimalId, sire: AnimalId, limits: Limits) {
+  dam = herd.parent(Link { calf, role: :dam }) else return
+  window = conception_window(herd.animals[calf].life.born, limits)
+  for stay in herd.animals[sire].stays {
+    move = stay.move else continue
+    days = stay.days.intersection(window)
+    if move.paddock is none or days.is_empty() { continue }
+    if herd.animals[dam].stays.any(
+      hers => hers.paddock() == move.paddock and hers.days.overlaps(days)
+    ) {
+      entry = Entry.move(sire, move.line)
+      @raise(entry, base_trust(entry))
+    }
+  }
+}
