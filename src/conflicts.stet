@@ -19,8 +19,10 @@ pub type Reason =
 // `links` has the recorded parents that the conflict puts in doubt.
 pub data Conflict { links: List<Link>, reason: Reason }
 
-// Whether this rules its parent out. One that's shared only shows that one of its parents is wrong.
-pub fn Conflict.excludes(self) -> Bool { @links.size == 1 and @reason is not :only_as_twin(_) }
+// Whether this rules the parent out. One that's shared only shows that one of its parents is wrong.
+pub fn Conflict.excludes(self, link: Link) -> Bool {
+  @links.size == 1 and @links[0] == link and @reason is not :only_as_twin(_)
+}
 
 pub fn find_conflicts(herd: Herd, limits: Limits) -> List<Conflict> {
   var found = List<Conflict>()

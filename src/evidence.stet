@@ -3,6 +3,7 @@ import ./breeding { Limits, calving_days, conception_window, mating_days, siring
 import ./calvings { as_siblings }
 import ./conflicts { Conflict }
 import ./days { day_text }
+import ./entries { Entry }
 import ./grounds { Ground, grounds_of }
 import ./herd { Animal, AnimalId, Herd, Link, Role }
 import ./markers { Allele, MarkerId }
@@ -51,8 +52,9 @@ fn summary(herd: Herd, conflict: Conflict, limits: Limits) -> Text {
     }
     :elsewhere => {
       dam = parent(herd, calf, :dam)
-      window = siring_window(born, parent(herd, calf, :sire).life, limits).words()
-      "He was never with the dam, {dam.tag}, while he could have sired the calf: {window}."
+      sire = parent(herd, calf, :sire)
+      window = siring_window(born, sire.life, limits).words()
+      "{sire.tag} was never with the dam, {dam.tag}, while he could have sired the calf: {window}."
     }
     :no_shared_day(others) => {
       dam = parent(herd, calf, :dam)
@@ -105,4 +107,40 @@ fn result_of(herd: Herd, animal: Animal, marker: MarkerId) -> Text {
 
 fn allele_name(herd: Herd, allele: Allele?) -> Str {
   if allele is some(id) { herd.alleles[Int(id)] } else { "?" }
+}
+
+pub fn recorded_name(herd: Herd, link: Link) -> Text {
+  match herd.recorded(link) {
+    :blank => "not recorded"
+    :unknown_tag(tag) => tag
+    :known(id) => herd.animals[id].full_name()
+  }
+}
+
+// Names an entry, and says where to find it.
+pub fn describe_entry(herd: Herd, entry: Entry) -> Text {
+  match entry {
+    :parent(link) => {
+      calf = herd.animals[link.calf]
+      "the {link.role} of {calf.tag}, recorded as {recorded_name(herd, link)} (animals.csv line {calf.line})"
+    }
+    :twin_marks(one, other) => {
+      (first, second) = (herd.animals[one], herd.animals[other])
+      "the twin column of {first.tag} and {second.tag} (animals.csv lines {first.line} and {second.line})"
+    }
+    :birth(id) => cell_of(herd.animals[id], "birth range")
+    :sex(id) => cell_of(herd.animals[id], "sex")
+    :death(id) => cell_of(herd.animals[id], "date of death")
+    :move(id, line) =>
+      "a move of {herd.animals[id].tag}, or a missing one after it (movements.csv line {line})"
+    :sample(id) => "the marker sample of {herd.animals[id].tag} (markers.csv)"
+    :reading(id, marker) => {
+      animal = herd.animals[id]
+      "the {herd.markers[Int(marker)]} result of {animal.tag} (markers.csv line {animal.readings[marker].line})"
+    }
+  }
+}
+
+fn cell_of(animal: Animal, what: Str) -> Text {
+  "the {what} of {animal.tag} (animals.csv line {animal.line})"
 }

@@ -58,7 +58,8 @@ test "calves that could be twins exclude nobody, and are in doubt until both are
   herd = herd_of("{first}B,F,2024-01-20,2024-02-20,D,,,")
   expect findings(herd)[0]
     == "dam of A: The calf is too close to another of hers, unless they're twins."
-  expect find_conflicts(herd, Limits {}).map(conflict => conflict.excludes()) == [false, false]
+  expect find_conflicts(herd, Limits {}).map(conflict => conflict.excludes(conflict.links[0]))
+    == [false, false]
   expect findings(herd_of("{first}B,F,2024-01-20,2024-02-20,D,,,yes")).is_empty()
 }
 
@@ -96,7 +97,7 @@ test "a bull that was elsewhere is shown with both animals' stays" {
     "D,2022-01-01,North\nS,2022-01-01,North\nS,2023-02-01,River\nS,2023-04-01,Hill",
   )
   expect findings(herd) == [
-    "sire of C: He was never with the dam, D, while he could have sired the calf: between 2023-03-02 and 2023-05-16.",
+    "sire of C: S was never with the dam, D, while he could have sired the calf: between 2023-03-02 and 2023-05-16.",
     "S was in River between 2023-02-01 and 2023-04-01 (movements.csv line 4).",
     "S was in Hill on or after 2023-04-01 (movements.csv line 5).",
     "D was in North on or after 2022-01-01 (movements.csv line 2).",

@@ -18,9 +18,13 @@ test "a doubtful parent is shown with its evidence, and exits with 1" with scena
       Read 2 animals.
       Found 1 doubtful parent.
 
+      Entries most likely to be wrong
+        1. the dam of C, recorded as B2 (was B1) (animals.csv line 3): explains 1 conflict
+
       C, born between 2024-03-01 and 2024-04-30 (animals.csv line 3)
         Dam B2 (was B1) is excluded.
           - B2 is male (animals.csv line 2).
+          Most likely wrong: this entry.
 
       """
     expect run_command("herd") == CommandResult { exit_code: 1, stdout }

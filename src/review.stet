@@ -1,4 +1,5 @@
 // All that the checker has concluded about a herd.
+import ./blame { Blame, assign_blame }
 import ./breeding { Limits }
 import ./conflicts { Conflict, find_conflicts }
 import ./herd { Herd, Link }
@@ -6,6 +7,9 @@ import ./herd { Herd, Link }
 pub type Review {
   pub readonly limits: Limits,
   pub readonly conflicts: List<Conflict>,
+  pub readonly blames: List<Blame>,
+  // For each conflict, the position of the blame that explains it.
+  pub readonly blame_for: Map<Int, Int>,
   // Each doubtful parent, with the positions of the conflicts that put it in doubt.
   pub readonly doubts: Map<Link, List<Int>>,
 }
@@ -17,7 +21,20 @@ pub fn Review.new(herd: Herd, limits: Limits) -> Review {
     for link in conflict.links { doubts.get_or_insert(link, []).push(at) }
   }
 
-  Review { limits, conflicts, doubts }
+  blames = assign_blame(herd, conflicts, limits)
+  var blame_for = Map<Int, Int>()
+  for rank, blame in blames {
+    for at in blame.explains { blame_for[at] = rank }
+
+    // A parent may be blamed for a conflict about another, as a dam is if the true sire was
+    // elsewhere.
+    for entry in [blame.entry] + blame.ties {
+      :parent(link) = entry else continue
+      for at in blame.explains { doubts.get_or_insert(link, []).push_unique(at) }
+    }
+  }
+
+  Review { limits, conflicts, blames, blame_for, doubts }
 }
 
 pub fn Review.is_excluded(self, link: Link) -> Bool {
@@ -26,7 +43,8 @@ pub fn Review.is_excluded(self, link: Link) -> Bool {
   // That a bull was never with the dam can't exclude him if she may be the wrong cow.
   is_dam_doubted = @doubts.has(Link { calf: link.calf, role: :dam })
   positions.any(at => {
-    @conflicts[at].excludes() and not (@conflicts[at].reason is :elsewhere and is_dam_doubted)
+    conflict = @conflicts[at]
+    conflict.excludes(link) and not (conflict.reason is :elsewhere and is_dam_doubted)
   })
 }
 

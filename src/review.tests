@@ -1,0 +1,21 @@
+import ./helpers { herd_of, link_name }
+
+fn verdicts(herd: Herd) -> List<Text> {
+  review = Review(herd, Limits {})
+  review.doubtful_links().map(link => {
+    "{link_name(herd, link)} {if review.is_excluded(link) { "excluded" } else { "doubtful" }}"
+  })
+}
+
+test "a bull that was elsewhere is excluded, unless the dam is the likelier mistake" {
+  animals = "D,F,,,,,,\nS,M,,,,,,\nC,F,2024-01-01,2024-01-31,D,S,,"
+  movements = "D,2022-01-01,North\nS,2022-01-01,Hill"
+  expect verdicts(herd_of(animals, movements)) == ["sire of C excluded"]
+  expect verdicts(herd_of(animals, movements, "C,M1,A,A\nS,M1,A,A\nC,M2,B,B\nS,M2,B,B"))
+    == ["dam of C doubtful", "sire of C doubtful"]
+}
+
+test "a loop doesn't exclude any one link, unless it's the only one" {
+  expect verdicts(herd_of("A,F,,,B,,,\nB,F,,,A,,,")) == ["dam of A doubtful", "dam of B doubtful"]
+  expect verdicts(herd_of("A,F,,,A,,,")) == ["dam of A excluded"]
+}
