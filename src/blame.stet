@@ -2,12 +2,17 @@
 import ./breeding { Limits }
 import ./conflicts { Conflict }
 import ./entries { Entry, Trust, suspects }
-import ./herd { Herd }
+import ./herd { Herd, Link }
 
 pub data Blame {
   entry: Entry,
   explains: List<Int>,  // positions in the list of conflicts
   ties: List<Entry>,    // the other entries that explain the same, and are trusted no more
+}
+
+// The recorded parents among the entries that are blamed.
+pub fn Blame.links(self) -> List<Link> {
+  ([@entry] + @ties).filter_map(entry => if entry is :parent(link) { link } else { none })
 }
 
 data Suspect { entry: Entry, trust: Int, count: Int, order: Int }

@@ -24,6 +24,11 @@ pub fn Conflict.excludes(self, link: Link) -> Bool {
   @links.size == 1 and @links[0] == link and @reason is not :only_as_twin(_)
 }
 
+// Whether this only shows that a calf's dam and sire can't both be right.
+pub fn Conflict.is_about_pair(self) -> Bool {
+  @reason is :elsewhere | :no_shared_day(_) or (@reason is :markers(_) and @links.size == 2)
+}
+
 pub fn find_conflicts(herd: Herd, limits: Limits) -> List<Conflict> {
   var found = List<Conflict>()
   for at, links in ancestry.find_loops(herd) {

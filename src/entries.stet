@@ -112,12 +112,7 @@ fn Trust.weigh_mating(edit self, herd: Herd, calf: AnimalId, sire: AnimalId, lim
   dam = herd.parent(Link { calf, role: :dam }) else return
   window = conception_window(herd.animals[calf].life.born, limits)
   for stay in herd.animals[sire].stays {
-    move = stay.move else continue
-    days = stay.days.intersection(window)
-    if move.paddock is none or days.is_empty() { continue }
-    if herd.animals[dam].stays.any(
-      hers => hers.paddock() == move.paddock and hers.days.overlaps(days)
-    ) {
+    if stay.move is some(move) and stay.is_shared(herd.animals[dam].stays, window) {
       entry = Entry.move(sire, move.line)
       @raise(entry, base_trust(entry))
     }

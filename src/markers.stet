@@ -85,6 +85,21 @@ pub fn disagreements(calf: Readings, dam: Readings, sire: Readings) -> List<Mark
   found
 }
 
+// This stops at the first marker that disagrees, which makes a search of the whole herd quick.
+pub fn all_agree(calf: Readings, dam: Readings, sire: Readings) -> Bool {
+  claim result == every marker: MarkerId {
+    agrees(genotype_at(calf, marker), genotype_at(dam, marker), genotype_at(sire, marker))
+  }
+
+  calf.all(
+    (marker, reading) => agrees(
+      reading.genotype,
+      genotype_at(dam, marker),
+      genotype_at(sire, marker),
+    )
+  )
+}
+
 // Whether a marker counts in a parent's favor.
 fn backs(calf: Genotype, parent: Genotype) -> Bool {
   // An untested marker backs nobody.

@@ -12,6 +12,14 @@ pub data Stay { days: Span, move: Move? }
 
 pub fn Stay.paddock(self) -> PaddockId? { (try @move).paddock }
 
+// Whether the records put another animal in this very paddock, on some day in the window.
+pub fn Stay.is_shared(self, others: [Stay], window: Span) -> Bool {
+  days = @days.intersection(window)
+  @paddock() is not none
+    and not days.is_empty()
+    and others.any(other => other.days.overlaps(days) and other.paddock() == @paddock())
+}
+
 // Turns one animal's moves, in any order, into stays that cover all time. On the day of a move it
 // was in both paddocks. Moves on the same day have no order, so each lasts until a later day's.
 pub fn stays_of(moves: [Move]) -> List<Stay> {

@@ -28,8 +28,7 @@ pub fn Review.new(herd: Herd, limits: Limits) -> Review {
 
     // A parent may be blamed for a conflict about another, as a dam is if the true sire was
     // elsewhere.
-    for entry in [blame.entry] + blame.ties {
-      :parent(link) = entry else continue
+    for link in blame.links() {
       for at in blame.explains { doubts.get_or_insert(link, []).push_unique(at) }
     }
   }
@@ -51,4 +50,16 @@ pub fn Review.is_excluded(self, link: Link) -> Bool {
 // In the order of animals.csv, with a calf's dam before its sire.
 pub fn Review.doubtful_links(self) -> List<Link> {
   @doubts.keys().sorted_by(link => (Int(link.calf), Int(link.role)))
+}
+
+// The recorded parents that a search for others shouldn't rely on. Of a pair that can't both be
+// right, that's only the one that's blamed.
+pub fn Review.set_aside(self) -> Set<Link> {
+  var links = Set<Link>()
+  for conflict in @conflicts {
+    if not conflict.is_about_pair() { links.extend(conflict.links) }
+  }
+
+  for blame in @blames { links.extend(blame.links()) }
+  links
 }

@@ -1,0 +1,102 @@
+// Lists the animals that could still be a calf's dam or sire.
+import graph
+import ./breeding { Limits, Sibling, dam_fit, pair_fit, sire_fits, siring_window }
+import ./calvings { Calvings, as_siblings }
+import ./herd { AnimalId, Herd, Link, Role }
+import ./markers { all_agree, count_backing }
+
+pub data Candidate {
+  id: AnimalId,
+  backing: Int,          // how many markers agree
+  shared_paddock: Bool,  // recorded with the other parent, and not merely unaccounted for
+  is_only_as_twin: Bool,
+}
+
+// A search goes by the recorded parents that are still relied on. One that may be wrong mustn't
+// hide the true parent, as it would if two calves had been given each other's dam.
+pub type Search {
+  limits: Limits,
+  set_aside: Set<Link>,
+  calvings: Calvings,
+  offspring: SideTable<AnimalId, List<AnimalId>>,
+}
+
+pub fn Search.new(herd: Herd, take set_aside: Set<Link>, limits: Limits) -> Search {
+  var offspring = SideTable<AnimalId, List<AnimalId>>.filled(herd.animals, [])
+  for link in herd.links() {
+    if herd.parent(link) is some(parent) and not set_aside.has(link) {
+      offspring[parent].push(link.calf)
+    }
+  }
+
+  calvings = Calvings(herd, link => not set_aside.has(link))
+  Search { limits, set_aside, calvings, offspring }
+}
+
+// The calf's other parent, if that one is still relied on.
+pub fn Search.mate(self, herd: Herd, link: Link) -> AnimalId? {
+  other = Link { calf: link.calf, role: if link.role is :dam { Role.sire } else { Role.dam } }
+  if @set_aside.has(other) { none } else { herd.parent(other) }
+}
+
+// Every animal that fits, other than the recorded one, with the best supported first.
+pub fn Search.candidates(self, herd: Herd, link: Link) -> List<Candidate> {
+  own_line = graph.reachable([link.calf], id => @offspring[id])
+  recorded = herd.parent(link)
+  mate = @mate(herd, link)
+  var found = List<Candidate>()
+  for id: AnimalId, animal in herd.animals {
+    if animal.sex != link.role.sex or id == recorded { continue }
+    if @try_parent(herd, link, id, mate) is some(candidate) and not own_line.has(id) {
+      found.push(candidate)
+    }
+  }
+
+  found.sort_by(each => (-each.backing, each.is_only_as_twin, not each.shared_paddock))
+  found
+}
+
+fn Search.try_parent(self, herd: Herd, link: Link, id: AnimalId, mate: AnimalId?) -> Candidate? {
+  calf = herd.animals[link.calf]
+  parent = herd.animals[id]
+  born = calf.life.born
+  if link.role is :sire and not sire_fits(born, parent.life, @limits) { return none }
+
+  do_markers_agree = if mate is some(other) {
+    all_agree(calf.readings, parent.readings, herd.animals[other].readings)
+  } else {
+    all_agree(calf.readings, parent.readings, Map())
+  }
+
+  if not do_markers_agree { return none }
+
+  var is_only_as_twin = false, shared_paddock = false
+  if link.role is :dam {
+    fit = dam_fit(born, parent.life, @siblings(herd, link.calf, id), @limits)
+    if fit is :no_day { return none }
+    is_only_as_twin = fit is :only_as_twin
+  }
+
+  if mate is some(other) {
+    (dam_id, sire_id) = if link.role is :dam { (id, other) } else { (other, id) }
+    dam = herd.animals[dam_id]
+    sire = herd.animals[sire_id]
+    if pair_fit(born, dam, sire, @siblings(herd, link.calf, dam_id), @limits) is not :fits {
+      return none
+    }
+
+    window = siring_window(born, sire.life, @limits)
+    shared_paddock = sire.stays.any(stay => stay.is_shared(dam.stays, window))
+  }
+
+  Candidate {
+    id,
+    backing: count_backing(calf.readings, parent.readings),
+    shared_paddock,
+    is_only_as_twin,
+  }
+}
+
+fn Search.siblings(self, herd: Herd, calf: AnimalId, dam: AnimalId) -> List<Sibling> {
+  as_siblings(herd, calf, @calvings.near(herd, calf, dam, @limits))
+}

@@ -1,0 +1,52 @@
+import ./helpers { herd_of, id_of }
+import ./review { Review }
+
+fn listed(herd: Herd, role: Role, calf: Str) -> List<Text> {
+  search = Search(herd, Review(herd, Limits {}).set_aside(), Limits {})
+  search.candidates(herd, Link { calf: id_of(herd, calf), role }).map(each => {
+    herd.animals[each.id].tag + if each.is_only_as_twin { " as twin" } else { "" }
+  })
+}
+
+test "bulls are listed if they fit, by markers and then by paddock" {
+  animals = """
+    D,F,,,,,,
+    C,M,2024-01-01,2024-01-31,D,Away,,
+    Away,M,,,,,,
+    Untracked,M,,,,,,
+    Near,M,,,,,,
+    Tested,M,,,,,,
+    Young,M,2023-01-01,2023-01-01,,,,
+    Dead,M,,,,,2023-01-01,
+    AlsoAway,M,,,,,,
+    SameCopy,M,,,,,,
+    Son,M,,,,C,,
+    """
+  movements =
+    "D,2022-01-01,North\nNear,2022-01-01,North\nAway,2022-01-01,Hill\nAlsoAway,2022-01-01,Hill"
+  markers = "C,M1,A,B\nD,M1,A,A\nTested,M1,B,C\nSameCopy,M1,A,C"
+  expect listed(herd_of(animals, movements, markers), :sire, "C") == ["Tested", "Near", "Untracked"]
+}
+
+test "a cow with a calf of her own is left out, or listed last if they could be twins" {
+  animals = """
+    C,M,2024-01-01,2024-01-31,Lost,,,
+    Same,F,,,,,,
+    Later,F,,,,,,
+    Dry,F,,,,,,
+    A,M,2024-01-15,2024-02-15,Same,,,
+    B,M,2024-05-01,2024-05-31,Later,,,
+    """
+  expect listed(herd_of(animals), :dam, "C") == ["Dry", "Same as twin"]
+}
+
+test "two calves that were given each other's dam each get the true one" {
+  animals = "D,F,,,,,,\nE,F,,,,,,\nA,M,2024-01-01,2024-01-31,E,,,\nB,M,2024-04-01,2024-04-30,D,,,"
+  herd = herd_of(animals, markers: "D,M1,A,A\nA,M1,A,A\nE,M1,B,B\nB,M1,B,B")
+  expect listed(herd, :dam, "A") == ["D"] and listed(herd, :dam, "B") == ["E"]
+}
+
+test "a wrong dam doesn't hide the true sire" {
+  animals = "D,F,,,,,2020-01-01,\nS,M,,,,,,\nC,F,2024-01-01,2024-01-31,D,Lost,,"
+  expect listed(herd_of(animals, "D,2019-01-01,North\nS,2019-01-01,Hill"), :sire, "C") == ["S"]
+}
