@@ -15,6 +15,7 @@ const exit_output_lost: u8 = 3
 // Cross-checks a herd's recorded parents.
 data Options {
   folder: cli.File,
+  all: Bool,  // name every animal that could still fit, and not just the first ten
   min_gestation: DayCount = Limits {}.min_gestation,  // the shortest pregnancy
   max_gestation: DayCount = Limits {}.max_gestation,  // the longest pregnancy
   calving_gap: DayCount = Limits {}.calving_gap,  // the least time between two calvings of one cow
@@ -64,7 +65,7 @@ fn main() -> u8 {
   }
 
   review = Review(herd, options.limits())
-  io.with_stdout(add => report.write_report(herd, review, add)) catch e {
+  io.with_stdout(add => report.write_report(herd, review, options.all, add)) catch e {
     return io.report(exit_output_lost, "pedigree: the report is incomplete: {e}")
   }
 

@@ -5,7 +5,11 @@ const header = "tag,sex,born_from,born_to,dam,sire\n"
 
 test "a herd with nothing wrong exits with 0" with scenarios {
   scenarios.run(main, autostart: false, files: [("herd/animals.csv", "{header}A,F,,,,\n")], () => {
-    stdout = "Read 1 animal.\nNo recorded parent conflicts with these records.\n"
+    stdout = """
+      Read 1 animal: 0 with a replaced tag, 0 with movements and 0 with marker results.
+      No recorded parent conflicts with these records.
+
+      """
     expect run_command("herd") == CommandResult { stdout }
   })
 }
@@ -15,7 +19,7 @@ test "a doubtful parent is shown with its evidence, and exits with 1" with scena
   files = [("herd/animals.csv", animals.bytes), ("herd/tags.csv", "old_tag,new_tag\nB1,B2\n".bytes)]
   scenarios.run(main, autostart: false, files: files, () => {
     stdout = """
-      Read 2 animals.
+      Read 2 animals: 1 with a replaced tag, 0 with movements and 0 with marker results.
       Found 1 doubtful parent.
 
       Entries most likely to be wrong
@@ -25,6 +29,7 @@ test "a doubtful parent is shown with its evidence, and exits with 1" with scena
         Dam B2 (was B1) is excluded.
           - B2 is male (animals.csv line 2).
           Most likely wrong: this entry.
+          No other animal could fit.
 
       """
     expect run_command("herd") == CommandResult { exit_code: 1, stdout }
@@ -54,5 +59,13 @@ test "the breeding limits can be changed, but have to make sense" with scenarios
     expect run_command("herd --breeding-age 365").exit_code == 1
     expect run_command("herd --breeding-age 0").exit_code == 2
     expect run_command("herd --min-gestation 306").stderr.contains("is above --max-gestation")
+  })
+}
+
+test "a long list of animals is cut short, unless all are asked for" with scenarios {
+  animals = "{header}C,F,,,,Lost\n" + List.filled_by(12, at => "S{at},M,,,,\n").join("")
+  scenarios.run(main, autostart: false, files: [("herd/animals.csv", animals)], () => {
+    expect run_command("herd").stdout.ends_with("S9\n      and 2 more, which --all lists\n")
+    expect run_command("herd --all").stdout.ends_with("S10\n      S11\n")
   })
 }

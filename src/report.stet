@@ -1,13 +1,20 @@
 // Lays out what the user reads.
 import io
-import ./blame { Blame }
+import parallel
+import ./candidates { Candidate, Search }
 import ./conflicts { Conflict }
 import ./evidence
-import ./herd { AnimalId, Herd, Link }
+import ./herd { AnimalId, Herd, Link, Role }
 import ./review { Review }
 
-pub fn write_report(herd: Herd, review: Review, add: fn([u8]) fails io.Error) {
-  add("Read {herd.animals.size.with_noun("animal")}.\n")
+// How many of the animals that could fit are named, unless all are asked for.
+const short_list_size = 10
+
+// The searches for this many calves are made side by side, and then printed.
+const batch_size = 256
+
+pub fn write_report(herd: Herd, review: Review, list_all: Bool, add: fn([u8]) fails io.Error) {
+  add(overview(herd))
   links = review.doubtful_links()
   if links.is_empty() {
     add("No recorded parent conflicts with these records.\n")
@@ -17,10 +24,23 @@ pub fn write_report(herd: Herd, review: Review, add: fn([u8]) fails io.Error) {
   add("Found {links.size.with_noun("doubtful parent")}.\n")
   add(blame_section(herd, review))
   add(loops_section(herd, review))
-  for own_links in links.chunks_by(link => link.calf) {
-    add("\n{heading(herd, own_links[0].calf)}")
-    for link in own_links { add(parent_section(herd, review, link)) }
+
+  search = Search(herd, review.set_aside(), review.limits)
+  calves = Set.of(links.map(link => link.calf)).keys()
+  for batch in calves.chunks(batch_size) {
+    for section in parallel.map(batch, calf => calf_section(herd, review, search, calf, list_all)) {
+      add(section)
+    }
   }
+}
+
+// This also shows when a file was left out, or its name was mistyped.
+fn overview(herd: Herd) -> Text {
+  retagged = herd.animals.count(animal => not animal.former_tags.is_empty())
+  tracked = herd.animals.count(animal => animal.stays.any(stay => stay.move is not none))
+  tested = herd.animals.count(animal => not animal.readings.is_empty())
+  "Read {herd.animals.size.with_noun("animal")}: {retagged.with_commas()} with a replaced tag, "
+    + "{tracked.with_commas()} with movements and {tested.with_commas()} with marker results.\n"
 }
 
 fn blame_section(herd: Herd, review: Review) -> Text {
@@ -46,6 +66,24 @@ fn loops_section(herd: Herd, review: Review) -> Text {
   if lines.is_empty() { "" } else { "\nAncestry loops\n{lines.join("")}" }
 }
 
+fn calf_section(
+  herd: Herd,
+  review: Review,
+  search: Search,
+  calf: AnimalId,
+  list_all: Bool,
+) -> Text {
+  var text = "\n{heading(herd, calf)}"
+  for role in Role.all {
+    link = Link { calf, role }
+    if review.doubts.has(link) {
+      text += parent_section(herd, review, link) + candidates_section(herd, search, link, list_all)
+    }
+  }
+
+  text
+}
+
 fn heading(herd: Herd, id: AnimalId) -> Text {
   animal = herd.animals[id]
   "{animal.full_name()}, born {animal.life.born.words()} (animals.csv line {animal.line})\n"
@@ -61,7 +99,7 @@ fn parent_section(herd: Herd, review: Review, link: Link) -> Text {
   }
 
   for rank in Set.of(review.doubts[link].map(at => review.blame_for[at])) {
-    text += "    Most likely wrong: {blame_in_brief(herd, review.blames[rank], link)}.\n"
+    text += "    Most likely wrong: {blame_in_brief(herd, review, rank, link)}.\n"
   }
 
   text
@@ -74,16 +112,40 @@ fn subject(herd: Herd, conflict: Conflict, link: Link) -> Text {
   "For her calf {herd.animals[calf].tag}: "
 }
 
-fn blame_in_brief(herd: Herd, blame: Blame, link: Link) -> Text {
-  name = if blame.entry == :parent(link) {
+fn blame_in_brief(herd: Herd, review: Review, rank: Int, link: Link) -> Text {
+  blame = review.blames[rank]
+  if not blame.ties.is_empty() { return "one of those at no. {rank + 1} above" }
+  if blame.entry == :parent(link) {
     "this entry"
   } else {
     evidence.describe_entry(herd, blame.entry)
   }
+}
 
-  if blame.ties.is_empty() {
-    name
-  } else {
-    "{name}, in a tie with {blame.ties.size.with_noun("other")}"
+fn candidates_section(herd: Herd, search: Search, link: Link, list_all: Bool) -> Text {
+  found = search.candidates(herd, link)
+  mate = search.mate(herd, link).map(id => herd.animals[id].tag)
+  condition = if mate is some(tag) { ", with {tag} as the other parent" } else { "" }
+  if found.is_empty() { return "    No other animal could fit{condition}.\n" }
+
+  var text = "    {found.size.with_noun("other animal")} could still fit{condition}:\n"
+  named = if list_all { found.size } else { min(found.size, short_list_size) }
+  for candidate in found[..named] { text += "      {candidate_line(herd, candidate)}\n" }
+  if named < found.size {
+    text += "      and {(found.size - named).with_commas()} more, which --all lists\n"
   }
+
+  text
+}
+
+fn candidate_line(herd: Herd, candidate: Candidate) -> Text {
+  var notes = List<Text>()
+  if candidate.backing > 0 {
+    notes.push(candidate.backing.with_noun("marker agrees", "markers agree"))
+  }
+
+  if candidate.shared_paddock { notes.push("in the same paddock") }
+  if candidate.is_only_as_twin { notes.push("only if the calf is a twin") }
+  name = herd.animals[candidate.id].full_name()
+  if notes.is_empty() { name } else { "{name}: {notes.join(", ")}" }
 }
