@@ -69,3 +69,12 @@ test "a long list of animals is cut short, unless all are asked for" with scenar
     expect run_command("herd --all").stdout.ends_with("S10\n      S11\n")
   })
 }
+
+const example = embed "../example/"
+const example_report: [u8] = embed "../test/example.out"
+
+test "the example herd's whole report" with scenarios {
+  scenarios.run(main, autostart: false, files: example, () => {
+    expect run_command(".") == CommandResult { exit_code: 1, stdout: example_report.utf8_lossy() }
+  })
+}

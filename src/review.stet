@@ -29,21 +29,19 @@ pub fn Review.new(herd: Herd, limits: Limits) -> Review {
     // A parent may be blamed for a conflict about another, as a dam is if the true sire was
     // elsewhere.
     for link in blame.links() {
-      for at in blame.explains { doubts.get_or_insert(link, []).push_unique(at) }
+      if not doubts.has(link) { doubts[link] = blame.explains }
     }
   }
 
   Review { limits, conflicts, blames, blame_for, doubts }
 }
 
+// A conflict may rest on another recorded parent, such as the dam that a bull was never with. It
+// excludes this one only if no such parent is as likely to be the mistake.
 pub fn Review.is_excluded(self, link: Link) -> Bool {
   positions = @doubts.get(link) else return false
-
-  // That a bull was never with the dam can't exclude him if she may be the wrong cow.
-  is_dam_doubted = @doubts.has(Link { calf: link.calf, role: :dam })
   positions.any(at => {
-    conflict = @conflicts[at]
-    conflict.excludes(link) and not (conflict.reason is :elsewhere and is_dam_doubted)
+    @conflicts[at].excludes(link) and @blames[@blame_for[at]].links().all(blamed => blamed == link)
   })
 }
 

@@ -19,3 +19,10 @@ test "a loop doesn't exclude any one link, unless it's the only one" {
   expect verdicts(herd_of("A,F,,,B,,,\nB,F,,,A,,,")) == ["dam of A doubtful", "dam of B doubtful"]
   expect verdicts(herd_of("A,F,,,A,,,")) == ["dam of A excluded"]
 }
+
+test "of two calves that are too close, only the one that's the likelier mistake loses its dam" {
+  animals = "D,F,,,,,,\nA,F,2024-01-01,2024-01-31,D,,,\nB,F,2024-06-01,2024-06-30,D,,,"
+  expect verdicts(herd_of(animals)) == ["dam of A doubtful", "dam of B doubtful"]
+  expect verdicts(herd_of(animals, markers: "D,M1,A,A\nA,M1,A,B"))
+    == ["dam of A doubtful", "dam of B excluded"]
+}
