@@ -3,10 +3,11 @@ import cli
 import io
 import system
 import ./breeding { DayCount, Limits }
+import ./herd { Herd }
 import ./records { BadRecords, Files, read_herd }
 import ./report
 import ./review { Review }
-import ./sheet { Sheet }
+import ./sheet { Name, Sheet }
 
 const exit_doubts: u8 = 1
 const exit_bad_input: u8 = 2
@@ -15,6 +16,7 @@ const exit_output_lost: u8 = 3
 // Cross-checks a herd's recorded parents.
 data Options {
   folder: cli.File,
+  animal: Text?,  // report on just this animal's parents, in full
   all: Bool,  // name every animal that could still fit, and not just the first ten
   min_gestation: DayCount = Limits {}.min_gestation,  // the shortest pregnancy
   max_gestation: DayCount = Limits {}.max_gestation,  // the longest pregnancy
@@ -24,6 +26,7 @@ data Options {
 
 Options is cli.Cli {
   folder as "FOLDER",
+  animal as "--animal TAG",
   min_gestation as "--min-gestation DAYS",
   max_gestation as "--max-gestation DAYS",
   calving_gap as "--calving-gap DAYS",
@@ -56,6 +59,20 @@ fn complain(message: Str) -> u8 {
   io.report(exit_bad_input, "pedigree: {system.unquoted_line(message)}")
 }
 
+// Returns the exit code.
+fn print_report(herd: Herd, options: Options) -> u8 {
+  review = Review(herd, options.limits())
+  if options.animal is some(typed) {
+    tag = Name(typed)
+    calf = herd.by_tag.get(tag.key) else return complain("no animal has the tag {tag.text}")
+    io.with_stdout(add => add(report.animal_report(herd, review, calf)))
+    return if review.conflicts_about(calf).is_empty() { 0 } else { exit_doubts }
+  }
+
+  io.with_stdout(add => report.write_report(herd, review, options.all, add))
+  if review.doubts.is_empty() { 0 } else { exit_doubts }
+}
+
 fn main() -> u8 {
   options = cli.read<Options>("pedigree") catch e { return cli.report(e) }
   files = read_files(options.folder.path()) catch e { return complain(e.unquoted()) }
@@ -64,10 +81,7 @@ fn main() -> u8 {
     return exit_bad_input
   }
 
-  review = Review(herd, options.limits())
-  io.with_stdout(add => report.write_report(herd, review, options.all, add)) catch e {
-    return io.report(exit_output_lost, "pedigree: the report is incomplete: {e}")
+  print_report(herd, options) catch e {
+    io.report(exit_output_lost, "pedigree: the report is incomplete: {e}")
   }
-
-  if review.doubts.is_empty() { 0 } else { exit_doubts }
 }

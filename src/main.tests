@@ -78,3 +78,33 @@ test "the example herd's whole report" with scenarios {
     expect run_command(".") == CommandResult { exit_code: 1, stdout: example_report.utf8_lossy() }
   })
 }
+
+test "one animal can be looked up by any of its tags, doubtful or not" with scenarios {
+  scenarios.run(main, autostart: false, files: example, () => {
+    stdout = """
+      Read 12 animals: 1 with a replaced tag, 7 with movements and 6 with marker results.
+
+      B17 (was B1), born between 2018-08-01 and 2018-10-31 (animals.csv line 2)
+        Dam is not recorded.
+          No other animal could fit.
+        Sire is not recorded.
+          1 other animal could still fit:
+            B3: 2 markers agree
+
+      """
+    expect run_command(". --animal b1") == CommandResult { stdout }
+    expect run_command(". --animal B17") == CommandResult { stdout }
+    expect run_command(". --animal B99")
+      == CommandResult { exit_code: 2, stderr: "pedigree: no animal has the tag B99\n" }
+  })
+}
+
+test "one animal's report has just the entries and loops that concern it" with scenarios {
+  scenarios.run(main, autostart: false, files: example, () => {
+    looped = run_command(". --animal K5")
+    expect looped.exit_code == 1 and looped.stdout.contains("1. D1's dam is K5, whose dam is D1.")
+    expect looped.stdout.contains("1. the dam of D1") and not looped.stdout.contains("2. the")
+    expect looped.stdout.contains("Sire B17 (was B1) is not in doubt.")
+    expect not run_command(". --animal K2").stdout.contains("Ancestry loops")
+  })
+}

@@ -22,8 +22,8 @@ pub fn write_report(herd: Herd, review: Review, list_all: Bool, add: fn([u8]) fa
   }
 
   add("Found {links.size.with_noun("doubtful parent")}.\n")
-  add(blame_section(herd, review))
-  add(loops_section(herd, review))
+  add(blame_section(herd, review, _ => true))
+  add(loops_section(herd, review, _ => true))
 
   search = Search(herd, review.set_aside(), review.limits)
   calves = Set.of(links.map(link => link.calf)).keys()
@@ -32,6 +32,33 @@ pub fn write_report(herd: Herd, review: Review, list_all: Bool, add: fn([u8]) fa
       add(section)
     }
   }
+}
+
+// Shows both of one animal's parents and all that could fit, even if neither is in doubt.
+pub fn animal_report(herd: Herd, review: Review, calf: AnimalId) -> Text {
+  search = Search(herd, review.set_aside(), review.limits)
+  own = review.conflicts_about(calf)
+  var text = overview(herd)
+  text += blame_section(herd, review, at => own.has(at))
+  text += loops_section(herd, review, at => own.has(at))
+  text += "\n{heading(herd, calf)}"
+  for role in Role.all {
+    link = Link { calf, role }
+    text += if review.doubts.has(link) {
+      parent_section(herd, review, link)
+    } else {
+      undoubted_line(herd, link)
+    }
+
+    text += candidates_section(herd, search, link, list_all: true)
+  }
+
+  text
+}
+
+fn undoubted_line(herd: Herd, link: Link) -> Text {
+  parent = herd.parent(link) else return "  {link.role.title} is not recorded.\n"
+  "  {link.role.title} {herd.animals[parent].full_name()} is not in doubt.\n"
 }
 
 // This also shows when a file was left out, or its name was mistyped.
@@ -43,9 +70,11 @@ fn overview(herd: Herd) -> Text {
     + "{tracked.with_commas()} with movements and {tested.with_commas()} with marker results.\n"
 }
 
-fn blame_section(herd: Herd, review: Review) -> Text {
-  var text = "\nEntries most likely to be wrong\n"
+// Has the entries that explain any of the conflicts whose positions pass `is_shown`.
+fn blame_section(herd: Herd, review: Review, is_shown: fn(Int) -> Bool) -> Text {
+  var text = ""
   for rank, blame in review.blames {
+    if not blame.explains.any(is_shown) { continue }
     explained = blame.explains.size.with_noun("conflict")
     text += "  {rank + 1}. {evidence.describe_entry(herd, blame.entry)}: explains {explained}\n"
     for tie in blame.ties {
@@ -53,17 +82,23 @@ fn blame_section(herd: Herd, review: Review) -> Text {
     }
   }
 
-  text
+  titled("Entries most likely to be wrong", text)
 }
 
 // A loop is written out once, since each of its links would otherwise repeat all the others.
-fn loops_section(herd: Herd, review: Review) -> Text {
-  lines = review.conflicts.filter_map(conflict => {
-    :ancestry_loop(number) = conflict.reason else return none
-    "  {number}. {evidence.describe_loop(herd, conflict.links)}\n"
-  })
+fn loops_section(herd: Herd, review: Review, is_shown: fn(Int) -> Bool) -> Text {
+  var text = ""
+  for at, conflict in review.conflicts {
+    if conflict.reason is :ancestry_loop(number) and is_shown(at) {
+      text += "  {number}. {evidence.describe_loop(herd, conflict.links)}\n"
+    }
+  }
 
-  if lines.is_empty() { "" } else { "\nAncestry loops\n{lines.join("")}" }
+  titled("Ancestry loops", text)
+}
+
+fn titled(title: Str, lines: Str) -> Text {
+  if lines.is_empty() { "" } else { "\n{title}\n{lines}" }
 }
 
 fn calf_section(

@@ -2,7 +2,7 @@
 import ./blame { Blame, assign_blame }
 import ./breeding { Limits }
 import ./conflicts { Conflict, find_conflicts }
-import ./herd { Herd, Link }
+import ./herd { AnimalId, Herd, Link, Role }
 
 pub type Review {
   pub readonly limits: Limits,
@@ -43,6 +43,16 @@ pub fn Review.is_excluded(self, link: Link) -> Bool {
   positions.any(at => {
     @conflicts[at].excludes(link) and @blames[@blame_for[at]].links().all(blamed => blamed == link)
   })
+}
+
+// The positions of the conflicts that put either of the calf's parents in doubt.
+pub fn Review.conflicts_about(self, calf: AnimalId) -> Set<Int> {
+  var positions = Set<Int>()
+  for role in Role.all {
+    if @doubts.get(Link { calf, role }) is some(own) { positions.extend(own) }
+  }
+
+  positions
 }
 
 // In the order of animals.csv, with a calf's dam before its sire.
