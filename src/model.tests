@@ -1,0 +1,233 @@
+// Compares the whole checker with a slow model that tries every day and every pair of copies. The
+// model is written from the spec, and only shares the way that a date is printed.
+import random
+import ./breeding { Limits }
+import ./candidates { Search }
+import ./days { day_text }
+import ./entries { suspects }
+import ./helpers { herd_of }
+import ./herd { AnimalId, Herd, Link, Role }
+import ./report
+import ./review { Review }
+
+// Lives are a few days long here, so that every limit is often met exactly.
+const limits = Limits { min_gestation: 2, max_gestation: 4, calving_gap: 5, breeding_age: 1 }
+const herd_size = 7
+const unread = 0  // for a paddock or a copy of a marker
+
+data Beast {
+  is_female: Bool,
+  born: List<Int>,  // every day in its range
+  died: Int?,
+  is_twin: Bool,
+  parents: [Int?; 2],
+  moves: List<(Int, Int)>,  // each a day and a paddock
+  copies: [Int; 2],
+}
+
+fn draw_beast(edit rng: random.Rng, number: Int) -> Beast {
+  first = number * 2 + rng.below(8)
+  var parents: [Int?; 2] = [none, none]
+  for role in 0..2 {
+    // Mostly one of the first few of the right sex, so that calves often share a dam.
+    if rng.chance(0.7) { parents[role] = role + 2 * rng.below(2) }
+    if rng.chance(0.05) { parents[role] = rng.below(herd_size) }
+  }
+
+  Beast {
+    is_female: number % 2 == 0,
+    born: List.filled_by(1 + rng.below(7), day => first + day),
+    died: if rng.chance(0.2) { first + rng.below(15) } else { none },
+    is_twin: rng.chance(0.3),
+    parents: if number < 2 and rng.chance(0.9) { [none, none] } else { parents },
+    moves: List.filled_by(rng.below(4), _ => (rng.below(16), rng.below(5))),
+    copies: [rng.below(4), rng.below(4)],
+  }
+}
+
+fn as_herd(beasts: [Beast]) -> Herd {
+  var animals = "", movements = "", markers = ""
+  for tag, beast in beasts {
+    cells: List<Text> = [
+      "{tag}",
+      if beast.is_female { "F" } else { "M" },
+      day_text(beast.born[0]),
+      day_text(beast.born[beast.born.size - 1]),
+      beast.parents[0].map(dam => "{dam}") else "",
+      beast.parents[1].map(sire => "{sire}") else "",
+      beast.died.map(day => day_text(day)) else "",
+      if beast.is_twin { "yes" } else { "" },
+    ]
+    animals += "{cells.join(",")}\n"
+    for (day, paddock) in beast.moves {
+      movements += "{tag},{day_text(day)},{if paddock == unread { "" } else { "P{paddock}" }}\n"
+    }
+
+    markers += "{tag},M,{beast.copies[0]},{beast.copies[1]}\n"
+  }
+
+  herd_of(animals, movements, markers)
+}
+
+data Model { beasts: List<Beast>, ignored: Set<(Int, Int)> }
+
+fn Model.parent(self, calf: Int, role: Int) -> Int? {
+  if @ignored.has((calf, role)) { none } else { @beasts[calf].parents[role] }
+}
+
+fn Model.descends_from(self, animal: Int, ancestor: Int, steps: Int = herd_size) -> Bool {
+  animal == ancestor
+    or (steps > 0 and [0, 1].any(role => {
+      @parent(animal, role) is some(parent) and @descends_from(parent, ancestor, steps - 1)
+    }))
+}
+
+fn Beast.could_be_in(self, paddock: Int, day: Int) -> Bool {
+  moved = @moves.map(move => move.0).filter(date => date < day).max() else return true
+  @moves.any(((date, to)) => (date == day or date == moved) and (to == unread or to == paddock))
+}
+
+fn Model.dam_works(self, calf: Int, dam: Int, day: Int, any_twin: Bool) -> Bool {
+  if @beasts[dam].died is some(died) and died < day { return false }
+  if not @beasts[dam].born.any(born => day - born >= 3) { return false }
+  for other, sibling in @beasts {
+    if other == calf or @parent(other, 0) != dam { continue }
+    are_twins = any_twin or (sibling.is_twin and @beasts[calf].is_twin)
+    if not sibling.born.any(
+      born => (day - born).abs() >= 5 or (are_twins and (day - born).abs() <= 1)
+    ) {
+      return false
+    }
+  }
+
+  true
+}
+
+fn Model.sire_works(self, sire: Int, dam: Int?, day: Int) -> Bool {
+  bull = @beasts[sire]
+  [day - 4, day - 3, day - 2].any(conceived => {
+    if bull.died is some(died) and died < conceived { return false }
+    if not bull.born.any(born => conceived - born >= 1) { return false }
+    cow = @beasts[dam else return true]
+    [1, 2, 3, 4].any(
+      paddock => bull.could_be_in(paddock, conceived) and cow.could_be_in(paddock, conceived)
+    )
+  })
+}
+
+fn Model.inherits(self, calf: Int, dam: Int?, sire: Int?) -> Bool {
+  own = @beasts[calf].copies
+  [1, 2, 3].any(first => [1, 2, 3].any(second => {
+    (own[0] == unread or own[0] == first)
+      and (own[1] == unread or own[1] == second)
+      and ((@carries(dam, first) and @carries(sire, second))
+        or (@carries(dam, second) and @carries(sire, first)))
+  }))
+}
+
+fn Model.carries(self, parent: Int?, allele: Int) -> Bool {
+  copies = @beasts[parent else return true].copies
+  copies.has(allele) or copies.has(unread)
+}
+
+// Whether the dates and markers allow these parents. One that's none isn't known.
+fn Model.allows(self, calf: Int, dam: Int?, sire: Int?, any_twin: Bool = true) -> Bool {
+  @inherits(calf, dam, sire) and @beasts[calf].born.any(day => {
+    (dam.map(cow => @dam_works(calf, cow, day, any_twin)) else true)
+      and (sire.map(bull => @sire_works(bull, dam, day)) else true)
+  })
+}
+
+// Whether an animal could fill one of the calf's two places, with `mate` in the other.
+fn Model.fits(self, calf: Int, role: Int, animal: Int, mate: Int?, any_twin: Bool = true) -> Bool {
+  @beasts[animal].is_female == (role == 0)
+    and not @descends_from(animal, calf)
+    and if role == 0 { @allows(calf, animal, mate, any_twin) } else { @allows(calf, mate, animal) }
+}
+
+fn draw(seed: u64) -> List<Beast> {
+  var rng = random.new(seed)
+  List.filled_by(herd_size, number => draw_beast(edit rng, number))
+}
+
+fn link_at(herd: Herd, calf: Int, role: Int) -> Link {
+  Link { calf: AnimalId.at(herd.animals, calf), role: Role.all[role] }
+}
+
+test "a parent is in conflict just when the model says so" (seed: u64) {
+  model = Model { beasts: draw(seed), ignored: Set() }
+  herd = as_herd(model.beasts)
+  conflicts = Review(herd, limits).conflicts
+  for calf, beast in model.beasts {
+    for role, recorded in beast.parents {
+      parent = recorded else continue
+      link = link_at(herd, calf, role)
+      own = conflicts.filter(conflict => conflict.links.has(link) and not conflict.is_about_pair())
+      expect own.is_empty() == model.fits(calf, role, parent, none, any_twin: false)
+      expect own.all(conflict => conflict.reason is :only_as_twin(_))
+        == model.fits(calf, role, parent, none)
+    }
+
+    [dam, sire] = beast.parents
+    shared =
+      conflicts.any(conflict => conflict.is_about_pair() and Int(conflict.links[0].calf) == calf)
+    if model.allows(calf, dam, sire) {
+      expect not shared
+    } else {
+      expect shared or not model.allows(calf, dam, none) or not model.allows(calf, none, sire)
+    }
+  }
+}
+
+test "the animals that could still fit are just those that the model allows" (seed: u64) {
+  beasts = draw(seed)
+  herd = as_herd(beasts)
+  set_aside = Review(herd, limits).set_aside()
+  search = Search(herd, set_aside, limits)
+  model = Model { beasts, ignored: Set.of(set_aside.map(link => (Int(link.calf), Int(link.role)))) }
+  everyone = List.filled_by(herd_size, number => number)
+  for calf in everyone {
+    for role in 0..2 {
+      expected = everyone.filter(animal => {
+        animal != beasts[calf].parents[role]
+          and model.fits(calf, role, animal, model.parent(calf, 1 - role))
+      })
+
+      found = search.candidates(herd, link_at(herd, calf, role))
+      expect found.map(candidate => Int(candidate.id)).sorted() == expected
+    }
+  }
+}
+
+test "every conflict is put down to just one entry, which has a part in it" (seed: u64) {
+  herd = as_herd(draw(seed))
+  review = Review(herd, limits)
+  for at, conflict in review.conflicts {
+    expect review.blames.count(blame => blame.explains.has(at)) == 1
+    blame = review.blames[review.blame_for[at]]
+    expect blame.explains.has(at)
+    expect suspects(herd, conflict, limits).has_all(Set.of([blame.entry] + blame.ties))
+  }
+}
+
+test "every doubt can be put into words" (seed: u64) {
+  herd = as_herd(draw(seed))
+  review = Review(herd, limits)
+  for link in review.doubtful_links() {
+    expect report.animal_report(herd, review, link.calf).contains("Most likely wrong: ")
+  }
+}
+
+test "the drawn herds have every kind of conflict between known animals" {
+  var kinds = Set<Text>()
+  for seed in 0..1000 {
+    for conflict in Review(as_herd(draw(u64(seed))), limits).conflicts {
+      kinds.add("{conflict.reason}".cut('(').0)
+    }
+  }
+
+  expect kinds.keys().sorted() == [
+    "ancestry_loop", "elsewhere", "markers", "no_shared_day", "only_as_twin", "too_close",
+    "wrong_age", "wrong_sex",
+  ]
+}
