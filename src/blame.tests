@@ -8,7 +8,7 @@ fn entry_name(herd: Herd, entry: Entry) -> Text {
     :birth(id) => "birth of {herd.animals[id].tag}"
     :sex(id) => "sex of {herd.animals[id].tag}"
     :death(id) => "death of {herd.animals[id].tag}"
-    :move(id, _) => "move of {herd.animals[id].tag}"
+    :move(id, _, _) => "move of {herd.animals[id].tag}"
     :sample(id) => "sample of {herd.animals[id].tag}"
     :reading(id, _) => "reading of {herd.animals[id].tag}"
   }
@@ -77,6 +77,12 @@ test "a bull's move isn't blamed while other calves bear it out" {
 
   expect blamed(herd_of("S,M,,,,,,\n" + calves_of_s(6), movements))
     == ["sire of C0", "sire of C1", "sire of C2", "sire of C3"]
+}
+
+test "a bull's move isn't blamed for calves from paddocks all over the station" {
+  var movements = "S,2022-01-01,Bull Camp\n"
+  for at in 0..6 { movements += "D{at},2022-01-01,P{at}\n" }
+  expect blamed(herd_of("S,M,,,,,,\n" + calves_of_s(6), movements)).size == 6
 }
 
 test "a sample is blamed when it fits none of many calves, and not when it fits some" {

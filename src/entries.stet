@@ -4,6 +4,7 @@ import ./conflicts { Conflict }
 import ./grounds { Ground, grounds_of }
 import ./herd { AnimalId, Herd, Link }
 import ./markers { MarkerId, count_backing }
+import ./paddocks { PaddockId, Stay }
 
 pub type Entry =
   | parent(Link)
@@ -11,8 +12,8 @@ pub type Entry =
   | birth(AnimalId)
   | sex(AnimalId)
   | death(AnimalId)
-  | move(AnimalId, line: Int)
-  | sample(AnimalId)  // all of an animal's marker results
+  | move(AnimalId, line: Int, instead: PaddockId)  // it was really in `instead`, then or later
+  | sample(AnimalId)                               // all of an animal's marker results
   | reading(AnimalId, MarkerId)
 
 // The entries that have a part in a conflict. One of them has to be wrong.
@@ -33,25 +34,43 @@ pub fn suspects(herd: Herd, conflict: Conflict, limits: Limits) -> Set<Entry> {
   }
 
   grounds = grounds_of(herd, conflict, limits)
-  for ground in grounds {
-    found.extend(entries_behind(ground, is_alone: grounds.size == 1))
-  }
+  for ground in grounds { found.extend(entries_behind(ground, grounds)) }
 
   found
 }
 
-fn entries_behind(ground: Ground, is_alone: Bool) -> List<Entry> {
+fn entries_behind(ground: Ground, all: [Ground]) -> List<Entry> {
   match ground {
     :too_young(parent, _, _) => [:birth(parent)]
     :dead(parent, _) => [:death(parent)]
     :sibling(other) => [:parent(Link { calf: other, role: :dam }), :birth(other)]
-    :stay(animal, stay) => if stay.move is some(move) { [:move(animal, move.line)] } else { [] }
+    :stay(animal, stay) => moves_to_meet(animal, stay, all)
     :marker(marker, animals) => {
       // A misreading could explain one marker that disagrees, but not several.
-      readings = if is_alone { animals.map(animal => Entry.reading(animal, marker)) } else { [] }
+      readings = if all.size == 1 {
+        animals.map(animal => Entry.reading(animal, marker))
+      } else {
+        []
+      }
+
       animals.map(animal => Entry.sample(animal)) + readings
     }
   }
+}
+
+// A wrong or missing move only explains the calves of one paddock. Otherwise a bull's stay in the
+// bull camp would take the blame for every wrong guess that names him.
+fn moves_to_meet(animal: AnimalId, stay: Stay, grounds: [Ground]) -> List<Entry> {
+  move = stay.move else return []
+  grounds.filter_map(ground => {
+    :stay(mate, theirs) = ground else return none
+    paddock = try theirs.paddock()
+    if mate == animal or paddock == move.paddock or not theirs.days.overlaps(stay.days) {
+      return none
+    }
+
+    Entry.move(animal, move.line, paddock)
+  })
 }
 
 // Parents are often a guess, and births an estimate. The rest is seen or measured.
@@ -61,7 +80,7 @@ fn base_trust(entry: Entry) -> Int {
     :twin_marks(_, _) => 4
     :birth(_) => 5
     :sex(_) => 6
-    :death(_) | :move(_, _) | :sample(_) => 7
+    :death(_) | :move(_, _, _) | :sample(_) => 7
     :reading(_, _) => 9
   }
 }
@@ -69,7 +88,10 @@ fn base_trust(entry: Entry) -> Int {
 const most_trust_from_markers = 10
 
 // What the rest of the records say in favor of each entry.
-pub type Trust { extra: Map<Entry, Int> }
+pub type Trust {
+  extra: Map<Entry, Int> = Map(),
+  matings: Map<Int, Int> = Map(),  // how many calves bear out each line of movements.csv
+}
 
 pub fn Trust.new(herd: Herd, conflicts: [Conflict], limits: Limits) -> Trust {
   var doubted = Set<Link>(), failed_markers = Map<Link, Int>()
@@ -79,7 +101,7 @@ pub fn Trust.new(herd: Herd, conflicts: [Conflict], limits: Limits) -> Trust {
     for link in conflict.links { failed_markers[link] = failed.size }
   }
 
-  var trust = Trust { extra: Map() }
+  var trust = Trust {}
   for link in herd.links() {
     parent = herd.parent(link) else continue
     backing = count_backing(herd.animals[link.calf].readings, herd.animals[parent].readings)
@@ -92,7 +114,10 @@ pub fn Trust.new(herd: Herd, conflicts: [Conflict], limits: Limits) -> Trust {
   trust
 }
 
-pub fn Trust.of(self, entry: Entry) -> Int { base_trust(entry) + (@extra.get(entry) else 0) }
+pub fn Trust.of(self, entry: Entry) -> Int {
+  if entry is :move(_, line, _) { return base_trust(entry) * (1 + (@matings.get(line) else 0)) }
+  base_trust(entry) + (@extra.get(entry) else 0)
+}
 
 fn Trust.raise(edit self, entry: Entry, points: Int) { @extra.get_or_insert(entry, 0) += points }
 
@@ -113,8 +138,7 @@ fn Trust.weigh_mating(edit self, herd: Herd, calf: AnimalId, sire: AnimalId, lim
   window = conception_window(herd.animals[calf].life.born, limits)
   for stay in herd.animals[sire].stays {
     if stay.move is some(move) and stay.is_shared(herd.animals[dam].stays, window) {
-      entry = Entry.move(sire, move.line)
-      @raise(entry, base_trust(entry))
+      @matings.increment(move.line)
     }
   }
 }

@@ -131,8 +131,10 @@ pub fn describe_entry(herd: Herd, entry: Entry) -> Text {
     :birth(id) => cell_of(herd.animals[id], "birth range")
     :sex(id) => cell_of(herd.animals[id], "sex")
     :death(id) => cell_of(herd.animals[id], "date of death")
-    :move(id, line) =>
-      "a move of {herd.animals[id].tag}, or a missing one after it (movements.csv line {line})"
+    :move(id, line, instead) => {
+      paddock = herd.paddocks[Int(instead)]
+      "a move of {herd.animals[id].tag}, which may have gone to {paddock} then or later (movements.csv line {line})"
+    }
     :sample(id) => "the marker sample of {herd.animals[id].tag} (markers.csv)"
     :reading(id, marker) => {
       animal = herd.animals[id]
