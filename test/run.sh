@@ -23,6 +23,14 @@ printf 'tag,sex,born_from,born_to,dam,sire\nA,F,,,,\n' > herd/animals.csv
 expect_exit 0 "$PROGRAM" herd
 expect_text out 'Read 1 animal'
 
+# One loop through 5,000 animals, each of which is then in doubt.
+awk 'BEGIN {
+  print "tag,sex,born_from,born_to,dam,sire"
+  for (i = 0; i < 5000; i++) print "A" i ",F,,,A" (i + 1) % 5000 ","
+}' > herd/animals.csv
+expect_exit 1 "$PROGRAM" herd
+expect_text out 'Found 5,000 doubtful parents'
+
 expect_exit 2 "$PROGRAM" missing
 expect_text err 'no such file or folder'
 
