@@ -12,6 +12,7 @@ pub type Reason =
   | wrong_age  // too young, or already dead
   | too_close(siblings: List<AnimalId>)
   | only_as_twin(siblings: List<AnimalId>)
+  | crowded(sibling_count: Int, DamFit)  // too close to a great many
   | markers(List<MarkerId>)
   | elsewhere
   | no_shared_day(siblings: List<AnimalId>)
@@ -21,7 +22,9 @@ pub data Conflict { links: List<Link>, reason: Reason }
 
 // Whether this rules the parent out. One that's shared only shows that one of its parents is wrong.
 pub fn Conflict.excludes(self, link: Link) -> Bool {
-  @links.size == 1 and @links[0] == link and @reason is not :only_as_twin(_)
+  @links.size == 1
+    and @links[0] == link
+    and @reason is not :only_as_twin(_) | :crowded(_, :only_as_twin)
 }
 
 // Whether this only shows that a calf's dam and sire can't both be right.
@@ -118,6 +121,10 @@ fn against_parent(herd: Herd, calvings: Calvings, link: Link, limits: Limits) ->
   reasons
 }
 
+// Beyond this many clashes, a calf gets one conflict for them all. A cow that stands in for every
+// unknown dam may have thousands of calves, and so millions of pairs.
+const most_paired = 10
+
 fn against_dam_dates(
   herd: Herd,
   calf: AnimalId,
@@ -137,6 +144,7 @@ fn against_dam_dates(
     if crowding(fit, [sibling]) is some(reason) { reasons.push(reason) }
   }
 
+  if reasons.size > most_paired { return [:crowded(reasons.size, verdict)] }
   if is_explained { return reasons }
 
   // It takes several siblings together, so leave out any that make no difference.

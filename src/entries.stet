@@ -21,7 +21,7 @@ pub fn suspects(herd: Herd, conflict: Conflict, limits: Limits) -> Set<Entry> {
   link = conflict.links[0]
   var found = Set.of(conflict.links.map(each => Entry.parent(each)))
   match conflict.reason {
-    :unknown_tag | :ancestry_loop(_) | :markers(_) => {}
+    :unknown_tag | :ancestry_loop(_) | :crowded(_, _) | :markers(_) => {}
     :wrong_sex => found.extend([:sex(herd.known_parent(link))])
     :wrong_age | :too_close(_) | :no_shared_day(_) => found.extend([:birth(link.calf)])
     :elsewhere => found.extend([:parent(Link { ..link, role: :dam }), :birth(link.calf)])

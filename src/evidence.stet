@@ -42,6 +42,7 @@ fn summary(herd: Herd, conflict: Conflict, limits: Limits) -> Text {
     :too_close(_) =>
       "No day in the birth range is {limits.calving_gap} days clear of her other calves."
     :only_as_twin(_) => "The calf is too close to another of hers, unless they're twins."
+    :crowded(count, _) => "The calf is too close to {count.with_commas()} other calves of hers."
     :markers(failed) => {
       count = failed.size.with_noun("marker")
       if conflict.links.size == 1 {

@@ -139,3 +139,14 @@ test "a marker that wasn't read is no conflict" {
   blank = each("", "0", "-", "?", "NA")
   expect findings(herd_of(trio, markers: "C,M1,A,B\nD,M1,A,A\nS,M1,{blank},{blank}")).is_empty()
 }
+
+test "a calf that clashes with a great many gets one conflict for them all" {
+  calves = List.filled_by(12, at => "C{at},F,2024-01-01,2024-01-31,D,,,\n").join("")
+  herd = herd_of("D,F,,,,,,\n{calves}")
+  expect findings(herd).size == 12
+  expect findings(herd)[0] == "dam of C0: The calf is too close to 11 other calves of hers."
+  expect find_conflicts(herd, Limits {}).all(conflict => not conflict.excludes(conflict.links[0]))
+
+  later = find_conflicts(herd_of("D,F,,,,,,\n{calves}L,F,2024-06-01,2024-06-01,D,,,"), Limits {})
+  expect later.size == 13 and later.all(conflict => conflict.excludes(conflict.links[0]))
+}

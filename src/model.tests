@@ -218,7 +218,7 @@ test "every doubt can be put into words" (seed: u64) {
   }
 }
 
-test "the drawn herds have every kind of conflict between known animals" {
+test "the drawn herds have every kind of conflict that a few known animals can" {
   var kinds = Set<Text>()
   for seed in 0..1000 {
     for conflict in Review(as_herd(draw(u64(seed))), limits).conflicts {
