@@ -3,7 +3,7 @@ import graph
 import ./breeding { Limits, Sibling, dam_fit, pair_fit, sire_fits, siring_window }
 import ./calvings { Calvings, as_siblings }
 import ./herd { AnimalId, Herd, Link, Role }
-import ./markers { all_agree, count_backing }
+import ./markers { all_agree, ample_backing, count_backing }
 
 pub data Candidate {
   id: AnimalId,
@@ -52,7 +52,9 @@ pub fn Search.candidates(self, herd: Herd, link: Link) -> List<Candidate> {
     }
   }
 
-  found.sort_by(each => (-each.backing, each.is_only_as_twin, not each.shared_paddock))
+  found.sort_by(
+    each => (-min(each.backing, ample_backing), each.is_only_as_twin, not each.shared_paddock)
+  )
   found
 }
 

@@ -50,3 +50,13 @@ test "a wrong dam doesn't hide the true sire" {
   animals = "D,F,,,,,2020-01-01,\nS,M,,,,,,\nC,F,2024-01-01,2024-01-31,D,Lost,,"
   expect listed(herd_of(animals, "D,2019-01-01,North\nS,2019-01-01,Hill"), :sire, "C") == ["S"]
 }
+
+test "of two bulls that ample markers back, the one in the dam's paddock comes first" {
+  animals = "D,F,,,,,,\nC,M,2024-01-01,2024-01-31,D,Lost,,\nBrother,M,,,,,,\nNear,M,,,,,,"
+  markers = List.filled_by(12, at => {
+    "C,M{at},A,A\nBrother,M{at},A,A\n" + if at < 10 { "Near,M{at},A,A\n" } else { "" }
+  })
+
+  herd = herd_of(animals, "D,2022-01-01,North\nNear,2022-01-01,North", markers.join(""))
+  expect listed(herd, :sire, "C") == ["Near", "Brother"]
+}

@@ -3,7 +3,7 @@ import ./breeding { Limits, conception_window }
 import ./conflicts { Conflict }
 import ./grounds { Ground, grounds_of }
 import ./herd { AnimalId, Herd, Link }
-import ./markers { MarkerId, count_backing }
+import ./markers { MarkerId, ample_backing, count_backing }
 import ./paddocks { PaddockId, Stay }
 
 pub type Entry =
@@ -85,8 +85,6 @@ fn base_trust(entry: Entry) -> Int {
   }
 }
 
-const most_trust_from_markers = 10
-
 // What the rest of the records say in favor of each entry.
 pub type Trust {
   extra: Map<Entry, Int> = Map(),
@@ -126,7 +124,7 @@ fn Trust.weigh_markers(edit self, link: Link, parent: AnimalId, backing: Int, fa
   if backing == 0 or failed > 1 { return }
 
   // A lone failure only looks like a misreading when a great many markers agree.
-  points = min(if failed == 1 { backing / 10 } else { backing }, most_trust_from_markers)
+  points = min(if failed == 1 { backing / 10 } else { backing }, ample_backing)
   @raise(:parent(link), points)
   @raise(:sample(link.calf), points)
   @raise(:sample(parent), points)

@@ -108,6 +108,9 @@ fn backs(calf: Genotype, parent: Genotype) -> Bool {
   calf.is_complete() and parent.is_complete() and agrees(calf, parent, untested)
 }
 
+// Once this many markers agree, a few more count for less than the other records do.
+pub const ample_backing = 10
+
 pub fn count_backing(calf: Readings, parent: Readings) -> Int {
   claim if every marker, _ in calf { not parent.has(marker) } { result == 0 }
 
