@@ -79,40 +79,9 @@ pub fn too_close_to(born: Span, limits: Limits) -> Span {
   Span { first: born.last - limits.calving_gap + 1, last: born.first + limits.calving_gap - 1 }
 }
 
-spec fn room_at_ends(sibling: Sibling, day: Int, twins: Twins, limits: Limits) -> Bool {
-  may_be_twins = twins is :any_sibling or sibling.is_marked_twin
-  day - sibling.born.first >= limits.calving_gap
-    or sibling.born.last - day >= limits.calving_gap
-    or (may_be_twins and sibling.born.first - 1 <= day <= sibling.born.last + 1)
-}
-
-// Of a sibling's days, only the first, the last and the calf's own need to be tried.
-proof fn ends_decide(sibling: Sibling, day: Int, twins: Twins, limits: Limits) {
-  claim leaves_room(sibling, day, twins, limits) == room_at_ends(sibling, day, twins, limits)
-
-  may_be_twins = twins is :any_sibling or sibling.is_marked_twin
-  prove if are_spaced(day, sibling.born.first, may_be_twins, limits) {
-    leaves_room(sibling, day, twins, limits)
-  }
-
-  prove if are_spaced(day, sibling.born.last, may_be_twins, limits) {
-    leaves_room(sibling, day, twins, limits)
-  }
-
-  prove if sibling.born.has(day) and are_spaced(day, day, may_be_twins, limits) {
-    leaves_room(sibling, day, twins, limits)
-  }
-}
-
 fn make_room(edit days: Days, sibling: Sibling, twins: Twins, limits: Limits) {
   claim every day: Int {
     days.has(day) == ((old days).has(day) and leaves_room(sibling, day, twins, limits))
-  }
-
-  prove every day: Int {
-    leaves_room(sibling, day, twins, limits) == room_at_ends(sibling, day, twins, limits)
-  } by {
-    ends_decide(sibling, day, twins, limits)
   }
 
   close = too_close_to(sibling.born, limits)
@@ -136,13 +105,7 @@ pub fn calving_days(
   }
 
   var days = Days.of(born.intersection(calving_life(dam, limits)))
-  for at, sibling in siblings {
-    invariant every day: Int {
-      days.has(day) == (born.has(day) and suits_dam(day, dam, siblings[..at], twins, limits))
-    }
-
-    make_room(edit days, sibling, twins, limits)
-  }
+  for sibling in siblings { make_room(edit days, sibling, twins, limits) }
 
   days
 }

@@ -62,11 +62,7 @@ pub fn Days.remove(edit self, gap: Span) {
 
   if not @spans.any(span => span.overlaps(gap)) { return }
   var kept = Days()
-  for at, span in @spans {
-    invariant every day: Int {
-      kept.has(day) == (not gap.has(day) and any done in @spans[..at] { done.has(day) })
-    }
-
+  for span in @spans {
     kept.add(Span { first: span.first, last: min(span.last, gap.first - 1) })
     kept.add(Span { first: max(span.first, gap.last + 1), last: span.last })
   }
@@ -78,13 +74,7 @@ pub fn Days.within(self, window: Span) -> Days {
   claim every day: Int { result.has(day) == (@has(day) and window.has(day)) }
 
   var kept = Days()
-  for at, span in @spans {
-    invariant every day: Int {
-      kept.has(day) == (window.has(day) and any done in @spans[..at] { done.has(day) })
-    }
-
-    kept.add(span.intersection(window))
-  }
+  for span in @spans { kept.add(span.intersection(window)) }
 
   kept
 }
@@ -92,11 +82,7 @@ pub fn Days.within(self, window: Span) -> Days {
 pub fn Days.overlaps(self, other: Days) -> Bool {
   claim result == any day: Int { @has(day) and other.has(day) }
 
-  for at, span in @spans {
-    invariant every day: Int {
-      not (other.has(day) and any done in @spans[..at] { done.has(day) })
-    }
-
+  for span in @spans {
     if not other.within(span).is_empty() { return true }
   }
 

@@ -54,11 +54,7 @@ pub fn meetings(one: [Stay], other: [Stay], window: Span) -> Days {
   }
 
   var days = Days()
-  for at, stay in one {
-    invariant every day: Int {
-      days.has(day) == (window.has(day) and could_meet(one[..at], other, day))
-    }
-
+  for stay in one {
     if stay.days.overlaps(window) { add_visits(edit days, stay, other, window) }
   }
 
@@ -70,12 +66,7 @@ fn add_visits(edit days: Days, stay: Stay, others: [Stay], window: Span) {
     days.has(day) == ((old days).has(day) or (window.has(day) and could_visit(stay, others, day)))
   }
 
-  for at, other in others {
-    invariant every day: Int {
-      days.has(day)
-        == ((old days).has(day) or (window.has(day) and could_visit(stay, others[..at], day)))
-    }
-
+  for other in others {
     if stay.paddock() is some(here) and other.paddock() is some(there) and here != there {
       continue
     }
