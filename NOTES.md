@@ -20,3 +20,29 @@
 5. Every recorded parent that makes an animal its own ancestor is reported.
 6. The animals listed for a doubtful parent are all of those that could still fit, and no others.
 7. Every doubt is put down to an entry that has a part in it.
+
+## Other rules
+- An animal is in both paddocks on the day of a move, and could be anywhere before its first.
+- Moves on one day have no order, so the animal could be in any of those paddocks until a later move.
+- A calf's own movements aren't compared with its dam's.
+- Artificial insemination and embryo transfer aren't modeled. A bull with no movements and no date of
+  death fits any dam, so record a semen donor that way. A donor cow's calves will be in doubt.
+- A dam may die on the day that she calves, and a sire on the day of conception.
+- Twins are born on the same day or on consecutive days, and may have different sires.
+- A calf is checked against each relative's whole birth range. What one check shows about a birth
+  doesn't narrow that range for the others, so a long chain of near misses can go unreported.
+- A calf that clashes with more than ten others of its dam's gets one conflict, which counts them.
+- The sex may also be female, cow, heifer, male, bull or steer. A steer counts as any other male,
+  since he may have bred before he was castrated.
+- A parent's tag that no animal has is a doubt to report. In any other file, such a tag is refused.
+- If just one copy of a marker was read, it can disagree, but it never counts in a parent's favor.
+- Of two results for one animal and marker, the fuller is kept. Two that contradict are refused.
+- Every recorded parent on a loop is shown in at least one loop, but not every loop is listed.
+- An animal could still fit if its sex, dates, paddocks and markers do, and it isn't the calf's own
+  descendant. The search ignores recorded parents that are blamed or in conflict by themselves, and
+  takes every other record as it stands. The recorded parent isn't listed again.
+- Those animals are ranked by markers that agree, up to ten. Then come cows that wouldn't need the
+  calf to be a twin, then animals recorded in the other parent's paddock, then the file's order.
+- The report names an animal by its current tag.
+- With `--animal`, the exit code is about that animal's parents alone.
+- A breeding limit is from 1 to 9,999 days.
