@@ -16,6 +16,9 @@ pub data Reading { genotype: Genotype, line: Int }
 pub type Readings = Map<MarkerId, Reading>
 
 pub fn genotype_at(readings: Readings, marker: MarkerId) -> Genotype {
+  // A marker that has no result is untested, and one that has is taken as it was read.
+  claim result == if readings.has(marker) { readings[marker].genotype } else { untested }
+
   if readings.get(marker) is some(reading) { reading.genotype } else { untested }
 }
 
