@@ -3,6 +3,7 @@
 import random
 import ./breeding { Limits }
 import ./candidates { Search }
+import ./conflicts { Conflict }
 import ./days { day_text }
 import ./entries { suspects }
 import ./helpers { herd_of }
@@ -13,6 +14,7 @@ import ./review { Review }
 // Lives are a few days long here, so that every limit is often met exactly.
 const limits = Limits { min_gestation: 2, max_gestation: 4, calving_gap: 5, breeding_age: 1 }
 const herd_size = 7
+const everyone = List.filled_by(herd_size, number => number)
 const unread = 0  // for a paddock or a copy of a marker
 
 data Beast {
@@ -87,9 +89,43 @@ fn Beast.could_be_in(self, paddock: Int, day: Int) -> Bool {
   @moves.any(((date, to)) => (date == day or date == moved) and (to == unread or to == paddock))
 }
 
+fn Beast.could_calve(self, day: Int) -> Bool {
+  not (@died is some(died) and died < day) and @born.any(born => day - born >= 3)
+}
+
+fn Model.calves_of(self, dam: Int) -> List<Int> { everyone.filter(calf => @parent(calf, 0) == dam) }
+
+// Whether these calves can all be given a day at once. It tries every day for each in turn, and
+// `given` has the days of those that come first.
+fn Model.can_space(
+  self,
+  dam: Int,
+  calves: [Int],
+  may_be_twins: fn(Int, Int) -> Bool,
+  given: [Int] = [],
+) -> Bool {
+  calf = calves.get(given.size) else return true
+  @beasts[calf].born.any(day => {
+    for at, other_day in given {
+      apart = (day - other_day).abs()
+      if apart < 5 and not (apart <= 1 and may_be_twins(calf, calves[at])) { return false }
+    }
+
+    @beasts[dam].could_calve(day) and @can_space(dam, calves, may_be_twins, given + [day])
+  })
+}
+
+// Marked twins are left aside.
+fn Model.is_crowded(self, dam: Int, calves: [Int], any_twin: Bool = false) -> Bool {
+  not @can_space(dam, calves.filter(calf => not @beasts[calf].is_twin), (_, _) => any_twin)
+}
+
+fn Model.would_crowd(self, calf: Int, cow: Int, any_twin: Bool = false) -> Bool {
+  @is_crowded(cow, @calves_of(cow) + [calf], any_twin)
+}
+
 fn Model.dam_works(self, calf: Int, dam: Int, day: Int, any_twin: Bool) -> Bool {
-  if @beasts[dam].died is some(died) and died < day { return false }
-  if not @beasts[dam].born.any(born => day - born >= 3) { return false }
+  if not @beasts[dam].could_calve(day) { return false }
   for other, sibling in @beasts {
     if other == calf or @parent(other, 0) != dam { continue }
     are_twins = any_twin or (sibling.is_twin and @beasts[calf].is_twin)
@@ -150,6 +186,29 @@ fn draw(seed: u64) -> List<Beast> {
   List.filled_by(herd_size, number => draw_beast(edit rng, number))
 }
 
+// One cow, and calves whose ranges are mostly wide enough for any two of them to fit.
+fn draw_family(seed: u64) -> List<Beast> {
+  var rng = random.new(seed)
+  spread = 1 + rng.below(30)
+  List.filled_by(herd_size, number => {
+    first = if number == 0 { rng.below(5) } else { 3 + rng.below(spread) }
+    width = if rng.chance(0.2) { rng.below(3) } else { 5 + rng.below(7) }
+    Beast {
+      is_female: number == 0,
+      born: List.filled_by(1 + width, day => first + day),
+      died: if number == 0 and rng.chance(0.3) { 10 + rng.below(25) } else { none },
+      is_twin: rng.chance(0.1),
+      parents: [if number > 0 and rng.chance(0.7) { 0 } else { none }, none],
+      moves: [],
+      copies: [unread, unread],
+    }
+  })
+}
+
+fn draw_either(seed: u64) -> List<Beast> {
+  if each(false, true) { draw_family(seed) } else { draw(seed) }
+}
+
 fn link_at(herd: Herd, calf: Int, role: Int) -> Link {
   Link { calf: AnimalId.at(herd.animals, calf), role: Role.all[role] }
 }
@@ -179,22 +238,51 @@ test "a parent is in conflict just when the model says so" (seed: u64) {
   }
 }
 
+fn is_about_dates(conflict: Conflict) -> Bool {
+  not conflict.is_about_pair()
+    and conflict.reason is not :unknown_tag | :wrong_sex | :ancestry_loop(_) | :markers(_)
+}
+
+test "the calves that a cow is left with can all be spaced, and she loses none if all can" (
+  seed: u64,
+) {
+  model = Model { beasts: draw_either(seed), ignored: Set() }
+  herd = as_herd(model.beasts)
+  conflicts = Review(herd, limits).conflicts.filter(conflict => is_about_dates(conflict))
+  for dam in everyone {
+    calves = model.calves_of(dam)
+    undoubted =
+      calves.filter(calf => not conflicts.any(each => each.links.has(link_at(herd, calf, 0))))
+    expect not model.is_crowded(dam, undoubted)
+    if model.can_space(dam, calves, (a, b) => model.beasts[a].is_twin and model.beasts[b].is_twin) {
+      expect undoubted == calves
+    }
+  }
+}
+
 test "the animals that could still fit are just those that the model allows" (seed: u64) {
-  beasts = draw(seed)
+  beasts = draw_either(seed)
   herd = as_herd(beasts)
   set_aside = Review(herd, limits).set_aside()
   search = Search(herd, set_aside, limits)
   model = Model { beasts, ignored: Set.of(set_aside.map(link => (Int(link.calf), Int(link.role)))) }
-  everyone = List.filled_by(herd_size, number => number)
   for calf in everyone {
     for role in 0..2 {
       expected = everyone.filter(animal => {
         animal != beasts[calf].parents[role]
           and model.fits(calf, role, animal, model.parent(calf, 1 - role))
+          and not (role == 0 and model.would_crowd(calf, animal, any_twin: true))
       })
 
       found = search.candidates(herd, link_at(herd, calf, role))
       expect found.map(candidate => Int(candidate.id)).sorted() == expected
+      for candidate in found {
+        cow = Int(candidate.id)
+        expect candidate.is_only_as_twin
+          == (role == 0
+            and (model.would_crowd(calf, cow)
+              or not model.allows(calf, cow, none, any_twin: false)))
+      }
     }
   }
 }
