@@ -26,6 +26,8 @@ pub fn Span.intersection(self, other: Span) -> Span {
 
 pub fn Span.overlaps(self, other: Span) -> Bool { not @intersection(other).is_empty() }
 
+pub fn Span.includes(self, other: Span) -> Bool { @first <= other.first and other.last <= @last }
+
 // A set of days. Its spans may overlap, and are in no order.
 pub type Days { pub readonly spans: List<Span> }
   claim every span in @spans { span.first <= span.last }

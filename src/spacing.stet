@@ -1,0 +1,88 @@
+// Works out whether births can each be given a day in their own range, with every two at least a
+// gap apart. They may come in any order.
+import ./breeding { DayCount }
+import ./days { Span }
+
+pub fn can_space(ranges: [Span], gap: DayCount) -> Bool { find_overflow(ranges, [], gap) is none }
+
+// The stretches of days that have too many ranges inside them. The ranges outside can all be
+// spaced, and kept a gap clear of every stretch too, so none of them has a part in the crowding.
+pub fn crowded_stretches(ranges: [Span], gap: DayCount) -> List<Span> {
+  var stretches = List<Span>(), rest = copy ranges
+  while shortest_overflow(rest, stretches.map(each => reach(each, gap)), gap) is some(found) {
+    var joined = found
+    for near in stretches.filter(each => reach(each, gap).overlaps(found)) {
+      joined = Span { first: min(joined.first, near.first), last: max(joined.last, near.last) }
+    }
+
+    stretches.retain(each => not joined.includes(each))
+    stretches.push(joined)
+    rest.retain(range => not joined.includes(range))
+  }
+
+  stretches
+}
+
+// The days that are less than a gap from some day in the span.
+fn reach(span: Span, gap: DayCount) -> Span {
+  Span { first: span.first - gap + 1, last: span.last + gap - 1 }
+}
+
+// A stretch whose ranges can't be spaced without using a `taken` day, and has no such part.
+fn shortest_overflow(ranges: [Span], taken: [Span], gap: DayCount) -> Span? {
+  first = try find_overflow(ranges, taken, gap)
+  later = ranges.filter(range => range.first >= first)
+  mirrored_last = find_overflow(mirrored(later), mirrored(taken), gap)
+    else panic("ranges are just as crowded when time runs backward")
+  Span { first, last: -mirrored_last }
+}
+
+fn mirrored(spans: [Span]) -> List<Span> {
+  spans.map(span => Span { first: -span.last, last: -span.first })
+}
+
+// Births that are packed as late as they can go, working back from a deadline.
+type Packing {
+  deadline: Int,
+  next: Int,     // the latest day for one more birth
+  passed: Size,  // how many of the closed spans it has left behind
+}
+
+// Returns the day of the birth. `closed` is in order of last days, with the latest first.
+fn Packing.add_birth(edit self, closed: [Span], gap: DayCount) -> Int {
+  var day = @next
+  while closed.get(@passed) is some(span) and span.last >= day {
+    day = min(day, span.first - 1)
+    @passed += 1
+  }
+
+  @next = day - gap
+  day
+}
+
+// Returns the latest day such that the ranges which begin then or later can't be spaced without
+// using a `taken` day. It's none if they all can.
+//
+// This is the method of forbidden regions, from Garey, Johnson, Simons and Tarjan, "Scheduling
+// unit-time tasks with arbitrary release times and deadlines" (1981). It's exact, and quadratic.
+fn find_overflow(ranges: [Span], taken: [Span], gap: DayCount) -> Int? {
+  var closed = taken.sorted_by(span => -span.last)
+  var packings = ranges.map(range => Packing { deadline: range.last, next: range.last, passed: 0 })
+  for range in ranges.sorted_by(range => -range.first) {
+    // However the ranges so far are spaced, one of their births is on or before this day.
+    var due = range.last
+    for edit packing in packings {
+      if packing.deadline >= range.last { due = min(due, packing.add_birth(closed, gap)) }
+    }
+
+    if due < range.first { return range.first }
+
+    // A birth just before these ranges would be too close to that one.
+    too_close = Span { first: due - gap + 1, last: range.first - 1 }
+    if not too_close.is_empty() {
+      closed.insert(closed.partition_point(span => span.last >= too_close.last), too_close)
+    }
+  }
+
+  none
+}
