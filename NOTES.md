@@ -10,6 +10,13 @@
 - **What makes an entry "most likely" to be wrong?** The spec doesn't say. The checker weighs how much
   an entry would explain against how far it's trusted. The weights are a judgment, and weren't fitted
   to a real station's records.
+- **Which calves make up a crowded group?** The ticket only says that one who's a full gap clear of the
+  rest doesn't. Dated by year, all of a cow's calves adjoin, so the group is narrowed to the stretch of
+  time that's crowded. A calf is left out if it can be born a full gap clear of the group's ranges,
+  along with the others that are left out. One that can't is in the group, even if the rest would be
+  crowded without it.
+- **Should a crowded group's evidence show the dam's birth or death, where that narrows the ranges?**
+  The ticket gives the lines, and those aren't among them, so it doesn't. They can still be blamed.
 
 ## Rules that must always hold
 1. An animal keeps one identity through every tag change, and two animals are never taken for one.
@@ -20,6 +27,8 @@
 5. Every recorded parent that makes an animal its own ancestor is reported.
 6. The animals listed for a doubtful parent are all of those that could still fit, and no others.
 7. Every doubt is put down to an entry that has a part in it.
+8. A cow whose calves, marked twins aside, can't all be spaced is always reported.
+9. Calves that can all be spaced are never called too close.
 
 ## Other rules
 - An animal is in both paddocks on the day of a move, and could be anywhere before its first.
@@ -29,8 +38,14 @@
   death fits any dam, so record a semen donor that way. A donor cow's calves will be in doubt.
 - A dam may die on the day that she calves, and a sire on the day of conception.
 - Twins are born on the same day or on consecutive days, and may have different sires.
-- A calf is checked against each relative's whole birth range. What one check shows about a birth
-  doesn't narrow that range for the others, so a long chain of near misses can go unreported.
+- A cow's calves are spaced all at once, but every other check takes each relative's whole birth range.
+  What one check shows about a birth doesn't narrow that range for the others, so a chain of near
+  misses through sires or generations can go unreported.
+- A calf that's already in conflict with its dam's age, her death or her other calves is in no crowded
+  group. Her remaining calves are still spaced.
+- A crowded group is one conflict, which makes the dam doubtful for each calf, and never excludes her.
+  Its evidence lists the births in the file's order. With more than ten it only counts them, and only
+  their recorded dam can be blamed.
 - A calf that clashes with more than ten others of its dam's gets one conflict, which counts them.
 - The sex may also be female, cow, heifer, male, bull or steer. A steer counts as any other male,
   since he may have bred before he was castrated.

@@ -99,3 +99,19 @@ test "one failure among a hundred markers looks like a misreading, but not one a
   expect blamed(herd_of(animals, markers: odd + alike("S C0", "x", 100)))
     == ["reading of C0 or reading of S"]
 }
+
+test "the calves of a crowded group tie, until markers back some or all" {
+  animals =
+    "D,F,,,,,,\n" + ["A", "B", "C"].map(tag => "{tag},F,2023-01-01,2023-12-31,D,,,\n").join("")
+  expect blamed(herd_of(animals)) == ["dam of A or dam of B or dam of C"]
+  expect blamed(herd_of(animals, markers: alike("D A C", "x"))) == ["dam of B"]
+  expect blamed(herd_of(animals, markers: alike("D A", "x") + alike("C", "y"))) == ["dam of C"]
+  expect blamed(herd_of(animals, markers: alike("D A B C", "x")))
+    == ["twin marks or twin marks or twin marks"]
+}
+
+test "a crowded group that markers back, and that has no twins, is put down to a birth" {
+  calves = "A,F,2020-06-01,2021-04-01,D,,,\nB,F,2021-06-01,2021-12-01,D,,,"
+  expect blamed(herd_of("D,F,2020-01-01,2020-01-01,,,,\n{calves}", markers: alike("D A B", "x")))
+    == ["birth of A or birth of B or birth of D"]
+}

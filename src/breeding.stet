@@ -79,6 +79,10 @@ pub fn too_close_to(born: Span, limits: Limits) -> Span {
   Span { first: born.last - limits.calving_gap + 1, last: born.first + limits.calving_gap - 1 }
 }
 
+pub fn could_be_twins(one: Span, other: Span) -> Bool {
+  one.first - other.last <= twin_gap and other.first - one.last <= twin_gap
+}
+
 fn make_room(edit days: Days, sibling: Sibling, twins: Twins, limits: Limits) {
   claim every day: Int {
     days.has(day) == ((old days).has(day) and leaves_room(sibling, day, twins, limits))

@@ -1,7 +1,7 @@
 // Finds the places where the records contradict a recorded parent.
 import ./ancestry
 import ./breeding { DamFit, Limits, dam_fit, pair_fit, sire_fits }
-import ./calvings { Calvings, as_siblings }
+import ./calvings { Calvings, as_siblings, crowded_groups }
 import ./herd { AnimalId, Herd, Link, Role }
 import ./markers { MarkerId, disagreements }
 
@@ -13,6 +13,7 @@ pub type Reason =
   | too_close(siblings: List<AnimalId>)
   | only_as_twin(siblings: List<AnimalId>)
   | crowded(sibling_count: Int, DamFit)  // too close to a great many
+  | crowded_group                        // the calves in `links` can't all be spaced
   | markers(List<MarkerId>)
   | elsewhere
   | no_shared_day(siblings: List<AnimalId>)
@@ -50,7 +51,30 @@ pub fn find_conflicts(herd: Herd, limits: Limits) -> List<Conflict> {
     found += against_pair(herd, calvings, calf, limits)
   }
 
-  found
+  found + against_groups(herd, found, limits)
+}
+
+// Calves may each fit beside their siblings' whole ranges, and still not all fit at once. Those
+// that the `known` conflicts already show not to fit their dam's dates are left out.
+fn against_groups(herd: Herd, known: [Conflict], limits: Limits) -> List<Conflict> {
+  var misfits = Set<Link>()
+  for conflict in known {
+    if conflict.reason is :wrong_age | :too_close(_) | :only_as_twin(_) | :crowded(_, _) {
+      misfits.extend(conflict.links)
+    }
+  }
+
+  calvings = Calvings(herd, link => not misfits.has(link))
+  var groups = List<List<AnimalId>>()
+  for dam: AnimalId, _ in herd.animals {
+    groups += crowded_groups(herd, dam, calvings.by_dam[dam], limits)
+  }
+
+  groups.sort_by(calves => Int(calves[0]))
+  groups.map(calves => Conflict {
+    links: calves.map(calf => Link { calf, role: :dam }),
+    reason: :crowded_group,
+  })
 }
 
 // What's wrong with two parents together, beyond what's wrong with each.

@@ -18,6 +18,10 @@ pub fn parse_day(text: Str) -> Day? { (try time.Date.parse(text)).day_number() }
 
 pub fn Span.is_empty(self) -> Bool { @last < @first }
 
+pub fn Span.has_start(self) -> Bool { @first > long_ago / 2 }
+
+pub fn Span.has_end(self) -> Bool { @last < far_future / 2 }
+
 pub spec fn Span.has(self, day: Int) -> Bool { @first <= day <= @last }
 
 pub fn Span.intersection(self, other: Span) -> Span {
@@ -146,11 +150,9 @@ pub fn day_text(day: Int) -> Text {
 
 // Words the span so that it can follow a verb, as in "born on 2024-03-01".
 pub fn Span.words(self) -> Text {
-  has_start = @first > long_ago / 2
-  has_end = @last < far_future / 2
-  if not has_start and not has_end { return "at any time" }
-  if not has_start { return "on or before {day_text(@last)}" }
-  if not has_end { return "on or after {day_text(@first)}" }
+  if not @has_start() and not @has_end() { return "at any time" }
+  if not @has_start() { return "on or before {day_text(@last)}" }
+  if not @has_end() { return "on or after {day_text(@first)}" }
   if @first == @last { return "on {day_text(@first)}" }
   "between {day_text(@first)} and {day_text(@last)}"
 }

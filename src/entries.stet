@@ -1,7 +1,7 @@
 // The entries in the records that could be wrong, and how far each is trusted.
-import ./breeding { Limits, conception_window }
+import ./breeding { Limits, conception_window, could_be_twins }
 import ./conflicts { Conflict }
-import ./grounds { Ground, grounds_of }
+import ./grounds { Ground, age_grounds, grounds_of, most_listed }
 import ./herd { AnimalId, Herd, Link }
 import ./markers { MarkerId, ample_backing, count_backing }
 import ./paddocks { PaddockId, Stay }
@@ -31,10 +31,30 @@ pub fn suspects(herd: Herd, conflict: Conflict, limits: Limits) -> Set<Entry> {
         siblings.map(other => Entry.twin_marks(min(link.calf, other), max(link.calf, other)))
       )
     }
+    :crowded_group => found.extend(group_suspects(herd, conflict.links, limits))
   }
 
   grounds = grounds_of(herd, conflict, limits)
   for ground in grounds { found.extend(entries_behind(ground, grounds)) }
+
+  found
+}
+
+// The twin column and the dam's own dates. As for a calf that clashes with a great many others,
+// only the recorded dams are suspected in a large group.
+fn group_suspects(herd: Herd, links: [Link], limits: Limits) -> List<Entry> {
+  if links.size > most_listed { return [] }
+  var found = List<Entry>()
+  for at, link in links {
+    for other in links[at + 1..] {
+      if could_be_twins(herd.animals[link.calf].life.born, herd.animals[other.calf].life.born) {
+        found.push(:twin_marks(link.calf, other.calf))
+      }
+    }
+
+    grounds = age_grounds(herd, link, limits)
+    found += grounds.flat_map(ground => entries_behind(ground, grounds))
+  }
 
   found
 }

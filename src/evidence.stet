@@ -43,6 +43,10 @@ fn summary(herd: Herd, conflict: Conflict, limits: Limits) -> Text {
       "No day in the birth range is {limits.calving_gap} days clear of her other calves."
     :only_as_twin(_) => "The calf is too close to another of hers, unless they're twins."
     :crowded(count, _) => "The calf is too close to {count.with_commas()} other calves of hers."
+    :crowded_group => {
+      count = conflict.links.size.with_commas()
+      "These {count} calves of hers can't all be {limits.calving_gap} days apart."
+    }
     :markers(failed) => {
       count = failed.size.with_noun("marker")
       if conflict.links.size == 1 {

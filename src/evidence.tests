@@ -150,3 +150,61 @@ test "a calf that clashes with a great many gets one conflict for them all" {
   later = find_conflicts(herd_of("D,F,,,,,,\n{calves}L,F,2024-06-01,2024-06-01,D,,,"), Limits {})
   expect later.size == 13 and later.all(conflict => conflict.excludes(conflict.links[0]))
 }
+
+// Rows for calves of D that were born at some time in one year.
+fn born_in(year: Int, tags: Str) -> Text {
+  tags.words().map(tag => "{tag},M,{year}-01-01,{year}-12-31,D,,,\n").join("")
+}
+
+fn summaries(herd: Herd) -> List<Text> { findings(herd).filter(line => line.starts_with("dam of")) }
+
+test "a crowded group's births are in the file's order, unless there are more than ten" {
+  herd = herd_of("D,F,,,,,,\n{born_in(2023, "A")}{born_in(2022, "B C")}{born_in(2023, "E")}")
+  expect findings(herd) == [
+    "dam of A, dam of B, dam of C, dam of E: These 4 calves of hers can't all be 280 days apart.",
+    "A was born between 2023-01-01 and 2023-12-31 (animals.csv line 3).",
+    "B was born between 2022-01-01 and 2022-12-31 (animals.csv line 4).",
+    "C was born between 2022-01-01 and 2022-12-31 (animals.csv line 5).",
+    "E was born between 2023-01-01 and 2023-12-31 (animals.csv line 6).",
+  ]
+
+  ten = "D,F,,,,,,\n{born_in(2023, "1 2 3 4 5 6 7 8 9 10")}"
+  expect findings(herd_of(ten)).size == 11
+  eleven = findings(herd_of(ten + born_in(2023, "11")))
+  expect eleven.size == 1
+  expect eleven[0].ends_with("11: These 11 calves of hers can't all be 280 days apart.")
+}
+
+test "a crowded group is judged by the calving gap that's in use" {
+  herd = herd_of("D,F,,,,,,\n{born_in(2023, "A B C")}")
+  expect find_conflicts(herd, Limits { calving_gap: 182 }).is_empty()
+
+  limits = Limits { calving_gap: 183 }
+  expect find_conflicts(herd, limits).map(conflict => describe(herd, conflict, limits)[0])
+    == ["These 3 calves of hers can't all be 183 days apart."]
+}
+
+test "calves have to fit in their dam's breeding life, dated or not" {
+  undated = "A,M,,,D,,,\nB,M,,,D,,,\nC,M,,,D,,,"
+  expect summaries(herd_of("D,F,2020-01-01,2020-12-31,,,2022-09-26,\n{undated}"))
+    == ["dam of A, dam of B, dam of C: These 3 calves of hers can't all be 280 days apart."]
+  expect findings(herd_of("D,F,2020-01-01,2020-12-31,,,2022-09-27,\n{undated}")).is_empty()
+  expect findings(herd_of("D,F,2020-01-01,2020-12-31,,,,\n{undated}")).is_empty()
+  expect findings(herd_of("D,F,,,,,2022-09-26,\n{undated}")).is_empty()
+}
+
+test "a pair that's too close doesn't hide a crowded group, and isn't reported twice" {
+  pair = "P,M,2021-03-01,2021-03-01,D,,,\nQ,M,2021-06-01,2021-06-01,D,,,\n"
+  expect summaries(herd_of("D,F,,,,,,\n{pair}{born_in(2022, "K")}{born_in(2023, "A B C")}")) == [
+    "dam of P: No day in the birth range is 280 days clear of her other calves.",
+    "dam of Q: No day in the birth range is 280 days clear of her other calves.",
+    "dam of A, dam of B, dam of C: These 3 calves of hers can't all be 280 days apart.",
+  ]
+}
+
+test "one cow may have two crowded groups" {
+  expect summaries(herd_of("D,F,,,,,,\n{born_in(2020, "A B C")}{born_in(2023, "X Y Z")}")) == [
+    "dam of A, dam of B, dam of C: These 3 calves of hers can't all be 280 days apart.",
+    "dam of X, dam of Y, dam of Z: These 3 calves of hers can't all be 280 days apart.",
+  ]
+}

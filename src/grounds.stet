@@ -13,12 +13,17 @@ pub type Ground =
   | stay(animal: AnimalId, Stay)
   | marker(MarkerId, animals: List<AnimalId>)  // the calf, and then its parents
 
+// Each calf in a crowded group repeats the group's births, so a larger one is only counted.
+pub const most_listed = 10
+
 pub fn grounds_of(herd: Herd, conflict: Conflict, limits: Limits) -> List<Ground> {
   link = conflict.links[0]
   match conflict.reason {
     :unknown_tag | :wrong_sex | :ancestry_loop(_) | :crowded(_, _) => []
     :wrong_age => age_grounds(herd, link, limits)
     :too_close(siblings) | :only_as_twin(siblings) => dam_grounds(herd, link, siblings, limits)
+    :crowded_group if conflict.links.size > most_listed => []
+    :crowded_group => conflict.links.map(each => Ground.sibling(each.calf))
     :markers(failed) => {
       animals = [link.calf] + conflict.links.map(each => herd.known_parent(each))
       failed.map(marker => Ground.marker(marker, animals))
@@ -34,7 +39,7 @@ fn dam_grounds(herd: Herd, link: Link, siblings: [AnimalId], limits: Limits) -> 
 }
 
 // The parent's birth and death, where they rule out any of the calf's days.
-fn age_grounds(herd: Herd, link: Link, limits: Limits) -> List<Ground> {
+pub fn age_grounds(herd: Herd, link: Link, limits: Limits) -> List<Ground> {
   parent = herd.known_parent(link)
   life = herd.animals[parent].life
   born = herd.animals[link.calf].life.born

@@ -213,7 +213,7 @@ fn link_at(herd: Herd, calf: Int, role: Int) -> Link {
   Link { calf: AnimalId.at(herd.animals, calf), role: Role.all[role] }
 }
 
-test "a parent is in conflict just when the model says so" (seed: u64) {
+test "a parent is in conflict for one calf just when the model says so" (seed: u64) {
   model = Model { beasts: draw(seed), ignored: Set() }
   herd = as_herd(model.beasts)
   conflicts = Review(herd, limits).conflicts
@@ -221,7 +221,12 @@ test "a parent is in conflict just when the model says so" (seed: u64) {
     for role, recorded in beast.parents {
       parent = recorded else continue
       link = link_at(herd, calf, role)
-      own = conflicts.filter(conflict => conflict.links.has(link) and not conflict.is_about_pair())
+      own = conflicts.filter(conflict => {
+        conflict.links.has(link)
+          and not conflict.is_about_pair()
+          and conflict.reason is not :crowded_group
+      })
+
       expect own.is_empty() == model.fits(calf, role, parent, none, any_twin: false)
       expect own.all(conflict => conflict.reason is :only_as_twin(_))
         == model.fits(calf, role, parent, none)
@@ -260,6 +265,26 @@ test "the calves that a cow is left with can all be spaced, and she loses none i
   }
 }
 
+test "a group is crowded, has no calf that's clear of the rest, and excludes nobody" (seed: u64) {
+  model = Model { beasts: draw_either(seed), ignored: Set() }
+  herd = as_herd(model.beasts)
+  review = Review(herd, limits)
+  for conflict in review.conflicts.filter(conflict => conflict.reason is :crowded_group) {
+    calves = conflict.links.map(link => Int(link.calf))
+    dam = Int(herd.known_parent(conflict.links[0]))
+    expect calves.is_sorted() and calves.all(calf => model.parent(calf, 0) == dam)
+    expect model.is_crowded(dam, calves)
+    for calf in calves {
+      others = calves.filter(other => other != calf).flat_map(other => model.beasts[other].born)
+      expect model.beasts[calf].born.any(day => others.any(other => (day - other).abs() < 5))
+
+      link = link_at(herd, calf, 0)
+      expect review.conflicts.count(each => is_about_dates(each) and each.links.has(link)) == 1
+      expect not (review.is_excluded(link) and model.fits(calf, 0, dam, model.parent(calf, 1)))
+    }
+  }
+}
+
 test "the animals that could still fit are just those that the model allows" (seed: u64) {
   beasts = draw_either(seed)
   herd = as_herd(beasts)
@@ -288,7 +313,7 @@ test "the animals that could still fit are just those that the model allows" (se
 }
 
 test "every conflict is put down to just one entry, which has a part in it" (seed: u64) {
-  herd = as_herd(draw(seed))
+  herd = as_herd(draw_either(seed))
   review = Review(herd, limits)
   for at, conflict in review.conflicts {
     expect review.blames.count(blame => blame.explains.has(at)) == 1
@@ -299,7 +324,7 @@ test "every conflict is put down to just one entry, which has a part in it" (see
 }
 
 test "every doubt can be put into words" (seed: u64) {
-  herd = as_herd(draw(seed))
+  herd = as_herd(draw_either(seed))
   review = Review(herd, limits)
   for link in review.doubtful_links() {
     expect report.animal_report(herd, review, link.calf).contains("Most likely wrong: ")
@@ -315,7 +340,7 @@ test "the drawn herds have every kind of conflict that a few known animals can" 
   }
 
   expect kinds.keys().sorted() == [
-    "ancestry_loop", "elsewhere", "markers", "no_shared_day", "only_as_twin", "too_close",
-    "wrong_age", "wrong_sex",
+    "ancestry_loop", "crowded_group", "elsewhere", "markers", "no_shared_day", "only_as_twin",
+    "too_close", "wrong_age", "wrong_sex",
   ]
 }

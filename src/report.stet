@@ -143,7 +143,7 @@ fn parent_section(herd: Herd, review: Review, link: Link) -> Text {
 // Names the calf that a conflict is about, if it isn't the one in the heading.
 fn subject(herd: Herd, conflict: Conflict, link: Link) -> Text {
   calf = conflict.links[0].calf
-  if calf == link.calf or conflict.reason is :ancestry_loop(_) { return "" }
+  if calf == link.calf or conflict.reason is :ancestry_loop(_) | :crowded_group { return "" }
   "For her calf {herd.animals[calf].tag}: "
 }
 
