@@ -17,6 +17,9 @@
   crowded without it.
 - **Should a crowded group's evidence show the dam's birth or death, where that narrows the ranges?**
   The ticket gives the lines, and those aren't among them, so it doesn't. They can still be blamed.
+- **Whose twin birth may make room for a calf?** A cow that the calf would crowd is left out "only where
+  no twin birth could help". That's read widely, so she's still listed, with "only if the calf is a
+  twin", when it's two of her other calves that would have to be the twins.
 
 ## Rules that must always hold
 1. An animal keeps one identity through every tag change, and two animals are never taken for one.
@@ -56,6 +59,8 @@
 - An animal could still fit if its sex, dates, paddocks and markers do, and it isn't the calf's own
   descendant. The search ignores recorded parents that are blamed or in conflict by themselves, and
   takes every other record as it stands. The recorded parent isn't listed again.
+- A cow that the calf would crowd is marked "only if the calf is a twin", or left out if no twins would
+  make room. That goes by the calf's whole birth range, whatever days its sire leaves open.
 - Those animals are ranked by markers that agree, up to ten. Then come cows that wouldn't need the
   calf to be a twin, then animals recorded in the other parent's paddock, then the file's order.
 - The report names an animal by its current tag.

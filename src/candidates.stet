@@ -1,9 +1,11 @@
 // Lists the animals that could still be a calf's dam or sire.
 import graph
-import ./breeding { Limits, Sibling, dam_fit, pair_fit, sire_fits, siring_window }
-import ./calvings { Calvings, as_siblings }
+import ./breeding { DamFit, Limits, Sibling, dam_fit, pair_fit, sire_fits, siring_window }
+import ./calvings { Calvings, as_siblings, range_to_space }
+import ./days { Span }
 import ./herd { AnimalId, Herd, Link, Role }
 import ./markers { all_agree, ample_backing, count_backing }
+import ./spacing { can_space, can_space_as_twins }
 
 pub data Candidate {
   id: AnimalId,
@@ -18,6 +20,7 @@ pub type Search {
   limits: Limits,
   set_aside: Set<Link>,
   calvings: Calvings,
+  ranges_to_space: SideTable<AnimalId, List<Span>>,  // of each cow's calves
   offspring: SideTable<AnimalId, List<AnimalId>>,
 }
 
@@ -30,7 +33,13 @@ pub fn Search.new(herd: Herd, take set_aside: Set<Link>, limits: Limits) -> Sear
   }
 
   calvings = Calvings(herd, link => not set_aside.has(link))
-  Search { limits, set_aside, calvings, offspring }
+  var ranges_to_space = SideTable<AnimalId, List<Span>>()
+  for dam: AnimalId, _ in herd.animals {
+    calves = calvings.by_dam[dam]
+    ranges_to_space.push(calves.filter_map(calf => range_to_space(herd, calf, dam, limits)))
+  }
+
+  Search { limits, set_aside, calvings, ranges_to_space, offspring }
 }
 
 // The calf's other parent, if that one is still relied on.
@@ -91,12 +100,26 @@ fn Search.try_parent(self, herd: Herd, link: Link, id: AnimalId, mate: AnimalId?
     shared_paddock = sire.stays.any(stay => stay.is_shared(dam.stays, window))
   }
 
+  if link.role is :dam {
+    room = @room_for(herd, link.calf, id)
+    if room is :no_day { return none }
+    if room is :only_as_twin { is_only_as_twin = true }
+  }
+
   Candidate {
     id,
     backing: count_backing(calf.readings, parent.readings),
     shared_paddock,
     is_only_as_twin,
   }
+}
+
+// Whether the cow could have had this calf and all of her own.
+fn Search.room_for(self, herd: Herd, calf: AnimalId, cow: AnimalId) -> DamFit {
+  own = range_to_space(herd, calf, cow, @limits) else return :fits
+  ranges = @ranges_to_space[cow] + [own]
+  if can_space(ranges, @limits.calving_gap) { return :fits }
+  if can_space_as_twins(ranges, @limits.calving_gap) { :only_as_twin } else { :no_day }
 }
 
 fn Search.siblings(self, herd: Herd, calf: AnimalId, dam: AnimalId) -> List<Sibling> {

@@ -40,6 +40,26 @@ test "a cow with a calf of her own is left out, or listed last if they could be 
   expect listed(herd_of(animals), :dam, "C") == ["Dry", "Same as twin"]
 }
 
+test "a cow that the calf would crowd is marked, and left out only if no twins could help" {
+  animals = """
+    X,M,2022-04-01,2022-08-01,Lost,,,
+    Chain,F,,,,,,
+    Year,F,,,,,,
+    Before,F,,,,,,
+    Roomy,F,,,,,,
+    C1,M,2021-01-01,2021-01-01,Chain,,,
+    C2,M,2021-08-01,2021-12-01,Chain,,,
+    C3,M,2023-02-15,2023-02-15,Chain,,,
+    Y1,M,2022-01-01,2023-04-01,Year,,,
+    Y2,M,2022-01-01,2023-04-01,Year,,,
+    B1,M,2021-03-01,2021-12-31,Before,,,
+    B2,M,2021-03-01,2021-12-31,Before,,,
+    R1,M,2021-01-01,2021-12-31,Roomy,,,
+    R2,M,2021-01-01,2021-12-31,Roomy,,,
+    """
+  expect listed(herd_of(animals), :dam, "X") == ["Roomy", "Year as twin", "Before as twin"]
+}
+
 test "two calves that were given each other's dam each get the true one" {
   animals = "D,F,,,,,,\nE,F,,,,,,\nA,M,2024-01-01,2024-01-31,E,,,\nB,M,2024-04-01,2024-04-30,D,,,"
   herd = herd_of(animals, markers: "D,M1,A,A\nA,M1,A,A\nE,M1,B,B\nB,M1,B,B")

@@ -57,6 +57,8 @@ pub fn Days.is_empty(self) -> Bool {
   @spans.is_empty()
 }
 
+pub fn Days.first(self) -> Int? { @spans.min_by(span => span.first)?.first }
+
 pub fn Days.add(edit self, span: Span) {
   claim every day: Int { @has(day) == ((old self).has(day) or span.has(day)) }
 

@@ -1,7 +1,7 @@
 // Works out whether births can each be given a day in their own range, with every two at least a
 // gap apart. They may come in any order.
 import ./breeding { DayCount }
-import ./days { Span }
+import ./days { Days, Span }
 
 pub fn can_space(ranges: [Span], gap: DayCount) -> Bool { find_overflow(ranges, [], gap) is none }
 
@@ -85,4 +85,24 @@ fn find_overflow(ranges: [Span], taken: [Span], gap: DayCount) -> Int? {
   }
 
   none
+}
+
+// The same as `can_space`, if any of the births may be twins, on one day or on two in a row.
+pub fn can_space_as_twins(ranges: [Span], gap: DayCount) -> Bool {
+  // The days on which the latest calving could have ended, by how long it took.
+  var one_day = Days(), two_days = Days(), free_from = Int.min_value()
+  for range in ranges.sorted_by(range => range.last) {
+    // This birth is part of that calving, which may run past midnight for it, or else of a new one.
+    two_days = two_days.within(range)
+    if not one_day.within(Span { first: range.first - 1, last: range.first - 1 }).is_empty() {
+      two_days.add(Span { first: range.first, last: range.first })
+    }
+
+    one_day = one_day.within(range)
+    one_day.add(Span { ..range, first: max(range.first, free_from) })
+    earliest = [one_day.first(), two_days.first()].filter_map(day => day).min() else return false
+    free_from = earliest + gap
+  }
+
+  true
 }

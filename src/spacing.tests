@@ -3,11 +3,23 @@ import random
 fn span(first: Int, last: Int) -> Span { Span { first, last } }
 
 // Tries every day for each range in turn. `given` has the days of those that come first.
-fn can_space_slowly(ranges: [Span], gap: Int, allows: fn(Int) -> Bool, given: [Int] = []) -> Bool {
+fn can_space_slowly(
+  ranges: [Span],
+  gap: Int,
+  allows: fn(Int) -> Bool,
+  may_be_twins: Bool = false,
+  given: [Int] = [],
+) -> Bool {
   range = ranges.get(given.size) else return true
   for day in range.first..=range.last {
-    is_free = allows(day) and given.all(other => (day - other).abs() >= gap)
-    if is_free and can_space_slowly(ranges, gap, allows, given + [day]) { return true }
+    is_free = allows(day) and given.all(other => {
+      apart = (day - other).abs()
+      apart >= gap or (may_be_twins and apart <= 1)
+    })
+
+    if is_free and can_space_slowly(ranges, gap, allows, may_be_twins, given + [day]) {
+      return true
+    }
   }
 
   false
@@ -52,6 +64,13 @@ test "each stretch is crowded, and the other births fit clear of them all" (seed
     gap,
     day => stretches.all(stretch => is_clear(stretch, span(day, day), gap)),
   )
+}
+
+test "twins can help just when trying every day finds a way" (seed: u64) {
+  gap = each(3..=7)
+  ranges = draw(seed, 3)
+  expect can_space_as_twins(ranges, gap)
+    == can_space_slowly(ranges, gap, _ => true, may_be_twins: true)
 }
 
 test "a birth may have to wait for one whose range begins later" {
