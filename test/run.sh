@@ -31,6 +31,22 @@ awk 'BEGIN {
 expect_exit 1 "$PROGRAM" herd
 expect_text out 'Found 5,000 doubtful parents'
 
+# Gives one cow 1,500 calves, each dated by a year. The argument works that out from i.
+one_cow() {
+  awk 'BEGIN {
+    print "tag,sex,born_from,born_to,dam,sire\nD,F,,,,"
+    for (i = 0; i < 1500; i++) { year = '"$1"'; print "C" i ",M," year "-01-01," year "-12-31,D," }
+  }' > herd/animals.csv
+}
+
+one_cow '1000 + i'
+expect_exit 0 "$PROGRAM" herd
+
+one_cow '2010 + i % 10'
+expect_exit 1 "$PROGRAM" herd
+expect_text out 'Found 1,500 doubtful parents'
+expect_text out "These 1,500 calves of hers can't all be 280 days apart."
+
 expect_exit 2 "$PROGRAM" missing
 expect_text err 'no such file or folder'
 

@@ -2,7 +2,8 @@
 """Breeds a station whose true pedigree is known, and runs the built program, $PROGRAM, on its records.
 
 True records must raise no doubt. Once some parents are replaced by guesses, the program must blame
-mostly those, and must list the true parent. Give a number of founding cows to try another size.
+mostly those, and must list the true parent. With births dated by year alone, it must report every cow
+that has too many calves. Give a number of founding cows to try another size.
 """
 import datetime
 import os
@@ -121,3 +122,44 @@ assert len(right) >= 0.9 * len(blamed) and len(right) >= 0.8 * len(guesses)
 for number, role in rng.sample(right, 10):
     listed = run("--animal", f"A{number}").stdout
     assert re.search(rf"^      {animals[number].parents[role].tags[-1]}\b", listed, re.M), listed[:2000]
+
+
+def year_of(day):
+    start, end = (datetime.date(date(day).year, *end) for end in ((1, 1), (12, 31)))
+    return (start - date(0)).days, (end - date(0)).days
+
+
+def is_crowded(cow, calves):
+    # No year lies inside another, so the calves can be taken in order.
+    day = cow.range[0] + 180 + 260
+    for first, last in sorted(calf.range for calf in calves):
+        day = max(day, first)
+        if day > min(last, cow.died):
+            return True
+        day += 280
+    return False
+
+
+for animal in animals:
+    animal.range = year_of(animal.born)
+save_animals({})
+clean = run()
+assert clean.returncode == 0, clean.stdout[:2000]
+
+# Each guess is a cow that did calve that year, so her age and her death don't give it away.
+calves = [calf for calf in animals if calf.parents["dam"]]
+dams_in, calves_of, guesses = {}, {}, {}
+for calf in calves:
+    dams_in.setdefault(calf.range, []).append(calf.parents["dam"])
+for calf in calves:
+    dam = rng.choice(dams_in[calf.range]) if rng.random() < 0.1 else calf.parents["dam"]
+    guesses[calf.number, "dam"] = dam
+    calves_of.setdefault(dam, []).append(calf)
+
+save_animals(guesses)
+os.remove("station/movements.csv")
+os.remove("station/markers.csv")
+crowded = {cow.number for cow, own in calves_of.items() if is_crowded(cow, own)}
+reported = {int(number) for number in re.findall(r"^  Dam [AR](\d+)", run().stdout, re.M)}
+print(f"dated by year: {len(crowded)} cows have too many calves, and {len(reported)} are reported")
+assert crowded and reported == crowded
