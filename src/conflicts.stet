@@ -171,11 +171,16 @@ fn against_dam_dates(
   if reasons.size > most_paired { return [:crowded(reasons.size, verdict)] }
   if is_explained { return reasons }
 
-  // It takes several siblings together, so leave out any that make no difference.
-  var needed = copy siblings
-  for sibling in siblings {
-    fewer = needed.filter(other => other != sibling)
-    if fit_beside(herd, calf, dam, fewer, limits) == verdict { needed = fewer }
+  // It takes several siblings together, so leave out any that make no difference. There may be
+  // thousands, and a binary search finds how many can go before the next that's needed.
+  var needed = List<AnimalId>(), rest = siblings
+  loop {
+    spare = List.filled_by(rest.size, at => at).partition_point(at => {
+      fit_beside(herd, calf, dam, copy needed + rest[at + 1..], limits) == verdict
+    })
+
+    needed.push(rest.get(spare) else break)
+    rest = rest[spare + 1..]
   }
 
   if crowding(verdict, needed) is some(reason) { reasons.push(reason) }

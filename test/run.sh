@@ -47,6 +47,13 @@ expect_exit 1 "$PROGRAM" herd
 expect_text out 'Found 1,500 doubtful parents'
 expect_text out "These 1,500 calves of hers can't all be 280 days apart."
 
+# Two more calves, with exact dates, leave the rest only the middle of the year.
+one_cow 2023
+printf 'A,M,2022-07-01,2022-07-01,D,\nB,M,2024-06-01,2024-06-01,D,\n' >> herd/animals.csv
+expect_exit 1 "$PROGRAM" herd
+expect_text out 'Found 1,502 doubtful parents'
+expect_text out "The calf is too close to another of hers, unless they're twins."
+
 expect_exit 2 "$PROGRAM" missing
 expect_text err 'no such file or folder'
 
