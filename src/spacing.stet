@@ -1,15 +1,45 @@
 // Works out whether births can each be given a day in their own range, with every two at least a
 // gap apart. They may come in any order.
+part spacing_proof
+
 import ./breeding { DayCount }
 import ./days { Days, Span }
 
-pub fn can_space(ranges: [Span], gap: DayCount) -> Bool { find_overflow(ranges, [], gap) is none }
+// Whether `days` gives each birth a day in its range, with every two at least a gap apart.
+spec fn is_spacing(days: [Int], ranges: [Span], gap: Int) -> Bool {
+  days.size == ranges.size
+    and (every at, range in ranges { range.has(days[at]) })
+    and every at, day in days {
+      every other in days[..at] { day - other >= gap or other - day >= gap }
+    }
+}
+
+spec fn avoids(days: [Int], spans: [Span]) -> Bool {
+  every day in days { not spans.any(span => span.has(day)) }
+}
+
+pub fn can_space(ranges: [Span], gap: DayCount) -> Bool {
+  claim every days: [Int] {
+    if is_spacing(days, ranges, gap) { result }
+  }
+
+  find_overflow(ranges, [], gap) is none
+}
 
 // The stretches of days that have too many ranges inside them. The ranges outside can all be
 // spaced, and kept a gap clear of every stretch too, so none of them has a part in the crowding.
 pub fn crowded_stretches(ranges: [Span], gap: DayCount) -> List<Span> {
+  // Births that can all be spaced are never called crowded.
+  claim every days: [Int] {
+    if is_spacing(days, ranges, gap) { result.is_empty() }
+  }
+
   var stretches = List<Span>(), rest = copy ranges
   while shortest_overflow(rest, stretches.map(each => reach(each, gap)), gap) is some(found) {
+    invariant every days: [Int] {
+      if is_spacing(days, ranges, gap) { stretches.is_empty() and rest == ranges }
+    }
+
     var joined = found
     for near in stretches.filter(each => reach(each, gap).overlaps(found)) {
       joined = Span { first: min(joined.first, near.first), last: max(joined.last, near.last) }
@@ -30,6 +60,10 @@ fn reach(span: Span, gap: DayCount) -> Span {
 
 // A stretch whose ranges can't be spaced without using a `taken` day, and has no such part.
 fn shortest_overflow(ranges: [Span], taken: [Span], gap: DayCount) -> Span? {
+  claim every days: [Int] {
+    if is_spacing(days, ranges, gap) and avoids(days, taken) { result is none }
+  }
+
   first = try find_overflow(ranges, taken, gap)
   later = ranges.filter(range => range.first >= first)
   mirrored_last = find_overflow(mirrored(later), mirrored(taken), gap)
@@ -50,8 +84,12 @@ type Packing {
 
 // Returns the day of the birth. `closed` is in order of last days, with the latest first.
 fn Packing.add_birth(edit self, closed: [Span], gap: DayCount) -> Int {
+  claim @next == result - gap and has_added(old self, self, closed, gap)
+
   var day = @next
   while closed.get(@passed) is some(span) and span.last >= day {
+    invariant are_closed(day, @next, closed)
+
     day = min(day, span.first - 1)
     @passed += 1
   }
@@ -60,19 +98,62 @@ fn Packing.add_birth(edit self, closed: [Span], gap: DayCount) -> Int {
   day
 }
 
+// Adds the range's birth to each packing whose deadline it has to meet. However the ranges so far
+// are spaced, one of their births is on or before the day that this returns.
+fn pack(edit packings: List<Packing>, range: Span, closed: [Span], gap: DayCount) -> Int {
+  claim has_packed(old packings, packings, range, closed, gap)
+  claim is_due(result, packings, range, gap)
+
+  var due = range.last
+  for at in 0..packings.size {
+    invariant packings.size == (old packings).size
+    invariant every i in at..packings.size { packings[i] == (old packings)[i] }
+    invariant every i in 0..at {
+      has_packed_one((old packings)[i], packings[i], range, closed, gap)
+    }
+
+    invariant due == range.last or any i in 0..at {
+      packings[i].deadline >= range.last and due == packings[i].next + gap
+    }
+
+    edit packing = packings[at]
+    if packing.deadline >= range.last { due = min(due, packing.add_birth(closed, gap)) }
+  }
+
+  due
+}
+
 // Returns the latest day such that the ranges which begin then or later can't be spaced without
 // using a `taken` day. It's none if they all can.
 //
 // This is the method of forbidden regions, from Garey, Johnson, Simons and Tarjan, "Scheduling
 // unit-time tasks with arbitrary release times and deadlines" (1981). It's exact, and quadratic.
 fn find_overflow(ranges: [Span], taken: [Span], gap: DayCount) -> Int? {
+  claim every days: [Int] {
+    if is_spacing(days, ranges, gap) and avoids(days, taken) { result is none }
+  }
+
   var closed = taken.sorted_by(span => -span.last)
   var packings = ranges.map(range => Packing { deadline: range.last, next: range.last, passed: 0 })
-  for range in ranges.sorted_by(range => -range.first) {
-    // However the ranges so far are spaced, one of their births is on or before this day.
-    var due = range.last
-    for edit packing in packings {
-      if packing.deadline >= range.last { due = min(due, packing.add_birth(closed, gap)) }
+  latest_first = ranges.sorted_by(range => -range.first)
+  for at, range in latest_first {
+    invariant every days: [Int] {
+      if is_spacing(days, ranges, gap) and avoids(days, taken) {
+        avoids(days, closed) and are_bounds(packings, days, latest_first[..at])
+      }
+    }
+
+    spec before = packings
+    due = pack(edit packings, range, closed, gap)
+    prove every days: [Int] {
+      if is_spacing(days, ranges, gap) and avoids(days, taken) {
+        are_bounds(packings, days, latest_first[..at + 1])
+          and due >= range.first
+          and every day in days { not (due - gap < day < range.first) }
+      }
+    } by {
+      packing_keeps_bounds(before, packings, days, ranges, latest_first, at, closed, gap)
+      a_birth_is_due(due, before, packings, days, ranges, latest_first, at, closed, gap)
     }
 
     if due < range.first { return range.first }
