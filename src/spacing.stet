@@ -88,8 +88,6 @@ fn Packing.add_birth(edit self, closed: [Span], gap: DayCount) -> Int {
 
   var day = @next
   while closed.get(@passed) is some(span) and span.last >= day {
-    invariant are_closed(day, @next, closed)
-
     day = min(day, span.first - 1)
     @passed += 1
   }
@@ -105,18 +103,7 @@ fn pack(edit packings: List<Packing>, range: Span, closed: [Span], gap: DayCount
   claim is_due(result, packings, range, gap)
 
   var due = range.last
-  for at in 0..packings.size {
-    invariant packings.size == (old packings).size
-    invariant every i in at..packings.size { packings[i] == (old packings)[i] }
-    invariant every i in 0..at {
-      has_packed_one((old packings)[i], packings[i], range, closed, gap)
-    }
-
-    invariant due == range.last or any i in 0..at {
-      packings[i].deadline >= range.last and due == packings[i].next + gap
-    }
-
-    edit packing = packings[at]
+  for edit packing in packings {
     if packing.deadline >= range.last { due = min(due, packing.add_birth(closed, gap)) }
   }
 

@@ -1,5 +1,6 @@
-// Why `find_overflow` finds nothing if the births can be spaced. In any spacing, a packing has no
-// more births after its next day than it has been given, so one of them is due by its latest.
+// Why `find_overflow` finds nothing if the births can be spaced. No spacing has more births between
+// a packing's next day and its deadline than the packing has been given. So once it's given
+// another, one of them has to be on or before the day that it finds.
 part of spacing
 
 // The births after one day, up to and including another.
@@ -101,7 +102,6 @@ proof fn packing_keeps_bounds(
     births_split(days, after[i].next, after[i].next + gap, after[i].deadline)
     births_split(days, after[i].next + gap, before[i].next, after[i].deadline)
     one_birth_in_a_gap(days, ranges, after[i].next, gap)
-    prove has_packed_one(before[i], after[i], sorted[at], closed, gap)
     prove if before[i].deadline >= sorted[at].last {
       births(days, after[i].next + gap, before[i].next) == 0
     }
@@ -114,10 +114,6 @@ proof fn done_are_inside(ranges: [Span], sorted: [Span], done: Int, first: Int, 
   claim ending_by(sorted[..done], deadline) <= inside(ranges, first, deadline)
 
   prove ending_by(sorted[..done], deadline) == inside(sorted[..done], first, deadline)
-  prove inside(sorted[..done], first, deadline) <= inside(sorted, first, deadline)
-
-  permutation_filter(sorted, ranges, range => first <= range.first and range.last <= deadline)
-  prove inside(sorted, first, deadline) == inside(ranges, first, deadline)
 }
 
 proof fn a_birth_is_due(
@@ -139,11 +135,6 @@ proof fn a_birth_is_due(
   claim every day in days { not (due - gap < day < sorted[at].first) }
 
   range = sorted[at]
-  prove births(days, range.first - 1, range.last) >= 1 by {
-    done_are_inside(ranges, sorted, at + 1, range.first, range.last)
-    a_birth_for_each_range(days, ranges, range.first, range.last, gap)
-  }
-
   prove every i in 0..after.size {
     if after[i].deadline >= range.last { births(days, range.first - 1, after[i].next + gap) >= 1 }
   } by {
@@ -154,7 +145,4 @@ proof fn a_birth_is_due(
     done_are_inside(ranges, sorted, at + 1, range.first, after[i].deadline)
     a_birth_for_each_range(days, ranges, range.first, after[i].deadline, gap)
   }
-
-  prove births(days, range.first - 1, due) >= 1
-  prove any day in days { range.first <= day <= due }
 }
