@@ -61,6 +61,14 @@ fn complain(message: Str) -> u8 {
 
 // Returns the exit code.
 fn print_report(herd: Herd, options: Options) -> u8 {
+  // The herd is judged by the limits that were asked for.
+  claim before Review.new(_, limits) {
+    limits.min_gestation == options.min_gestation
+      and limits.max_gestation == options.max_gestation
+      and limits.calving_gap == options.calving_gap
+      and limits.breeding_age == options.breeding_age
+  }
+
   review = Review(herd, options.limits())
   if options.animal is some(typed) {
     tag = Name(typed)

@@ -1,5 +1,6 @@
 // These tests run the real main on a simulated machine.
 import server/scenarios { CommandResult, run_command }
+import ./days { day_text }
 
 const header = "tag,sex,born_from,born_to,dam,sire\n"
 
@@ -59,6 +60,44 @@ test "the breeding limits can be changed, but have to make sense" with scenarios
     expect run_command("herd --breeding-age 365").exit_code == 1
     expect run_command("herd --breeding-age 0").exit_code == 2
     expect run_command("herd --min-gestation 306").stderr.contains("is above --max-gestation")
+  })
+}
+
+// Runs the command on these rows of animals.csv, once with each of the option's values.
+fn exit_codes(rows: Str, option: Str, values: [Int]) -> List<Int> {
+  scenarios.write_file("herd/animals.csv", "tag,sex,born_from,born_to,dam,sire,died\n{rows}")
+  values.map(days => run_command("herd {option} {days}").exit_code)
+}
+
+test "each breeding limit holds to the day, whether it's lowered or raised" with scenarios {
+  days = each(100, 400)
+  scenarios.run(main, autostart: false, () => {
+    (start, end) = (day_text(0), day_text(days))
+    dead_sire = "S,M,,,,,{start}\nC,F,{end},{end},,S,"
+    expect exit_codes(dead_sire, "--min-gestation 1 --max-gestation", [days - 1, days]) == [1, 0]
+
+    calves = "D,F,,,,,\nA,F,{start},{start},D,,\nB,F,{end},{end},D,,"
+    expect exit_codes(calves, "--calving-gap", [days, days + 1]) == [0, 1]
+
+    for parents in ["D,", ",S"] {
+      young = "D,F,{start},{start},,,\nS,M,{start},{start},,,\nC,F,{end},{end},{parents},"
+      expect exit_codes(young, "--min-gestation 1 --breeding-age", [days - 1, days]) == [0, 1]
+
+      option = "--breeding-age 1 --max-gestation 500 --min-gestation"
+      expect exit_codes(young, option, [days - 1, days]) == [0, 1]
+    }
+  })
+}
+
+test "a breeding limit is from 1 to 9,999 days" with scenarios {
+  option = each(
+    "--max-gestation 9999 --min-gestation",
+    "--min-gestation 1 --max-gestation",
+    "--calving-gap",
+    "--breeding-age",
+  )
+  scenarios.run(main, autostart: false, () => {
+    expect exit_codes("A,F,,,,,", option, [0, 1, 9_999, 10_000]) == [2, 0, 0, 2]
   })
 }
 
