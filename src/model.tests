@@ -11,24 +11,50 @@ import ./herd { AnimalId, Herd, Link, Role }
 import ./report
 import ./review { Review }
 
-// Lives are a few days long here, so that every limit is often met exactly.
-const limits = Limits { min_gestation: 2, max_gestation: 4, calving_gap: 5, breeding_age: 1 }
 const herd_size = 7
 const everyone = List.filled_by(herd_size, number => number)
+const markers = [0, 1, 2]
 const unread = 0  // for a paddock or a copy of a marker
 
+// A birth range with a blank end runs this far from day 0, which leaves room for every calf.
+const horizon = 100
+
 data Beast {
+  tag_count: Int,  // how many it has worn
   is_female: Bool,
   born: List<Int>,  // every day in its range
   died: Int?,
   is_twin: Bool,
   parents: [Int?; 2],
   moves: List<(Int, Int)>,  // each a day and a paddock
-  copies: [Int; 2],
+  copies: List<[Int; 2]>,   // of each marker
+}
+
+data Model { beasts: List<Beast>, limits: Limits, ignored: Set<(Int, Int)> = Set() }
+
+fn days_from(first: Int, last: Int) -> List<Int> {
+  List.filled_by(last - first + 1, day => first + day)
+}
+
+// Lives are a few days long here, so that every limit is often met exactly.
+fn draw_limits(edit rng: random.Rng) -> Limits {
+  min_gestation = rng.between(1, 3)
+  Limits {
+    min_gestation,
+    max_gestation: min_gestation + rng.below(5),
+    calving_gap: rng.between(3, 6),
+    breeding_age: rng.between(1, 3),
+  }
+}
+
+fn draw_birth(edit rng: random.Rng, first: Int, width: Int) -> List<Int> {
+  from = if rng.chance(0.08) { -horizon } else { first }
+  days_from(from, if rng.chance(0.08) { horizon } else { first + width })
 }
 
 fn draw_beast(edit rng: random.Rng, number: Int) -> Beast {
   first = number * 2 + rng.below(8)
+  width = rng.below(7)
   var parents: [Int?; 2] = [none, none]
   for role in 0..2 {
     // Mostly one of the first few of the right sex, so that calves often share a dam.
@@ -37,41 +63,62 @@ fn draw_beast(edit rng: random.Rng, number: Int) -> Beast {
   }
 
   Beast {
+    tag_count: rng.between(1, 3),
     is_female: number % 2 == 0,
-    born: List.filled_by(1 + rng.below(7), day => first + day),
+    born: draw_birth(edit rng, first, width),
     died: if rng.chance(0.2) { first + rng.below(15) } else { none },
     is_twin: rng.chance(0.3),
     parents: if number < 2 and rng.chance(0.9) { [none, none] } else { parents },
     moves: List.filled_by(rng.below(4), _ => (rng.below(16), rng.below(5))),
-    copies: [rng.below(4), rng.below(4)],
+    copies: markers.map(_ => if rng.chance(0.7) {
+      [rng.below(4), rng.below(4)]
+    } else {
+      [unread, unread]
+    }),
   }
 }
 
-fn as_herd(beasts: [Beast]) -> Herd {
-  var animals = "", movements = "", markers = ""
-  for tag, beast in beasts {
+// Any of the tags that the animal has worn, in either case.
+fn Model.any_tag(self, edit rng: random.Rng, animal: Int?) -> Text {
+  number = animal else return ""
+  "{if rng.chance(0.5) { "T" } else { "t" }}{number}-{rng.below(@beasts[number].tag_count)}"
+}
+
+fn date_cell(day: Int?) -> Text {
+  if day is some(known) and known.abs() != horizon { day_text(known) } else { "" }
+}
+
+fn Model.as_herd(self, seed: u64) -> Herd {
+  var rng = random.new(~seed), animals = ""
+  var movements = List<Text>(), results = List<Text>(), changes = List<Text>()
+  for number, beast in @beasts {
     cells: List<Text> = [
-      "{tag}",
+      @any_tag(edit rng, number),
       if beast.is_female { "F" } else { "M" },
-      day_text(beast.born[0]),
-      day_text(beast.born[beast.born.size - 1]),
-      beast.parents[0].map(dam => "{dam}") else "",
-      beast.parents[1].map(sire => "{sire}") else "",
-      beast.died.map(day => day_text(day)) else "",
+      date_cell(beast.born.first()),
+      date_cell(beast.born.last()),
+      @any_tag(edit rng, beast.parents[0]),
+      @any_tag(edit rng, beast.parents[1]),
+      date_cell(beast.died),
       if beast.is_twin { "yes" } else { "" },
     ]
     animals += "{cells.join(",")}\n"
+    for worn in 1..beast.tag_count { changes.push("T{number}-{worn - 1},T{number}-{worn}\n") }
     for (day, paddock) in beast.moves {
-      movements += "{tag},{day_text(day)},{if paddock == unread { "" } else { "P{paddock}" }}\n"
+      name = if paddock == unread { "" } else { "P{paddock}" }
+      movements.push("{@any_tag(edit rng, number)},{day_text(day)},{name}\n")
     }
 
-    markers += "{tag},M,{beast.copies[0]},{beast.copies[1]}\n"
+    for marker, copies in beast.copies {
+      results.push("{@any_tag(edit rng, number)},M{marker},{copies[0]},{copies[1]}\n")
+    }
   }
 
-  herd_of(animals, movements, markers)
+  rng.shuffle(edit movements)
+  rng.shuffle(edit results)
+  rng.shuffle(edit changes)
+  herd_of(animals, movements.join(""), results.join(""), changes.join(""))
 }
-
-data Model { beasts: List<Beast>, ignored: Set<(Int, Int)> }
 
 fn Model.parent(self, calf: Int, role: Int) -> Int? {
   if @ignored.has((calf, role)) { none } else { @beasts[calf].parents[role] }
@@ -89,14 +136,20 @@ fn Beast.could_be_in(self, paddock: Int, day: Int) -> Bool {
   @moves.any(((date, to)) => (date == day or date == moved) and (to == unread or to == paddock))
 }
 
-fn Beast.could_calve(self, day: Int) -> Bool {
-  not (@died is some(died) and died < day) and @born.any(born => day - born >= 3)
+fn Beast.is_of_age(self, day: Int, limits: Limits) -> Bool { day - @born[0] >= limits.breeding_age }
+
+fn Beast.could_calve(self, day: Int, limits: Limits) -> Bool {
+  not (@died is some(died) and died < day) and @is_of_age(day - limits.min_gestation, limits)
 }
 
 fn Model.calves_of(self, dam: Int) -> List<Int> { everyone.filter(calf => @parent(calf, 0) == dam) }
 
+fn Model.narrowest_first(self, calves: [Int]) -> List<Int> {
+  calves.sorted_by(calf => @beasts[calf].born.size)
+}
+
 // Whether these calves can all be given a day at once. It tries every day for each in turn, and
-// `given` has the days of those that come first.
+// `given` has the days of those that come first. It fails soonest if the narrow ranges lead.
 fn Model.can_space(
   self,
   dam: Int,
@@ -108,16 +161,19 @@ fn Model.can_space(
   @beasts[calf].born.any(day => {
     for at, other_day in given {
       apart = (day - other_day).abs()
-      if apart < 5 and not (apart <= 1 and may_be_twins(calf, calves[at])) { return false }
+      if apart < @limits.calving_gap and not (apart <= 1 and may_be_twins(calf, calves[at])) {
+        return false
+      }
     }
 
-    @beasts[dam].could_calve(day) and @can_space(dam, calves, may_be_twins, given + [day])
+    @beasts[dam].could_calve(day, @limits) and @can_space(dam, calves, may_be_twins, given + [day])
   })
 }
 
 // Marked twins are left aside.
 fn Model.is_crowded(self, dam: Int, calves: [Int], any_twin: Bool = false) -> Bool {
-  not @can_space(dam, calves.filter(calf => not @beasts[calf].is_twin), (_, _) => any_twin)
+  singles = @narrowest_first(calves).filter(calf => not @beasts[calf].is_twin)
+  not @can_space(dam, singles, (_, _) => any_twin)
 }
 
 fn Model.would_crowd(self, calf: Int, cow: Int, any_twin: Bool = false) -> Bool {
@@ -125,12 +181,12 @@ fn Model.would_crowd(self, calf: Int, cow: Int, any_twin: Bool = false) -> Bool 
 }
 
 fn Model.dam_works(self, calf: Int, dam: Int, day: Int, any_twin: Bool) -> Bool {
-  if not @beasts[dam].could_calve(day) { return false }
+  if not @beasts[dam].could_calve(day, @limits) { return false }
   for other, sibling in @beasts {
     if other == calf or @parent(other, 0) != dam { continue }
     are_twins = any_twin or (sibling.is_twin and @beasts[calf].is_twin)
     if not sibling.born.any(
-      born => (day - born).abs() >= 5 or (are_twins and (day - born).abs() <= 1)
+      born => (day - born).abs() >= @limits.calving_gap or (are_twins and (day - born).abs() <= 1)
     ) {
       return false
     }
@@ -141,9 +197,9 @@ fn Model.dam_works(self, calf: Int, dam: Int, day: Int, any_twin: Bool) -> Bool 
 
 fn Model.sire_works(self, sire: Int, dam: Int?, day: Int) -> Bool {
   bull = @beasts[sire]
-  [day - 4, day - 3, day - 2].any(conceived => {
+  days_from(day - @limits.max_gestation, day - @limits.min_gestation).any(conceived => {
     if bull.died is some(died) and died < conceived { return false }
-    if not bull.born.any(born => conceived - born >= 1) { return false }
+    if not bull.is_of_age(conceived, @limits) { return false }
     cow = @beasts[dam else return true]
     [1, 2, 3, 4].any(
       paddock => bull.could_be_in(paddock, conceived) and cow.could_be_in(paddock, conceived)
@@ -151,24 +207,32 @@ fn Model.sire_works(self, sire: Int, dam: Int?, day: Int) -> Bool {
   })
 }
 
-fn Model.inherits(self, calf: Int, dam: Int?, sire: Int?) -> Bool {
-  own = @beasts[calf].copies
+fn Model.inherits(self, calf: Int, dam: Int?, sire: Int?, marker: Int) -> Bool {
+  own = @beasts[calf].copies[marker]
   [1, 2, 3].any(first => [1, 2, 3].any(second => {
     (own[0] == unread or own[0] == first)
       and (own[1] == unread or own[1] == second)
-      and ((@carries(dam, first) and @carries(sire, second))
-        or (@carries(dam, second) and @carries(sire, first)))
+      and ((@carries(dam, marker, first) and @carries(sire, marker, second))
+        or (@carries(dam, marker, second) and @carries(sire, marker, first)))
   }))
 }
 
-fn Model.carries(self, parent: Int?, allele: Int) -> Bool {
-  copies = @beasts[parent else return true].copies
+fn Model.carries(self, parent: Int?, marker: Int, allele: Int) -> Bool {
+  copies = @beasts[parent else return true].copies[marker]
   copies.has(allele) or copies.has(unread)
+}
+
+// How many markers agree, of those that were fully read in both animals.
+fn Model.backing(self, calf: Int, parent: Int) -> Int {
+  markers.count(marker => {
+    [calf, parent].all(animal => not @beasts[animal].copies[marker].has(unread))
+      and @inherits(calf, parent, none, marker)
+  })
 }
 
 // Whether the dates and markers allow these parents. One that's none isn't known.
 fn Model.allows(self, calf: Int, dam: Int?, sire: Int?, any_twin: Bool = true) -> Bool {
-  @inherits(calf, dam, sire) and @beasts[calf].born.any(day => {
+  markers.all(marker => @inherits(calf, dam, sire, marker)) and @beasts[calf].born.any(day => {
     (dam.map(cow => @dam_works(calf, cow, day, any_twin)) else true)
       and (sire.map(bull => @sire_works(bull, dam, day)) else true)
   })
@@ -181,31 +245,35 @@ fn Model.fits(self, calf: Int, role: Int, animal: Int, mate: Int?, any_twin: Boo
     and if role == 0 { @allows(calf, animal, mate, any_twin) } else { @allows(calf, mate, animal) }
 }
 
-fn draw(seed: u64) -> List<Beast> {
+fn draw(seed: u64) -> Model {
   var rng = random.new(seed)
-  List.filled_by(herd_size, number => draw_beast(edit rng, number))
+  beasts = everyone.map(number => draw_beast(edit rng, number))
+  Model { beasts, limits: draw_limits(edit rng) }
 }
 
 // One cow, and calves whose ranges are mostly wide enough for any two of them to fit.
-fn draw_family(seed: u64) -> List<Beast> {
+fn draw_family(seed: u64) -> Model {
   var rng = random.new(seed)
   spread = 1 + rng.below(30)
-  List.filled_by(herd_size, number => {
+  beasts = everyone.map(number => {
     first = if number == 0 { rng.below(5) } else { 3 + rng.below(spread) }
     width = if rng.chance(0.2) { rng.below(3) } else { 5 + rng.below(7) }
     Beast {
+      tag_count: rng.between(1, 3),
       is_female: number == 0,
-      born: List.filled_by(1 + width, day => first + day),
+      born: draw_birth(edit rng, first, width),
       died: if number == 0 and rng.chance(0.3) { 10 + rng.below(25) } else { none },
       is_twin: rng.chance(0.1),
       parents: [if number > 0 and rng.chance(0.7) { 0 } else { none }, none],
       moves: [],
-      copies: [unread, unread],
+      copies: markers.map(_ => [unread, unread]),
     }
   })
+
+  Model { beasts, limits: draw_limits(edit rng) }
 }
 
-fn draw_either(seed: u64) -> List<Beast> {
+fn draw_either(seed: u64) -> Model {
   if each(false, true) { draw_family(seed) } else { draw(seed) }
 }
 
@@ -213,10 +281,18 @@ fn link_at(herd: Herd, calf: Int, role: Int) -> Link {
   Link { calf: AnimalId.at(herd.animals, calf), role: Role.all[role] }
 }
 
+test "each animal has all of its tags, and is named by the last" (seed: u64) {
+  model = draw(seed)
+  for number, animal in model.as_herd(seed).animals {
+    worn = List.filled_by(model.beasts[number].tag_count, at => "T{number}-{at}")
+    expect animal.former_tags.sorted() + [animal.tag.upper_ascii()] == worn
+  }
+}
+
 test "a parent is in conflict for one calf just when the model says so" (seed: u64) {
-  model = Model { beasts: draw(seed), ignored: Set() }
-  herd = as_herd(model.beasts)
-  conflicts = Review(herd, limits).conflicts
+  model = draw(seed)
+  herd = model.as_herd(seed)
+  conflicts = Review(herd, model.limits).conflicts
   for calf, beast in model.beasts {
     for role, recorded in beast.parents {
       parent = recorded else continue
@@ -251,24 +327,29 @@ fn is_about_dates(conflict: Conflict) -> Bool {
 test "the calves that a cow is left with can all be spaced, and she loses none if all can" (
   seed: u64,
 ) {
-  model = Model { beasts: draw_either(seed), ignored: Set() }
-  herd = as_herd(model.beasts)
-  conflicts = Review(herd, limits).conflicts.filter(conflict => is_about_dates(conflict))
+  model = draw_either(seed)
+  herd = model.as_herd(seed)
+  conflicts = Review(herd, model.limits).conflicts.filter(conflict => is_about_dates(conflict))
   for dam in everyone {
     calves = model.calves_of(dam)
     undoubted =
       calves.filter(calf => not conflicts.any(each => each.links.has(link_at(herd, calf, 0))))
     expect not model.is_crowded(dam, undoubted)
-    if model.can_space(dam, calves, (a, b) => model.beasts[a].is_twin and model.beasts[b].is_twin) {
+    in_turn = model.narrowest_first(calves)
+    if model.can_space(
+      dam,
+      in_turn,
+      (a, b) => model.beasts[a].is_twin and model.beasts[b].is_twin,
+    ) {
       expect undoubted == calves
     }
   }
 }
 
 test "a group is crowded, has no calf that's clear of the rest, and excludes nobody" (seed: u64) {
-  model = Model { beasts: draw_either(seed), ignored: Set() }
-  herd = as_herd(model.beasts)
-  review = Review(herd, limits)
+  model = draw_either(seed)
+  herd = model.as_herd(seed)
+  review = Review(herd, model.limits)
   for conflict in review.conflicts.filter(conflict => conflict.reason is :crowded_group) {
     calves = conflict.links.map(link => Int(link.calf))
     dam = Int(herd.known_parent(conflict.links[0]))
@@ -276,7 +357,9 @@ test "a group is crowded, has no calf that's clear of the rest, and excludes nob
     expect model.is_crowded(dam, calves)
     for calf in calves {
       others = calves.filter(other => other != calf).flat_map(other => model.beasts[other].born)
-      expect model.beasts[calf].born.any(day => others.any(other => (day - other).abs() < 5))
+      expect model.beasts[calf].born.any(
+        day => others.any(other => (day - other).abs() < model.limits.calving_gap)
+      )
 
       link = link_at(herd, calf, 0)
       expect review.conflicts.count(each => is_about_dates(each) and each.links.has(link)) == 1
@@ -286,15 +369,15 @@ test "a group is crowded, has no calf that's clear of the rest, and excludes nob
 }
 
 test "the animals that could still fit are just those that the model allows" (seed: u64) {
-  beasts = draw_either(seed)
-  herd = as_herd(beasts)
-  set_aside = Review(herd, limits).set_aside()
-  search = Search(herd, set_aside, limits)
-  model = Model { beasts, ignored: Set.of(set_aside.map(link => (Int(link.calf), Int(link.role)))) }
+  var model = draw_either(seed)
+  herd = model.as_herd(seed)
+  set_aside = Review(herd, model.limits).set_aside()
+  search = Search(herd, set_aside, model.limits)
+  model.ignored = Set.of(set_aside.map(link => (Int(link.calf), Int(link.role))))
   for calf in everyone {
     for role in 0..2 {
       expected = everyone.filter(animal => {
-        animal != beasts[calf].parents[role]
+        animal != model.beasts[calf].parents[role]
           and model.fits(calf, role, animal, model.parent(calf, 1 - role))
           and not (role == 0 and model.would_crowd(calf, animal, any_twin: true))
       })
@@ -302,6 +385,8 @@ test "the animals that could still fit are just those that the model allows" (se
       found = search.candidates(herd, link_at(herd, calf, role))
       expect found.map(candidate => Int(candidate.id)).sorted() == expected
       for candidate in found {
+        expect candidate.backing == model.backing(calf, Int(candidate.id))
+
         cow = Int(candidate.id)
         expect candidate.is_only_as_twin
           == (role == 0
@@ -313,19 +398,21 @@ test "the animals that could still fit are just those that the model allows" (se
 }
 
 test "every conflict is put down to just one entry, which has a part in it" (seed: u64) {
-  herd = as_herd(draw_either(seed))
-  review = Review(herd, limits)
+  model = draw_either(seed)
+  herd = model.as_herd(seed)
+  review = Review(herd, model.limits)
   for at, conflict in review.conflicts {
     expect review.blames.count(blame => blame.explains.has(at)) == 1
     blame = review.blames[review.blame_for[at]]
     expect blame.explains.has(at)
-    expect suspects(herd, conflict, limits).has_all(Set.of([blame.entry] + blame.ties))
+    expect suspects(herd, conflict, model.limits).has_all(Set.of([blame.entry] + blame.ties))
   }
 }
 
 test "every doubt can be put into words" (seed: u64) {
-  herd = as_herd(draw_either(seed))
-  review = Review(herd, limits)
+  model = draw_either(seed)
+  herd = model.as_herd(seed)
+  review = Review(herd, model.limits)
   for link in review.doubtful_links() {
     expect report.animal_report(herd, review, link.calf).contains("Most likely wrong: ")
   }
@@ -334,7 +421,8 @@ test "every doubt can be put into words" (seed: u64) {
 test "the drawn herds have every kind of conflict that a few known animals can" {
   var kinds = Set<Text>()
   for seed in 0..1000 {
-    for conflict in Review(as_herd(draw(u64(seed))), limits).conflicts {
+    model = draw(u64(seed))
+    for conflict in Review(model.as_herd(u64(seed)), model.limits).conflicts {
       kinds.add("{conflict.reason}".cut('(').0)
     }
   }
