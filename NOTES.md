@@ -40,6 +40,8 @@
 - Artificial insemination and embryo transfer aren't modeled. A bull with no movements and no date of
   death fits any dam, so record a semen donor that way. A donor cow's calves will be in doubt.
 - A dam may die on the day that she calves, and a sire on the day of conception.
+- A dam has to be of breeding age on the day that she meets the sire. If the calf could only come of an
+  earlier meeting, both parents are doubtful, and neither is excluded for it.
 - Twins are born on the same day or on consecutive days, and may have different sires.
 - A cow's calves are spaced all at once, but every other check takes each relative's whole birth range.
   What one check shows about a birth doesn't narrow that range for the others, so a chain of near

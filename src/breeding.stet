@@ -23,14 +23,18 @@ pub type Twins = any_sibling | marked_only
 
 pub type DamFit = fits | only_as_twin | no_day
 
-pub type PairFit = fits | never_met | no_shared_day
+pub type PairFit = fits | never_met | no_shared_day | dam_too_young
 
 // The rules for one day at a time, which the claims hold the code to.
 
 spec fn is_alive(life: Life, day: Int) -> Bool { not (life.died is some(died) and died < day) }
 
+spec fn is_of_age(life: Life, day: Int, limits: Limits) -> Bool {
+  day - life.born.first >= limits.breeding_age
+}
+
 spec fn could_calve(dam: Life, day: Int, limits: Limits) -> Bool {
-  is_alive(dam, day) and day - limits.min_gestation - dam.born.first >= limits.breeding_age
+  is_alive(dam, day) and is_of_age(dam, day - limits.min_gestation, limits)
 }
 
 spec fn are_spaced(day: Int, other_day: Int, may_be_twins: Bool, limits: Limits) -> Bool {
@@ -51,7 +55,7 @@ spec fn suits_dam(day: Int, dam: Life, siblings: [Sibling], twins: Twins, limits
 }
 
 spec fn could_sire(sire: Life, conceived: Int, limits: Limits) -> Bool {
-  is_alive(sire, conceived) and conceived - sire.born.first >= limits.breeding_age
+  is_alive(sire, conceived) and is_of_age(sire, conceived, limits)
 }
 
 spec fn suits_sire(day: Int, sire: Life, limits: Limits) -> Bool {
@@ -66,10 +70,19 @@ spec fn suits_mating(day: Int, dam: Animal, sire: Animal, limits: Limits) -> Boo
   }
 }
 
+// The dam has to be old enough on the very day that she meets the sire.
+spec fn suits_conception(day: Int, dam: Animal, sire: Animal, limits: Limits) -> Bool {
+  any conceived in day - limits.max_gestation..=day - limits.min_gestation {
+    could_sire(sire.life, conceived, limits)
+      and is_of_age(dam.life, conceived, limits)
+      and could_meet(sire.stays, dam.stays, conceived)
+  }
+}
+
 // The days on which a cow was old enough to calve, and not yet dead.
 pub fn calving_life(dam: Life, limits: Limits) -> Span {
   Span {
-    first: dam.born.first + limits.breeding_age + limits.min_gestation,
+    first: first_breeding_day(dam, limits) + limits.min_gestation,
     last: dam.died else Int.max_value(),
   }
 }
@@ -130,9 +143,13 @@ pub fn dam_fit(born: Span, dam: Life, siblings: [Sibling], limits: Limits) -> Da
   :fits
 }
 
+pub fn first_breeding_day(life: Life, limits: Limits) -> Int {
+  life.born.first + limits.breeding_age
+}
+
 // The days on which a bull was old enough to breed, and not yet dead.
 pub fn siring_life(sire: Life, limits: Limits) -> Span {
-  Span { first: sire.born.first + limits.breeding_age, last: sire.died else Int.max_value() }
+  Span { first: first_breeding_day(sire, limits), last: sire.died else Int.max_value() }
 }
 
 pub fn conception_window(born: Span, limits: Limits) -> Span {
@@ -142,6 +159,12 @@ pub fn conception_window(born: Span, limits: Limits) -> Span {
 // The days on which this bull could have sired a calf that was born in this range.
 pub fn siring_window(born: Span, sire: Life, limits: Limits) -> Span {
   conception_window(born, limits).intersection(siring_life(sire, limits))
+}
+
+// The part of the siring window in which the dam was old enough too.
+pub fn breeding_window(born: Span, dam: Life, sire: Life, limits: Limits) -> Span {
+  window = siring_window(born, sire, limits)
+  Span { ..window, first: max(window.first, first_breeding_day(dam, limits)) }
 }
 
 pub fn sire_fits(born: Span, sire: Life, limits: Limits) -> Bool {
@@ -169,6 +192,16 @@ pub fn mating_days(born: Span, dam: Animal, sire: Animal, limits: Limits) -> Day
   met.later_by(limits.min_gestation, limits.max_gestation).within(born)
 }
 
+// The mating days that don't need the dam to have conceived before she was old enough.
+fn mating_days_of_age(born: Span, dam: Animal, sire: Animal, limits: Limits) -> Days {
+  claim every day: Int {
+    result.has(day) == (born.has(day) and suits_conception(day, dam, sire, limits))
+  }
+
+  met = meetings(sire.stays, dam.stays, breeding_window(born, dam.life, sire.life, limits))
+  met.later_by(limits.min_gestation, limits.max_gestation).within(born)
+}
+
 pub fn pair_fit(
   born: Span,
   dam: Animal,
@@ -180,15 +213,19 @@ pub fn pair_fit(
   claim (result is :never_met)
     == every day: Int { not (born.has(day) and suits_mating(day, dam, sire, limits)) }
 
-  // Two parents fit just when one and the same day works for both.
+  // Two parents fit just when one day of conception and one day of birth work for both.
   claim (result is :fits) == any day: Int {
     born.has(day)
-      and suits_mating(day, dam, sire, limits)
+      and suits_conception(day, dam, sire, limits)
       and suits_dam(day, dam.life, siblings, :any_sibling, limits)
   }
 
   mated = mating_days(born, dam, sire, limits)
   if mated.is_empty() { return :never_met }
   calved = calving_days(born, dam.life, siblings, :any_sibling, limits)
-  if mated.overlaps(calved) { :fits } else { :no_shared_day }
+  if not mated.overlaps(calved) { return :no_shared_day }
+
+  // Most dams were old enough all along, and a search needn't compare their stays twice.
+  if first_breeding_day(dam.life, limits) <= conception_window(born, limits).first { return :fits }
+  if mating_days_of_age(born, dam, sire, limits).overlaps(calved) { :fits } else { :dam_too_young }
 }

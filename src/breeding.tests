@@ -78,3 +78,14 @@ test "both parents have to fit the same day" {
   expect pair_fit(span(1200, 1400), dam, sire, [sibling(1025, 1025)], limits) == :fits
   expect pair_fit(span(1200, 1400), dam, sire, [sibling(1026, 1026)], limits) == :no_shared_day
 }
+
+test "a heifer has to be old enough on a day when she's with the bull" {
+  heifer = Animal { ..moved([(0, 1)]), life: Life { born: span(0, 90), died: none } }
+  expect pair_fit(span(450, 450), heifer, moved([(0, 1), (180, 2)]), [], limits) == :fits
+  expect pair_fit(span(450, 450), heifer, moved([(0, 1), (179, 2)]), [], limits) == :dam_too_young
+
+  // He's back once she's grown, but her next calf leaves no room for one that's conceived then.
+  returning = moved([(0, 1), (179, 2), (300, 1)])
+  expect pair_fit(span(450, 600), heifer, returning, [sibling(840, 840)], limits) == :fits
+  expect pair_fit(span(450, 600), heifer, returning, [sibling(839, 839)], limits) == :dam_too_young
+}

@@ -1,6 +1,6 @@
 // Lists the animals that could still be a calf's dam or sire.
 import graph
-import ./breeding { DamFit, Limits, Sibling, dam_fit, pair_fit, sire_fits, siring_window }
+import ./breeding { DamFit, Limits, Sibling, breeding_window, dam_fit, pair_fit, sire_fits }
 import ./calvings { Calvings, as_siblings, range_to_space }
 import ./days { Span }
 import ./herd { AnimalId, Herd, Link, Role }
@@ -96,7 +96,7 @@ fn Search.try_parent(self, herd: Herd, link: Link, id: AnimalId, mate: AnimalId?
       return none
     }
 
-    window = siring_window(born, sire.life, @limits)
+    window = breeding_window(born, dam.life, sire.life, @limits)
     shared_paddock = sire.stays.any(stay => stay.is_shared(dam.stays, window))
   }
 

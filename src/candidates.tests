@@ -80,3 +80,11 @@ test "of two bulls that ample markers back, the one in the dam's paddock comes f
   herd = herd_of(animals, "D,2022-01-01,North\nNear,2022-01-01,North", markers.join(""))
   expect listed(herd, :sire, "C") == ["Near", "Brother"]
 }
+
+test "a bull gets no credit for the days before the dam was old enough" {
+  animals = "D,F,2020-01-01,2020-01-01,,,,\nC,F,2021-03-01,2021-03-31,D,,,\n"
+    + "Left,M,,,,,,\nLost,M,,,,,,\nStayed,M,,,,,,"
+  movements = ["D", "Left", "Lost", "Stayed"].map(tag => "{tag},2020-01-01,North\n").join("")
+    + "Left,2020-06-28,Hill\nLost,2020-06-28,\nStayed,2020-06-29,Hill"
+  expect listed(herd_of(animals, movements), :sire, "C") == ["Stayed", "Lost"]
+}

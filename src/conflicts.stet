@@ -17,6 +17,7 @@ pub type Reason =
   | markers(List<MarkerId>)
   | elsewhere
   | no_shared_day(siblings: List<AnimalId>)
+  | dam_too_young(siblings: List<AnimalId>)  // whenever this sire could have got the calf
 
 // `links` has the recorded parents that the conflict puts in doubt.
 pub data Conflict { links: List<Link>, reason: Reason }
@@ -30,7 +31,8 @@ pub fn Conflict.excludes(self, link: Link) -> Bool {
 
 // Whether this only shows that a calf's dam and sire can't both be right.
 pub fn Conflict.is_about_pair(self) -> Bool {
-  @reason is :elsewhere | :no_shared_day(_) or (@reason is :markers(_) and @links.size == 2)
+  @reason is :elsewhere | :no_shared_day(_) | :dam_too_young(_)
+    or (@reason is :markers(_) and @links.size == 2)
 }
 
 pub fn find_conflicts(herd: Herd, limits: Limits) -> List<Conflict> {
@@ -101,6 +103,8 @@ fn against_pair(herd: Herd, calvings: Calvings, calf: AnimalId, limits: Limits) 
     :no_shared_day => if fit_beside(herd, calf, dam, siblings, limits) is not :no_day {
       found.push(Conflict { links: [dam_link, sire_link], reason: :no_shared_day(siblings) })
     }
+    :dam_too_young =>
+      found.push(Conflict { links: [dam_link, sire_link], reason: :dam_too_young(siblings) })
   }
 
   // If one parent fails by itself, that's reason enough for the pair to, and says nothing of the

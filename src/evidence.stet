@@ -68,15 +68,15 @@ fn summary(herd: Herd, conflict: Conflict, limits: Limits) -> Text {
       sired = mating_days(born, dam, parent(herd, calf, :sire), limits).words()
       "The dam could have calved {calved}, but a calf by this sire was born {sired}."
     }
+    :dam_too_young(_) =>
+      "The dam could only have had this calf by this sire if she conceived too young."
   }
 }
 
 fn describe_ground(herd: Herd, ground: Ground) -> Text {
   match ground {
-    :too_young(id, role, until) => {
-      verb = if role is :dam { "calve" } else { "breed" }
-      "{birth(herd.animals[id])}, and was too young to {verb} before {day_text(until)}."
-    }
+    :too_young(id, milestone, until) =>
+      "{birth(herd.animals[id])}, and was too young to {milestone} before {day_text(until)}."
     :dead(id, day) => {
       animal = herd.animals[id]
       "{animal.tag} died on {day_text(day)} (animals.csv line {animal.line})."

@@ -118,6 +118,20 @@ test "parents that fit different days are both in doubt" {
   ]
 }
 
+test "parents that only met before the dam was old enough are both in doubt" {
+  herd = herd_of(
+    "D,F,2020-01-01,2020-01-01,,,,\nS,M,,,,,,\nC,F,2021-03-01,2021-03-31,D,S,,",
+    "D,2020-01-01,North\nS,2020-01-01,North\nS,2020-06-28,Hill",
+  )
+  expect findings(herd) == [
+    "dam of C, sire of C: The dam could only have had this calf by this sire if she conceived too young.",
+    "D was born on 2020-01-01 (animals.csv line 2), and was too young to breed before 2020-06-29.",
+    "S was in North between 2020-01-01 and 2020-06-28 (movements.csv line 3).",
+    "S was in Hill on or after 2020-06-28 (movements.csv line 4).",
+    "D was in North on or after 2020-01-01 (movements.csv line 2).",
+  ]
+}
+
 const trio = "D,F,,,,,,\nS,M,,,,,,\nC,F,,,D,S,,"
 
 test "a marker that excludes one parent leaves the other alone" {

@@ -1,13 +1,17 @@
 // The records that a conflict rests on, apart from the calf's own row.
-import ./breeding { Limits, calving_life, conception_window, siring_life, siring_window }
+import ./breeding {
+  Limits, calving_life, conception_window, first_breeding_day, siring_life, siring_window,
+}
 import ./conflicts { Conflict }
 import ./days { long_ago }
-import ./herd { AnimalId, Herd, Link, Role }
+import ./herd { AnimalId, Herd, Link }
 import ./markers { MarkerId }
 import ./paddocks { Stay }
 
+pub type Milestone = breed | calve
+
 pub type Ground =
-  | too_young(parent: AnimalId, role: Role, until: Int)
+  | too_young(parent: AnimalId, to: Milestone, until: Int)
   | dead(parent: AnimalId, day: Int)
   | sibling(AnimalId)
   | stay(animal: AnimalId, Stay)
@@ -31,6 +35,8 @@ pub fn grounds_of(herd: Herd, conflict: Conflict, limits: Limits) -> List<Ground
     :elsewhere => mating_grounds(herd, link.calf, limits)
     :no_shared_day(siblings) =>
       dam_grounds(herd, link, siblings, limits) + mating_grounds(herd, link.calf, limits)
+    :dam_too_young(siblings) =>
+      heifer_grounds(herd, link, siblings, limits) + mating_grounds(herd, link.calf, limits)
   }
 }
 
@@ -38,19 +44,27 @@ fn dam_grounds(herd: Herd, link: Link, siblings: [AnimalId], limits: Limits) -> 
   siblings.map(sibling => Ground.sibling(sibling)) + age_grounds(herd, link, limits)
 }
 
+// Says when the dam could first breed, in place of when she could first calve.
+fn heifer_grounds(herd: Herd, link: Link, siblings: [AnimalId], limits: Limits) -> List<Ground> {
+  dam = herd.known_parent(link)
+  until = first_breeding_day(herd.animals[dam].life, limits)
+  [Ground.too_young(dam, :breed, until)]
+    + dam_grounds(herd, link, siblings, limits).filter(ground => ground is not :too_young(_, _, _))
+}
+
 // The parent's birth and death, where they rule out any of the calf's days.
 pub fn age_grounds(herd: Herd, link: Link, limits: Limits) -> List<Ground> {
   parent = herd.known_parent(link)
   life = herd.animals[parent].life
   born = herd.animals[link.calf].life.born
-  (needed, able) = match link.role {
-    :dam => (born, calving_life(life, limits))
-    :sire => (conception_window(born, limits), siring_life(life, limits))
+  (milestone, needed, able) = match link.role {
+    :dam => (Milestone.calve, born, calving_life(life, limits))
+    :sire => (Milestone.breed, conception_window(born, limits), siring_life(life, limits))
   }
 
   var grounds = List<Ground>()
   if life.born.first != long_ago and able.first > needed.first {
-    grounds.push(:too_young(parent, link.role, able.first))
+    grounds.push(:too_young(parent, milestone, able.first))
   }
 
   if able.last < needed.last { grounds.push(:dead(parent, able.last)) }

@@ -201,6 +201,7 @@ fn Model.sire_works(self, sire: Int, dam: Int?, day: Int) -> Bool {
     if bull.died is some(died) and died < conceived { return false }
     if not bull.is_of_age(conceived, @limits) { return false }
     cow = @beasts[dam else return true]
+    if not cow.is_of_age(conceived, @limits) { return false }
     [1, 2, 3, 4].any(
       paddock => bull.could_be_in(paddock, conceived) and cow.could_be_in(paddock, conceived)
     )
@@ -428,7 +429,7 @@ test "the drawn herds have every kind of conflict that a few known animals can" 
   }
 
   expect kinds.keys().sorted() == [
-    "ancestry_loop", "crowded_group", "elsewhere", "markers", "no_shared_day", "only_as_twin",
-    "too_close", "wrong_age", "wrong_sex",
+    "ancestry_loop", "crowded_group", "dam_too_young", "elsewhere", "markers", "no_shared_day",
+    "only_as_twin", "too_close", "wrong_age", "wrong_sex",
   ]
 }
