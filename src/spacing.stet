@@ -1,6 +1,6 @@
 // Works out whether births can each be given a day in their own range, with every two at least a
 // gap apart. They may come in any order.
-part spacing_proof
+part room_proof, schedule_proof, spacing_proof
 
 import ./breeding { DayCount }
 import ./days { Days, Span }
@@ -14,14 +14,21 @@ spec fn is_spacing(days: [Int], ranges: [Span], gap: Int) -> Bool {
     }
 }
 
+pub spec fn has_spacing(ranges: [Span], gap: Int) -> Bool {
+  any days: [Int] { is_spacing(days, ranges, gap) }
+}
+
 spec fn avoids(days: [Int], spans: [Span]) -> Bool {
   every day in days { not spans.any(span => span.has(day)) }
 }
 
+// The ranges that aren't wholly inside any of the stretches.
+pub spec fn outside(ranges: [Span], stretches: [Span]) -> [Span] {
+  ranges.filter(range => not stretches.any(stretch => stretch.includes(range)))
+}
+
 pub fn can_space(ranges: [Span], gap: DayCount) -> Bool {
-  claim every days: [Int] {
-    if is_spacing(days, ranges, gap) { result }
-  }
+  claim result == has_spacing(ranges, gap)
 
   find_overflow(ranges, [], gap) is none
 }
@@ -29,10 +36,11 @@ pub fn can_space(ranges: [Span], gap: DayCount) -> Bool {
 // The stretches of days that have too many ranges inside them. The ranges outside can all be
 // spaced, and kept a gap clear of every stretch too, so none of them has a part in the crowding.
 pub fn crowded_stretches(ranges: [Span], gap: DayCount) -> List<Span> {
-  // Births that can all be spaced are never called crowded.
-  claim every days: [Int] {
-    if is_spacing(days, ranges, gap) { result.is_empty() }
-  }
+  // Births are called crowded just when they can't all be spaced.
+  claim result.is_empty() == has_spacing(ranges, gap)
+
+  // No crowding is missed, however much has been found.
+  claim has_spacing(outside(ranges, result), gap)
 
   var stretches = List<Span>(), rest = copy ranges
   while shortest_overflow(rest, stretches.map(each => reach(each, gap)), gap) is some(found) {
@@ -40,6 +48,9 @@ pub fn crowded_stretches(ranges: [Span], gap: DayCount) -> List<Span> {
       if is_spacing(days, ranges, gap) { stretches.is_empty() and rest == ranges }
     }
 
+    invariant rest == outside(ranges, stretches)
+
+    spec before = stretches
     var joined = found
     for near in stretches.filter(each => reach(each, gap).overlaps(found)) {
       joined = Span { first: min(joined.first, near.first), last: max(joined.last, near.last) }
@@ -48,6 +59,7 @@ pub fn crowded_stretches(ranges: [Span], gap: DayCount) -> List<Span> {
     stretches.retain(each => not joined.includes(each))
     stretches.push(joined)
     rest.retain(range => not joined.includes(range))
+    proof joining_covers_more(ranges, before, stretches, joined)
   }
 
   stretches
@@ -60,9 +72,8 @@ fn reach(span: Span, gap: DayCount) -> Span {
 
 // A stretch whose ranges can't be spaced without using a `taken` day, and has no such part.
 fn shortest_overflow(ranges: [Span], taken: [Span], gap: DayCount) -> Span? {
-  claim every days: [Int] {
-    if is_spacing(days, ranges, gap) and avoids(days, taken) { result is none }
-  }
+  claim (result is none)
+    == any days: [Int] { is_spacing(days, ranges, gap) and avoids(days, taken) }
 
   first = try find_overflow(ranges, taken, gap)
   later = ranges.filter(range => range.first >= first)
@@ -100,7 +111,7 @@ fn Packing.add_birth(edit self, closed: [Span], gap: DayCount) -> Int {
 // are spaced, one of their births is on or before the day that this returns.
 fn pack(edit packings: List<Packing>, range: Span, closed: [Span], gap: DayCount) -> Int {
   claim has_packed(old packings, packings, range, closed, gap)
-  claim is_due(result, packings, range, gap)
+  claim is_due(result, packings, range, gap) and is_earliest(result, packings, range, gap)
 
   var due = range.last
   for edit packing in packings {
@@ -110,20 +121,32 @@ fn pack(edit packings: List<Packing>, range: Span, closed: [Span], gap: DayCount
   due
 }
 
+fn close(edit closed: List<Span>, days: Span) {
+  claim has_closed(old closed, closed, days.first, days.last)
+
+  if days.is_empty() { return }
+  closed.insert(closed.partition_point(span => span.last >= days.last), days)
+}
+
 // Returns the latest day such that the ranges which begin then or later can't be spaced without
 // using a `taken` day. It's none if they all can.
 //
 // This is the method of forbidden regions, from Garey, Johnson, Simons and Tarjan, "Scheduling
 // unit-time tasks with arbitrary release times and deadlines" (1981). It's exact, and quadratic.
 fn find_overflow(ranges: [Span], taken: [Span], gap: DayCount) -> Int? {
-  claim every days: [Int] {
-    if is_spacing(days, ranges, gap) and avoids(days, taken) { result is none }
-  }
+  claim (result is none)
+    == any days: [Int] { is_spacing(days, ranges, gap) and avoids(days, taken) }
 
   var closed = taken.sorted_by(span => -span.last)
   var packings = ranges.map(range => Packing { deadline: range.last, next: range.last, passed: 0 })
   latest_first = ranges.sorted_by(range => -range.first)
+  spec var reached = Int.max_value()
+  proof nothing_needs_room(packings, closed, reached, gap)
   for at, range in latest_first {
+    invariant show_room(packings, latest_first[..at], closed, reached, gap)
+    invariant has_deadlines(packings, ranges)
+    invariant every later in latest_first[at..] { later.first <= reached }
+    invariant every day: Int { is_open(day, taken) or not is_open(day, closed) }
     invariant every days: [Int] {
       if is_spacing(days, ranges, gap) and avoids(days, taken) {
         avoids(days, closed) and are_bounds(packings, days, latest_first[..at])
@@ -146,12 +169,24 @@ fn find_overflow(ranges: [Span], taken: [Span], gap: DayCount) -> Int? {
     if due < range.first { return range.first }
 
     // A birth just before these ranges would be too close to that one.
-    too_close = Span { first: due - gap + 1, last: range.first - 1 }
-    if not too_close.is_empty() {
-      closed.insert(closed.partition_point(span => span.last >= too_close.last), too_close)
-    }
+    spec was_closed = closed
+    close(edit closed, Span { first: due - gap + 1, last: range.first - 1 })
+    proof packing_shows_room(
+      before,
+      packings,
+      latest_first[..at],
+      range,
+      due,
+      was_closed,
+      closed,
+      reached,
+      gap,
+    )
+    prove latest_first[..at + 1] == latest_first[..at] + [range]
+    spec reached = range.first
   }
 
+  proof packings_show_a_spacing(packings, ranges, latest_first, taken, closed, reached, gap)
   none
 }
 

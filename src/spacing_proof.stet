@@ -27,7 +27,9 @@ spec fn are_closed(after: Int, last: Int, closed: [Span]) -> Bool {
 }
 
 spec fn has_added(before: Packing, after: Packing, closed: [Span], gap: Int) -> Bool {
-  after.deadline == before.deadline and are_closed(after.next + gap, before.next, closed)
+  after.deadline == before.deadline
+    and are_closed(after.next + gap, before.next, closed)
+    and has_skipped(before, after, closed, gap)
 }
 
 spec fn has_packed_one(
@@ -144,5 +146,16 @@ proof fn a_birth_is_due(
     births_split(days, range.first - 1, after[i].next + gap, after[i].deadline)
     done_are_inside(ranges, sorted, at + 1, range.first, after[i].deadline)
     a_birth_for_each_range(days, ranges, range.first, after[i].deadline, gap)
+  }
+}
+
+proof fn joining_covers_more(ranges: [Span], before: [Span], after: [Span], joined: Span) {
+  require after == before.filter(each => not joined.includes(each)) + [joined]
+  claim outside(ranges, after)
+    == outside(ranges, before).filter(range => not joined.includes(range))
+
+  prove every range in ranges {
+    after.any(stretch => stretch.includes(range))
+      == (joined.includes(range) or before.any(stretch => stretch.includes(range)))
   }
 }
