@@ -57,7 +57,14 @@ pub fn Days.is_empty(self) -> Bool {
   @spans.is_empty()
 }
 
-pub fn Days.first(self) -> Int? { @spans.min_by(span => span.first)?.first }
+pub fn Days.first(self) -> Int? {
+  claim if result is some(first) { @has(first) }
+  claim every day: Int {
+    if @has(day) { result is some(first) and first <= day }
+  }
+
+  @spans.min_by(span => span.first)?.first
+}
 
 pub fn Days.add(edit self, span: Span) {
   claim every day: Int { @has(day) == ((old self).has(day) or span.has(day)) }

@@ -1,6 +1,6 @@
 // Works out whether births can each be given a day in their own range, with every two at least a
 // gap apart. They may come in any order.
-part room_proof, schedule_proof, spacing_proof
+part room_proof, schedule_proof, spacing_proof, twins_proof
 
 import ./breeding { DayCount }
 import ./days { Days, Span }
@@ -190,22 +190,79 @@ fn find_overflow(ranges: [Span], taken: [Span], gap: DayCount) -> Int? {
   none
 }
 
-// The same as `can_space`, if any of the births may be twins, on one day or on two in a row.
-pub fn can_space_as_twins(ranges: [Span], gap: DayCount) -> Bool {
-  // The days on which the latest calving could have ended, by how long it took.
-  var one_day = Days(), two_days = Days(), free_from = Int.min_value()
-  for range in ranges.sorted_by(range => range.last) {
-    // This birth is part of that calving, which may run past midnight for it, or else of a new one.
-    two_days = two_days.within(range)
-    if not one_day.within(Span { first: range.first - 1, last: range.first - 1 }).is_empty() {
-      two_days.add(Span { first: range.first, last: range.first })
-    }
+// If two births are each less than a gap from the one in the middle, all three are one calving.
+spec fn are_one_calving_or_apart(first: Int, middle: Int, last: Int, gap: Int) -> Bool {
+  middle - first >= gap or last - middle >= gap or last - first <= 1
+}
 
-    one_day = one_day.within(range)
-    one_day.add(Span { ..range, first: max(range.first, free_from) })
-    earliest = [one_day.first(), two_days.first()].filter_map(day => day).min() else return false
-    free_from = earliest + gap
+// Whether each range has one of these days, and they make up calvings that are a gap apart. A
+// calving takes one day, or two in a row.
+spec fn are_calvings(days: [Int], ranges: [Span], gap: Int) -> Bool {
+  opaque
+  (every range in ranges {
+    any day in days { range.has(day) }
+  })
+    and every first in days {
+      every middle in days {
+        every last in days { are_one_calving_or_apart(first, middle, last, gap) }
+      }
+    }
+}
+
+pub spec fn has_calvings(ranges: [Span], gap: Int) -> Bool {
+  any days: [Int] { are_calvings(days, ranges, gap) }
+}
+
+// The days on which the latest calving could have ended, by how long it took.
+type Ends {
+  one_day: Days = Days(),
+  two_days: Days = Days(),
+  free_from: Int = Int.min_value(),  // the first day for another calving
+}
+
+// The birth is part of the latest calving, which may run past midnight for it, or else of a new
+// one. Returns false if it can be neither.
+fn Ends.add_birth(edit self, range: Span, gap: DayCount) -> Bool {
+  claim has_calved(old self, self, range, gap, result)
+
+  if not @one_day.within(Span { first: range.first - 1, last: range.first - 1 }).is_empty() {
+    @two_days.add(Span { first: range.first, last: range.first })
   }
 
+  @two_days = @two_days.within(range)
+  @one_day = @one_day.within(range)
+  @one_day.add(Span { ..range, first: max(range.first, @free_from) })
+  earliest = [@one_day.first(), @two_days.first()].filter_map(day => day).min() else return false
+  @free_from = earliest + gap
+  true
+}
+
+// The same as `can_space`, if any of the births may be twins.
+pub fn can_space_as_twins(ranges: [Span], gap: DayCount) -> Bool {
+  claim result == has_calvings(ranges, gap)
+
+  var ends = Ends {}
+  sorted = ranges.sorted_by(range => range.last)
+  proof no_births_are_possible(ends, gap)
+  for at, range in sorted {
+    invariant are_possible(ends, sorted[..at], gap)
+    invariant every days: [Int] {
+      if are_calvings(days, ranges, gap) { follows(ends, days, sorted.get(at - 1)?.last, gap) }
+    }
+
+    spec before = ends
+    fits = ends.add_birth(range, gap)
+    prove every days: [Int] {
+      if are_calvings(days, ranges, gap) { fits and follows(ends, days, range.last, gap) }
+    } by {
+      ends_follow_calvings(before, ends, days, ranges, sorted.get(at - 1)?.last, range, gap, fits)
+    }
+
+    if not fits { return false }
+    proof ends_stay_possible(before, ends, sorted[..at], range, gap)
+    prove sorted[..at + 1] == sorted[..at] + [range]
+  }
+
+  proof ends_show_calvings(ends, sorted, ranges, gap)
   true
 }

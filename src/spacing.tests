@@ -99,3 +99,13 @@ test "a stretch has the years that add to the crowding, and not those that merel
   expect crowded_years([3, 1, 1, 1, 1, 4]) == [(0, 0), (5, 5)]
   expect crowded_years([5, 5, 5]) == [(0, 2)]
 }
+
+test "a calving takes two days at most, however short the gap" {
+  in_a_row = [span(0, 0), span(1, 1), span(2, 2)]
+  expect can_space_as_twins(in_a_row, 1) and not can_space_as_twins(in_a_row, 2)
+  expect can_space_as_twins([span(0, 0), span(1, 1), span(3, 3)], 2)
+}
+
+test "an empty range has no day, even for a twin" {
+  expect not can_space_as_twins([span(0, 0), span(1, 0)], 10)
+}
