@@ -33,7 +33,7 @@ spec fn is_of_age(life: Life, day: Int, limits: Limits) -> Bool {
   day - life.born.first >= limits.breeding_age
 }
 
-spec fn could_calve(dam: Life, day: Int, limits: Limits) -> Bool {
+pub spec fn could_calve(dam: Life, day: Int, limits: Limits) -> Bool {
   is_alive(dam, day) and is_of_age(dam, day - limits.min_gestation, limits)
 }
 

@@ -1,15 +1,31 @@
 // Each dam's recorded calves.
-import ./breeding { Limits, Sibling, calving_life, too_close_to }
-import ./days { Span }
-import ./herd { AnimalId, Herd, Link }
-import ./spacing { crowded_stretches }
+import ./breeding { Limits, Sibling, calving_life, could_calve, too_close_to }
+import ./days { Span, far_future, long_ago }
+import ./herd { AnimalId, Herd, Link, ids_below }
+import ./spacing { crowded_stretches, has_spacing }
 
 pub type Calvings { pub readonly by_dam: SideTable<AnimalId, List<AnimalId>> }
 
 // Only has the calves whose link to their dam passes `should_count`.
 pub fn Calvings.new(herd: Herd, should_count: fn(Link) -> Bool) -> Calvings {
+  claim result.by_dam.items.size == herd.animals.size
+  claim every dam in ids_below(herd.animals.size) {
+    result.by_dam[dam]
+      == herd.calves_of(dam).filter(calf => should_count(Link { calf, role: :dam }))
+  }
+
   var by_dam = SideTable<AnimalId, List<AnimalId>>.filled(herd.animals, [])
   for calf: AnimalId, animal in herd.animals {
+    invariant by_dam.items.size == herd.animals.size
+    invariant every dam: AnimalId {
+      if Int(dam) < herd.animals.size {
+        by_dam[dam]
+          == ids_below(Int(calf))
+            .filter(each => herd.is_calf_of(each, dam))
+            .filter(each => should_count(Link { calf: each, role: :dam }))
+      }
+    }
+
     if animal.dam is :known(dam) and should_count(Link { calf, role: :dam }) {
       by_dam[dam].push(calf)
     }
@@ -32,9 +48,36 @@ pub fn Calvings.near(
   })
 }
 
+// What's left of a calf's birth range by its dam's age and her death. It's none for a marked twin,
+// and if blank dates leave either end open.
+spec fn own_range(herd: Herd, calf: AnimalId, dam: AnimalId, limits: Limits) -> Span? {
+  animal = try herd.animal(calf)
+  cow = (try herd.animal(dam)).life
+  first = max(animal.life.born.first, cow.born.first + limits.breeding_age + limits.min_gestation)
+  last = min(animal.life.born.last, cow.died else far_future)
+  if animal.is_twin or first <= long_ago / 2 or last >= far_future / 2 { return none }
+  Span { first, last }
+}
+
+// Whether the dam could have had all of these calves a calving gap apart, marked twins aside.
+pub spec fn could_bear(herd: Herd, dam: AnimalId, calves: [AnimalId], limits: Limits) -> Bool {
+  has_spacing(calves.filter_map(calf => own_range(herd, calf, dam, limits)), limits.calving_gap)
+}
+
 // The days on which this dam could have had this calf, if it needs a calving to itself. A marked
 // twin doesn't, and there's always room in a range that has an open end.
 pub fn range_to_space(herd: Herd, calf: AnimalId, dam: AnimalId, limits: Limits) -> Span? {
+  claim result == own_range(herd, calf, dam, limits)
+
+  // The calf loses no day on which she could have had it, and gains none.
+  claim if result is some(days) {
+    every day: Int {
+      days.has(day)
+        == (herd.animals[calf].life.born.has(day)
+          and could_calve(herd.animals[dam].life, day, limits))
+    }
+  }
+
   animal = herd.animals[calf]
   range = animal.life.born.intersection(calving_life(herd.animals[dam].life, limits))
   if range.has_start() and range.has_end() and not animal.is_twin { range } else { none }
@@ -47,6 +90,17 @@ pub fn crowded_groups(
   calves: [AnimalId],
   limits: Limits,
 ) -> List<List<AnimalId>> {
+  // Some of the calves are called crowded just when they can't all be spaced by the gap in use.
+  claim if could_bear(herd, dam, calves, limits) {
+    result.is_empty()
+  } else {
+    result.any(group => not group.is_empty())
+  }
+
+  claim every group in result {
+    every calf in group { calves.has(calf) }
+  }
+
   ranges = calves.filter_map(calf => range_to_space(herd, calf, dam, limits))
   crowded_stretches(ranges, limits.calving_gap).map(stretch => calves.filter(calf => {
     range_to_space(herd, calf, dam, limits) is some(range) and stretch.includes(range)

@@ -198,6 +198,17 @@ test "a crowded group is judged by the calving gap that's in use" {
     == ["These 3 calves of hers can't all be 183 days apart."]
 }
 
+test "a calving gap above the usual one crowds calves too" {
+  herd = herd_of(
+    "D,F,,,,,,\n{born_in(2021, "A")}{born_in(2022, "B")}{born_in(2023, "C")}{born_in(2024, "E")}"
+  )
+  expect find_conflicts(herd, Limits { calving_gap: 486 }).is_empty()
+
+  limits = Limits { calving_gap: 487 }
+  expect find_conflicts(herd, limits).map(conflict => describe(herd, conflict, limits)[0])
+    == ["These 4 calves of hers can't all be 487 days apart."]
+}
+
 test "calves have to fit in their dam's breeding life, dated or not" {
   undated = "A,M,,,D,,,\nB,M,,,D,,,\nC,M,,,D,,,"
   expect summaries(herd_of("D,F,2020-01-01,2020-12-31,,,2022-09-26,\n{undated}"))

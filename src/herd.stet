@@ -1,5 +1,5 @@
 // A herd's records, once they've been read. Animals are known by their ids here, and not by tags.
-import ./days { Day, Span }
+import ./days { Day, Span, far_future, long_ago }
 import ./markers { Readings }
 import ./paddocks { Stay, stays_of }
 
@@ -18,7 +18,7 @@ pub data Link { calf: AnimalId, role: Role }
 // What a calf's row says about one of its parents.
 pub type Parent = blank | unknown_tag(Text) | known(AnimalId)
 
-pub data Life { born: Span, died: Day? }
+pub data Life { born: Span, died: Day? } where long_ago <= born.first <= born.last <= far_future
 
 pub data Animal {
   tag: Text,  // the one that it wears now
@@ -44,6 +44,24 @@ pub data Herd {
   paddocks: List<Text> = [],
   markers: List<Text> = [],
   alleles: List<Text> = [],
+}
+
+pub spec fn ids_below(count: Int) -> [AnimalId] {
+  claim every id: AnimalId { result.has(id) == (Int(id) < count) }
+
+  if count <= 0 { return [] }
+  if count > 1 << 32 { ids_below(count - 1) } else { ids_below(count - 1) + [AnimalId(count - 1)] }
+}
+
+pub spec fn Herd.animal(self, id: AnimalId) -> Animal? { @animals.get(Int(id)) }
+
+// The animals whose recorded dam this is, in the file's order.
+pub spec fn Herd.calves_of(self, dam: AnimalId) -> [AnimalId] {
+  ids_below(@animals.size).filter(calf => @is_calf_of(calf, dam))
+}
+
+pub spec fn Herd.is_calf_of(self, calf: AnimalId, dam: AnimalId) -> Bool {
+  @animal(calf) is some(animal) and animal.dam is :known(id) and id == dam
 }
 
 // Both links of every animal, whether or not a parent is recorded there.
