@@ -1,11 +1,16 @@
 // Follows recorded parents from one generation to the next.
 import graph { Graph }
+import ./exclusion { is_own_parent }
 import ./herd { AnimalId, Herd, Link, Role }
 
 // In a loop, each link's parent is the calf of the next link, and the last leads back to the first.
 // There can be exponentially many, so this returns just enough of the shortest to show every link
 // that's on any loop.
 pub fn find_loops(herd: Herd) -> List<List<Link>> {
+  claim every links in result {
+    if links.size == 1 { is_own_parent(herd, links[0]) }
+  }
+
   parents = Graph.of(herd.animals, (edit edges, animal) => {
     for parent in [animal.dam, animal.sire] {
       if parent is :known(id) { edges.add(Int(id)) }

@@ -42,10 +42,16 @@ spec fn are_spaced(day: Int, other_day: Int, may_be_twins: Bool, limits: Limits)
   apart >= limits.calving_gap or (may_be_twins and apart <= 1)
 }
 
-spec fn leaves_room(sibling: Sibling, day: Int, twins: Twins, limits: Limits) -> Bool {
+pub spec fn leaves_room(sibling: Sibling, day: Int, twins: Twins, limits: Limits) -> Bool {
   may_be_twins = twins is :any_sibling or sibling.is_marked_twin
   any other_day in sibling.born.first..=sibling.born.last {
     are_spaced(day, other_day, may_be_twins, limits)
+  }
+}
+
+pub proof fn a_far_sibling_leaves_room(sibling: Sibling, day: Int, twins: Twins, limits: Limits) {
+  claim if max(day - sibling.born.first, sibling.born.last - day) >= limits.calving_gap {
+    leaves_room(sibling, day, twins, limits)
   }
 }
 
@@ -58,13 +64,13 @@ spec fn could_sire(sire: Life, conceived: Int, limits: Limits) -> Bool {
   is_alive(sire, conceived) and is_of_age(sire, conceived, limits)
 }
 
-spec fn suits_sire(day: Int, sire: Life, limits: Limits) -> Bool {
+pub spec fn suits_sire(day: Int, sire: Life, limits: Limits) -> Bool {
   any conceived in day - limits.max_gestation..=day - limits.min_gestation {
     could_sire(sire, conceived, limits)
   }
 }
 
-spec fn suits_mating(day: Int, dam: Animal, sire: Animal, limits: Limits) -> Bool {
+pub spec fn suits_mating(day: Int, dam: Animal, sire: Animal, limits: Limits) -> Bool {
   any conceived in day - limits.max_gestation..=day - limits.min_gestation {
     could_sire(sire.life, conceived, limits) and could_meet(sire.stays, dam.stays, conceived)
   }

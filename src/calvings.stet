@@ -1,6 +1,7 @@
 // Each dam's recorded calves.
-import ./breeding { Limits, Sibling, calving_life, could_calve, too_close_to }
+import ./breeding { Limits, Sibling, Twins, calving_life, could_calve, too_close_to }
 import ./days { Span, far_future, long_ago }
+import ./exclusion { far_calves_change_nothing, has_day_beside }
 import ./herd { AnimalId, Herd, Link, ids_below }
 import ./spacing { crowded_stretches, has_spacing }
 
@@ -34,6 +35,13 @@ pub fn Calvings.new(herd: Herd, should_count: fn(Link) -> Bool) -> Calvings {
   Calvings { by_dam }
 }
 
+// Whether no recorded calf was left out.
+pub spec fn Calvings.is_whole(self, herd: Herd) -> Bool {
+  @by_dam.items.size == herd.animals.size and every dam: AnimalId {
+    if Int(dam) < herd.animals.size { @by_dam[dam] == herd.calves_of(dam) }
+  }
+}
+
 // The dam's other calves that are too close to at least one day in this calf's birth range.
 pub fn Calvings.near(
   self,
@@ -42,10 +50,26 @@ pub fn Calvings.near(
   dam: AnimalId,
   limits: Limits,
 ) -> List<AnimalId> {
+  // Leaving out the rest changes no verdict.
+  claim every twins: Twins {
+    has_day_beside(herd, calf, dam, result, twins, limits)
+      == has_day_beside(herd, calf, dam, @by_dam[dam].filter(other => other != calf), twins, limits)
+  }
+
   born = herd.animals[calf].life.born
-  @by_dam[dam].filter(other => {
+  near = @by_dam[dam].filter(other => {
     other != calf and too_close_to(herd.animals[other].life.born, limits).overlaps(born)
   })
+
+  proof far_calves_change_nothing(
+    herd,
+    calf,
+    dam,
+    near,
+    @by_dam[dam].filter(other => other != calf),
+    limits,
+  )
+  near
 }
 
 // What's left of a calf's birth range by its dam's age and her death. It's none for a marked twin,

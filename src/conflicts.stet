@@ -1,7 +1,8 @@
 // Finds the places where the records contradict a recorded parent.
 import ./ancestry
-import ./breeding { DamFit, Limits, dam_fit, pair_fit, sire_fits }
+import ./breeding { DamFit, Limits, Twins, dam_fit, pair_fit, sire_fits }
 import ./calvings { Calvings, as_siblings, crowded_groups }
+import ./exclusion { fails_a_marker, has_day_beside, is_own_parent, is_ruled_out }
 import ./herd { AnimalId, Herd, Link, Role }
 import ./markers { MarkerId, disagreements }
 
@@ -19,14 +20,26 @@ pub type Reason =
   | no_shared_day(siblings: List<AnimalId>)
   | dam_too_young(siblings: List<AnimalId>)  // whenever this sire could have got the calf
 
+// Whether it would still stand if there were twins that nobody recorded.
+fn Reason.rules_out(self) -> Bool {
+  self is not :only_as_twin(_) | :crowded(_, :only_as_twin) | :crowded_group
+}
+
 // `links` has the recorded parents that the conflict puts in doubt.
 pub data Conflict { links: List<Link>, reason: Reason }
 
 // Whether this rules the parent out. One that's shared only shows that one of its parents is wrong.
 pub fn Conflict.excludes(self, link: Link) -> Bool {
-  @links.size == 1
-    and @links[0] == link
-    and @reason is not :only_as_twin(_) | :crowded(_, :only_as_twin)
+  @links.size == 1 and @links[0] == link and @reason.rules_out()
+}
+
+// Whether any parent that this excludes really can't be right.
+pub spec fn Conflict.is_fair(self, herd: Herd, limits: Limits) -> Bool {
+  every link in @links {
+    if @excludes(link) {
+      is_own_parent(herd, link) or is_ruled_out(herd, link, limits)
+    }
+  }
 }
 
 // Whether this only shows that a calf's dam and sire can't both be right.
@@ -36,6 +49,8 @@ pub fn Conflict.is_about_pair(self) -> Bool {
 }
 
 pub fn find_conflicts(herd: Herd, limits: Limits) -> List<Conflict> {
+  claim every conflict in result { conflict.is_fair(herd, limits) }
+
   var found = List<Conflict>()
   for at, links in ancestry.find_loops(herd) {
     found.push(Conflict { links, reason: :ancestry_loop(at + 1) })
@@ -59,6 +74,8 @@ pub fn find_conflicts(herd: Herd, limits: Limits) -> List<Conflict> {
 // Calves may each fit beside their siblings' whole ranges, and still not all fit at once. Those
 // that the `known` conflicts already show not to fit their dam's dates are left out.
 fn against_groups(herd: Herd, known: [Conflict], limits: Limits) -> List<Conflict> {
+  claim every conflict in result { conflict.reason is :crowded_group }
+
   var misfits = Set<Link>()
   for conflict in known {
     if conflict.reason is :wrong_age | :too_close(_) | :only_as_twin(_) | :crowded(_, _) {
@@ -81,6 +98,8 @@ fn against_groups(herd: Herd, known: [Conflict], limits: Limits) -> List<Conflic
 
 // What's wrong with two parents together, beyond what's wrong with each.
 fn against_pair(herd: Herd, calvings: Calvings, calf: AnimalId, limits: Limits) -> List<Conflict> {
+  claim every conflict in result { conflict.is_fair(herd, limits) }
+
   dam_link = Link { calf, role: :dam }
   sire_link = Link { calf, role: :sire }
   dam = herd.parent(dam_link) else return []
@@ -124,11 +143,17 @@ fn against_pair(herd: Herd, calvings: Calvings, calf: AnimalId, limits: Limits) 
 }
 
 fn mismatches(herd: Herd, calf: AnimalId, parent: AnimalId) -> List<MarkerId> {
+  claim result.is_empty()
+    != fails_a_marker(herd.animals[calf].readings, herd.animals[parent].readings)
+
   disagreements(herd.animals[calf].readings, herd.animals[parent].readings, Map())
 }
 
 // What's wrong with one parent, whoever the other may be.
 fn against_parent(herd: Herd, calvings: Calvings, link: Link, limits: Limits) -> List<Reason> {
+  proved require calvings.is_whole(herd)
+  claim if result.any(reason => reason.rules_out()) { is_ruled_out(herd, link, limits) }
+
   parent = match herd.recorded(link) {
     :blank => return []
     :unknown_tag(_) => return [:unknown_tag]
@@ -139,6 +164,13 @@ fn against_parent(herd: Herd, calvings: Calvings, link: Link, limits: Limits) ->
   if herd.animals[parent].sex != link.role.sex { reasons.push(:wrong_sex) }
   if link.role is :dam {
     siblings = calvings.near(herd, link.calf, parent, limits)
+    spec others = herd.calves_of(parent).filter(other => other != link.calf)
+    prove calvings.by_dam[parent] == herd.calves_of(parent)
+    prove every twins: Twins {
+      has_day_beside(herd, link.calf, parent, siblings, twins, limits)
+        == has_day_beside(herd, link.calf, parent, others, twins, limits)
+    }
+
     reasons += against_dam_dates(herd, link.calf, parent, siblings, limits)
   } else if not sire_fits(herd.animals[link.calf].life.born, herd.animals[parent].life, limits) {
     reasons.push(:wrong_age)
@@ -160,6 +192,11 @@ fn against_dam_dates(
   siblings: [AnimalId],
   limits: Limits,
 ) -> List<Reason> {
+  claim result.is_empty() == has_day_beside(herd, calf, dam, siblings, :marked_only, limits)
+  claim if result.any(reason => reason.rules_out()) {
+    not has_day_beside(herd, calf, dam, siblings, :any_sibling, limits)
+  }
+
   verdict = fit_beside(herd, calf, dam, siblings, limits)
   if verdict is :fits { return [] }
   if fit_beside(herd, calf, dam, [], limits) is :no_day { return [:wrong_age] }
@@ -198,6 +235,9 @@ fn fit_beside(
   siblings: [AnimalId],
   limits: Limits,
 ) -> DamFit {
+  claim (result is :fits) == has_day_beside(herd, calf, dam, siblings, :marked_only, limits)
+  claim (result is :no_day) != has_day_beside(herd, calf, dam, siblings, :any_sibling, limits)
+
   born = herd.animals[calf].life.born
   dam_fit(born, herd.animals[dam].life, as_siblings(herd, calf, siblings), limits)
 }

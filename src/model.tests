@@ -195,13 +195,13 @@ fn Model.dam_works(self, calf: Int, dam: Int, day: Int, any_twin: Bool) -> Bool 
   true
 }
 
-fn Model.sire_works(self, sire: Int, dam: Int?, day: Int) -> Bool {
+fn Model.sire_works(self, sire: Int, dam: Int?, day: Int, any_dam_age: Bool = false) -> Bool {
   bull = @beasts[sire]
   days_from(day - @limits.max_gestation, day - @limits.min_gestation).any(conceived => {
     if bull.died is some(died) and died < conceived { return false }
     if not bull.is_of_age(conceived, @limits) { return false }
     cow = @beasts[dam else return true]
-    if not cow.is_of_age(conceived, @limits) { return false }
+    if not (any_dam_age or cow.is_of_age(conceived, @limits)) { return false }
     [1, 2, 3, 4].any(
       paddock => bull.could_be_in(paddock, conceived) and cow.could_be_in(paddock, conceived)
     )
@@ -244,6 +244,19 @@ fn Model.fits(self, calf: Int, role: Int, animal: Int, mate: Int?, any_twin: Boo
   @beasts[animal].is_female == (role == 0)
     and not @descends_from(animal, calf)
     and if role == 0 { @allows(calf, animal, mate, any_twin) } else { @allows(calf, mate, animal) }
+}
+
+// Whether a recorded parent can't be right, even with twins. A sire has to have met the recorded
+// dam.
+fn Model.rules_out(self, calf: Int, role: Int) -> Bool {
+  parent = @parent(calf, role) else return false
+  parent == calf
+    or @beasts[parent].is_female != (role == 0)
+    or markers.any(marker => not @inherits(calf, parent, none, marker))
+    or not @beasts[calf].born.any(day => {
+      if role == 0 { return @dam_works(calf, parent, day, any_twin: true) }
+      @sire_works(parent, @parent(calf, 0), day, any_dam_age: true)
+    })
 }
 
 fn draw(seed: u64) -> Model {
@@ -316,6 +329,27 @@ test "a parent is in conflict for one calf just when the model says so" (seed: u
       expect not shared
     } else {
       expect shared or not model.allows(calf, dam, none) or not model.allows(calf, none, sire)
+    }
+  }
+}
+
+test "a parent is only excluded if it can't be right, and is whenever it alone is blamed" (
+  seed: u64,
+) {
+  model = draw_either(seed)
+  herd = model.as_herd(seed)
+  review = Review(herd, model.limits)
+  for calf in everyone {
+    for role in 0..2 {
+      link = link_at(herd, calf, role)
+      is_alone = review.blames.all(blame => {
+        blame.links().all(blamed => blamed == link)
+          or not blame.explains.any(at => review.conflicts[at].links.has(link))
+      })
+
+      if is_alone or review.is_excluded(link) {
+        expect review.is_excluded(link) == model.rules_out(calf, role)
+      }
     }
   }
 }

@@ -124,9 +124,17 @@ fn heading(herd: Herd, id: AnimalId) -> Text {
   "{animal.full_name()}, born {animal.life.born.words()} (animals.csv line {animal.line})\n"
 }
 
-fn parent_section(herd: Herd, review: Review, link: Link) -> Text {
+fn verdict_line(herd: Herd, review: Review, link: Link) -> Text {
+  claim result.ends_with(
+    if review.is_excluded(link) { " is excluded.\n" } else { " is doubtful.\n" }
+  )
+
   verdict = if review.is_excluded(link) { "excluded" } else { "doubtful" }
-  var text = "  {link.role.title} {evidence.recorded_name(herd, link)} is {verdict}.\n"
+  "  {link.role.title} {evidence.recorded_name(herd, link)} is {verdict}.\n"
+}
+
+fn parent_section(herd: Herd, review: Review, link: Link) -> Text {
+  var text = verdict_line(herd, review, link)
   for at in review.doubts[link] {
     conflict = review.conflicts[at]
     lines = evidence.describe(herd, conflict, review.limits)

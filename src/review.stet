@@ -2,6 +2,7 @@
 import ./blame { Blame, assign_blame }
 import ./breeding { Limits }
 import ./conflicts { Conflict, find_conflicts }
+import ./exclusion { is_own_parent, is_ruled_out }
 import ./herd { AnimalId, Herd, Link, Role }
 
 pub type Review {
@@ -15,6 +16,13 @@ pub type Review {
 }
 
 pub fn Review.new(herd: Herd, limits: Limits) -> Review {
+  // A parent is only called excluded if it can't be right, even with twins that nobody recorded.
+  claim every link: Link {
+    if result.is_excluded(link) {
+      is_own_parent(herd, link) or is_ruled_out(herd, link, limits)
+    }
+  }
+
   conflicts = find_conflicts(herd, limits)
   var doubts = Map<Link, List<Int>>()
   for at, conflict in conflicts {

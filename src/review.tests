@@ -26,3 +26,12 @@ test "of two calves that are too close, only the one that's the likelier mistake
   expect verdicts(herd_of(animals, markers: "D,M1,A,A\nA,M1,A,B"))
     == ["dam of A doubtful", "dam of B excluded"]
 }
+
+test "a dam isn't excluded if unrecorded twins would explain her calves, even when she's blamed" {
+  calves = List.filled_by(each(1, 11), at => "C{at},F,2024-01-01,2024-01-31,D,,,\n").join("")
+  animals = "D,F,,,,,,\nA,F,2024-01-01,2024-01-31,D,,,\n{calves}"
+  markers =
+    each("", "D,M1,A,A\nA,M1,A,B", "D,M1,A,A\nA,M1,A,A\nC0,M1,A,A\nD,M2,A,A\nA,M2,A,A\nC0,M2,A,A")
+  found = verdicts(herd_of(animals, markers: markers))
+  expect found.size == animals.count(",D,") and found.all(verdict => verdict.ends_with("doubtful"))
+}
