@@ -10,9 +10,11 @@ pub type Calvings { pub readonly by_dam: SideTable<AnimalId, List<AnimalId>> }
 // Only has the calves whose link to their dam passes `should_count`.
 pub fn Calvings.new(herd: Herd, should_count: fn(Link) -> Bool) -> Calvings {
   claim result.by_dam.items.size == herd.animals.size
-  claim every dam in ids_below(herd.animals.size) {
-    result.by_dam[dam]
-      == herd.calves_of(dam).filter(calf => should_count(Link { calf, role: :dam }))
+  claim every dam: AnimalId {
+    if Int(dam) < herd.animals.size {
+      result.by_dam[dam]
+        == herd.calves_of(dam).filter(calf => should_count(Link { calf, role: :dam }))
+    }
   }
 
   var by_dam = SideTable<AnimalId, List<AnimalId>>.filled(herd.animals, [])
@@ -85,6 +87,7 @@ spec fn own_range(herd: Herd, calf: AnimalId, dam: AnimalId, limits: Limits) -> 
 
 // Whether the dam could have had all of these calves a calving gap apart, marked twins aside.
 pub spec fn could_bear(herd: Herd, dam: AnimalId, calves: [AnimalId], limits: Limits) -> Bool {
+  opaque
   has_spacing(calves.filter_map(calf => own_range(herd, calf, dam, limits)), limits.calving_gap)
 }
 

@@ -1,9 +1,12 @@
 // Finds the places where the records contradict a recorded parent.
 import ./ancestry
 import ./breeding { DamFit, Limits, Twins, dam_fit, pair_fit, sire_fits }
-import ./calvings { Calvings, as_siblings, crowded_groups }
-import ./exclusion { fails_a_marker, has_day_beside, is_own_parent, is_ruled_out }
-import ./herd { AnimalId, Herd, Link, Role }
+import ./calvings { Calvings, as_siblings, could_bear, crowded_groups }
+import ./exclusion {
+  fails_a_marker, fails_alone, has_day_beside, is_own_parent, is_ruled_out, pair_fails_a_marker,
+  was_elsewhere,
+}
+import ./herd { AnimalId, Herd, Link }
 import ./markers { MarkerId, disagreements }
 
 pub type Reason =
@@ -48,8 +51,38 @@ pub fn Conflict.is_about_pair(self) -> Bool {
     or (@reason is :markers(_) and @links.size == 2)
 }
 
+pub spec fn puts_in_doubt(conflicts: [Conflict], link: Link) -> Bool {
+  any conflict in conflicts { conflict.links.has(link) }
+}
+
+// Whether each parent that's ruled out is in doubt, and one is if the two fail a marker together.
+pub spec fn is_covered(calf: AnimalId, conflicts: [Conflict], herd: Herd, limits: Limits) -> Bool {
+  dam = Link { calf, role: :dam }
+  sire = Link { calf, role: :sire }
+  (if is_ruled_out(herd, dam, limits) { puts_in_doubt(conflicts, dam) })
+    and (if is_ruled_out(herd, sire, limits) { puts_in_doubt(conflicts, sire) })
+    and if pair_fails_a_marker(herd, calf) {
+      puts_in_doubt(conflicts, dam) or puts_in_doubt(conflicts, sire)
+    }
+}
+
+// Whether the cow's calves can all be spaced, or else she's in doubt for one of them.
+pub spec fn is_spaced_or_doubted(
+  dam: AnimalId,
+  conflicts: [Conflict],
+  herd: Herd,
+  limits: Limits,
+) -> Bool {
+  could_bear(herd, dam, herd.calves_of(dam), limits)
+    or any calf in herd.calves_of(dam) { puts_in_doubt(conflicts, Link { calf, role: :dam }) }
+}
+
 pub fn find_conflicts(herd: Herd, limits: Limits) -> List<Conflict> {
   claim every conflict in result { conflict.is_fair(herd, limits) }
+  claim every calf: AnimalId { is_covered(calf, result, herd, limits) }
+  claim every dam: AnimalId {
+    if Int(dam) < herd.animals.size { is_spaced_or_doubted(dam, result, herd, limits) }
+  }
 
   var found = List<Conflict>()
   for at, links in ancestry.find_loops(herd) {
@@ -58,23 +91,46 @@ pub fn find_conflicts(herd: Herd, limits: Limits) -> List<Conflict> {
 
   calvings = Calvings(herd, _ => true)
   for calf: AnimalId, _ in herd.animals {
-    for role in Role.all {
-      link = Link { calf, role }
-      for reason in against_parent(herd, calvings, link, limits) {
-        found.push(Conflict { links: [link], reason })
-      }
+    invariant every conflict in found { conflict.is_fair(herd, limits) }
+    invariant every done: AnimalId {
+      if Int(done) < calf { is_covered(done, found, herd, limits) }
     }
 
-    found += against_pair(herd, calvings, calf, limits)
+    found += against_calf(herd, calvings, calf, limits)
   }
 
   found + against_groups(herd, found, limits)
+}
+
+fn against_calf(herd: Herd, calvings: Calvings, calf: AnimalId, limits: Limits) -> List<Conflict> {
+  proved require calvings.is_whole(herd)
+  claim every conflict in result { conflict.is_fair(herd, limits) }
+  claim is_covered(calf, result, herd, limits)
+
+  against_link(herd, calvings, Link { calf, role: :dam }, limits)
+    + against_link(herd, calvings, Link { calf, role: :sire }, limits)
+    + against_pair(herd, calvings, calf, limits)
+}
+
+fn against_link(herd: Herd, calvings: Calvings, link: Link, limits: Limits) -> List<Conflict> {
+  proved require calvings.is_whole(herd)
+  claim every conflict in result { conflict.is_fair(herd, limits) }
+  claim if fails_alone(herd, link, limits) { puts_in_doubt(result, link) }
+
+  against_parent(herd, calvings, link, limits).map(reason => Conflict { links: [link], reason })
+}
+
+spec fn has_calf_of(herd: Herd, dam: AnimalId, group: [AnimalId]) -> Bool {
+  group.first() is some(calf) and herd.calves_of(dam).has(calf)
 }
 
 // Calves may each fit beside their siblings' whole ranges, and still not all fit at once. Those
 // that the `known` conflicts already show not to fit their dam's dates are left out.
 fn against_groups(herd: Herd, known: [Conflict], limits: Limits) -> List<Conflict> {
   claim every conflict in result { conflict.reason is :crowded_group }
+  claim every dam: AnimalId {
+    if Int(dam) < herd.animals.size { is_spaced_or_doubted(dam, known + result, herd, limits) }
+  }
 
   var misfits = Set<Link>()
   for conflict in known {
@@ -83,9 +139,19 @@ fn against_groups(herd: Herd, known: [Conflict], limits: Limits) -> List<Conflic
     }
   }
 
+  prove every link in misfits { puts_in_doubt(known, link) }
   calvings = Calvings(herd, link => not misfits.has(link))
   var groups = List<List<AnimalId>>()
   for dam: AnimalId, _ in herd.animals {
+    invariant every done: AnimalId {
+      if Int(done) < dam {
+        is_spaced_or_doubted(done, known, herd, limits)
+          or groups.any(group => has_calf_of(herd, done, group))
+      }
+    }
+
+    prove is_spaced_or_doubted(dam, known, herd, limits)
+      or calvings.by_dam[dam] == herd.calves_of(dam)
     groups += crowded_groups(herd, dam, calvings.by_dam[dam], limits)
   }
 
@@ -99,6 +165,16 @@ fn against_groups(herd: Herd, known: [Conflict], limits: Limits) -> List<Conflic
 // What's wrong with two parents together, beyond what's wrong with each.
 fn against_pair(herd: Herd, calvings: Calvings, calf: AnimalId, limits: Limits) -> List<Conflict> {
   claim every conflict in result { conflict.is_fair(herd, limits) }
+  claim if was_elsewhere(herd, calf, limits)
+      and not fails_alone(herd, Link { calf, role: :sire }, limits) {
+    puts_in_doubt(result, Link { calf, role: :sire })
+  }
+
+  claim if pair_fails_a_marker(herd, calf) {
+    fails_alone(herd, Link { calf, role: :dam }, limits)
+      or fails_alone(herd, Link { calf, role: :sire }, limits)
+      or puts_in_doubt(result, Link { calf, role: :sire })
+  }
 
   dam_link = Link { calf, role: :dam }
   sire_link = Link { calf, role: :sire }
@@ -152,7 +228,8 @@ fn mismatches(herd: Herd, calf: AnimalId, parent: AnimalId) -> List<MarkerId> {
 // What's wrong with one parent, whoever the other may be.
 fn against_parent(herd: Herd, calvings: Calvings, link: Link, limits: Limits) -> List<Reason> {
   proved require calvings.is_whole(herd)
-  claim if result.any(reason => reason.rules_out()) { is_ruled_out(herd, link, limits) }
+  claim if result.any(reason => reason.rules_out()) { fails_alone(herd, link, limits) }
+  claim if fails_alone(herd, link, limits) { not result.is_empty() }
 
   parent = match herd.recorded(link) {
     :blank => return []

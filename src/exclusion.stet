@@ -4,12 +4,17 @@ import ./breeding {
   suits_sire,
 }
 import ./days { Span }
-import ./herd { Animal, AnimalId, Herd, Link }
+import ./herd { Animal, AnimalId, Herd, Link, Parent }
 import ./markers { Readings, MarkerId, agrees, genotype_at, untested }
 
 // Whether the parent can't be right as the other records stand, even if there were unrecorded
 // twins.
 pub spec fn is_ruled_out(herd: Herd, link: Link, limits: Limits) -> Bool {
+  fails_alone(herd, link, limits) or (link.role is :sire and was_elsewhere(herd, link.calf, limits))
+}
+
+// Whether it's ruled out whoever the other parent may be.
+pub spec fn fails_alone(herd: Herd, link: Link, limits: Limits) -> Bool {
   opaque
   calf = herd.animal(link.calf) else return false
   id = match if link.role is :dam { calf.dam } else { calf.sire } {
@@ -29,7 +34,7 @@ pub spec fn is_ruled_out(herd: Herd, link: Link, limits: Limits) -> Bool {
       :any_sibling,
       limits,
     )
-    :sire => not has_day_for_sire(calf, parent, limits) or was_elsewhere(herd, calf, parent, limits)
+    :sire => not has_day_for_sire(calf, parent, limits)
   }
 }
 
@@ -75,11 +80,32 @@ spec fn has_day_for_sire(calf: Animal, sire: Animal, limits: Limits) -> Bool {
   }
 }
 
-spec fn was_elsewhere(herd: Herd, calf: Animal, sire: Animal, limits: Limits) -> Bool {
-  :known(id) = calf.dam else return false
-  dam = herd.animal(id) else return false
+spec fn known_animal(herd: Herd, parent: Parent) -> Animal? {
+  if parent is :known(id) { herd.animal(id) } else { none }
+}
+
+// Whether no day in the birth range follows one on which the recorded parents could have mated.
+pub spec fn was_elsewhere(herd: Herd, id: AnimalId, limits: Limits) -> Bool {
+  opaque
+  calf = herd.animal(id) else return false
+  dam = known_animal(herd, calf.dam) else return false
+  sire = known_animal(herd, calf.sire) else return false
   not any day: Int {
     calf.life.born.has(day) and suits_mating(day, dam, sire, limits)
+  }
+}
+
+pub spec fn pair_fails_a_marker(herd: Herd, id: AnimalId) -> Bool {
+  opaque
+  calf = herd.animal(id) else return false
+  dam = known_animal(herd, calf.dam) else return false
+  sire = known_animal(herd, calf.sire) else return false
+  any marker: MarkerId {
+    not agrees(
+      genotype_at(calf.readings, marker),
+      genotype_at(dam.readings, marker),
+      genotype_at(sire.readings, marker),
+    )
   }
 }
 

@@ -1,8 +1,9 @@
 // All that the checker has concluded about a herd.
 import ./blame { Blame, assign_blame }
 import ./breeding { Limits }
-import ./conflicts { Conflict, find_conflicts }
-import ./exclusion { is_own_parent, is_ruled_out }
+import ./calvings { could_bear }
+import ./conflicts { Conflict, find_conflicts, puts_in_doubt }
+import ./exclusion { is_own_parent, is_ruled_out, pair_fails_a_marker }
 import ./herd { AnimalId, Herd, Link, Role }
 
 pub type Review {
@@ -23,6 +24,25 @@ pub fn Review.new(herd: Herd, limits: Limits) -> Review {
     }
   }
 
+  // A parent that's ruled out is always in doubt.
+  claim every link: Link {
+    if is_ruled_out(herd, link, limits) { result.doubts.has(link) }
+  }
+
+  // So is at least one of two parents that can't each have given the calf a copy of a marker.
+  claim every calf: AnimalId {
+    if pair_fails_a_marker(herd, calf) {
+      result.doubts.has(Link { calf, role: :dam }) or result.doubts.has(Link { calf, role: :sire })
+    }
+  }
+
+  // A cow whose calves can't all be spaced is in doubt for at least one of them.
+  claim every dam: AnimalId {
+    if Int(dam) < herd.animals.size and not could_bear(herd, dam, herd.calves_of(dam), limits) {
+      any calf in herd.calves_of(dam) { result.doubts.has(Link { calf, role: :dam }) }
+    }
+  }
+
   conflicts = find_conflicts(herd, limits)
   var doubts = Map<Link, List<Int>>()
   for at, conflict in conflicts {
@@ -39,6 +59,10 @@ pub fn Review.new(herd: Herd, limits: Limits) -> Review {
     for link in blame.links() {
       if not doubts.has(link) { doubts[link] = blame.explains }
     }
+  }
+
+  prove every link: Link {
+    if puts_in_doubt(conflicts, link) { doubts.has(link) }
   }
 
   Review { limits, conflicts, blames, blame_for, doubts }
