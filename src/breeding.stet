@@ -99,6 +99,16 @@ pub fn too_close_to(born: Span, limits: Limits) -> Span {
 }
 
 pub fn could_be_twins(one: Span, other: Span) -> Bool {
+  claim if one.first <= one.last and other.first <= other.last {
+    result == any day: Int {
+      one.has(day) and (other.has(day - 1) or other.has(day) or other.has(day + 1))
+    }
+  }
+
+  prove if one.first <= one.last and other.first - 1 <= one.last {
+    one.has(max(one.first, other.first - 1))
+  }
+
   one.first - other.last <= twin_gap and other.first - one.last <= twin_gap
 }
 

@@ -108,6 +108,12 @@ fn backs(calf: Genotype, parent: Genotype) -> Bool {
   // An untested marker backs nobody.
   claim if calf == untested or parent == untested { not result }
 
+  // Nor does one that's partly read. Any other does, just when the two share a copy.
+  claim result
+    == (calf is Genotype { first: some(a), second: some(b) }
+      and parent is Genotype { first: some(c), second: some(d) }
+      and (a == c or a == d or b == c or b == d))
+
   calf.is_complete() and parent.is_complete() and agrees(calf, parent, untested)
 }
 
@@ -120,8 +126,16 @@ pub fn count_backing(calf: Readings, parent: Readings) -> Int {
   calf.count((marker, reading) => backs(reading.genotype, genotype_at(parent, marker)))
 }
 
+spec fn Genotype.copies_of(self, allele: Allele) -> Int {
+  (if @first == allele { 1 } else { 0 }) + (if @second == allele { 1 } else { 0 })
+}
+
 // Whether this says all that an earlier or later test of the same marker does, and perhaps more.
 pub fn Genotype.includes(self, other: Genotype) -> Bool {
+  claim result == every allele: Allele { @copies_of(allele) >= other.copies_of(allele) }
+
+  prove if other.first is some(allele) { other.copies_of(allele) >= 1 }
+  prove if other.second is some(allele) { other.copies_of(allele) >= 1 }
   ((other.first is none or other.first == @first)
       and (other.second is none or other.second == @second))
     or ((other.first is none or other.first == @second)
