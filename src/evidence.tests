@@ -165,6 +165,11 @@ test "a calf that clashes with a great many gets one conflict for them all" {
   expect later.size == 13 and later.all(conflict => conflict.excludes(conflict.links[0]))
 }
 
+test "a calf that clashes with just ten others has a conflict with each" {
+  calves = List.filled_by(11, at => "C{at},F,2024-01-01,2024-01-31,D,,,\n").join("")
+  expect find_conflicts(herd_of("D,F,,,,,,\n{calves}"), Limits {}).size == 11 * 10
+}
+
 // Rows for calves of D that were born at some time in one year.
 fn born_in(year: Int, tags: Str) -> Text {
   tags.words().map(tag => "{tag},M,{year}-01-01,{year}-12-31,D,,,\n").join("")

@@ -53,6 +53,15 @@ test "records that can't be read exit with 2" with scenarios {
   })
 }
 
+test "a file that's there but can't be read is never taken for a missing one" with scenarios {
+  file = each("tags.csv", "movements.csv", "markers.csv")
+  scenarios.run(main, autostart: false, files: [("herd/animals.csv", "{header}A,F,,,,\n")], () => {
+    scenarios.write_file("herd/{file}", [0xff])
+    result = run_command("herd")
+    expect result.exit_code == 2 and result.stdout == "" and result.stderr.contains(file)
+  })
+}
+
 test "the breeding limits can be changed, but have to make sense" with scenarios {
   animals = "{header}D,F,2020-01-01,2020-01-01,,\nC,F,2021-06-01,2021-06-01,D,\n"
   scenarios.run(main, autostart: false, files: [("herd/animals.csv", animals)], () => {

@@ -44,6 +44,8 @@ test "every bad row is reported, with its line" {
 test "a file of the wrong shape is refused" {
   expect problems(Files { animals: "tag,sex,born_from,born_to,dam\n" })
     == ["animals.csv line 1: there's no column called sire"]
+  expect problems(Files { animals: "tag,born_from,born_to,dam,sire\nA,,,,\n" })
+    == ["animals.csv line 1: there's no column called sex"]
   expect problems(Files { animals: "{header}A,F\n" })
     == ["animals.csv line 2: a row has a different number of cells than the header"]
 }
@@ -95,4 +97,22 @@ test "a marker may be tested again, but not with a different result" {
   expect read_herd(Files { animals, markers }).animals[0].readings[MarkerId(0)].line == 3
   expect problems(Files { animals, markers: "{markers}A,M,1,1\n" })
     == ["markers.csv line 7: A has a different result for this marker on line 3"]
+}
+
+test "an animal whose copies weren't read is untested, however the laboratory writes that" {
+  blank = each("", "0", "-", "--", "?", ".", "NA", "N/A")
+  markers = "tag,marker,allele1,allele2\nA,M,{blank},{blank}\n"
+  expect read_herd(Files { animals: "{header}A,F,,,,\n", markers }).animals[0].readings.is_empty()
+}
+
+test "each word for a sex or a twin is understood" {
+  for word in "F Female cow heifer M Male bull steer".words() {
+    herd = read_herd(Files { animals: "{header}A,{word},,,,\n" })
+    expect (herd.animals[0].sex is :female) == "F Female cow heifer".words().has(word)
+  }
+
+  for word in "Y yes N no".words() {
+    herd = read_herd(Files { animals: "twin,{header}{word},A,F,,,,\n" })
+    expect herd.animals[0].is_twin == (word is "Y" | "yes")
+  }
 }

@@ -23,6 +23,11 @@ printf 'tag,sex,born_from,born_to,dam,sire\nA,F,,,,\n' > herd/animals.csv
 expect_exit 0 "$PROGRAM" herd
 expect_text out 'Read 1 animal'
 
+# A report that can't be written never passes for a clean one.
+expect_exit 3 sh -c '"$PROGRAM" herd > /dev/full'
+expect_text err 'the report is incomplete'
+expect_exit 3 sh -c '"$PROGRAM" herd --animal A > /dev/full'
+
 # One loop through 5,000 animals, each of which is then in doubt.
 awk 'BEGIN {
   print "tag,sex,born_from,born_to,dam,sire"
@@ -30,6 +35,8 @@ awk 'BEGIN {
 }' > herd/animals.csv
 expect_exit 1 "$PROGRAM" herd
 expect_text out 'Found 5,000 doubtful parents'
+grep '^  Dam .* is doubtful' out | sort -u | wc -l > count
+expect_text count 5000
 
 # Gives one cow 1,500 calves, each dated by a year. The argument works that out from i.
 one_cow() {

@@ -1,0 +1,95 @@
+import ./conflicts { find_conflicts }
+import ./evidence { describe_entry }
+import ./helpers { herd_of, id_of }
+
+// The entries that have a part in the herd's first conflict, as the report words them.
+fn suspected(herd: Herd) -> List<Text> {
+  conflict = find_conflicts(herd, Limits {})[0]
+  suspects(herd, conflict, Limits {}).map(entry => describe_entry(herd, entry))
+}
+
+fn trust_in(herd: Herd, entry: Entry) -> Int {
+  Trust(herd, find_conflicts(herd, Limits {}), Limits {}).of(entry)
+}
+
+test "a parent's sex or death is suspected along with the calf's row" {
+  expect suspected(herd_of("S,F,,,,,,\nC,F,,,,S,,"))
+    == ["the sire of C, recorded as S (animals.csv line 3)", "the sex of S (animals.csv line 2)"]
+  expect suspected(herd_of("D,F,,,,,2020-01-01,\nC,F,2020-01-02,,D,,,")) == [
+    "the dam of C, recorded as D (animals.csv line 3)",
+    "the birth range of C (animals.csv line 3)",
+    "the date of death of D (animals.csv line 2)",
+  ]
+}
+
+test "a dam's own dates aren't suspected if they cost the calf no day" {
+  calves = "A,F,2021-03-16,2021-03-31,D,,,\nB,F,2021-03-16,2021-03-31,D,,,"
+  expect suspected(herd_of("D,F,2020-01-01,2020-01-01,,,2021-03-31,\n{calves}")) == [
+    "the dam of A, recorded as D (animals.csv line 3)",
+    "the birth range of A (animals.csv line 3)",
+    "the twin column of A and B (animals.csv lines 3 and 4)",
+    "the dam of B, recorded as D (animals.csv line 4)",
+    "the birth range of B (animals.csv line 4)",
+  ]
+}
+
+test "a heifer's birth is suspected, and each move that kept her from the bull" {
+  herd = herd_of(
+    "D,F,2020-01-01,2020-01-01,,,,\nS,M,,,,,,\nC,F,2021-03-20,2021-03-31,D,S,,",
+    "D,2020-01-01,North\nS,2020-01-01,North\nS,2020-06-28,Hill\nS,2020-07-05,River",
+  )
+  expect suspected(herd) == [
+    "the dam of C, recorded as D (animals.csv line 4)",
+    "the sire of C, recorded as S (animals.csv line 4)",
+    "the birth range of C (animals.csv line 4)",
+    "the birth range of D (animals.csv line 2)",
+    "a move of S, which may have gone to North then or later (movements.csv line 4)",
+    "a move of S, which may have gone to North then or later (movements.csv line 5)",
+    "a move of D, which may have gone to Hill then or later (movements.csv line 2)",
+    "a move of D, which may have gone to River then or later (movements.csv line 2)",
+  ]
+}
+
+const sire_and_calf = "S,M,,,,,,\nC,F,,,,S,,"
+
+test "a single result is only suspected if no other marker fails" {
+  one = "S,M1,A,A\nC,M1,B,B\n"
+  wholes: List<Text> = [
+    "the sire of C, recorded as S (animals.csv line 3)",
+    "the marker sample of C (markers.csv)",
+    "the marker sample of S (markers.csv)",
+  ]
+  results: List<Text> = [
+    "the M1 result of C (markers.csv line 3)",
+    "the M1 result of S (markers.csv line 2)",
+  ]
+  expect suspected(herd_of(sire_and_calf, markers: one)) == wholes + results
+  expect suspected(herd_of(sire_and_calf, markers: "{one}S,M2,A,A\nC,M2,B,B")) == wholes
+}
+
+test "only the recorded dams are suspected in a crowded group of more than ten" {
+  count = each(10, 11)
+  calves = List.filled_by(count, at => "C{at},F,2023-01-01,2023-12-31,D,,,\n").join("")
+  entries = suspected(herd_of("D,F,,,,,,\n{calves}"))
+  expect entries.all(entry => entry.starts_with("the dam of")) == (count == 11)
+}
+
+test "markers that agree add no trust once two others fail" {
+  agreeing = "S,M1,A,A\nC,M1,A,A\n"
+  backed = herd_of(sire_and_calf, markers: agreeing)
+  failing = herd_of(sire_and_calf, markers: "{agreeing}S,M2,A,A\nC,M2,B,B\nS,M3,A,A\nC,M3,B,B")
+  entry = Entry.parent(Link { calf: id_of(backed, "C"), role: :sire })
+  expect trust_in(backed, entry) > base_trust(entry)
+  expect trust_in(failing, entry) == base_trust(entry)
+}
+
+test "a move is only borne out by the calves that a bull sired beyond doubt" {
+  animals = "D,F,,,,,,\nS,M,,,,,,\nC,F,2024-01-01,2024-01-31,D,S,,"
+  movements = "S,2022-01-01,North\nD,2022-01-01,North"
+  herd = herd_of(animals, movements)
+  his = Entry.move(id_of(herd, "S"), 2, PaddockId(0))
+  hers = Entry.move(id_of(herd, "D"), 3, PaddockId(0))
+  expect trust_in(herd, his) > base_trust(his)
+  expect trust_in(herd, hers) == base_trust(hers)
+  expect trust_in(herd_of(animals, movements, "S,M1,A,A\nC,M1,B,B"), his) == base_trust(his)
+}
