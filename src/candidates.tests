@@ -1,8 +1,8 @@
 import ./helpers { herd_of, id_of }
 import ./review { Review }
 
-fn listed(herd: Herd, role: Role, calf: Str) -> List<Text> {
-  search = Search(herd, Review(herd, Limits {}).set_aside(), Limits {})
+fn listed(herd: Herd, role: Role, calf: Str, limits: Limits = Limits {}) -> List<Text> {
+  search = Search(herd, Review(herd, limits).set_aside(), limits)
   search.candidates(herd, Link { calf: id_of(herd, calf), role }).map(each => {
     herd.animals[each.id].tag + if each.is_only_as_twin { " as twin" } else { "" }
   })
@@ -87,4 +87,21 @@ test "a bull gets no credit for the days before the dam was old enough" {
   movements = ["D", "Left", "Lost", "Stayed"].map(tag => "{tag},2020-01-01,North\n").join("")
     + "Left,2020-06-28,Hill\nLost,2020-06-28,\nStayed,2020-06-29,Hill"
   expect listed(herd_of(animals, movements), :sire, "C") == ["Stayed", "Lost"]
+}
+
+test "the search goes by limits that are above the usual ones" {
+  herd = herd_of("""
+    X,M,2024-01-01,2024-12-31,,,,
+    D,F,,,,,,
+    S,M,,,,,2023-01-01,
+    A,M,2021-01-01,2021-12-31,D,,,
+    B,M,2022-01-01,2022-12-31,D,,,
+    C,M,2023-01-01,2023-12-31,D,,,
+    """)
+  expect listed(herd, :dam, "X", Limits { calving_gap: 486 }) == ["D"]
+  expect listed(herd, :dam, "X", Limits { calving_gap: 487 }) == ["D as twin"]
+  expect listed(herd, :sire, "X", Limits { max_gestation: 364, breeding_age: 470 })
+    == ["A", "B", "C"]
+  expect listed(herd, :sire, "X", Limits { max_gestation: 365, breeding_age: 471 })
+    == ["S", "A", "B"]
 }

@@ -453,6 +453,24 @@ test "every doubt can be put into words" (seed: u64) {
   }
 }
 
+test "the report has the verdict on each doubtful parent, under its calf" (seed: u64) {
+  model = draw_either(seed)
+  herd = model.as_herd(seed)
+  review = Review(herd, model.limits)
+  var text = "", printed = List<Text>(), calf = ""
+  report.write_report(herd, review, false, piece => text += piece.utf8_lossy())
+  for line in text.lines() {
+    if line.contains(", born ") { calf = line.cut_text(", born ").0 }
+    if line.starts_with("  Dam ") or line.starts_with("  Sire ") { printed.push("{calf}{line}") }
+  }
+
+  expect printed == herd.links().filter(link => review.doubts.has(link)).map(link => {
+    parent = herd.animals[herd.known_parent(link)].full_name()
+    verdict = if review.is_excluded(link) { "excluded" } else { "doubtful" }
+    "{herd.animals[link.calf].full_name()}  {link.role.title} {parent} is {verdict}."
+  })
+}
+
 test "the drawn herds have every kind of conflict that a few known animals can" {
   var kinds = Set<Text>()
   for seed in 0..1000 {
