@@ -49,12 +49,6 @@ pub spec fn leaves_room(sibling: Sibling, day: Int, twins: Twins, limits: Limits
   }
 }
 
-pub proof fn a_far_sibling_leaves_room(sibling: Sibling, day: Int, twins: Twins, limits: Limits) {
-  claim if max(day - sibling.born.first, sibling.born.last - day) >= limits.calving_gap {
-    leaves_room(sibling, day, twins, limits)
-  }
-}
-
 spec fn suits_dam(day: Int, dam: Life, siblings: [Sibling], twins: Twins, limits: Limits) -> Bool {
   could_calve(dam, day, limits)
     and every sibling in siblings { leaves_room(sibling, day, twins, limits) }

@@ -19,7 +19,6 @@ pub fn Calvings.new(herd: Herd, should_count: fn(Link) -> Bool) -> Calvings {
 
   var by_dam = SideTable<AnimalId, List<AnimalId>>.filled(herd.animals, [])
   for calf: AnimalId, animal in herd.animals {
-    invariant by_dam.items.size == herd.animals.size
     invariant every dam: AnimalId {
       if Int(dam) < herd.animals.size {
         by_dam[dam]

@@ -1,6 +1,6 @@
 // Finds the places where the records contradict a recorded parent.
 import ./ancestry
-import ./breeding { DamFit, Limits, Twins, dam_fit, pair_fit, sire_fits }
+import ./breeding { DamFit, Limits, dam_fit, pair_fit, sire_fits }
 import ./calvings { Calvings, as_siblings, could_bear, crowded_groups }
 import ./exclusion {
   fails_a_marker, fails_alone, has_day_beside, is_own_parent, is_ruled_out, pair_fails_a_marker,
@@ -150,8 +150,6 @@ fn against_groups(herd: Herd, known: [Conflict], limits: Limits) -> List<Conflic
       }
     }
 
-    prove is_spaced_or_doubted(dam, known, herd, limits)
-      or calvings.by_dam[dam] == herd.calves_of(dam)
     groups += crowded_groups(herd, dam, calvings.by_dam[dam], limits)
   }
 
@@ -241,13 +239,6 @@ fn against_parent(herd: Herd, calvings: Calvings, link: Link, limits: Limits) ->
   if herd.animals[parent].sex != link.role.sex { reasons.push(:wrong_sex) }
   if link.role is :dam {
     siblings = calvings.near(herd, link.calf, parent, limits)
-    spec others = herd.calves_of(parent).filter(other => other != link.calf)
-    prove calvings.by_dam[parent] == herd.calves_of(parent)
-    prove every twins: Twins {
-      has_day_beside(herd, link.calf, parent, siblings, twins, limits)
-        == has_day_beside(herd, link.calf, parent, others, twins, limits)
-    }
-
     reasons += against_dam_dates(herd, link.calf, parent, siblings, limits)
   } else if not sire_fits(herd.animals[link.calf].life.born, herd.animals[parent].life, limits) {
     reasons.push(:wrong_age)

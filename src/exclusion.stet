@@ -1,8 +1,5 @@
 // What it means for the records to rule a parent out. Only claims use this.
-import ./breeding {
-  Limits, Sibling, Twins, a_far_sibling_leaves_room, could_calve, leaves_room, suits_mating,
-  suits_sire,
-}
+import ./breeding { Limits, Sibling, Twins, could_calve, leaves_room, suits_mating, suits_sire }
 import ./days { Span }
 import ./herd { Animal, AnimalId, Herd, Link, Parent }
 import ./markers { Readings, MarkerId, agrees, genotype_at, untested }
@@ -134,18 +131,5 @@ pub proof fn far_calves_change_nothing(
   claim every twins: Twins {
     has_day_beside(herd, calf, dam, near, twins, limits)
       == has_day_beside(herd, calf, dam, all, twins, limits)
-  }
-
-  own = herd.animals[calf]
-  prove every twins: Twins {
-    every day: Int {
-      every other in all {
-        if own.life.born.has(day) and not near.has(other) {
-          leaves_room(as_sibling(own, herd.animals[other]), day, twins, limits)
-        }
-      }
-    }
-  } by {
-    a_far_sibling_leaves_room(as_sibling(own, herd.animals[other]), day, twins, limits)
   }
 }

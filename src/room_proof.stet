@@ -79,12 +79,6 @@ spec fn has_closed(before: [Span], after: [Span], first: Int, last: Int) -> Bool
     }
 }
 
-proof fn nothing_needs_room(packings: [Packing], closed: [Span], reached: Int, gap: DayCount) {
-  require is_latest_first(closed)
-  require every packing in packings { packing.next == packing.deadline and packing.passed == 0 }
-  claim show_room(packings, [], closed, reached, gap)
-}
-
 proof fn a_birth_shows_room(
   before: Packing,
   after: Packing,
@@ -104,30 +98,10 @@ proof fn a_birth_shows_room(
 
   (born, deadline, all) = (after.next + gap, after.deadline, done + [range])
   room_shrinks(born + gap, before.next + gap, deadline, final, gap)
-  prove ending_by(all, deadline) <= room(born, deadline, final, gap)
   prove every day: Int { has_room_at(day, all, deadline, final, gap) } by {
-    prove has_room_at(day, done, deadline, final, gap)
     room_shrinks(day, born, deadline, final, gap)
     room_shrinks(day + gap, born, deadline, final, gap)
     prove inside(all, day, deadline) <= ending_by(all, deadline)
-    prove inside(all, day + 1, deadline) <= ending_by(all, deadline)
-  }
-}
-
-proof fn a_later_range_needs_no_room(
-  packing: Packing,
-  done: [Span],
-  range: Span,
-  final: [Span],
-  gap: DayCount,
-) {
-  require shows_room(packing, done, final, gap), packing.deadline < range.last
-  claim shows_room(packing, done + [range], final, gap)
-
-  prove every day: Int {
-    has_room_at(day, done + [range], packing.deadline, final, gap)
-  } by {
-    prove has_room_at(day, done, packing.deadline, final, gap)
   }
 }
 
@@ -146,38 +120,6 @@ proof fn a_birth_is_on_an_open_day(
   claim is_on_track(after, closed, reached)
 }
 
-proof fn closing_keeps_track(
-  packing: Packing,
-  was_closed: [Span],
-  closed: [Span],
-  first: Int,
-  reached: Int,
-) {
-  require is_latest_first(was_closed), is_on_track(packing, was_closed, reached)
-  require has_closed(was_closed, closed, first, reached - 1)
-  claim is_on_track(packing, closed, reached)
-}
-
-proof fn closing_is_foreseen(
-  was_closed: [Span],
-  closed: [Span],
-  final: [Span],
-  first: Int,
-  was_reached: Int,
-  reached: Int,
-) {
-  require has_closed(was_closed, closed, first, reached - 1), reached <= was_reached
-  require may_become(closed, final, reached)
-  claim may_become(was_closed, final, was_reached)
-  claim every day: Int {
-    if first <= day < reached { not is_open(day, final) }
-  }
-
-  claim every day: Int {
-    if day >= reached and is_open(day, was_closed) { is_open(day, final) }
-  }
-}
-
 proof fn packing_shows_room(
   before: [Packing],
   after: [Packing],
@@ -194,29 +136,16 @@ proof fn packing_shows_room(
   require has_closed(was_closed, closed, due - gap + 1, range.first - 1)
   claim show_room(after, done + [range], closed, range.first, gap)
 
-  prove is_latest_first(was_closed) and is_latest_first(closed)
-  prove every i in 0..after.size { is_on_track(before[i], was_closed, range.first) }
-  prove every i in 0..after.size { is_on_track(after[i], closed, range.first) } by {
-    if before[i].deadline >= range.last {
-      a_birth_is_on_an_open_day(before[i], after[i], was_closed, range.first, gap)
-    }
-
-    closing_keeps_track(after[i], was_closed, closed, due - gap + 1, range.first)
-  }
-
   prove every final: [Span] {
     if may_become(closed, final, range.first) {
       every i in 0..after.size { shows_room(after[i], done + [range], final, gap) }
     }
   } by {
-    closing_is_foreseen(was_closed, closed, final, due - gap + 1, reached, range.first)
     prove every i in 0..after.size { shows_room(after[i], done + [range], final, gap) } by {
       prove shows_room(before[i], done, final, gap)
       if before[i].deadline >= range.last {
         a_birth_is_on_an_open_day(before[i], after[i], was_closed, range.first, gap)
         a_birth_shows_room(before[i], after[i], done, range, final, gap)
-      } else {
-        a_later_range_needs_no_room(before[i], done, range, final, gap)
       }
     }
   }
@@ -239,9 +168,6 @@ proof fn packings_show_a_spacing(
   prove may_become(closed, closed, reached)
   prove every at, range in ranges { has_room(ranges, range.last, closed, gap) } by {
     prove shows_room(packings[at], sorted, closed, gap)
-    prove every day: Int { has_room_at(day, ranges, range.last, closed, gap) } by {
-      prove has_room_at(day, sorted, range.last, closed, gap)
-    }
   }
 
   room_is_enough(ranges, taken, closed, gap)

@@ -95,74 +95,27 @@ spec fn is_schedule(days: [Int], ranges: [Span], from: Int, closed: [Span], gap:
   is_spacing(days, ranges, gap) and every day in days { day >= from and is_open(day, closed) }
 }
 
-proof fn none_is_overdue(ranges: [Span], at: Int, day: Int, closed: [Span], gap: DayCount) {
-  require 0 <= at < ranges.size, can_start(ranges, day, closed, gap)
-  claim day <= ranges[at].last
-
-  prove ending_by(ranges, ranges[at].last) >= 1
-}
-
-proof fn waiting_keeps_room(ranges: [Span], day: Int, closed: [Span], gap: DayCount) {
-  require day >= Int.min_value(), can_start(ranges, day, closed, gap)
-  require not is_open(day, closed) or most_urgent(ranges, day) is none
-  claim can_start(ranges, day + 1, closed, gap)
-
-  prove every at, range in ranges {
-    ending_by(ranges, range.last) <= room(day + 1, range.last, closed, gap)
-  } by {
-    none_is_overdue(ranges, at, day, closed, gap)
-    prove has_room(ranges, range.last, closed, gap)
-    prove has_room_at(day, ranges, range.last, closed, gap)
-    room_shrinks(day + 1, day + gap, range.last, closed, gap)
-    prove if is_open(day, closed) {
-      ending_by(ranges, range.last) == inside(ranges, day + 1, range.last)
-    }
-  }
-}
-
 proof fn fewer_have_room(ranges: [Span], at: Int, deadline: Int, closed: [Span], gap: DayCount) {
   require 0 <= at < ranges.size, has_room(ranges, deadline, closed, gap)
   claim has_room(ranges.without(at), deadline, closed, gap)
-
-  prove every day: Int { has_room_at(day, ranges.without(at), deadline, closed, gap) } by {
-    prove has_room_at(day, ranges, deadline, closed, gap)
-    prove inside(ranges.without(at), day, deadline) <= inside(ranges, day, deadline)
-    prove inside(ranges.without(at), day + 1, deadline) <= inside(ranges, day + 1, deadline)
-  }
 }
 
 proof fn a_birth_keeps_room(ranges: [Span], at: Int, day: Int, closed: [Span], gap: DayCount) {
   require can_start(ranges, day, closed, gap), is_open(day, closed), most_urgent(ranges, day) == at
   claim can_start(ranges.without(at), day + gap, closed, gap)
 
-  none_is_overdue(ranges, at, day, closed, gap)
   others = ranges.without(at)
   prove every range in ranges {
     has_room(others, range.last, closed, gap)
       and ending_by(others, range.last) <= room(day + gap, range.last, closed, gap)
   } by {
     fewer_have_room(ranges, at, range.last, closed, gap)
-    prove has_room_at(day, ranges, range.last, closed, gap)
-    if range.last < ranges[at].last {
-      prove ending_by(others, range.last) == ending_by(ranges, range.last)
-      prove ending_by(ranges, range.last) == inside(ranges, day + 1, range.last)
-    } else {
-      prove ending_by(others, range.last) == ending_by(ranges, range.last) - 1
+
+    // A range that ends before the most urgent one hasn't begun, and an open day leaves it room.
+    prove if range.last < ranges[at].last {
+      ending_by(ranges, range.last) == inside(ranges, day + 1, range.last)
     }
   }
-}
-
-proof fn a_birth_comes_first(
-  days: [Int],
-  ranges: [Span],
-  at: Int,
-  day: Int,
-  closed: [Span],
-  gap: DayCount,
-) {
-  require 0 <= at < ranges.size, ranges[at].has(day), is_open(day, closed)
-  require is_schedule(days, ranges.without(at), day + gap, closed, gap)
-  claim is_schedule(days[..at] + [day] + days[at..], ranges, day, closed, gap)
 }
 
 proof fn the_schedule_works(ranges: [Span], day: Int, closed: [Span], gap: DayCount) {
@@ -171,15 +124,10 @@ proof fn the_schedule_works(ranges: [Span], day: Int, closed: [Span], gap: DayCo
   claim is_schedule(schedule(ranges, day, closed, gap), ranges, day, closed, gap)
 
   if not ranges.is_empty() {
-    none_is_overdue(ranges, 0, day, closed, gap)
     if is_open(day, closed) and most_urgent(ranges, day) is some(at) {
-      none_is_overdue(ranges, at, day, closed, gap)
       a_birth_keeps_room(ranges, at, day, closed, gap)
       the_schedule_works(ranges.without(at), day + gap, closed, gap)
-      others = schedule(ranges.without(at), day + gap, closed, gap)
-      a_birth_comes_first(others, ranges, at, day, closed, gap)
     } else {
-      waiting_keeps_room(ranges, day, closed, gap)
       the_schedule_works(ranges, day + 1, closed, gap)
     }
   }
@@ -190,16 +138,5 @@ proof fn room_is_enough(ranges: [Span], taken: [Span], closed: [Span], gap: DayC
   require every day: Int { is_open(day, taken) or not is_open(day, closed) }
   claim any days: [Int] { is_spacing(days, ranges, gap) and avoids(days, taken) }
 
-  start = Int.min_value()
-  prove every range in ranges {
-    ending_by(ranges, range.last) <= room(start, range.last, closed, gap)
-  } by {
-    prove has_room_at(start, ranges, range.last, closed, gap)
-    prove ending_by(ranges, range.last) == inside(ranges, start, range.last)
-  }
-
-  the_schedule_works(ranges, start, closed, gap)
-  days = schedule(ranges, start, closed, gap)
-  prove every day in days { Int.min_value() <= day <= Int.max_value() }
-  prove is_spacing(days, ranges, gap) and avoids(days, taken)
+  the_schedule_works(ranges, Int.min_value(), closed, gap)
 }

@@ -44,10 +44,6 @@ pub fn crowded_stretches(ranges: [Span], gap: DayCount) -> List<Span> {
 
   var stretches = List<Span>(), rest = copy ranges
   while shortest_overflow(rest, stretches.map(each => reach(each, gap)), gap) is some(found) {
-    invariant every days: [Int] {
-      if is_spacing(days, ranges, gap) { stretches.is_empty() and rest == ranges }
-    }
-
     invariant rest == outside(ranges, stretches)
 
     spec before = stretches
@@ -141,12 +137,12 @@ fn find_overflow(ranges: [Span], taken: [Span], gap: DayCount) -> Int? {
   var packings = ranges.map(range => Packing { deadline: range.last, next: range.last, passed: 0 })
   latest_first = ranges.sorted_by(range => -range.first)
   spec var reached = Int.max_value()
-  proof nothing_needs_room(packings, closed, reached, gap)
   for at, range in latest_first {
+    // Finding nothing means that there's room.
     invariant show_room(packings, latest_first[..at], closed, reached, gap)
-    invariant has_deadlines(packings, ranges)
     invariant every later in latest_first[at..] { later.first <= reached }
-    invariant every day: Int { is_open(day, taken) or not is_open(day, closed) }
+
+    // Finding something means that there isn't.
     invariant every days: [Int] {
       if is_spacing(days, ranges, gap) and avoids(days, taken) {
         avoids(days, closed) and are_bounds(packings, days, latest_first[..at])
@@ -245,6 +241,7 @@ pub fn can_space_as_twins(ranges: [Span], gap: DayCount) -> Bool {
   sorted = ranges.sorted_by(range => range.last)
   proof no_births_are_possible(ends, gap)
   for at, range in sorted {
+    // Only real calvings are kept, and none that's needed is dropped.
     invariant are_possible(ends, sorted[..at], gap)
     invariant every days: [Int] {
       if are_calvings(days, ranges, gap) { follows(ends, days, sorted.get(at - 1)?.last, gap) }
@@ -260,7 +257,6 @@ pub fn can_space_as_twins(ranges: [Span], gap: DayCount) -> Bool {
 
     if not fits { return false }
     proof ends_stay_possible(before, ends, sorted[..at], range, gap)
-    prove sorted[..at + 1] == sorted[..at] + [range]
   }
 
   proof ends_show_calvings(ends, sorted, ranges, gap)

@@ -50,14 +50,7 @@ spec fn has_calved(before: Ends, after: Ends, range: Span, gap: Int, is_any_left
 
 spec fn Ends.has(self, day: Int) -> Bool { @one_day.has(day) or @two_days.has(day) }
 
-proof fn no_births_are_possible(ends: Ends, gap: DayCount) {
-  claim are_possible(ends, [], gap)
-
-  prove are_calvings([], [], gap)
-  prove every day: Int {
-    ends_with([], day, day, gap) and ends_with([], day - 1, day, gap)
-  }
-}
+proof fn no_births_are_possible(ends: Ends, gap: DayCount) { claim are_possible(ends, [], gap) }
 
 proof fn a_day_joins_the_calving(
   days: [Int],
@@ -129,16 +122,6 @@ proof fn ends_stay_possible(before: Ends, after: Ends, done: [Span], range: Span
     if after.two_days.has(day) { can_end_with(all, day - 1, day, gap) }
   } by {
     a_calving_may_end_later(done, day - 1, day - 1, day - 1, day, gap)
-    a_birth_joins_the_calving(done, range, day - 1, day, gap)
-  }
-
-  earliest = after.free_from - gap
-  prove can_end_with(all, earliest, earliest, gap) or can_end_with(all, earliest - 1, earliest, gap)
-  prove every day: Int {
-    if day >= after.free_from { can_end_with(all, day, day, gap) }
-  } by {
-    a_calving_may_end_later(all, earliest, earliest, day, day, gap)
-    a_calving_may_end_later(all, earliest - 1, earliest, day, day, gap)
   }
 }
 
@@ -147,9 +130,6 @@ proof fn ends_show_calvings(ends: Ends, sorted: [Span], ranges: [Span], gap: Day
   claim has_calvings(ranges, gap)
 
   prove can_end_with(sorted, ends.free_from, ends.free_from, gap)
-  prove every days: [Int] {
-    if are_calvings(days, sorted, gap) { are_calvings(days, ranges, gap) }
-  }
 }
 
 // The latest of the days that's on or before the deadline.
@@ -198,14 +178,8 @@ proof fn ends_follow_calvings(
     (deadline else range.last) <= range.last
   claim is_any_left and follows(after, days, range.last, gap)
 
-  prove latest_by(days, range.last) is some(found) and range.has(found)
-
   day = latest_by(days, range.last) else 0
   if deadline is some(last) and latest_by(days, last) is some(previous) {
     prove keeps(before, days, previous, gap) and previous <= day
-    prove are_one_calving_or_apart(previous, previous, day, gap)
-    prove if days.has(previous - 1) { are_one_calving_or_apart(previous - 1, previous, day, gap) }
   }
-
-  prove is_any_left and keeps(after, days, day, gap)
 }
