@@ -122,6 +122,9 @@ pub const ample_backing = 10
 
 pub fn count_backing(calf: Readings, parent: Readings) -> Int {
   claim if every marker, _ in calf { not parent.has(marker) } { result == 0 }
+  claim (result > 0) == any marker: MarkerId {
+    backs(genotype_at(calf, marker), genotype_at(parent, marker))
+  }
 
   calf.count((marker, reading) => backs(reading.genotype, genotype_at(parent, marker)))
 }
