@@ -105,3 +105,14 @@ test "the search goes by limits that are above the usual ones" {
   expect listed(herd, :sire, "X", Limits { max_gestation: 365, breeding_age: 471 })
     == ["S", "A", "B"]
 }
+
+test "twins make room by a raised calving gap too" {
+  herd = herd_of("""
+    D,F,,,,,,
+    A,M,2021-01-01,2021-01-01,D,,,
+    B,M,2021-11-01,2022-03-31,D,,,
+    X,M,2023-01-01,2023-03-02,,,,
+    """)
+  expect listed(herd, :dam, "X", Limits { calving_gap: 395 }) == ["D"]
+  expect listed(herd, :dam, "X", Limits { calving_gap: 396 }).is_empty()
+}

@@ -72,6 +72,7 @@ test "only the recorded dams are suspected in a crowded group of more than ten" 
   calves = List.filled_by(count, at => "C{at},F,2023-01-01,2023-12-31,D,,,\n").join("")
   entries = suspected(herd_of("D,F,,,,,,\n{calves}"))
   expect entries.all(entry => entry.starts_with("the dam of")) == (count == 11)
+  expect entries.any(entry => entry.starts_with("the twin column")) == (count == 10)
 }
 
 test "markers that agree add no trust once two others fail" {
