@@ -20,6 +20,10 @@
 - **Whose twin birth may make room for a calf?** A cow that the calf would crowd is left out "only where
   no twin birth could help". That's read widely, so she's still listed, with "only if the calf is a
   twin", when it's two of her other calves that would have to be the twins.
+- **Who's in doubt if the sire only met the dam before she was old enough?** The spec doesn't say. Each
+  could be right with another mate, so both are doubtful, and neither is excluded for it.
+- **Should a calf be reported if its sire only leaves days on which it would be a twin?** Some day works,
+  and the dam alone needs no twins, so it raises no doubt.
 
 ## Rules that must always hold
 1. An animal keeps one identity through every tag change, and two animals are never taken for one.
@@ -40,8 +44,9 @@
 - Artificial insemination and embryo transfer aren't modeled. A bull with no movements and no date of
   death fits any dam, so record a semen donor that way. A donor cow's calves will be in doubt.
 - A dam may die on the day that she calves, and a sire on the day of conception.
-- A dam has to be of breeding age on the day that she meets the sire. If the calf could only come of an
-  earlier meeting, both parents are doubtful, and neither is excluded for it.
+- A dam has to be of breeding age on the day that she conceives by the sire, and not merely the
+  shortest pregnancy before the birth.
+- An animal's own death doesn't narrow its birth range.
 - Twins are born on the same day or on consecutive days, and may have different sires.
 - A cow's calves are spaced all at once, but every other check takes each relative's whole birth range.
   What one check shows about a birth doesn't narrow that range for the others, so a chain of near
