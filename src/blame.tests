@@ -115,3 +115,34 @@ test "a crowded group that markers back, and that has no twins, is put down to a
   expect blamed(herd_of("D,F,2020-01-01,2020-01-01,,,,\n{calves}", markers: alike("D A B", "x")))
     == ["birth of A or birth of B or birth of D"]
 }
+
+test "a sibling isn't blamed for days that the sire rules out anyway" {
+  animals = """
+    D,F,,,,,,
+    S,M,,,,,,
+    X,M,2023-07-01,2023-07-01,D,,,
+    C,M,2024-01-01,2024-12-31,D,S,,
+    Y,M,2025-09-01,2025-09-01,D,,,
+    """
+  movements = "D,2022-01-01,North\nS,2022-01-01,North\nS,2023-04-01,Hill"
+  expect blamed(herd_of(animals, movements, alike("D S C", "x"))) == ["dam of X"]
+  expect blamed(herd_of(animals, movements, alike("D S C X", "x"))) == ["birth of C or birth of X"]
+}
+
+test "a bull's birth or death isn't blamed if he was elsewhere in any case" {
+  bull = each("S,M,,,,,2023-05-01,\n", "S,M,2022-10-01,2022-10-01,,,,\n")
+  var movements = "S,2022-10-01,Bull Camp\n"
+  for at in 0..4 { movements += "D{at},2022-01-01,P{at}\n" }
+  expect blamed(herd_of(bull + calves_of_s(4), movements))
+    == ["sire of C0", "sire of C1", "sire of C2", "sire of C3"]
+}
+
+test "the twin column isn't blamed for two calves that can't be twins" {
+  animals = """
+    D,F,,,,,,
+    A,M,2023-01-01,2023-01-01,D,,,
+    B,M,2023-07-01,2024-06-01,D,,,
+    C,M,2024-06-01,2024-06-01,D,,,
+    """
+  expect blamed(herd_of(animals, markers: alike("D A B C", "x"))) == ["twin marks"]
+}
