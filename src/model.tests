@@ -3,11 +3,13 @@
 import random
 import ./breeding { Limits }
 import ./candidates { Search }
-import ./conflicts { Conflict }
-import ./days { day_text }
-import ./entries { suspects }
+import ./conflicts { Conflict, find_conflicts }
+import ./days { all_time, day_text }
+import ./entries { Entry, suspects }
+import ./grounds { grounds_of }
 import ./helpers { herd_of }
 import ./herd { AnimalId, Herd, Link, Role }
+import ./paddocks { Move, Stay }
 import ./report
 import ./review { Review }
 
@@ -444,6 +446,57 @@ test "every conflict is put down to just one entry, which has a part in it" (see
   }
 }
 
+fn kind_of(conflict: Conflict) -> Text { "{conflict.reason}".cut('(').0 }
+
+// Corrects an entry as generously as a user could, which is mostly to leave it blank.
+fn correct(edit herd: Herd, entry: Entry) {
+  match entry {
+    :parent(Link { calf, role: :dam }) => herd.animals[calf].dam = :blank
+    :parent(Link { calf, role: :sire }) => herd.animals[calf].sire = :blank
+    :twin_marks(one, other) => for id in [one, other] { herd.animals[id].is_twin = true }
+    :birth(id) => herd.animals[id].life.born = all_time
+    :sex(id) => herd.animals[id].sex = if herd.animals[id].sex is :male { :female } else { :male }
+    :death(id) => herd.animals[id].life.died = none
+    :move(id, line, paddock) => {
+      edit stays = herd.animals[id].stays
+      days = stays.first_where(stay => stay.move?.line == line)?.days else panic("it's his move")
+      stays.push(Stay { days, move: Move { day: days.first, paddock, line } })
+    }
+    :sample(id) => herd.animals[id].readings = Map()
+    :reading(id, marker) => _ = herd.animals[id].readings.swap_remove(marker)
+  }
+}
+
+// A calf that the evidence doesn't name may be a second cause, so those are left out.
+fn is_settled_by(take herd: Herd, conflict: Conflict, entry: Entry, limits: Limits) -> Bool {
+  grounds = grounds_of(herd, conflict, limits)
+  for link in herd.links() {
+    if link.calf != conflict.links[0].calf and not grounds.has(:sibling(link.calf)) {
+      correct(edit herd, :parent(link))
+    }
+  }
+
+  correct(edit herd, entry)
+  not find_conflicts(herd, limits).any(left => {
+    left.links == conflict.links and kind_of(left) == kind_of(conflict)
+  })
+}
+
+test "correcting a suspect settles a calf's conflict, and no other date would" (seed: u64) {
+  model = draw_either(seed)
+  herd = model.as_herd(seed)
+  dates = everyone
+    .map(number => AnimalId.at(herd.animals, number))
+    .flat_map(id => [Entry.birth(id), Entry.death(id)])
+  for conflict in find_conflicts(herd, model.limits) {
+    if conflict.reason is :ancestry_loop(_) | :crowded_group { continue }
+    suspected = suspects(herd, conflict, model.limits)
+    for entry in suspected.keys() + dates {
+      expect suspected.has(entry) == is_settled_by(herd, conflict, entry, model.limits)
+    }
+  }
+}
+
 test "every doubt can be put into words" (seed: u64) {
   model = draw_either(seed)
   herd = model.as_herd(seed)
@@ -476,7 +529,7 @@ test "the drawn herds have every kind of conflict that a few known animals can" 
   for seed in 0..1000 {
     model = draw(u64(seed))
     for conflict in Review(model.as_herd(u64(seed)), model.limits).conflicts {
-      kinds.add("{conflict.reason}".cut('(').0)
+      kinds.add(kind_of(conflict))
     }
   }
 
