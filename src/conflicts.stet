@@ -1,6 +1,6 @@
 // Finds the places where the records contradict a recorded parent.
 import ./ancestry
-import ./breeding { DamFit, Limits, dam_fit, pair_fit, sire_fits }
+import ./breeding { DamFit, Limits, PairFit, dam_fit, pair_fit, sire_fits }
 import ./calvings { Calvings, as_siblings, could_bear, crowded_groups }
 import ./exclusion {
   fails_a_marker, fails_alone, has_day_beside, is_own_parent, is_ruled_out, pair_fails_a_marker,
@@ -180,24 +180,22 @@ fn against_pair(herd: Herd, calvings: Calvings, calf: AnimalId, limits: Limits) 
   sire = herd.parent(sire_link) else return []
   born = herd.animals[calf].life.born
   siblings = calvings.near(herd, calf, dam, limits)
+  fit = pair_fit_beside(herd, calf, dam, sire, siblings, limits)
+  needed = needed_of(siblings, fewer => {
+    fit is :fits or pair_fit_beside(herd, calf, dam, sire, fewer, limits) == fit
+  })
 
   var found = List<Conflict>()
-  match pair_fit(
-    born,
-    herd.animals[dam],
-    herd.animals[sire],
-    as_siblings(herd, calf, siblings),
-    limits,
-  ) {
+  match fit {
     :fits => {}
     :never_met => if sire_fits(born, herd.animals[sire].life, limits) {
       found.push(Conflict { links: [sire_link], reason: :elsewhere })
     }
     :no_shared_day => if fit_beside(herd, calf, dam, siblings, limits) is not :no_day {
-      found.push(Conflict { links: [dam_link, sire_link], reason: :no_shared_day(siblings) })
+      found.push(Conflict { links: [dam_link, sire_link], reason: :no_shared_day(needed) })
     }
     :dam_too_young =>
-      found.push(Conflict { links: [dam_link, sire_link], reason: :dam_too_young(siblings) })
+      found.push(Conflict { links: [dam_link, sire_link], reason: :dam_too_young(needed) })
   }
 
   // If one parent fails by itself, that's reason enough for the pair to, and says nothing of the
@@ -214,6 +212,18 @@ fn against_pair(herd: Herd, calvings: Calvings, calf: AnimalId, limits: Limits) 
   }
 
   found
+}
+
+inline fn pair_fit_beside(
+  herd: Herd,
+  calf: AnimalId,
+  dam: AnimalId,
+  sire: AnimalId,
+  siblings: [AnimalId],
+  limits: Limits,
+) -> PairFit {
+  born = herd.animals[calf].life.born
+  pair_fit(born, herd.animals[dam], herd.animals[sire], as_siblings(herd, calf, siblings), limits)
 }
 
 fn mismatches(herd: Herd, calf: AnimalId, parent: AnimalId) -> List<MarkerId> {
@@ -280,20 +290,23 @@ fn against_dam_dates(
   if reasons.size > most_paired { return [:crowded(reasons.size, verdict)] }
   if is_explained { return reasons }
 
-  // It takes several siblings together, so leave out any that make no difference. There may be
-  // thousands, and a binary search finds how many can go before the next that's needed.
-  var needed = List<AnimalId>(), rest = siblings
-  loop {
-    spare = List.filled_by(rest.size, at => at).partition_point(at => {
-      fit_beside(herd, calf, dam, copy needed + rest[at + 1..], limits) == verdict
-    })
-
-    needed.push(rest.get(spare) else break)
-    rest = rest[spare + 1..]
-  }
-
+  // It takes several siblings together.
+  needed = needed_of(siblings, fewer => fit_beside(herd, calf, dam, fewer, limits) == verdict)
   if crowding(verdict, needed) is some(reason) { reasons.push(reason) }
   reasons
+}
+
+// Leaves out the siblings that make no difference to a conflict. There may be thousands, and a
+// binary search finds how many can go before the next that's needed.
+fn needed_of(siblings: [AnimalId], is_conflict: fn([AnimalId]) -> Bool) -> List<AnimalId> {
+  var needed = List<AnimalId>(), rest = siblings
+  loop {
+    spare = List
+      .filled_by(rest.size, at => at)
+      .partition_point(at => is_conflict(copy needed + rest[at + 1..]))
+    needed.push(rest.get(spare) else return needed)
+    rest = rest[spare + 1..]
+  }
 }
 
 fn fit_beside(

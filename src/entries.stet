@@ -1,6 +1,7 @@
 // The entries in the records that could be wrong, and how far each is trusted.
 import ./breeding { Limits, conception_window, could_be_twins }
 import ./conflicts { Conflict }
+import ./corrections { could_settle }
 import ./grounds { Ground, age_grounds, grounds_of, most_listed }
 import ./herd { AnimalId, Herd, Link }
 import ./markers { MarkerId, ample_backing, count_backing }
@@ -16,7 +17,7 @@ pub type Entry =
   | sample(AnimalId)                               // all of an animal's marker results
   | reading(AnimalId, MarkerId)
 
-// The entries that have a part in a conflict. One of them has to be wrong.
+// The entries that could each be the mistake behind a conflict.
 pub fn suspects(herd: Herd, conflict: Conflict, limits: Limits) -> Set<Entry> {
   link = conflict.links[0]
   var found = Set.of(conflict.links.map(each => Entry.parent(each)))
@@ -38,6 +39,7 @@ pub fn suspects(herd: Herd, conflict: Conflict, limits: Limits) -> Set<Entry> {
   grounds = grounds_of(herd, conflict, limits)
   for ground in grounds { found.extend(entries_behind(ground, grounds)) }
 
+  found.retain(entry => could_settle(herd, conflict, entry, limits))
   found
 }
 

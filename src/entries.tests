@@ -26,7 +26,6 @@ test "a dam's own dates aren't suspected if they cost the calf no day" {
   calves = "A,F,2021-03-16,2021-03-31,D,,,\nB,F,2021-03-16,2021-03-31,D,,,"
   expect suspected(herd_of("D,F,2020-01-01,2020-01-01,,,2021-03-31,\n{calves}")) == [
     "the dam of A, recorded as D (animals.csv line 3)",
-    "the birth range of A (animals.csv line 3)",
     "the twin column of A and B (animals.csv lines 3 and 4)",
     "the dam of B, recorded as D (animals.csv line 4)",
     "the birth range of B (animals.csv line 4)",
@@ -41,7 +40,6 @@ test "a heifer's birth is suspected, and each move that kept her from the bull" 
   expect suspected(herd) == [
     "the dam of C, recorded as D (animals.csv line 4)",
     "the sire of C, recorded as S (animals.csv line 4)",
-    "the birth range of C (animals.csv line 4)",
     "the birth range of D (animals.csv line 2)",
     "a move of S, which may have gone to North then or later (movements.csv line 4)",
     "a move of S, which may have gone to North then or later (movements.csv line 5)",

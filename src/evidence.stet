@@ -66,7 +66,7 @@ fn summary(herd: Herd, conflict: Conflict, limits: Limits) -> Text {
       siblings = as_siblings(herd, calf, others)
       calved = calving_days(born, dam.life, siblings, :any_sibling, limits).words()
       sired = mating_days(born, dam, parent(herd, calf, :sire), limits).words()
-      "The dam could have calved {calved}, but a calf by this sire was born {sired}."
+      "The dam could only have calved {calved}, but a calf by this sire was born {sired}."
     }
     :dam_too_young(_) =>
       "The dam could only have had this calf by this sire if she conceived too young."

@@ -110,7 +110,7 @@ test "parents that fit different days are both in doubt" {
     "D,2022-01-01,North\nS,2022-01-01,North\nS,2023-04-01,Hill",
   )
   expect findings(herd) == [
-    "dam of C, sire of C: The dam could have calved between 2024-03-07 and 2024-04-30, but a calf by this sire was born between 2024-01-01 and 2024-01-31.",
+    "dam of C, sire of C: The dam could only have calved between 2024-03-07 and 2024-04-30, but a calf by this sire was born between 2024-01-01 and 2024-01-31.",
     "A was born on 2023-06-01 (animals.csv line 4).",
     "S was in North between 2022-01-01 and 2023-04-01 (movements.csv line 3).",
     "S was in Hill on or after 2023-04-01 (movements.csv line 4).",
