@@ -35,3 +35,26 @@ test "a dam isn't excluded if unrecorded twins would explain her calves, even wh
   found = verdicts(herd_of(animals, markers: markers))
   expect found.size == animals.count(",D,") and found.all(verdict => verdict.ends_with("doubtful"))
 }
+
+test "a bull isn't excluded for being away from a dam who is blamed herself" {
+  var animals = "S,M,,,,,,\n", movements = "S,2022-01-01,Hill\n"
+  for at in 0..6 {
+    animals += "D{at},F,,,,,,\nC{at},F,2024-01-01,2024-01-31,D{at},S,,\n"
+    movements += "D{at},2022-01-01,North\n"
+  }
+
+  expect verdicts(herd_of(animals, movements, "C0,M1,A,A\nS,M1,A,A\nD0,M1,B,B"))[..3]
+    == ["dam of C0 excluded", "sire of C0 doubtful", "sire of C1 excluded"]
+}
+
+test "of three calves that are all too close, the first in the file doesn't lose its dam" {
+  calves = [1, 3, 5].map(month => "C{month},M,2024-0{month}-01,2024-0{month}-10,D,,,\n").join("")
+  expect verdicts(herd_of("D,F,,,,,,\n{calves}"))
+    == ["dam of C1 doubtful", "dam of C3 doubtful", "dam of C5 doubtful"]
+}
+
+test "one misplaced calf doesn't exclude the dam for all of a dozen others" {
+  calves = List.filled_by(12, at => "C{at},F,2024-01-01,2024-01-31,D,,,\n").join("")
+  found = verdicts(herd_of("D,F,,,,,,\n{calves}L,F,2024-06-01,2024-06-01,D,,,"))
+  expect found.count(verdict => verdict.ends_with("doubtful")) == 13
+}
