@@ -356,6 +356,18 @@ test "a parent is only excluded if it can't be right, and is whenever it alone i
   }
 }
 
+test "a parent that's excluded is still ruled out without the others that are blamed" (seed: u64) {
+  var model = draw_either(seed)
+  herd = model.as_herd(seed)
+  review = Review(herd, model.limits)
+  blamed = review.blames.flat_map(blame => blame.links())
+  for link in herd.links().filter(each => review.is_excluded(each)) {
+    others = blamed.filter(other => other != link)
+    model.ignored = Set.of(others.map(other => (Int(other.calf), Int(other.role))))
+    expect model.rules_out(Int(link.calf), Int(link.role))
+  }
+}
+
 fn is_about_dates(conflict: Conflict) -> Bool {
   not conflict.is_about_pair()
     and conflict.reason is not :unknown_tag | :wrong_sex | :ancestry_loop(_) | :markers(_)
