@@ -16,17 +16,16 @@ pub type Reason =
   | wrong_age  // too young, or already dead
   | too_close(siblings: List<AnimalId>)
   | only_as_twin(siblings: List<AnimalId>)
-  | crowded(sibling_count: Int, DamFit)  // too close to a great many
-  | crowded_group                        // the calves in `links` can't all be spaced
+  | crowded(sibling_count: Int)  // too close to a great many
+  | crowded_group                // the calves in `links` can't all be spaced
   | markers(List<MarkerId>)
   | elsewhere
   | no_shared_day(siblings: List<AnimalId>)
   | dam_too_young(siblings: List<AnimalId>)  // whenever this sire could have got the calf
 
-// Whether it would still stand if there were twins that nobody recorded.
-fn Reason.rules_out(self) -> Bool {
-  self is not :only_as_twin(_) | :crowded(_, :only_as_twin) | :crowded_group
-}
+// Whether it would still stand if there were twins that nobody recorded. Among a great many calves
+// that clash, any one could be the cow's own.
+fn Reason.rules_out(self) -> Bool { self is not :only_as_twin(_) | :crowded(_) | :crowded_group }
 
 // `links` has the recorded parents that the conflict puts in doubt.
 pub data Conflict { links: List<Link>, reason: Reason }
@@ -34,6 +33,15 @@ pub data Conflict { links: List<Link>, reason: Reason }
 // Whether this rules the parent out. One that's shared only shows that one of its parents is wrong.
 pub fn Conflict.excludes(self, link: Link) -> Bool {
   @links.size == 1 and @links[0] == link and @reason.rules_out()
+}
+
+// The other recorded parents that have to be right for this to exclude one.
+pub fn Conflict.relies_on(self) -> List<Link> {
+  match @reason {
+    :too_close(siblings) => siblings.map(calf => Link { calf, role: :dam })
+    :elsewhere => [Link { calf: @links[0].calf, role: :dam }]
+    else => []
+  }
 }
 
 // Whether any parent that this excludes really can't be right.
@@ -134,7 +142,7 @@ fn against_groups(herd: Herd, known: [Conflict], limits: Limits) -> List<Conflic
 
   var misfits = Set<Link>()
   for conflict in known {
-    if conflict.reason is :wrong_age | :too_close(_) | :only_as_twin(_) | :crowded(_, _) {
+    if conflict.reason is :wrong_age | :too_close(_) | :only_as_twin(_) | :crowded(_) {
       misfits.extend(conflict.links)
     }
   }
@@ -287,7 +295,7 @@ fn against_dam_dates(
     if crowding(fit, [sibling]) is some(reason) { reasons.push(reason) }
   }
 
-  if reasons.size > most_paired { return [:crowded(reasons.size, verdict)] }
+  if reasons.size > most_paired { return [:crowded(reasons.size)] }
   if is_explained { return reasons }
 
   // It takes several siblings together.

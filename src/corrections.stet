@@ -23,7 +23,7 @@ pub fn could_settle(herd: Herd, conflict: Conflict, entry: Entry, limits: Limits
     :dam_too_young(siblings) => corrected.pair_fit(siblings) is :fits
     :unknown_tag | :wrong_sex | :ancestry_loop(_) | :markers(_) => true
     // It may take several corrections to make room for so many calves.
-    :crowded(_, _) | :crowded_group => true
+    :crowded(_) | :crowded_group => true
   }
 }
 

@@ -22,7 +22,7 @@ pub fn suspects(herd: Herd, conflict: Conflict, limits: Limits) -> Set<Entry> {
   link = conflict.links[0]
   var found = Set.of(conflict.links.map(each => Entry.parent(each)))
   match conflict.reason {
-    :unknown_tag | :ancestry_loop(_) | :crowded(_, _) | :markers(_) => {}
+    :unknown_tag | :ancestry_loop(_) | :crowded(_) | :markers(_) => {}
     :wrong_sex => found.extend([:sex(herd.known_parent(link))])
     :wrong_age | :too_close(_) | :no_shared_day(_) | :dam_too_young(_) =>
       found.extend([:birth(link.calf)])

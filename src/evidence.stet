@@ -42,7 +42,7 @@ fn summary(herd: Herd, conflict: Conflict, limits: Limits) -> Text {
     :too_close(_) =>
       "No day in the birth range is {limits.calving_gap} days clear of her other calves."
     :only_as_twin(_) => "The calf is too close to another of hers, unless they're twins."
-    :crowded(count, _) => "The calf is too close to {count.with_commas()} other calves of hers."
+    :crowded(count) => "The calf is too close to {count.with_commas()} other calves of hers."
     :crowded_group => {
       count = conflict.links.size.with_commas()
       "These {count} calves of hers can't all be {limits.calving_gap} days apart."

@@ -162,7 +162,7 @@ test "a calf that clashes with a great many gets one conflict for them all" {
   expect find_conflicts(herd, Limits {}).all(conflict => not conflict.excludes(conflict.links[0]))
 
   later = find_conflicts(herd_of("D,F,,,,,,\n{calves}L,F,2024-06-01,2024-06-01,D,,,"), Limits {})
-  expect later.size == 13 and later.all(conflict => conflict.excludes(conflict.links[0]))
+  expect later.size == 13 and later.all(conflict => not conflict.excludes(conflict.links[0]))
 }
 
 test "a calf that clashes with just ten others has a conflict with each" {

@@ -23,7 +23,7 @@ pub const most_listed = 10
 pub fn grounds_of(herd: Herd, conflict: Conflict, limits: Limits) -> List<Ground> {
   link = conflict.links[0]
   match conflict.reason {
-    :unknown_tag | :wrong_sex | :ancestry_loop(_) | :crowded(_, _) => []
+    :unknown_tag | :wrong_sex | :ancestry_loop(_) | :crowded(_) => []
     :wrong_age => age_grounds(herd, link, limits)
     :too_close(siblings) | :only_as_twin(siblings) => dam_grounds(herd, link, siblings, limits)
     :crowded_group if conflict.links.size > most_listed => []

@@ -344,9 +344,11 @@ test "a parent is only excluded if it can't be right, and is whenever it alone i
   for calf in everyone {
     for role in 0..2 {
       link = link_at(herd, calf, role)
+      rivals = review.conflicts
+        .filter(conflict => conflict.links.has(link))
+        .flat_map(conflict => suspects(herd, conflict, model.limits).keys())
       is_alone = review.blames.all(blame => {
-        blame.links().all(blamed => blamed == link)
-          or not blame.explains.any(at => review.conflicts[at].links.has(link))
+        blame.links().all(blamed => blamed == link or not rivals.has(:parent(blamed)))
       })
 
       if is_alone or review.is_excluded(link) {

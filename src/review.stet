@@ -12,6 +12,7 @@ pub type Review {
   pub readonly blames: List<Blame>,
   // For each conflict, the position of the blame that explains it.
   pub readonly blame_for: Map<Int, Int>,
+  blamed_links: Set<Link>,
   // Each doubtful parent, with the positions of the conflicts that put it in doubt.
   pub readonly doubts: Map<Link, List<Int>>,
 }
@@ -65,15 +66,17 @@ pub fn Review.new(herd: Herd, limits: Limits) -> Review {
     if puts_in_doubt(conflicts, link) { doubts.has(link) }
   }
 
-  Review { limits, conflicts, blames, blame_for, doubts }
+  blamed_links = Set.of(blames.flat_map(blame => blame.links()))
+  Review { limits, conflicts, blames, blame_for, blamed_links, doubts }
 }
 
 // A conflict may rest on another recorded parent, such as the dam that a bull was never with. It
-// excludes this one only if no such parent is as likely to be the mistake.
+// excludes this one only if no such parent is blamed, for this conflict or any other.
 pub fn Review.is_excluded(self, link: Link) -> Bool {
   positions = @doubts.get(link) else return false
   positions.any(at => {
-    @conflicts[at].excludes(link) and @blames[@blame_for[at]].links().all(blamed => blamed == link)
+    @conflicts[at].excludes(link)
+      and not @conflicts[at].relies_on().any(other => @blamed_links.has(other))
   })
 }
 
@@ -100,6 +103,5 @@ pub fn Review.set_aside(self) -> Set<Link> {
     if not conflict.is_about_pair() { links.extend(conflict.links) }
   }
 
-  for blame in @blames { links.extend(blame.links()) }
-  links
+  links.union(@blamed_links)
 }
