@@ -1,4 +1,5 @@
 import ./conflicts { find_conflicts }
+import ./days { day_text }
 import ./helpers { herd_of, link_name }
 
 fn entry_name(herd: Herd, entry: Entry) -> Text {
@@ -145,4 +146,23 @@ test "the twin column isn't blamed for two calves that can't be twins" {
     C,M,2024-06-01,2024-06-01,D,,,
     """
   expect blamed(herd_of(animals, markers: alike("D A B C", "x"))) == ["twin marks"]
+}
+
+// Rows for a cow D, and calves C0, C1 and so on that were born this many days apart.
+fn calves_apart(count: Int, days: Int) -> Text {
+  "D,F,,,,,,\n"
+    + List
+      .filled_by(count, at => { "C{at},M,{day_text(at * days)},{day_text(at * days)},D,,,\n" })
+      .join("")
+}
+
+test "three calves that each clash with the other two all tie" {
+  expect blamed(herd_of(calves_apart(3, 60))) == ["dam of C0 or dam of C1 or dam of C2"]
+}
+
+test "in a chain of clashes, neither end is favored" {
+  expect blamed(herd_of(calves_apart(4, 200))) == ["dam of C1", "dam of C2"]
+  expect blamed(herd_of(calves_apart(5, 200))) == ["dam of C1", "dam of C3"]
+  expect blamed(herd_of(calves_apart(6, 200)))
+    == ["dam of C1", "dam of C4", "dam of C2 or dam of C3"]
 }
