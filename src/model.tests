@@ -1,6 +1,7 @@
 // Compares the whole checker with a slow model that tries every day and every pair of copies. The
 // model is written from the spec, and only shares the way that a date is printed.
 import random
+import ./blame { assign_blame }
 import ./breeding { Limits }
 import ./candidates { Search }
 import ./conflicts { Conflict, find_conflicts }
@@ -458,6 +459,25 @@ test "every conflict is put down to just one entry, which has a part in it" (see
     expect blame.explains.has(at)
     expect suspects(herd, conflict, model.limits).has_all(Set.of([blame.entry] + blame.ties))
   }
+}
+
+test "the same entries are blamed, and the same ones tie, whatever the order" (seed: u64) {
+  model = draw_either(seed)
+  herd = model.as_herd(seed)
+  var conflicts = find_conflicts(herd, model.limits), rng = random.new(seed)
+  in_order = tie_counts(herd, conflicts, model.limits)
+  rng.shuffle(edit conflicts)
+  expect tie_counts(herd, conflicts, model.limits) == in_order
+}
+
+// Each entry that's blamed, with how many others it ties with.
+fn tie_counts(herd: Herd, conflicts: [Conflict], limits: Limits) -> Map<Entry, Int> {
+  var counts = Map<Entry, Int>()
+  for blame in assign_blame(herd, conflicts, limits) {
+    for entry in [blame.entry] + blame.ties { counts[entry] = blame.ties.size }
+  }
+
+  counts
 }
 
 fn kind_of(conflict: Conflict) -> Text { "{conflict.reason}".cut('(').0 }
