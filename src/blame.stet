@@ -6,8 +6,9 @@ import ./herd { Herd, Link }
 
 pub data Blame {
   entry: Entry,
-  explains: List<Int>,  // positions in the list of conflicts
-  ties: List<Entry>,    // the other entries that explain the same, and are trusted no more
+  ties: List<Entry>,    // the other entries that are just as likely
+  count: Int,           // how many conflicts each of them explains
+  explains: List<Int>,  // the positions of the conflicts that any of them explains
 }
 
 // The recorded parents among the entries that are blamed.
@@ -17,46 +18,84 @@ pub fn Blame.links(self) -> List<Link> {
 
 data Suspect { entry: Entry, trust: Int, count: Int, order: Int }
 
-// Compares conflicts explained for each point of trust.
+// Compares conflicts explained for each point of trust, and then trust alone.
 fn is_likelier(one: Suspect, other: Suspect) -> Bool {
-  (one.count * other.trust, other.order) > (other.count * one.trust, one.order)
+  (one.count * other.trust, other.trust, other.order)
+    > (other.count * one.trust, one.trust, one.order)
+}
+
+// Which conflicts are still to be explained, and by what.
+type Tally {
+  trust: Trust,
+  involved: List<Set<Entry>>,  // each conflict's suspects
+  unexplained: Map<Entry, Set<Int>>,
+}
+
+fn Tally.new(herd: Herd, conflicts: [Conflict], limits: Limits) -> Tally {
+  involved = conflicts.map(conflict => suspects(herd, conflict, limits))
+  var unexplained = Map<Entry, Set<Int>>()
+  for at, entries in involved {
+    for entry in entries { unexplained.get_or_insert(entry, Set()).add(at) }
+  }
+
+  Tally { trust: Trust(herd, conflicts, limits), involved, unexplained }
+}
+
+fn Tally.standing(self, entry: Entry) -> (Int, Int) { (@unexplained[entry].size, @trust.of(entry)) }
+
+// This entry, and those of the same standing that shared conflicts lead to.
+fn Tally.equals_of(self, first: Entry) -> Set<Entry> {
+  standing = @standing(first)
+  var equals = Set.of([first]), waiting: List<Entry> = [first], seen = Set<Int>()
+  while waiting.pop() is some(entry) {
+    for at in @unexplained[entry] {
+      if not seen.add(at) { continue }
+      for other in @involved[at] {
+        if @standing(other) == standing and equals.add(other) { waiting.push(other) }
+      }
+    }
+  }
+
+  equals
+}
+
+// Whether the entry explains a conflict that none of its equals does.
+fn Tally.is_needed(self, entry: Entry, equals: Set<Entry>) -> Bool {
+  @unexplained[entry].any(at => @involved[at].all(other => other == entry or not equals.has(other)))
+}
+
+fn Tally.blame(edit self, tied: [Entry]) -> Blame {
+  count = @unexplained[tied[0]].size
+  explains = Set.of(tied.flat_map(entry => @unexplained[entry].keys())).keys().sorted()
+  for at in explains {
+    for entry in @involved[at] { _ = @unexplained[entry].swap_remove(at) }
+  }
+
+  Blame { entry: tied[0], ties: tied[1..], count, explains }
 }
 
 // Takes the likeliest entry, sets aside the conflicts that it explains, and repeats until none are
-// left. The result has the likeliest first, and any that had to break a tie last.
+// left. The result has the likeliest first, and any ties last.
 pub fn assign_blame(herd: Herd, conflicts: [Conflict], limits: Limits) -> List<Blame> {
-  trust = Trust(herd, conflicts, limits)
-  involved = conflicts.map(conflict => suspects(herd, conflict, limits))
-  var conflicts_of = Map<Entry, List<Int>>()
-  for at, entries in involved {
-    for entry in entries { conflicts_of.get_or_insert(entry, []).push(at) }
+  var tally = Tally(herd, conflicts, limits), queue = Heap<Suspect>(), blames = List<Blame>()
+  for entry, _ in tally.unexplained {
+    (count, trust) = tally.standing(entry)
+    queue.push(Suspect { entry, trust, count, order: queue.size }, is_likelier)
   }
 
-  var queue = Heap<Suspect>()
-  for entry, positions in conflicts_of {
-    suspect = Suspect { entry, trust: trust.of(entry), count: positions.size, order: queue.size }
-    queue.push(suspect, is_likelier)
-  }
-
-  var is_explained = List.filled(conflicts.size, false), blames = List<Blame>()
   while queue.pop(is_likelier) is some(suspect) {
-    explains = conflicts_of[suspect.entry].filter(at => not is_explained[at])
-    if explains.is_empty() { continue }
+    count = tally.unexplained[suspect.entry].size
+    if count == 0 { continue }
 
     // A count only ever falls, so it's enough to bring one up to date when it reaches the front.
-    if explains.size < suspect.count {
-      queue.push(Suspect { ..suspect, count: explains.size }, is_likelier)
-      continue
-    }
+    queue.push(Suspect { ..suspect, count }, is_likelier)
+    if count < suspect.count { continue }
 
-    for at in explains { is_explained[at] = true }
-    ties = involved[explains[0]].keys().filter(other => {
-      other != suspect.entry
-        and trust.of(other) == suspect.trust
-        and explains.all(at => involved[at].has(other))
-    })
-
-    blames.push(Blame { entry: suspect.entry, explains, ties })
+    // Equals are judged together, or the order of the rows would choose between them.
+    equals = tally.equals_of(suspect.entry)
+    needed = equals.keys().filter(entry => tally.is_needed(entry, equals))
+    if needed.is_empty() { blames.push(tally.blame(equals.keys())) }
+    for entry in needed { blames.push(tally.blame([entry])) }
   }
 
   blames.sorted_by(blame => not blame.ties.is_empty())

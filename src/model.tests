@@ -449,7 +449,7 @@ test "the animals that could still fit are just those that the model allows" (se
   }
 }
 
-test "every conflict is put down to just one entry, which has a part in it" (seed: u64) {
+test "every conflict is put down to just one entry or tie, which has a part in it" (seed: u64) {
   model = draw_either(seed)
   herd = model.as_herd(seed)
   review = Review(herd, model.limits)
@@ -457,7 +457,18 @@ test "every conflict is put down to just one entry, which has a part in it" (see
     expect review.blames.count(blame => blame.explains.has(at)) == 1
     blame = review.blames[review.blame_for[at]]
     expect blame.explains.has(at)
-    expect suspects(herd, conflict, model.limits).has_all(Set.of([blame.entry] + blame.ties))
+    expect suspects(herd, conflict, model.limits).has_any(Set.of([blame.entry] + blame.ties))
+  }
+
+  involved = review.conflicts.map(conflict => suspects(herd, conflict, model.limits))
+  for blame in review.blames {
+    for entry in [blame.entry] + blame.ties {
+      expect blame.explains.count(at => involved[at].has(entry)) == blame.count
+    }
+  }
+
+  for link, positions in review.doubts {
+    expect not positions.is_empty() and positions.all(at => involved[at].has(:parent(link)))
   }
 }
 

@@ -75,7 +75,7 @@ fn blame_section(herd: Herd, review: Review, is_shown: fn(Int) -> Bool) -> Text 
   var text = ""
   for rank, blame in review.blames {
     if not blame.explains.any(is_shown) { continue }
-    explained = blame.explains.size.with_noun("conflict")
+    explained = blame.count.with_noun("conflict")
     text += "  {rank + 1}. {evidence.describe_entry(herd, blame.entry)}: explains {explained}\n"
     for tie in blame.ties {
       text += "     or, just as likely, {evidence.describe_entry(herd, tie)}\n"

@@ -3,6 +3,7 @@ import ./blame { Blame, assign_blame }
 import ./breeding { Limits }
 import ./calvings { could_bear }
 import ./conflicts { Conflict, find_conflicts, puts_in_doubt }
+import ./entries { suspects }
 import ./exclusion { is_own_parent, is_ruled_out, pair_fails_a_marker }
 import ./herd { AnimalId, Herd, Link, Role }
 
@@ -58,7 +59,9 @@ pub fn Review.new(herd: Herd, limits: Limits) -> Review {
     // A parent may be blamed for a conflict about another, as a dam is if the true sire was
     // elsewhere.
     for link in blame.links() {
-      if not doubts.has(link) { doubts[link] = blame.explains }
+      if doubts.has(link) { continue }
+      doubts[link] =
+        blame.explains.filter(at => suspects(herd, conflicts[at], limits).has(:parent(link)))
     }
   }
 
