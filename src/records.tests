@@ -116,3 +116,22 @@ test "each word for a sex or a twin is understood" {
     expect herd.animals[0].is_twin == (word is "Y" | "yes")
   }
 }
+
+test "a row of the wrong length doesn't hide the bad rows after it" {
+  expect problems(Files { animals: "{header}A,F\nB,X,,,,\n" }) == [
+    "animals.csv line 2: a row has a different number of cells than the header",
+    "animals.csv line 3: sex is \"X\", and not F or M",
+  ]
+}
+
+test "a line of spaces is skipped, as an empty one is" {
+  expect problems(Files { animals: "{header}A,F,,,,\n  \n" }).is_empty()
+}
+
+test "two columns may have one name, unless it's one that is read" {
+  expect problems(Files { animals: "weight,Weight,{header}200,300,A,F,,,,\n" }).is_empty()
+  expect problems(Files { animals: "{each("Sire", "died,died", "twin,Twin")},{header}" })
+    == ["animals.csv line 1: two columns have the same name"]
+  expect problems(Files { animals: header, tags: "date,old_tag,new_tag,date\n" })
+    == ["tags.csv line 1: two columns have the same name"]
+}
