@@ -135,3 +135,31 @@ test "two columns may have one name, unless it's one that is read" {
   expect problems(Files { animals: header, tags: "date,old_tag,new_tag,date\n" })
     == ["tags.csv line 1: two columns have the same name"]
 }
+
+type Line = sound | empty | spaces | short | long | bad_cell
+type OtherColumn = notes | weight
+
+test "just the bad rows are listed, whatever other rows and columns there are" (
+  lines: List<Line>,
+  others: List<OtherColumn>,
+) {
+  var animals = others.map(name => "{name},").join("") + header, bad = List<Text>()
+  cells = "x,".repeat(others.size)
+  for at, line in lines {
+    animals += match line {
+      :sound => "{cells}A{at},F,,,,\n"
+      :empty => "\n"
+      :spaces => " \n"
+      :short => "{cells}A{at},F,,,\n"
+      :long => "{cells}A{at},F,,,,,x\n"
+      :bad_cell => "{cells}A{at},X,,,,\n"
+    }
+
+    if line is :short | :long | :bad_cell { bad.push("animals.csv line {at + 2}") }
+  }
+
+  expect problems(Files { animals }).map(problem => "{problem.cut(':').0}") == bad
+  if bad.is_empty() {
+    expect read_herd(Files { animals }).animals.size == lines.count(line => line is :sound)
+  }
+}
