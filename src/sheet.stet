@@ -4,11 +4,11 @@ import printf
 import unicode
 import ./days { Day, parse_day }
 
-pub table Sheet | file: Str       | required_columns: Str {
-  animals       | "animals.csv"   | "tag sex born_from born_to dam sire"
-  tags          | "tags.csv"      | "old_tag new_tag"
-  movements     | "movements.csv" | "tag date paddock"
-  markers       | "markers.csv"   | "tag marker allele1 allele2"
+pub table Sheet | file: Str       | required_columns: Str                | optional_columns: Str {
+  animals       | "animals.csv"   | "tag sex born_from born_to dam sire" | "died twin"
+  tags          | "tags.csv"      | "old_tag new_tag"                    | "date"
+  movements     | "movements.csv" | "tag date paddock"                   | ""
+  markers       | "markers.csv"   | "tag marker allele1 allele2"         | ""
 }
 
 // Something that has to be mended before the records can be checked.
@@ -19,7 +19,15 @@ pub fn Problem.text(self) -> Text { "{@sheet.file} line {@line}: {@message}" }
 // What's wrong with the row that's being read.
 pub data BadRow { message: Text }
 
-pub type Row { pub readonly line: Int, reader: read csv.Reader }
+pub type Row { pub readonly line: Int, names: [Text], cells: [Text] }
+
+fn Row.new(line: Int, names: [Text], cells: [Text]) -> Row {
+  if cells.size != names.size {
+    fail BadRow { message: "a row has a different number of cells than the header" }
+  }
+
+  Row { line, names, cells }
+}
 
 // A name as it was typed, which is safe to print, and the key that all its spellings share.
 pub data Name { text: Text, key: Text }
@@ -30,7 +38,7 @@ pub fn Name.new(typed: Str) -> Name {
 
 // Returns none if the cell is blank, or the column is an optional one that was left out.
 pub fn Row.name(self, column: Str) -> Name? {
-  name = Name(try @reader.get(column))
+  name = Name(@cells[try @names.find(column)])
   if name.key.is_empty() { none } else { name }
 }
 
@@ -65,18 +73,21 @@ pub fn Numbering.number(edit self, name: Name) -> Int {
 pub fn read_rows(sheet: Sheet, text: Str, handle: fn(Row) fails BadRow) -> List<Problem> {
   var problems = List<Problem>()
   {
-    var reader = csv.named_reader(text, ',')
-    reader.rename_columns(name => unicode.name_key(name))
-    for column in sheet.required_columns.words() {
-      if not reader.names.has(column) {
-        problems.push(Problem { sheet, line: 1, message: "there's no column called {column}" })
-      }
+    var reader = csv.reader(text, ',')
+    names: List<Text> = if reader.next() {
+      reader.row.map(name => unicode.name_key(name))
+    } else {
+      []
+    }
+
+    for message in header_problems(sheet, names) {
+      problems.push(Problem { sheet, line: reader.line, message })
     }
 
     if not problems.is_empty() { return problems }
     while reader.next() {
       if reader.row.all(cell => cell.is_blank()) { continue }
-      handle(Row { line: reader.line, reader }) catch bad {
+      handle(Row(reader.line, names, reader.row)) catch bad {
         problems.push(Problem { sheet, line: reader.line, message: bad.message })
       }
     }
@@ -85,4 +96,14 @@ pub fn read_rows(sheet: Sheet, text: Str, handle: fn(Row) fails BadRow) -> List<
   }
 
   problems
+}
+
+fn header_problems(sheet: Sheet, names: [Text]) -> List<Text> {
+  columns = "{sheet.required_columns} {sheet.optional_columns}"
+  if columns.words().any(column => names.count(name => name == column) > 1) {
+    return ["two columns have the same name"]
+  }
+
+  missing = sheet.required_columns.words().filter(column => not names.has(column))
+  missing.map(column => "there's no column called {column}")
 }
