@@ -163,3 +163,13 @@ test "just the bad rows are listed, whatever other rows and columns there are" (
     expect read_herd(Files { animals }).animals.size == lines.count(line => line is :sound)
   }
 }
+
+fn current_tag(changes: Str) -> Text {
+  files = Files { animals: "{header}a,F,,,,\n", tags: "old_tag,new_tag,date\n{changes}" }
+  read_herd(files).animals[0].tag
+}
+
+test "a tag that was put back is the current one, even if an earlier row is repeated or missing" {
+  expect current_tag("a,b,2020-01-01\na,b,2020-01-01\nb,a,2022-01-01\n") == "a"
+  expect current_tag("a,b,2020-01-01\nc,a,2022-01-01\n") == "a"
+}
