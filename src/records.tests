@@ -1,3 +1,5 @@
+import ./days { day_text }
+
 const header = "tag,sex,born_from,born_to,dam,sire\n"
 
 fn problems(files: Files) -> List<Text> {
@@ -172,4 +174,20 @@ fn current_tag(changes: Str) -> Text {
 test "a tag that was put back is the current one, even if an earlier row is repeated or missing" {
   expect current_tag("a,b,2020-01-01\na,b,2020-01-01\nb,a,2022-01-01\n") == "a"
   expect current_tag("a,b,2020-01-01\nc,a,2022-01-01\n") == "a"
+}
+
+type Tag = a | b | c
+
+test "an animal is named by its latest dated change, whatever the others say" (
+  changes: List<(Tag, Tag)>,
+) {
+  var rows: List<Text> = ["a,b,1969-01-01\n", "b,c,1969-01-02\n"]
+  for day, (from, to) in changes { rows.push("{from},{to},{day_text(day)}\n") }
+  if each(false, true) { rows.reverse() }
+  expect current_tag(rows.join("")) == "{changes.last().map(((_, to)) => to) else Tag.c}"
+}
+
+test "an undated change may be the latest, or the earliest" {
+  expect current_tag("b,c,\na,b,2020-01-01\n") == "c"
+  expect current_tag("b,c,2020-01-01\na,b,\n") == "c"
 }
