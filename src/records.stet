@@ -80,7 +80,14 @@ fn clash_problem(clash: Clash, rows: [AnimalRow], changes: [ChangeRow]) -> Probl
 
 // Takes the animal's own changes, oldest first.
 fn retag(edit animal: Animal, changes: [ChangeRow]) {
-  current = changes[tags.latest_change(changes.map(change => change.keys()))].new_tag
+  is_dated = changes[0].day != long_ago
+  earlier = if is_dated {
+    changes.count(each => each.day < changes[changes.size - 1].day)
+  } else {
+    0
+  }
+
+  current = changes[tags.latest_change(changes.map(change => change.keys()), earlier)].new_tag
   animal.tag = current.text
   var seen = Set.of([current.key])
   for change in changes {

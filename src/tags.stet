@@ -66,9 +66,9 @@ fn follow_changes(listed: [Text], changes: [Change]) -> Map<Text, Int> {
 
 // Returns which of one animal's changes, given oldest first, put on the tag that it wears now.
 // That's a tag which was put on more often than it came off, so undated changes may be in any
-// order.
-pub fn latest_change(changes: [Change]) -> Int {
-  require not changes.is_empty()
+// order. Those before `from` are known not to be the latest.
+pub fn latest_change(changes: [Change], from: Int = 0) -> Int {
+  require 0 <= from < changes.size
 
   var balance = Map<Text, Int>()
   for change in changes {
@@ -77,5 +77,6 @@ pub fn latest_change(changes: [Change]) -> Int {
   }
 
   // There's no such tag if the animal has been given its first one back.
-  changes.find_last_where(change => balance[change.new_tag] > 0) else (changes.size - 1)
+  found = changes[from..].find_last_where(change => balance[change.new_tag] > 0)
+  if found is some(at) { from + at } else { changes.size - 1 }
 }
