@@ -28,6 +28,12 @@ expect_exit 3 sh -c '"$PROGRAM" herd > /dev/full'
 expect_text err 'the report is incomplete'
 expect_exit 3 sh -c '"$PROGRAM" herd --animal A > /dev/full'
 
+# A link to a file that has gone isn't taken for a file that was left out.
+ln -s gone.csv herd/movements.csv
+expect_exit 2 "$PROGRAM" herd
+expect_text err movements.csv
+rm herd/movements.csv
+
 # One loop through 5,000 animals, each of which is then in doubt.
 awk 'BEGIN {
   print "tag,sex,born_from,born_to,dam,sire"
