@@ -43,7 +43,8 @@ fn Options.limits(self) -> Limits {
 }
 
 fn read_optional(folder: Path, sheet: Sheet) -> Text? {
-  io.read_text("{folder}/{sheet.file}") catch io.Error { reason: :missing, .. } { none }
+  path: Path = "{folder}/{sheet.file}"
+  if io.exists(path) { io.read_text(path) } else { none }
 }
 
 fn read_files(folder: Path) -> Files {
