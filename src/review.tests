@@ -58,3 +58,9 @@ test "one misplaced calf doesn't exclude the dam for all of a dozen others" {
   found = verdicts(herd_of("D,F,,,,,,\n{calves}L,F,2024-06-01,2024-06-01,D,,,"))
   expect found.count(verdict => verdict.ends_with("doubtful")) == 13
 }
+
+test "when either of two calves would squeeze a third out, the rows' order doesn't matter" {
+  rest = "D,F,,,,,,\nB,F,2023-07-01,2024-01-01,D,,,\nC,F,2024-06-01,2024-06-01,D,,,\n"
+  (one, other) = ("A1,F,2023-01-01,2023-01-01,D,,,yes\n", "A2,F,2023-01-01,2023-01-01,D,,,yes\n")
+  expect verdicts(herd_of("{rest}{one}{other}")) == verdicts(herd_of("{rest}{other}{one}"))
+}
