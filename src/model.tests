@@ -8,7 +8,7 @@ import ./conflicts { Conflict, find_conflicts }
 import ./days { all_time, day_text }
 import ./entries { Entry, suspects }
 import ./grounds { grounds_of }
-import ./helpers { herd_of }
+import ./helpers { herd_of, link_name }
 import ./herd { AnimalId, Herd, Link, Role }
 import ./paddocks { Move, Stay }
 import ./report
@@ -91,8 +91,8 @@ fn date_cell(day: Int?) -> Text {
   if day is some(known) and known.abs() != horizon { day_text(known) } else { "" }
 }
 
-fn Model.as_herd(self, seed: u64) -> Herd {
-  var rng = random.new(~seed), animals = ""
+fn Model.as_herd(self, seed: u64, is_reversed: Bool = false) -> Herd {
+  var rng = random.new(~seed), animals = List<Text>()
   var movements = List<Text>(), results = List<Text>(), changes = List<Text>()
   for number, beast in @beasts {
     cells: List<Text> = [
@@ -105,7 +105,7 @@ fn Model.as_herd(self, seed: u64) -> Herd {
       date_cell(beast.died),
       if beast.is_twin { "yes" } else { "" },
     ]
-    animals += "{cells.join(",")}\n"
+    animals.push("{cells.join(",")}\n")
     for worn in 1..beast.tag_count { changes.push("T{number}-{worn - 1},T{number}-{worn}\n") }
     for (day, paddock) in beast.moves {
       name = if paddock == unread { "" } else { "P{paddock}" }
@@ -120,7 +120,8 @@ fn Model.as_herd(self, seed: u64) -> Herd {
   rng.shuffle(edit movements)
   rng.shuffle(edit results)
   rng.shuffle(edit changes)
-  herd_of(animals, movements.join(""), results.join(""), changes.join(""))
+  if is_reversed { animals.reverse() }
+  herd_of(animals.join(""), movements.join(""), results.join(""), changes.join(""))
 }
 
 fn Model.parent(self, calf: Int, role: Int) -> Int? {
@@ -489,6 +490,23 @@ fn tie_counts(herd: Herd, conflicts: [Conflict], limits: Limits) -> Map<Entry, I
   }
 
   counts
+}
+
+test "the verdicts don't depend on the order of the rows" (seed: u64) {
+  model = draw_either(seed)
+  var verdicts = List<Map<Text, Bool>>()
+  for is_reversed in [false, true] {
+    herd = model.as_herd(seed, is_reversed)
+    review = Review(herd, model.limits)
+
+    // Of loops that overlap, the rows' order does decide which are listed.
+    if review.conflicts.any(conflict => conflict.reason is :ancestry_loop(2)) { return }
+    verdicts.push(
+      Map.of(review.doubtful_links(), link => (link_name(herd, link), review.is_excluded(link)))
+    )
+  }
+
+  expect verdicts[0] == verdicts[1]
 }
 
 fn kind_of(conflict: Conflict) -> Text { "{conflict.reason}".cut('(').0 }
