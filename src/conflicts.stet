@@ -189,7 +189,7 @@ fn against_pair(herd: Herd, calvings: Calvings, calf: AnimalId, limits: Limits) 
   born = herd.animals[calf].life.born
   siblings = calvings.near(herd, calf, dam, limits)
   fit = pair_fit_beside(herd, calf, dam, sire, siblings, limits)
-  needed = needed_of(siblings, fewer => {
+  needed = needed_of(herd, siblings, fewer => {
     fit is :fits or pair_fit_beside(herd, calf, dam, sire, fewer, limits) == fit
   })
 
@@ -299,20 +299,26 @@ fn against_dam_dates(
   if is_explained { return reasons }
 
   // It takes several siblings together.
-  needed = needed_of(siblings, fewer => fit_beside(herd, calf, dam, fewer, limits) == verdict)
+  needed = needed_of(herd, siblings, fewer => fit_beside(herd, calf, dam, fewer, limits) == verdict)
   if crowding(verdict, needed) is some(reason) { reasons.push(reason) }
   reasons
 }
 
 // Leaves out the siblings that make no difference to a conflict. There may be thousands, and a
 // binary search finds how many can go before the next that's needed.
-fn needed_of(siblings: [AnimalId], is_conflict: fn([AnimalId]) -> Bool) -> List<AnimalId> {
-  var needed = List<AnimalId>(), rest = siblings
+fn needed_of(
+  herd: Herd,
+  siblings: [AnimalId],
+  is_conflict: fn([AnimalId]) -> Bool,
+) -> List<AnimalId> {
+  // If either of two would do, the order of the rows mustn't choose.
+  by_tag = siblings.sorted_by(id => herd.animals[id].tag[..])
+  var needed = List<AnimalId>(), rest = by_tag[..]
   loop {
     spare = List
       .filled_by(rest.size, at => at)
       .partition_point(at => is_conflict(copy needed + rest[at + 1..]))
-    needed.push(rest.get(spare) else return needed)
+    needed.push(rest.get(spare) else return needed.sorted_by(id => Int(id)))
     rest = rest[spare + 1..]
   }
 }
