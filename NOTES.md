@@ -2,7 +2,9 @@
 
 ## Open questions
 - **Are tag numbers reused?** The spec only speaks of replaced tags, so a tag names one animal for
-  good. Records that give one tag to two animals are refused, and never merged or guessed at.
+  good. Records that give one tag to two rows of animals.csv are refused. But if the tag's earlier
+  wearer has no row, its changes, moves and calves pass to the later one, even when they're dated
+  before her birth. Such changes could be refused instead, or tags could be looked up by date.
 - **Which breeding limits suit this herd?** The spec gives none. The defaults are wide, so that they
   don't exclude a true parent, and each has an option.
 - **Should two calves that could be twins be reported?** A day works for them, so their dam isn't
@@ -24,18 +26,27 @@
   could be right with another mate, so both are doubtful, and neither is excluded for it.
 - **Should a calf be reported if its sire only leaves days on which it would be a twin?** Some day works,
   and the dam alone needs no twins, so it raises no doubt.
+- **Should other records narrow a birth range?** The spec goes by the range, so they don't. A calf
+  dated 2023 that died that February may have a sire who only fits from August. An undated cow may
+  have a calf that's older than her own dam. Narrowing would find these, but would let one wrong date
+  exclude parents elsewhere in the pedigree.
+- **Should markers shield a calf that clashes with more than ten others?** Its own dam entry is always
+  blamed, however many agree. The alternative is to blame only the calves that they don't back.
+- **How else does the laboratory write its results?** Copies are compared as text, so 178 and 178.0
+  differ, and a code for "not read" that README.md doesn't list, such as 000 or -9, can exclude a parent.
 
 ## Rules that must always hold
-1. An animal keeps one identity through every tag change, and two animals are never taken for one.
+1. An animal keeps one identity through every tag change, and two listed animals are never taken for one.
 2. A parent is excluded on dates only if no day in the calf's birth range works.
 3. A marker agrees only when the calf could have received one copy from each parent.
 4. What wasn't recorded proves nothing. An untested marker neither excludes a parent nor backs one,
    and an animal whose whereabouts are unknown is never "elsewhere".
 5. Every recorded parent that makes an animal its own ancestor is reported.
 6. The animals listed for a doubtful parent are all of those that could still fit, and no others.
-7. Every doubt is put down to an entry that has a part in it.
+7. Every doubt is put down to an entry that has a part in it, or to a tie that includes one.
 8. A cow whose calves, marked twins aside, can't all be spaced is always reported.
 9. Calves that can all be spaced are never called too close.
+10. No parent is excluded on the strength of another recorded parent that's blamed.
 
 ## Other rules
 - An animal is in both paddocks on the day of a move, and could be anywhere before its first.
@@ -57,12 +68,19 @@
   Its evidence lists the births in the file's order. With more than ten it only counts them, and only
   their recorded dam can be blamed.
 - A calf that clashes with more than ten others of its dam's gets one conflict, which counts them.
+  It makes the dam doubtful, and never excludes her.
+- A conflict that takes several records together names just the siblings that it needs. Where either
+  of two would do, it names the one whose tag sorts last, so correcting that one brings up the other.
+- Of two entries that explain as much for their trust, the one that's trusted less is blamed first.
+- A column that's read may only appear once. A stray quote ends the reading of its file.
+- A broken link in place of an optional file is an error, and not a file that was left out.
 - The sex may also be female, cow, heifer, male, bull or steer. A steer counts as any other male,
   since he may have bred before he was castrated.
 - A parent's tag that no animal has is a doubt to report. In any other file, such a tag is refused.
 - If just one copy of a marker was read, it can disagree, but it never counts in a parent's favor.
 - Of two results for one animal and marker, the fuller is kept. Two that contradict are refused.
 - Every recorded parent on a loop is shown in at least one loop, but not every loop is listed.
+  Where loops overlap, the order of the rows decides which are, and so may move the blame.
 - An animal could still fit if its sex, dates, paddocks and markers do, and it isn't the calf's own
   descendant. The search ignores recorded parents that are blamed or in conflict by themselves, and
   takes every other record as it stands. The recorded parent isn't listed again.
@@ -70,6 +88,6 @@
   make room. That goes by the calf's whole birth range, whatever days its sire leaves open.
 - Those animals are ranked by markers that agree, up to ten. Then come cows that wouldn't need the
   calf to be a twin, then animals recorded in the other parent's paddock, then the file's order.
-- The report names an animal by its current tag.
+- The report names an animal by its current tag. If all its changes are dated, that's from the latest.
 - With `--animal`, the exit code is about that animal's parents alone.
 - A breeding limit is from 1 to 9,999 days.
