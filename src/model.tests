@@ -91,8 +91,19 @@ fn date_cell(day: Int?) -> Text {
   if day is some(known) and known.abs() != horizon { day_text(known) } else { "" }
 }
 
-fn Model.as_herd(self, seed: u64, is_reversed: Bool = false) -> Herd {
-  var rng = random.new(~seed), animals = List<Text>()
+// Any of the ways that a laboratory or a spreadsheet might write this copy.
+fn any_spelling(edit rng: random.Rng, allele: Int) -> Text {
+  (sign, size) = if allele == unread and rng.chance(0.5) {
+    ("-", rng.below(4))
+  } else {
+    ("", allele)
+  }
+
+  "{sign}{size.zero_pad(rng.between(1, 3))}{["", ".0", ".00"][rng.below(3)]}"
+}
+
+fn Model.as_herd(self, seed: u64, is_reversed: Bool = false, spelling: u64 = 0) -> Herd {
+  var rng = random.new(~seed), speller = random.new(seed ^ spelling), animals = List<Text>()
   var movements = List<Text>(), results = List<Text>(), changes = List<Text>()
   for number, beast in @beasts {
     cells: List<Text> = [
@@ -113,7 +124,8 @@ fn Model.as_herd(self, seed: u64, is_reversed: Bool = false) -> Herd {
     }
 
     for marker, copies in beast.copies {
-      results.push("{@any_tag(edit rng, number)},M{marker},{copies[0]},{copies[1]}\n")
+      spelled = copies.map(allele => any_spelling(edit speller, allele))
+      results.push("{@any_tag(edit rng, number)},M{marker},{spelled.join(",")}\n")
     }
   }
 
@@ -507,6 +519,22 @@ test "the verdicts don't depend on the order of the rows" (seed: u64) {
   }
 
   expect verdicts[0] == verdicts[1]
+}
+
+test "how a number is written changes no verdict, no blame and nobody who could fit" (
+  seed: u64,
+  spelling: u64,
+) {
+  model = draw(seed)
+  outcomes = [spelling, ~spelling].map(each => {
+    herd = model.as_herd(seed, spelling: each)
+    review = Review(herd, model.limits)
+    search = Search(herd, review.set_aside(), model.limits)
+    by_link = herd.links().map(link => (review.is_excluded(link), search.candidates(herd, link)))
+    (review.conflicts, review.doubts, review.blames, by_link)
+  })
+
+  expect outcomes[0] == outcomes[1]
 }
 
 fn kind_of(conflict: Conflict) -> Text { "{conflict.reason}".cut('(').0 }

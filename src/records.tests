@@ -107,6 +107,87 @@ test "an animal whose copies weren't read is untested, however the laboratory wr
   expect read_herd(Files { animals: "{header}A,F,,,,\n", markers }).animals[0].readings.is_empty()
 }
 
+// Reads each copy as a different animal's, and returns the names that they're then known by.
+fn copies_read(typed: [Text]) -> List<Text?> {
+  var animals: Text = header, markers = "tag,marker,allele1,allele2\n"
+  for at, spelling in typed {
+    animals += "A{at},F,,,,\n"
+    markers += "A{at},M,\"{spelling}\",other\n"
+  }
+
+  herd = read_herd(Files { animals, markers })
+  herd.animals.map(animal => {
+    animal.readings[MarkerId(0)].genotype.first.map(allele => herd.alleles[Int(allele)])
+  })
+}
+
+// The long ones differ by less than a float can tell, and don't fit in any integer type.
+table Whole | digits: Str {
+  zero      | "0"
+  one       | "1"
+  ten       | "10"
+  eleven    | "11"
+  huge      | "1000000000000000000000000000000000000000000"
+  huger     | "1000000000000000000000000000000000000000001"
+}
+
+table Fraction | digits: Str {
+  zero         | ""
+  tenth        | "1"
+  hundredth    | "01"
+  tiny         | "0000000000000000000000000000000000000000001"
+}
+
+type Padding = Int where 0 <= it <= 3
+data Value { is_negative: Bool, whole: Whole, fraction: Fraction }
+data Numeral { value: Value, leading_zeros: Padding, trailing_zeros: Padding }
+
+fn Numeral.spelling(self) -> Text {
+  sign = if @value.is_negative { "-" } else { "" }
+  places = "{@value.fraction.digits}{"0".repeat(@trailing_zeros)}"
+  point = if places.is_empty() { "" } else { "." }
+  "{sign}{"0".repeat(@leading_zeros)}{@value.whole.digits}{point}{places}"
+}
+
+test "numbers are one copy just when they're equal, and only those above zero were read" (
+  numerals: List<Numeral>,
+) {
+  expect copies_read(numerals.map(numeral => numeral.spelling())) == numerals.map(numeral => {
+    value = numeral.value
+    if value.is_negative or (value.whole is :zero and value.fraction is :zero) { return none }
+    numerals.first_where(first => first.value == value)?.spelling()
+  })
+}
+
+test "a copy that isn't quite a number is compared as text" {
+  typed: List<Text> = [
+    "5",
+    "0.5",
+    "+5",
+    "5.",
+    ".5",
+    ".50",
+    "5e0",
+    "5,0",
+    "5.0.0",
+    "5.0a",
+    "5a",
+    "05a",
+    "-5a",
+    "--5",
+    "- 5",
+    "-.5",
+    "-5.",
+    "+0",
+    "0.",
+    ".0",
+    "\u{ff15}",
+    "\u{2212}5",
+  ]
+  expect copies_read(typed) == typed.map(spelling => some(spelling))
+  expect copies_read(["5A", "5a", " 05 ", "5"]) == ["5A", "5A", "05", "05"]
+}
+
 test "each word for a sex or a twin is understood" {
   for word in "F Female cow heifer M Male bull steer".words() {
     herd = read_herd(Files { animals: "{header}A,{word},,,,\n" })
