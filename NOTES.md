@@ -32,8 +32,6 @@
   exclude parents elsewhere in the pedigree.
 - **Should markers shield a calf that clashes with more than ten others?** Its own dam entry is always
   blamed, however many agree. The alternative is to blame only the calves that they don't back.
-- **How else does the laboratory write its results?** Copies are compared as text, so 178 and 178.0
-  differ, and a code for "not read" that README.md doesn't list, such as 000 or -9, can exclude a parent.
 
 ## Rules that must always hold
 1. An animal keeps one identity through every tag change, and two listed animals are never taken for one.
@@ -47,6 +45,7 @@
 8. A cow whose calves, marked twins aside, can't all be spaced is always reported.
 9. Calves that can all be spaced are never called too close.
 10. No parent is excluded on the strength of another recorded parent that's blamed.
+11. How a number is written never changes a verdict, a blame or who could fit.
 
 ## Other rules
 - An animal is in both paddocks on the day of a move, and could be anywhere before its first.
@@ -78,6 +77,7 @@
   since he may have bred before he was castrated.
 - A parent's tag that no animal has is a doubt to report. In any other file, such a tag is refused.
 - If just one copy of a marker was read, it can disagree, but it never counts in a parent's favor.
+- A copy's first spelling is the first in all of markers.csv, even at another marker.
 - Of two results for one animal and marker, the fuller is kept. Two that contradict are refused.
 - Every recorded parent on a loop is shown in at least one loop, but not every loop is listed.
   Where loops overlap, the order of the rows decides which are, and so may move the blame.

@@ -144,8 +144,29 @@ fn read_allele(row: Row, column: Str, edit alleles: Numbering) -> Allele? {
   name = try row.name(column)
 
   // Laboratories write these for a copy that they couldn't read.
-  if name.key is "0" | "-" | "--" | "?" | "." | "na" | "n/a" { return none }
-  Allele(alleles.number(name))
+  if name.key is "-" | "--" | "?" | "." | "na" | "n/a" { return none }
+  if not is_number(name.key) { return Allele(alleles.number(name)) }
+
+  // They also write zero, or a negative number.
+  if name.key.starts_with("-") { return none }
+  key = shortest_spelling(name.key)
+  if key == "0" { none } else { Allele(alleles.number(Name { ..name, key })) }
+}
+
+fn is_number(text: Str) -> Bool {
+  (whole, fraction) = text.trim_prefix("-").cut('.')
+  is_digits(whole) and is_digits(fraction else "0")
+}
+
+fn is_digits(text: Str) -> Bool {
+  not text.is_empty() and text.bytes.all(byte => byte.is_digit())
+}
+
+// Takes a number with no sign. It stays as text, since it may be too long for any other type.
+fn shortest_spelling(number: Str) -> Text {
+  short = number.without_trailing_zeros()
+  digits = short.trim_start_chars("0")
+  if digits.is_empty() or digits.starts_with(".") { "0{digits}" } else { digits }
 }
 
 // Of two tests of one marker, this keeps the one that read more.
