@@ -272,3 +272,39 @@ test "an undated change may be the latest, or the earliest" {
   expect current_tag("b,c,\na,b,2020-01-01\n") == "c"
   expect current_tag("b,c,2020-01-01\na,b,\n") == "c"
 }
+
+type NearDay = Int where -2 <= it <= 2
+
+// An animal, and the date of each change in turn. Any date may be blank, or out of order.
+data Wearer { born_from: NearDay?, changed: List<NearDay?>, listed_under: u8 }
+
+fn date_cell(day: Int?) -> Text { day.map(known => day_text(known)) else "" }
+
+test "just the changes before an animal's birth range are refused, under any of its tags" (
+  wearers: List<Wearer>,
+) {
+  var animals: Text = header, changes = "old_tag,new_tag,date\n", early = List<Text>()
+  for id, wearer in wearers {
+    listed = Int(wearer.listed_under) % (wearer.changed.size + 1)
+    animals += "{id}-{listed},F,{date_cell(wearer.born_from)},{day_text(2)},,\n"
+    for worn, date in wearer.changed {
+      changes += "{id}-{worn},{id}-{worn + 1},{date_cell(date)}\n"
+      if date is some(day) and wearer.born_from is some(born) and day < born {
+        animal = "the animal on line {id + 2} of animals.csv"
+        early.push("tags.csv line {changes.count("\n")}: this is dated before {animal} was born")
+      }
+    }
+  }
+
+  expect problems(Files { animals, tags: changes }) == early
+}
+
+test "a change before the birth is listed among the others that fit no animal" {
+  animals = "{header}A,F,2020-01-01,,,\nB,F,2020-01-01,,,\n"
+  changes = "old_tag,new_tag,date\nX,Y,2012-01-01\nA,C,2012-01-01\nA,B,2012-01-01\n"
+  expect problems(Files { animals, tags: changes }) == [
+    "tags.csv line 2: no animal has the tag X or Y",
+    "tags.csv line 3: this is dated before the animal on line 2 of animals.csv was born",
+    "tags.csv line 4: this makes one animal of A and B, on lines 2 and 3 of animals.csv",
+  ]
+}
