@@ -1,10 +1,6 @@
 # Notes
 
 ## Open questions
-- **Are tag numbers reused?** The spec only speaks of replaced tags, so a tag names one animal for
-  good. Records that give one tag to two rows of animals.csv are refused. But if the tag's earlier
-  wearer has no row, its changes, moves and calves pass to the later one, even when they're dated
-  before her birth. Such changes could be refused instead, or tags could be looked up by date.
 - **Which breeding limits suit this herd?** The spec gives none. The defaults are wide, so that they
   don't exclude a true parent, and each has an option.
 - **Should two calves that could be twins be reported?** A day works for them, so their dam isn't
@@ -46,6 +42,7 @@
 9. Calves that can all be spaced are never called too close.
 10. No parent is excluded on the strength of another recorded parent that's blamed.
 11. How a number is written never changes a verdict, a blame or who could fit.
+12. No animal is given a tag by a change that's dated before its birth range.
 
 ## Other rules
 - An animal is in both paddocks on the day of a move, and could be anywhere before its first.
@@ -72,6 +69,8 @@
   of two would do, it names the one whose tag sorts last, so correcting that one brings up the other.
 - Of two entries that explain as much for their trust, the one that's trusted less is blamed first.
 - A column that's read may only appear once. A stray quote ends the reading of its file.
+- Tags are matched to animals once every row of animals.csv and tags.csv can be read. A change that's
+  dated before a birth is listed then, among any that join two animals or belong to none.
 - A broken link in place of an optional file is an error, and not a file that was left out.
 - The sex may also be female, cow, heifer, male, bull or steer. A steer counts as any other male,
   since he may have bred before he was castrated.

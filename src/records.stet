@@ -1,10 +1,10 @@
 // Turns the text of the station's files into a Herd.
-import ./days { Span, far_future, long_ago }
+import ./days { Day, Span, far_future, long_ago }
 import ./herd { Animal, AnimalId, Herd, Life, Parent, Sex }
 import ./markers { Allele, Genotype, MarkerId, Reading, untested }
 import ./paddocks { Move, PaddockId, stays_of }
 import ./sheet { BadRow, Name, Numbering, Problem, Row, read_rows }
-import ./tags { Change, Clash, Clashes }
+import ./tags { Change, Clash, Clashes, Listing }
 
 // A file that's none isn't there.
 pub data Files { animals: Text, tags: Text? = none, movements: Text? = none, markers: Text? = none }
@@ -14,9 +14,11 @@ pub data BadRecords { problems: List<Problem> }
 // An animal whose tags haven't been looked up yet.
 data AnimalRow { animal: Animal, tag: Name, dam: Name?, sire: Name? }
 
-data ChangeRow { line: Int, day: Int, old_tag: Name, new_tag: Name }
+data ChangeRow { line: Int, day: Day?, old_tag: Name, new_tag: Name }
 
-fn ChangeRow.keys(self) -> Change { Change { old_tag: @old_tag.key, new_tag: @new_tag.key } }
+fn ChangeRow.keys(self) -> Change {
+  Change { old_tag: @old_tag.key, new_tag: @new_tag.key, day: @day }
+}
 
 pub fn read_herd(files: Files) -> Herd {
   var herd = read_identities(files), problems = List<Problem>()
@@ -35,7 +37,7 @@ fn read_identities(files: Files) -> Herd {
 
   refuse(problems)
   owners = tags.identify(
-    rows.map(row => row.tag.key),
+    rows.map(row => Listing { tag: row.tag.key, born_from: row.animal.life.born.first }),
     changes.map(change => change.keys()),
   ) catch Clashes { all } {
     fail BadRecords { problems: all.map(clash => clash_problem(clash, rows, changes)) }
@@ -43,7 +45,7 @@ fn read_identities(files: Files) -> Herd {
 
   var herd = Herd { animals: rows.map(row => row.animal) }
   for id, own_changes in changes.group_by(change => owners[change.old_tag.key]) {
-    retag(edit herd.animals[id], own_changes.sorted_by(change => change.day))
+    retag(edit herd.animals[id], own_changes.sorted_by(change => change.day else long_ago))
   }
 
   for tag, id in owners { herd.by_tag[tag] = AnimalId.at(herd.animals, id) }
@@ -75,14 +77,19 @@ fn clash_problem(clash: Clash, rows: [AnimalRow], changes: [ChangeRow]) -> Probl
       message = "no animal has the tag {changes[at].old_tag.text} or {changes[at].new_tag.text}"
       Problem { sheet: :tags, line: changes[at].line, message }
     }
+    :before_birth(at, id) => {
+      message =
+        "this is dated before the animal on line {rows[id].animal.line} of animals.csv was born"
+      Problem { sheet: :tags, line: changes[at].line, message }
+    }
   }
 }
 
 // Takes the animal's own changes, oldest first.
 fn retag(edit animal: Animal, changes: [ChangeRow]) {
-  is_dated = changes[0].day != long_ago
+  is_dated = changes[0].day is not none
   earlier = if is_dated {
-    changes.count(each => each.day < changes[changes.size - 1].day)
+    changes.count(each => each.day != changes[changes.size - 1].day)
   } else {
     0
   }
@@ -187,7 +194,7 @@ fn add_reading(edit animal: Animal, marker: MarkerId, reading: Reading) {
 fn read_change(row: Row) -> ChangeRow {
   ChangeRow {
     line: row.line,
-    day: row.day("date") else long_ago,
+    day: row.day("date"),
     old_tag: row.required_name("old_tag"),
     new_tag: row.required_name("new_tag"),
   }

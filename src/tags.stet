@@ -1,21 +1,25 @@
 // Works out which animal each ear tag belongs to. Tags are given by their keys, and animals and
 // changes by their positions.
+import ./days { Day, long_ago }
 
-pub data Change { old_tag: Text, new_tag: Text }
+// An animal is listed under one tag, which may be any that it has worn.
+pub data Listing { tag: Text, born_from: Int = long_ago }
+
+pub data Change { old_tag: Text, new_tag: Text, day: Day? = none }
 
 pub type Clash =
   | repeated(animal: Int, first: Int)
   | joins_two(change: Int, one: Int, other: Int)
   | no_animal(change: Int)
+  | before_birth(change: Int, animal: Int)  // as when an older animal wore the tag first
 
 pub data Clashes { all: List<Clash> }
 
-// Returns the animal for every tag. `listed` has the one tag that each animal is listed under,
-// which may be any that it has worn.
-pub fn identify(listed: [Text], changes: [Change]) -> Map<Text, Int> {
+// Returns the animal for every tag.
+pub fn identify(listed: [Listing], changes: [Change]) -> Map<Text, Int> {
   // Two animals are never taken for one.
   claim if succeeds {
-    every animal, tag in listed { result.get(tag) == animal }
+    every animal, listing in listed { result.get(listing.tag) == animal }
   }
 
   // An animal keeps its identity through every change.
@@ -25,16 +29,31 @@ pub fn identify(listed: [Text], changes: [Change]) -> Map<Text, Int> {
     }
   }
 
+  // No animal is given a tag by a change that's dated before its birth range.
+  claim if succeeds {
+    every change in changes {
+      every animal, listing in listed {
+        if result.get(change.new_tag) == animal and change.day is some(day) {
+          day >= listing.born_from
+        }
+      }
+    }
+  }
+
   owners = follow_changes(listed, changes)
   var clashes = List<Clash>()
-  for animal, tag in listed {
-    first = owners.get(tag) else panic("every listed tag has an owner")
+  for animal, listing in listed {
+    first = owners.get(listing.tag) else panic("every listed tag has an owner")
     if first != animal { clashes.push(:repeated(animal, first)) }
   }
 
   for at, change in changes {
     if owners.get(change.old_tag) is some(one) and owners.get(change.new_tag) is some(other) {
-      if one != other { clashes.push(:joins_two(at, one, other)) }
+      if one != other {
+        clashes.push(:joins_two(at, one, other))
+      } else if change.day is some(day) and day < listed[one].born_from {
+        clashes.push(:before_birth(at, one))
+      }
     } else {
       clashes.push(:no_animal(at))
     }
@@ -45,7 +64,7 @@ pub fn identify(listed: [Text], changes: [Change]) -> Map<Text, Int> {
 }
 
 // Gives each tag to the nearest animal that changes connect it to, forward or back.
-fn follow_changes(listed: [Text], changes: [Change]) -> Map<Text, Int> {
+fn follow_changes(listed: [Listing], changes: [Change]) -> Map<Text, Int> {
   var neighbors = Map<Text, List<Text>>()
   for change in changes {
     neighbors.get_or_insert(change.old_tag, []).push(change.new_tag)
@@ -53,7 +72,7 @@ fn follow_changes(listed: [Text], changes: [Change]) -> Map<Text, Int> {
   }
 
   var owners = Map<Text, Int>(), waiting = Deque<(Text, Int)>()
-  for animal, tag in listed { waiting.push_back((tag, animal)) }
+  for animal, listing in listed { waiting.push_back((listing.tag, animal)) }
   while waiting.pop_front() is some((tag, animal)) {
     if owners.has(tag) { continue }
     owners[tag] = animal

@@ -1,7 +1,7 @@
 fn change(old_tag: Str, new_tag: Str) -> Change { Change { old_tag, new_tag } }
 
 test "an animal may be listed under its first tag, its last or one between" {
-  listed: List<Text> = [each("a", "b", "c"), "z"]
+  listed = [Listing { tag: each("a", "b", "c") }, Listing { tag: "z" }]
   owners = identify(listed, [change("b", "c"), change("a", "b")])
   expect owners == Map.of_pairs([("a", 0), ("b", 0), ("c", 0), ("z", 1)])
 }
@@ -33,7 +33,7 @@ test "records are accepted just when each tag leads to one animal" (
   tags = listed + changes.map(((from, _)) => from)
   is_clear = tags.all(tag => listed.count(other => worn_with(tag, changes).has(other)) == 1)
   owners = identify(
-    listed.map(tag => "{tag}"),
+    listed.map(tag => Listing { tag: "{tag}" }),
     changes.map(((from, to)) => change("{from}", "{to}")),
   ) catch _ {
     expect not is_clear
