@@ -169,8 +169,8 @@ fn overview(count: Int) -> Text {
 }
 
 // Takes each calf's tag and birth range. They're D's, and begin on line 3.
-fn crowded_report(animal_count: Int, calves: [(Str, Str)]) -> CommandResult {
-  var blames = "", births = "", sections = ""
+fn crowded_report(animal_count: Int, calves: [(Str, Str)], dam_dates: [Str] = []) -> CommandResult {
+  var blames = "", dates = "", sections = ""
   for at, (tag, born) in calves {
     entry = "the dam of {tag}, recorded as D (animals.csv line {at + 3})"
     blames += if at == 0 {
@@ -179,12 +179,13 @@ fn crowded_report(animal_count: Int, calves: [(Str, Str)]) -> CommandResult {
       "     or, just as likely, {entry}\n"
     }
 
-    births += "        {tag} was born {born} (animals.csv line {at + 3}).\n"
+    dates += "        {tag} was born {born} (animals.csv line {at + 3}).\n"
   }
 
+  for line in dam_dates { dates += "        {line}\n" }
   for at, (tag, born) in calves {
     sections += "\n{tag}, born {born} (animals.csv line {at + 3})\n  Dam D is doubtful.\n"
-      + "    - These {calves.size} calves of hers can't all be 280 days apart.\n{births}"
+      + "    - These {calves.size} calves of hers can't all be 280 days apart.\n{dates}"
       + "    Most likely wrong: one of those at no. 1 above.\n    No other animal could fit.\n"
   }
 
@@ -388,5 +389,43 @@ test "a change on born_from, a blank date and a move before the birth are accept
 
       """
     expect run_on(animals, tags, "A2,2000-01-01,North\n") == CommandResult { stdout }
+  })
+}
+
+test "a crowded group's evidence shows that the dam was too young for part of it" with scenarios {
+  scenarios.run(main, autostart: false, () => {
+    animals = """
+      D,F,2021-06-01,2021-06-01,,,
+      A,M,2022-01-01,2022-12-31,D,,
+      B,M,2022-01-01,2022-12-31,D,,
+      """
+    born = "between 2022-01-01 and 2022-12-31"
+    expect run_on(animals) == crowded_report(
+      3,
+      [("A", born), ("B", born)],
+      [
+        "D was born on 2021-06-01 (animals.csv line 2), and was too young to calve before 2022-08-15.",
+      ],
+    )
+  })
+}
+
+test "a crowded group's evidence shows the dam's birth and her death, once each" with scenarios {
+  scenarios.run(main, autostart: false, () => {
+    animals = """
+      D,F,2020-06-01,2020-06-30,,,2022-12-31
+      A,M,2021-01-01,2023-12-31,D,,
+      B,M,2021-01-01,2023-12-31,D,,
+      C,M,2021-01-01,2023-12-31,D,,
+      """
+    born = "between 2021-01-01 and 2023-12-31"
+    expect run_on(animals) == crowded_report(
+      4,
+      [("A", born), ("B", born), ("C", born)],
+      [
+        "D was born between 2020-06-01 and 2020-06-30 (animals.csv line 2), and was too young to calve before 2021-08-15.",
+        "D died on 2022-12-31 (animals.csv line 2).",
+      ],
+    )
   })
 }
