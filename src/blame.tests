@@ -117,6 +117,17 @@ test "a crowded group that markers back, and that has no twins, is put down to a
     == ["birth of A or birth of B or birth of D"]
 }
 
+test "a dam's birth that crowds her calves comes first in a tie with theirs" {
+  calves = """
+    A,F,2020-06-01,2021-04-01,D,,,
+    B,F,2021-10-01,2022-01-01,D,,,
+    C,F,2022-08-01,2022-08-01,D,,,
+    """
+  herd = herd_of("D,F,2020-01-01,2020-01-01,,,,\n{calves}", markers: alike("D A B C", "x"))
+  expect find_conflicts(herd, Limits {}).map(conflict => conflict.reason) == [:crowded_group]
+  expect blamed(herd) == ["birth of D or birth of A or birth of B or birth of C"]
+}
+
 test "a sibling isn't blamed for days that the sire rules out anyway" {
   animals = """
     D,F,,,,,,

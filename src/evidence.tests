@@ -194,6 +194,22 @@ test "a crowded group's births are in the file's order, unless there are more th
   expect eleven[0].ends_with("11: These 11 calves of hers can't all be 280 days apart.")
 }
 
+test "a crowded group shows its dam's dates if they cost any calf a day, and her birth first" {
+  calves =
+    "A,M,2023-02-01,2023-12-31,D,,,\nB,M,2023-01-02,2023-12-30,D,,,\nC,M,2023-01-01,2023-12-30,D,,,"
+  expect findings(herd_of("D,F,2021-10-18,,,,2023-12-31,\n{calves}")).size == 4
+
+  dam = "D,F,2021-10-19,,,,2023-12-30,\n"
+  expect findings(herd_of("{dam}{calves}"))[4..] == [
+    "D was born on or after 2021-10-19 (animals.csv line 2), and was too young to calve before 2023-01-02.",
+    "D died on 2023-12-30 (animals.csv line 2).",
+  ]
+
+  ten = "{dam}{born_in(2023, "1 2 3 4 5 6 7 8 9 10")}"
+  expect findings(herd_of(ten)).size == 13
+  expect findings(herd_of(ten + born_in(2023, "11"))).size == 1
+}
+
 test "a crowded group is judged by the calving gap that's in use" {
   herd = herd_of("D,F,,,,,,\n{born_in(2023, "A B C")}")
   expect find_conflicts(herd, Limits { calving_gap: 182 }).is_empty()

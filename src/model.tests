@@ -7,6 +7,7 @@ import ./candidates { Search }
 import ./conflicts { Conflict, find_conflicts }
 import ./days { all_time, day_text }
 import ./entries { Entry, suspects }
+import ./evidence
 import ./grounds { grounds_of }
 import ./helpers { herd_of, link_name }
 import ./herd { AnimalId, Herd, Link, Role }
@@ -431,6 +432,48 @@ test "a group is crowded, has no calf that's clear of the rest, and excludes nob
       expect not (review.is_excluded(link) and model.fits(calf, 0, dam, model.parent(calf, 1)))
     }
   }
+}
+
+test "a group is crowded by just the dates that are shown, each of which costs a day" (seed: u64) {
+  model = draw_family(seed)
+  herd = model.as_herd(seed)
+  cow = model.beasts[0]
+  for conflict in find_conflicts(herd, model.limits) {
+    if conflict.reason is not :crowded_group { continue }
+    lines = evidence.describe(herd, conflict, model.limits)
+    calves = conflict.links.map(link => Int(link.calf))
+    expect model.as_shown(herd, lines).is_crowded(0, calves)
+
+    days = calves.flat_map(calf => model.beasts[calf].born)
+    var expected = calves.map(calf => "{herd.animals[calf].tag} was born")
+    if days.any(day => not cow.is_of_age(day - model.limits.min_gestation, model.limits)) {
+      expected.push("{herd.animals[0].tag} was born")
+    }
+
+    if cow.died is some(died) and days.any(day => day > died) {
+      expected.push("{herd.animals[0].tag} died")
+    }
+
+    expect lines.size == 1 + expected.size
+    for at, start in expected { expect lines[at + 1].starts_with(start) }
+  }
+}
+
+// The model as a reader of these lines would know it, with every other date left blank.
+fn Model.as_shown(self, herd: Herd, lines: [Text]) -> Model {
+  var shown = self
+  for number, edit beast in shown.beasts {
+    own = lines.filter(line => line.starts_with("{herd.animals[number].tag} "))
+    birth = own.filter(line => line.contains(" was born ")).join("")
+    (first, last) = (beast.born[0], beast.born[beast.born.size - 1])
+    beast.born = days_from(
+      if birth.contains(day_text(first)) { first } else { -horizon },
+      if birth.contains(day_text(last)) { last } else { horizon },
+    )
+    if not own.any(line => line.contains(" died on {date_cell(beast.died)}")) { beast.died = none }
+  }
+
+  shown
 }
 
 test "the animals that could still fit are just those that the model allows" (seed: u64) {
