@@ -13,8 +13,6 @@
   time that's crowded. A calf is left out if it can be born a full gap clear of the group's ranges,
   along with the others that are left out. One that can't is in the group, even if the rest would be
   crowded without it.
-- **Should a crowded group's evidence show the dam's birth or death, where that narrows the ranges?**
-  The ticket gives the lines, and those aren't among them, so it doesn't. They can still be blamed.
 - **Whose twin birth may make room for a calf?** A cow that the calf would crowd is left out "only where
   no twin birth could help". That's read widely, so she's still listed, with "only if the calf is a
   twin", when it's two of her other calves that would have to be the twins.
@@ -43,6 +41,7 @@
 10. No parent is excluded on the strength of another recorded parent that's blamed.
 11. How a number is written never changes a verdict, a blame or who could fit.
 12. No animal is given a tag by a change that's dated before its birth range.
+13. The dates shown for a crowded group of up to ten are enough to see that its calves can't be spaced.
 
 ## Other rules
 - An animal is in both paddocks on the day of a move, and could be anywhere before its first.

@@ -28,6 +28,11 @@ pub fn Span.intersection(self, other: Span) -> Span {
   Span { first: max(@first, other.first), last: min(@last, other.last) }
 }
 
+// From the first day of either to the last.
+pub fn Span.hull(self, other: Span) -> Span {
+  Span { first: min(@first, other.first), last: max(@last, other.last) }
+}
+
 pub fn Span.overlaps(self, other: Span) -> Bool { not @intersection(other).is_empty() }
 
 pub fn Span.includes(self, other: Span) -> Bool { @first <= other.first and other.last <= @last }

@@ -43,8 +43,8 @@ pub fn suspects(herd: Herd, conflict: Conflict, limits: Limits) -> Set<Entry> {
   found
 }
 
-// The twin column and the dam's own dates. As for a calf that clashes with a great many others,
-// only the recorded dams are suspected in a large group.
+// The twin column, and the dam's own dates, which a tie lists ahead of her calves'. As for a calf
+// that clashes with a great many others, only the recorded dams are suspected in a large group.
 fn group_suspects(herd: Herd, links: [Link], limits: Limits) -> List<Entry> {
   if links.size > most_listed { return [] }
   var found = List<Entry>()

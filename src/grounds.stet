@@ -3,8 +3,8 @@ import ./breeding {
   Limits, calving_life, conception_window, first_breeding_day, siring_life, siring_window,
 }
 import ./conflicts { Conflict }
-import ./days { long_ago }
-import ./herd { AnimalId, Herd, Link }
+import ./days { Span, long_ago }
+import ./herd { AnimalId, Herd, Link, Role }
 import ./markers { MarkerId }
 import ./paddocks { Stay }
 
@@ -27,7 +27,7 @@ pub fn grounds_of(herd: Herd, conflict: Conflict, limits: Limits) -> List<Ground
     :wrong_age => age_grounds(herd, link, limits)
     :too_close(siblings) | :only_as_twin(siblings) => dam_grounds(herd, link, siblings, limits)
     :crowded_group if conflict.links.size > most_listed => []
-    :crowded_group => conflict.links.map(each => Ground.sibling(each.calf))
+    :crowded_group => group_grounds(herd, conflict.links, limits)
     :markers(failed) => {
       animals = [link.calf] + conflict.links.map(each => herd.known_parent(each))
       failed.map(marker => Ground.marker(marker, animals))
@@ -44,6 +44,15 @@ fn dam_grounds(herd: Herd, link: Link, siblings: [AnimalId], limits: Limits) -> 
   siblings.map(sibling => Ground.sibling(sibling)) + age_grounds(herd, link, limits)
 }
 
+// The calves' births, and then the dam's birth and death if they cost any calf a day.
+fn group_grounds(herd: Herd, links: [Link], limits: Limits) -> List<Ground> {
+  var born = herd.animals[links[0].calf].life.born
+  for link in links { born = born.hull(herd.animals[link.calf].life.born) }
+
+  links.map(link => Ground.sibling(link.calf))
+    + life_grounds(herd, herd.known_parent(links[0]), :dam, born, limits)
+}
+
 // Says when the dam could first breed, in place of when she could first calve.
 fn heifer_grounds(herd: Herd, link: Link, siblings: [AnimalId], limits: Limits) -> List<Ground> {
   dam = herd.known_parent(link)
@@ -54,10 +63,20 @@ fn heifer_grounds(herd: Herd, link: Link, siblings: [AnimalId], limits: Limits) 
 
 // The parent's birth and death, where they rule out any of the calf's days.
 pub fn age_grounds(herd: Herd, link: Link, limits: Limits) -> List<Ground> {
-  parent = herd.known_parent(link)
-  life = herd.animals[parent].life
   born = herd.animals[link.calf].life.born
-  (milestone, needed, able) = match link.role {
+  life_grounds(herd, herd.known_parent(link), link.role, born, limits)
+}
+
+// The same, for any range of birth dates.
+fn life_grounds(
+  herd: Herd,
+  parent: AnimalId,
+  role: Role,
+  born: Span,
+  limits: Limits,
+) -> List<Ground> {
+  life = herd.animals[parent].life
+  (milestone, needed, able) = match role {
     :dam => (Milestone.calve, born, calving_life(life, limits))
     :sire => (Milestone.breed, conception_window(born, limits), siring_life(life, limits))
   }
