@@ -1,31 +1,7 @@
 # Notes
 
 ## Open questions
-- **Which breeding limits suit this herd?** The spec gives none. The defaults are wide, so that they
-  don't exclude a true parent, and each has an option.
-- **Should two calves that could be twins be reported?** A day works for them, so their dam isn't
-  excluded. But a guessed dam is commoner than twins, so she's doubtful until both are marked as twins.
-- **What makes an entry "most likely" to be wrong?** The spec doesn't say. The checker weighs how much
-  an entry would explain against how far it's trusted. The weights are a judgment, and weren't fitted
-  to a real station's records.
-- **Which calves make up a crowded group?** The ticket only says that one who's a full gap clear of the
-  rest doesn't. Dated by year, all of a cow's calves adjoin, so the group is narrowed to the stretch of
-  time that's crowded. A calf is left out if it can be born a full gap clear of the group's ranges,
-  along with the others that are left out. One that can't is in the group, even if the rest would be
-  crowded without it.
-- **Whose twin birth may make room for a calf?** A cow that the calf would crowd is left out "only where
-  no twin birth could help". That's read widely, so she's still listed, with "only if the calf is a
-  twin", when it's two of her other calves that would have to be the twins.
-- **Who's in doubt if the sire only met the dam before she was old enough?** The spec doesn't say. Each
-  could be right with another mate, so both are doubtful, and neither is excluded for it.
-- **Should a calf be reported if its sire only leaves days on which it would be a twin?** Some day works,
-  and the dam alone needs no twins, so it raises no doubt.
-- **Should other records narrow a birth range?** The spec goes by the range, so they don't. A calf
-  dated 2023 that died that February may have a sire who only fits from August. An undated cow may
-  have a calf that's older than her own dam. Narrowing would find these, but would let one wrong date
-  exclude parents elsewhere in the pedigree.
-- **Should markers shield a calf that clashes with more than ten others?** Its own dam entry is always
-  blamed, however many agree. The alternative is to blame only the calves that they don't back.
+None.
 
 ## Rules that must always hold
 1. An animal keeps one identity through every tag change, and two listed animals are never taken for one.
@@ -44,6 +20,7 @@
 13. The dates shown for a crowded group of up to ten are enough to see that its calves can't be spaced.
 
 ## Other rules
+- The default breeding limits are wide, so that they don't exclude a true parent.
 - An animal is in both paddocks on the day of a move, and could be anywhere before its first.
 - Moves on one day have no order, so the animal could be in any of those paddocks until a later move.
 - A calf's own movements aren't compared with its dam's.
@@ -51,14 +28,19 @@
   death fits any dam, so record a semen donor that way. A donor cow's calves will be in doubt.
 - A dam may die on the day that she calves, and a sire on the day of conception.
 - A dam has to be of breeding age on the day that she conceives by the sire, and not merely the
-  shortest pregnancy before the birth.
-- An animal's own death doesn't narrow its birth range.
+  shortest pregnancy before the birth. If they only met before then, each could be right with another
+  mate, so both are doubtful, and neither is excluded for it.
 - Twins are born on the same day or on consecutive days, and may have different sires.
+- Two calves that only fit as twins make their dam doubtful, until both are marked as twins.
+- A sire who leaves only days on which the calf would be a twin raises no doubt.
 - A cow's calves are spaced all at once, but every other check takes each relative's whole birth range.
   What one check shows about a birth doesn't narrow that range for the others, so a chain of near
   misses through sires or generations can go unreported.
 - A calf that's already in conflict with its dam's age, her death or her other calves is in no crowded
   group. Her remaining calves are still spaced.
+- A crowded group is narrowed to the stretch of time that's crowded. A calf is left out if it can be
+  born a full gap clear of the group's ranges, along with the others that are left out. One that can't
+  is in the group, even if the rest would be crowded without it.
 - A crowded group is one conflict, which makes the dam doubtful for each calf, and never excludes her.
   Its evidence lists the births in the file's order. With more than ten it only counts them, and only
   their recorded dam can be blamed.
@@ -66,6 +48,7 @@
   It makes the dam doubtful, and never excludes her.
 - A conflict that takes several records together names just the siblings that it needs. Where either
   of two would do, it names the one whose tag sorts last, so correcting that one brings up the other.
+- The trust placed in each kind of entry is a judgment, and isn't fitted to a real station's records.
 - Of two entries that explain as much for their trust, the one that's trusted less is blamed first.
 - A column that's read may only appear once. A stray quote ends the reading of its file.
 - Tags are matched to animals once every row of animals.csv and tags.csv can be read. A change that's
@@ -83,7 +66,8 @@
   descendant. The search ignores recorded parents that are blamed or in conflict by themselves, and
   takes every other record as it stands. The recorded parent isn't listed again.
 - A cow that the calf would crowd is marked "only if the calf is a twin", or left out if no twins would
-  make room. That goes by the calf's whole birth range, whatever days its sire leaves open.
+  make room. She's still listed when it's two of her other calves that would have to be the twins.
+  That goes by the calf's whole birth range, whatever days its sire leaves open.
 - Those animals are ranked by markers that agree, up to ten. Then come cows that wouldn't need the
   calf to be a twin, then animals recorded in the other parent's paddock, then the file's order.
 - The report names an animal by its current tag. If all its changes are dated, that's from the latest.

@@ -177,3 +177,7 @@ test "in a chain of clashes, neither end is favored" {
   expect blamed(herd_of(calves_apart(6, 200)))
     == ["dam of C1", "dam of C4", "dam of C2 or dam of C3"]
 }
+
+test "a calf that clashes with more than ten others is blamed, though markers back its dam" {
+  expect blamed(herd_of(calves_apart(12, 5), markers: alike("D C0", "x"))).has("dam of C0")
+}

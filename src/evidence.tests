@@ -254,3 +254,19 @@ test "one cow may have two crowded groups" {
     "dam of X, dam of Y, dam of Z: These 3 calves of hers can't all be 280 days apart.",
   ]
 }
+
+test "a calf's own death doesn't narrow its birth range" {
+  expect findings(
+    herd_of("S,M,2022-06-01,2022-06-01,,,,\nC,F,2023-01-01,2023-12-31,,S,2023-02-01,")
+  ).is_empty()
+}
+
+test "a sire who leaves only days on which the calf would be a twin raises no doubt" {
+  herd = herd_of("""
+    D,F,,,,,,
+    S,M,,,,,2023-03-15,
+    A,F,2024-01-01,2024-01-01,D,,,
+    C,F,2024-01-01,2024-12-31,D,S,,
+    """)
+  expect findings(herd).is_empty()
+}
