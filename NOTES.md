@@ -18,6 +18,10 @@ None.
 11. How a number is written never changes a verdict, a blame or who could fit.
 12. No animal is given a tag by a change that's dated before its birth range.
 13. The dates shown for a crowded group of up to ten are enough to see that its calves can't be spaced.
+14. Yard records exclude a parent only if no day of conception and day of birth work together.
+15. A parent that the yard records rule out is always in doubt, and is never listed as fitting.
+16. Without events.csv, the rules about yard records change nothing in any report.
+17. A `pregnant` test never raises a doubt.
 
 ## Other rules
 - The default breeding limits are wide, so that they don't exclude a true parent.
@@ -32,12 +36,21 @@ None.
   mate, so both are doubtful, and neither is excluded for it.
 - Twins are born on the same day or on consecutive days, and may have different sires.
 - Two calves that only fit as twins make their dam doubtful, until both are marked as twins.
-- A sire who leaves only days on which the calf would be a twin raises no doubt.
+- A sire who leaves only days on which the calf would be a twin raises no doubt, even if it takes him
+  and the dam's yard records together to rule out the other days.
+- A cow that was spayed before she was of breeding age has no breeding life at all.
+- A castration only counts against a sire, and a spaying or a test against a dam, even where the
+  recorded parent is of the wrong sex.
+- A conflict with a dam's other calves shows her tests only if it would be milder or gone without them.
+- A spaying also costs a day, and is shown, where it only does so along with her age or a test.
+- A yard record may be dated after its animal's death. A row that's refused contradicts no later one.
+- A repeated yard record counts as a row that was read, but it's one entry with the first for blame.
 - A cow's calves are spaced all at once, but every other check takes each relative's whole birth range.
   What one check shows about a birth doesn't narrow that range for the others, so a chain of near
   misses through sires or generations can go unreported.
-- A calf that's already in conflict with its dam's age, her death or her other calves is in no crowded
-  group. Her remaining calves are still spaced.
+- A calf that's already in conflict with its dam's breeding life or her other calves is in no crowded
+  group. Her remaining calves are still spaced. A conflict that takes a pregnancy test doesn't count
+  here, so the groups are the same with her tests as without them.
 - A crowded group is narrowed to the stretch of time that's crowded. A calf is left out if it can be
   born a full gap clear of the group's ranges, along with the others that are left out. One that can't
   is in the group, even if the rest would be crowded without it.
@@ -54,22 +67,24 @@ None.
 - Tags are matched to animals once every row of animals.csv and tags.csv can be read. A change that's
   dated before a birth is listed then, among any that join two animals or belong to none.
 - A broken link in place of an optional file is an error, and not a file that was left out.
-- The sex may also be female, cow, heifer, male, bull or steer. A steer counts as any other male,
-  since he may have bred before he was castrated.
+- The sex may also be female, cow, heifer, male, bull or steer. A steer whose castration isn't in
+  events.csv counts as any other male, since he may have bred before it.
 - A parent's tag that no animal has is a doubt to report. In any other file, such a tag is refused.
 - If just one copy of a marker was read, it can disagree, but it never counts in a parent's favor.
 - A copy's first spelling is the first in all of markers.csv, even at another marker.
 - Of two results for one animal and marker, the fuller is kept. Two that contradict are refused.
 - Every recorded parent on a loop is shown in at least one loop, but not every loop is listed.
   Where loops overlap, the order of the rows decides which are, and so may move the blame.
-- An animal could still fit if its sex, dates, paddocks and markers do, and it isn't the calf's own
-  descendant. The search ignores recorded parents that are blamed or in conflict by themselves, and
-  takes every other record as it stands. The recorded parent isn't listed again.
+- An animal could still fit if its sex, dates, yard records, paddocks and markers do, and it isn't the
+  calf's own descendant. The search ignores recorded parents that are blamed or in conflict by
+  themselves, and takes every other record as it stands. The recorded parent isn't listed again.
 - A cow that the calf would crowd is marked "only if the calf is a twin", or left out if no twins would
   make room. She's still listed when it's two of her other calves that would have to be the twins.
   That goes by the calf's whole birth range, whatever days its sire leaves open.
 - Those animals are ranked by markers that agree, up to ten. Then come cows that wouldn't need the
-  calf to be a twin, then animals recorded in the other parent's paddock, then the file's order.
+  calf to be a twin, then cows that tested pregnant, then animals recorded in the other parent's
+  paddock, then the file's order.
+- "In the same paddock" doesn't count a day on which the yard records rule out the calf's conception.
 - The report names an animal by its current tag. If all its changes are dated, that's from the latest.
 - With `--animal`, the exit code is about that animal's parents alone.
 - A breeding limit is from 1 to 9,999 days.
