@@ -3,12 +3,19 @@ import ./herd { AnimalId, Herd, Link }
 import ./records { Files, read_herd }
 
 // Takes the rows of each file, without its header.
-pub fn herd_of(animals: Str, movements: Str = "", markers: Str = "", tags: Str = "") -> Herd {
+pub fn herd_of(
+  animals: Str,
+  movements: Str = "",
+  markers: Str = "",
+  tags: Str = "",
+  events: Str = "",
+) -> Herd {
   files = Files {
     animals: "tag,sex,born_from,born_to,dam,sire,died,twin\n{animals}",
     tags: "old_tag,new_tag\n{tags}",
     movements: "tag,date,paddock\n{movements}",
     markers: "tag,marker,allele1,allele2\n{markers}",
+    events: "tag,date,event\n{events}",
   }
 
   read_herd(files) catch e { panic("{e.problems[0].text()}") }

@@ -18,7 +18,24 @@ pub data Link { calf: AnimalId, role: Role }
 // What a calf's row says about one of its parents.
 pub type Parent = blank | unknown_tag(Text) | known(AnimalId)
 
-pub data Life { born: Span, died: Day? } where long_ago <= born.first <= born.last <= far_future
+pub table EventKind | sex: Sex {
+  castrated         | :male
+  spayed            | :female
+  empty             | :female
+  pregnant          | :female
+}
+
+// A row of events.csv.
+pub data Event { kind: EventKind, day: Day, line: Int }
+
+// The dates that limit when an animal could be a parent.
+pub data Life {
+  born: Span,
+  died: Day?,
+  castrated: Event? = none,
+  spayed: Event? = none,
+  empty_tests: List<Event> = [],
+} where long_ago <= born.first <= born.last <= far_future
 
 pub data Animal {
   tag: Text,  // the one that it wears now
@@ -31,6 +48,7 @@ pub data Animal {
   sire: Parent = :blank,
   stays: List<Stay> = stays_of([]),
   readings: Readings = Map(),
+  pregnant_tests: List<Event> = [],
 }
 
 // The animal's tag, with any others that the records may know it by.
@@ -44,6 +62,7 @@ pub data Herd {
   paddocks: List<Text> = [],
   markers: List<Text> = [],
   alleles: List<Text> = [],
+  event_count: Int? = none,  // the rows of events.csv, if it's there
 }
 
 pub spec fn ids_below(count: Int) -> [AnimalId] {

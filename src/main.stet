@@ -53,6 +53,7 @@ fn read_files(folder: Path) -> Files {
     tags: read_optional(folder, :tags),
     movements: read_optional(folder, :movements),
     markers: read_optional(folder, :markers),
+    events: read_optional(folder, :events),
   }
 }
 

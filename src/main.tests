@@ -54,7 +54,7 @@ test "records that can't be read exit with 2" with scenarios {
 }
 
 test "a file that's there but can't be read is never taken for a missing one" with scenarios {
-  file = each("tags.csv", "movements.csv", "markers.csv")
+  file = each("tags.csv", "movements.csv", "markers.csv", "events.csv")
   scenarios.run(main, autostart: false, files: [("herd/animals.csv", "{header}A,F,,,,\n")], () => {
     scenarios.write_file("herd/{file}", [0xff])
     result = run_command("herd")
@@ -427,5 +427,34 @@ test "a crowded group's evidence shows the dam's birth and her death, once each"
         "D died on 2022-12-31 (animals.csv line 2).",
       ],
     )
+  })
+}
+
+// Runs the command on these rows of animals.csv and events.csv.
+fn run_with_events(animals: Str, events: Str, options: Str = "") -> CommandResult {
+  scenarios.write_file("herd/animals.csv", "{header}{animals}")
+  scenarios.write_file("herd/events.csv", "tag,date,event\n{events}")
+  run_command("herd {options}")
+}
+
+fn adults(sex: Str, tags: Str) -> Text {
+  tags.words().map(tag => "{tag},{sex},2019-01-01,2019-03-01,,\n").join("")
+}
+
+test "the second line counts the yard records, with repeats but not blank lines" with scenarios {
+  (count, words) = each((0, "0 yard records"), (1, "1 yard record"), (1000, "1,000 yard records"))
+  scenarios.run(main, autostart: false, () => {
+    events = "D,2023-04-14,empty\n\n".repeat(count)
+    for options in ["", "--animal D"] {
+      expect run_with_events(adults("F", "D"), events, options).stdout.lines()[1] == "Read {words}."
+    }
+  })
+}
+
+test "a cow can't be empty and pregnant on one day" with scenarios {
+  scenarios.run(main, autostart: false, () => {
+    stderr = "pedigree: events.csv line 3: D tested empty on the same date on line 2\n"
+    expect run_with_events(adults("F", "D"), "D,2023-04-14,empty\nD,2023-04-14,pregnant\n")
+      == CommandResult { exit_code: 2, stderr }
   })
 }

@@ -1,13 +1,19 @@
 // Turns the text of the station's files into a Herd.
 import ./days { Day, Span, far_future, long_ago }
-import ./herd { Animal, AnimalId, Herd, Life, Parent, Sex }
+import ./herd { Animal, AnimalId, Event, EventKind, Herd, Life, Parent, Sex }
 import ./markers { Allele, Genotype, MarkerId, Reading, untested }
 import ./paddocks { Move, PaddockId, stays_of }
 import ./sheet { BadRow, Name, Numbering, Problem, Row, read_rows }
 import ./tags { Change, Clash, Clashes, Listing }
 
 // A file that's none isn't there.
-pub data Files { animals: Text, tags: Text? = none, movements: Text? = none, markers: Text? = none }
+pub data Files {
+  animals: Text,
+  tags: Text? = none,
+  movements: Text? = none,
+  markers: Text? = none,
+  events: Text? = none,
+}
 
 pub data BadRecords { problems: List<Problem> }
 
@@ -24,6 +30,7 @@ pub fn read_herd(files: Files) -> Herd {
   var herd = read_identities(files), problems = List<Problem>()
   if files.movements is some(text) { problems += read_movements(edit herd, text) }
   if files.markers is some(text) { problems += read_markers(edit herd, text) }
+  if files.events is some(text) { problems += read_events(edit herd, text) }
   refuse(problems)
   herd
 }
@@ -189,6 +196,67 @@ fn add_reading(edit animal: Animal, marker: MarkerId, reading: Reading) {
   }
 
   animal.readings[marker] = reading
+}
+
+fn read_events(edit herd: Herd, text: Str) -> List<Problem> {
+  var tests = Map<(AnimalId, Day), Event>(), count = 0
+  problems = read_rows(:events, text, row => {
+    id = find_animal(herd, row)
+    edit animal = herd.animals[id]
+    event = read_event(row, animal)
+    match event.kind {
+      :castrated => animal.life.castrated = first_of(animal.life.castrated, event, animal.tag)
+      :spayed => animal.life.spayed = first_of(animal.life.spayed, event, animal.tag)
+      :empty | :pregnant =>
+        tests[(id, event.day)] = first_of(tests.get((id, event.day)), event, animal.tag)
+    }
+
+    count += 1
+  })
+
+  for (id, _), test in tests {
+    edit cow = herd.animals[id]
+    if test.kind is :empty {
+      cow.life.empty_tests.push(test)
+    } else {
+      cow.pregnant_tests.push(test)
+    }
+  }
+
+  herd.event_count = count
+  problems
+}
+
+fn read_event(row: Row, animal: Animal) -> Event {
+  day = row.required_day("date")
+  name = row.required_name("event")
+  kind = EventKind.from_name(name.key) else fail BadRow {
+    message: "event is \"{name.text}\", and not castrated, spayed, empty or pregnant",
+  }
+
+  if kind.sex != animal.sex {
+    fail BadRow { message: "{animal.tag} is {animal.sex}, and can't be {kind}" }
+  }
+
+  if day < animal.life.born.first {
+    fail BadRow { message: "this is dated before {animal.tag} was born" }
+  }
+
+  Event { kind, day, line: row.line }
+}
+
+// Two rows about one castration, spaying or test have to agree, and the first is the one to cite.
+fn first_of(earlier: Event?, event: Event, tag: Str) -> Event {
+  first = earlier else return event
+  if first.day != event.day {
+    fail BadRow { message: "{tag} was {first.kind} on a different date on line {first.line}" }
+  }
+
+  if first.kind != event.kind {
+    fail BadRow { message: "{tag} tested {first.kind} on the same date on line {first.line}" }
+  }
+
+  first
 }
 
 fn read_change(row: Row) -> ChangeRow {

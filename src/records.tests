@@ -308,3 +308,69 @@ test "a change before the birth is listed among the others that fit no animal" {
     "tags.csv line 4: this makes one animal of A and B, on lines 2 and 3 of animals.csv",
   ]
 }
+
+// A cow D, who was D0, and a bull S, with these rows of events.csv.
+fn yard_files(events: Str) -> Files {
+  Files {
+    animals: "died,{header}2022-01-01,D,F,2020-01-01,2020-03-01,,\n,S,M,,,,\n",
+    tags: "old_tag,new_tag\nD0,D\n",
+    events: "tag,date,event\n{events}",
+  }
+}
+
+test "a yard record needs an animal, a date from its born_from on, and an event for its sex" {
+  events = """
+    X,2021-01-01,empty
+    D,,empty
+    D,2019-12-31,empty
+    D,2021-01-01,
+    D,2021-01-01,Weaned
+    D,2021-01-01,castrated
+    S,2021-01-01,spayed
+    S,2021-01-01,empty
+    S,2021-01-01,pregnant
+    D,2020-01-01,EMPTY
+    D,2023-01-01, spayed
+    S,1900-01-01,castrated
+    """
+  expect problems(yard_files(events)) == [
+    "events.csv line 2: no animal has the tag X",
+    "events.csv line 3: date is blank",
+    "events.csv line 4: this is dated before D was born",
+    "events.csv line 5: event is blank",
+    "events.csv line 6: event is \"Weaned\", and not castrated, spayed, empty or pregnant",
+    "events.csv line 7: D is female, and can't be castrated",
+    "events.csv line 8: S is male, and can't be spayed",
+    "events.csv line 9: S is male, and can't be empty",
+    "events.csv line 10: S is male, and can't be pregnant",
+  ]
+  expect problems(Files { animals: header, events: "tag,date\n" })
+    == ["events.csv line 1: there's no column called event"]
+}
+
+test "a yard record can't contradict an earlier one, under any of the animal's tags" {
+  events = """
+    S,2021-01-01,castrated
+    D,2021-01-01,spayed
+    D,2021-01-01,pregnant
+    D,2021-01-02,empty
+    S,2020-12-31,castrated
+    d0,2021-01-02,spayed
+    D0,2021-01-01,empty
+    D,2021-01-01,pregnant
+    """
+  expect problems(yard_files(events)) == [
+    "events.csv line 6: S was castrated on a different date on line 2",
+    "events.csv line 7: D was spayed on a different date on line 3",
+    "events.csv line 8: D tested pregnant on the same date on line 4",
+  ]
+}
+
+test "of a yard record and its repeat, the first is kept" {
+  events =
+    "S,2021-01-01,castrated\nD,2021-01-01,spayed\nD,2021-01-01,empty\nD,2021-01-02,pregnant\n"
+  [cow, bull] = read_herd(yard_files(events.repeat(2))).animals else panic("there are two")
+  expect bull.life.castrated?.line == 2 and cow.life.spayed?.line == 3
+  expect cow.life.empty_tests.map(test => test.line) == [4]
+  expect cow.pregnant_tests.map(test => test.line) == [5]
+}

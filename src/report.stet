@@ -66,8 +66,10 @@ fn overview(herd: Herd) -> Text {
   retagged = herd.animals.count(animal => not animal.former_tags.is_empty())
   tracked = herd.animals.count(animal => animal.stays.any(stay => stay.move is not none))
   tested = herd.animals.count(animal => not animal.readings.is_empty())
+  events = herd.event_count.map(count => "Read {count.with_noun("yard record")}.\n") else ""
   "Read {herd.animals.size.with_noun("animal")}: {retagged.with_commas()} with a replaced tag, "
     + "{tracked.with_commas()} with movements and {tested.with_commas()} with marker results.\n"
+    + events
 }
 
 // Has the entries that explain any of the conflicts whose positions pass `is_shown`.

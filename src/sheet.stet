@@ -9,6 +9,7 @@ pub table Sheet | file: Str       | required_columns: Str                | optio
   tags          | "tags.csv"      | "old_tag new_tag"                    | "date"
   movements     | "movements.csv" | "tag date paddock"                   | ""
   markers       | "markers.csv"   | "tag marker allele1 allele2"         | ""
+  events        | "events.csv"    | "tag date event"                     | ""
 }
 
 // Something that has to be mended before the records can be checked.
