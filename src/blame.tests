@@ -9,6 +9,7 @@ fn entry_name(herd: Herd, entry: Entry) -> Text {
     :birth(id) => "birth of {herd.animals[id].tag}"
     :sex(id) => "sex of {herd.animals[id].tag}"
     :death(id) => "death of {herd.animals[id].tag}"
+    :event(id, event) => "{event.kind.noun} of {herd.animals[id].tag}"
     :move(id, _, _) => "move of {herd.animals[id].tag}"
     :sample(id) => "sample of {herd.animals[id].tag}"
     :reading(id, _) => "reading of {herd.animals[id].tag}"
@@ -180,4 +181,12 @@ test "in a chain of clashes, neither end is favored" {
 
 test "a calf that clashes with more than ten others is blamed, though markers back its dam" {
   expect blamed(herd_of(calves_apart(12, 5), markers: alike("D C0", "x"))).has("dam of C0")
+}
+
+test "a castration is trusted like a death, and isn't blamed if he was dead in any case" {
+  events = "S,2022-01-01,castrated"
+  expect blamed(herd_of("S,M,,,,,,\n" + calves_of_s(3), events: events)).size == 3
+  expect blamed(herd_of("S,M,,,,,,\n" + calves_of_s(4), events: events)) == ["castration of S"]
+  expect blamed(herd_of("S,M,,,,,2022-06-01,\n" + calves_of_s(4), events: events))
+    == ["sire of C0", "sire of C1", "sire of C2", "sire of C3"]
 }

@@ -1,6 +1,6 @@
 // The rules about dates. Each works out which days in a calf's birth range a parent leaves open.
 import ./days { Days, Span }
-import ./herd { Animal, Life }
+import ./herd { Animal, Event, Life }
 import ./paddocks { could_meet, meetings }
 
 pub type DayCount = Int where 1 <= it <= 9_999
@@ -29,6 +29,8 @@ pub type PairFit = fits | never_met | no_shared_day | dam_too_young
 
 spec fn is_alive(life: Life, day: Int) -> Bool { not (life.died is some(died) and died < day) }
 
+spec fn is_after(day: Int, event: Event?) -> Bool { event is some(known) and known.day < day }
+
 spec fn is_of_age(life: Life, day: Int, limits: Limits) -> Bool {
   day - life.born.first >= limits.breeding_age
 }
@@ -55,7 +57,9 @@ spec fn suits_dam(day: Int, dam: Life, siblings: [Sibling], twins: Twins, limits
 }
 
 spec fn could_sire(sire: Life, conceived: Int, limits: Limits) -> Bool {
-  is_alive(sire, conceived) and is_of_age(sire, conceived, limits)
+  is_alive(sire, conceived)
+    and is_of_age(sire, conceived, limits)
+    and not is_after(conceived, sire.castrated)
 }
 
 pub spec fn suits_sire(day: Int, sire: Life, limits: Limits) -> Bool {
@@ -157,9 +161,10 @@ pub fn first_breeding_day(life: Life, limits: Limits) -> Int {
   life.born.first + limits.breeding_age
 }
 
-// The days on which a bull was old enough to breed, and not yet dead.
+// The days on which a bull was old enough to breed, and not yet castrated or dead.
 pub fn siring_life(sire: Life, limits: Limits) -> Span {
-  Span { first: first_breeding_day(sire, limits), last: sire.died else Int.max_value() }
+  last = min(sire.castrated?.day else Int.max_value(), sire.died else Int.max_value())
+  Span { first: first_breeding_day(sire, limits), last }
 }
 
 pub fn conception_window(born: Span, limits: Limits) -> Span {
@@ -180,7 +185,7 @@ pub fn breeding_window(born: Span, dam: Life, sire: Life, limits: Limits) -> Spa
 pub fn sire_fits(born: Span, sire: Life, limits: Limits) -> Bool {
   require born.first <= born.last
 
-  // A sire is excluded by his age or his death just when no day in the birth range works.
+  // A sire is excluded by his breeding life just when no day in the birth range works.
   claim result == any day: Int { born.has(day) and suits_sire(day, sire, limits) }
 
   window = siring_window(born, sire, limits)

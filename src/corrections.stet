@@ -57,6 +57,9 @@ fn Corrected.parent(self, role: Role) -> Animal {
   var parent = @herd.animals[id]
   parent.life.born = @born(id)
   if @entry == :death(id) { parent.life.died = none }
+  if @entry is :event(_, event) {
+    if parent.life.castrated == event { parent.life.castrated = none }
+  }
 
   // The other stays are left out, since they've already been found not to help.
   if @entry is :move(animal, line, instead) and animal == id {

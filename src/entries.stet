@@ -3,7 +3,7 @@ import ./breeding { Limits, conception_window, could_be_twins }
 import ./conflicts { Conflict }
 import ./corrections { could_settle }
 import ./grounds { Ground, age_grounds, grounds_of, most_listed }
-import ./herd { AnimalId, Herd, Link }
+import ./herd { AnimalId, Event, Herd, Link }
 import ./markers { MarkerId, ample_backing, count_backing }
 import ./paddocks { PaddockId, Stay }
 
@@ -13,6 +13,7 @@ pub type Entry =
   | birth(AnimalId)
   | sex(AnimalId)
   | death(AnimalId)
+  | event(AnimalId, Event)
   | move(AnimalId, line: Int, instead: PaddockId)  // it was really in `instead`, then or later
   | sample(AnimalId)                               // all of an animal's marker results
   | reading(AnimalId, MarkerId)
@@ -65,6 +66,7 @@ fn group_suspects(herd: Herd, links: [Link], limits: Limits) -> List<Entry> {
 fn entries_behind(ground: Ground, all: [Ground]) -> List<Entry> {
   match ground {
     :too_young(parent, _, _) => [:birth(parent)]
+    :event(parent, event) => [:event(parent, event)]
     :dead(parent, _) => [:death(parent)]
     :sibling(other) => [:parent(Link { calf: other, role: :dam }), :birth(other)]
     :stay(animal, stay) => moves_to_meet(animal, stay, all)
@@ -103,7 +105,7 @@ fn base_trust(entry: Entry) -> Int {
     :twin_marks(_, _) => 4
     :birth(_) => 5
     :sex(_) => 6
-    :death(_) | :move(_, _, _) | :sample(_) => 7
+    :death(_) | :event(_, _) | :move(_, _, _) | :sample(_) => 7
     :reading(_, _) => 9
   }
 }

@@ -77,6 +77,7 @@ fn describe_ground(herd: Herd, ground: Ground) -> Text {
   match ground {
     :too_young(id, milestone, until) =>
       "{birth(herd.animals[id])}, and was too young to {milestone} before {day_text(until)}."
+    :event(id, event) => "{herd.animals[id].tag} {event.kind.verb} on {day_text(event.day)} (events.csv line {event.line})."
     :dead(id, day) => {
       animal = herd.animals[id]
       "{animal.tag} died on {day_text(day)} (animals.csv line {animal.line})."
@@ -136,6 +137,8 @@ pub fn describe_entry(herd: Herd, entry: Entry) -> Text {
     :birth(id) => cell_of(herd.animals[id], "birth range")
     :sex(id) => cell_of(herd.animals[id], "sex")
     :death(id) => cell_of(herd.animals[id], "date of death")
+    :event(id, event) =>
+      "the {event.kind.noun} of {herd.animals[id].tag} (events.csv line {event.line})"
     :move(id, line, instead) => {
       paddock = herd.paddocks[Int(instead)]
       "a move of {herd.animals[id].tag}, which may have gone to {paddock} then or later (movements.csv line {line})"

@@ -270,3 +270,14 @@ test "a sire who leaves only days on which the calf would be a twin raises no do
     """)
   expect findings(herd).is_empty()
 }
+
+test "a castration is shown just before a death, if it costs a day" {
+  animals = "D,F,,,,,,\nS,M,,,,,2023-05-15,\nC,F,2024-01-01,2024-01-31,D,S,,"
+  movements = "D,2022-01-01,North\nS,2022-01-01,Hill"
+  expect findings(herd_of(animals, movements, events: "S,2023-05-15,castrated"))[1..3] == [
+    "S was castrated on 2023-05-15 (events.csv line 2).",
+    "S died on 2023-05-15 (animals.csv line 3).",
+  ]
+  expect findings(herd_of(animals, movements, events: "S,2023-05-16,castrated"))
+    == findings(herd_of(animals, movements))
+}

@@ -4,7 +4,7 @@ import ./breeding {
 }
 import ./conflicts { Conflict }
 import ./days { Span, long_ago }
-import ./herd { AnimalId, Herd, Link, Role }
+import ./herd { AnimalId, Event, Herd, Link, Role }
 import ./markers { MarkerId }
 import ./paddocks { Stay }
 
@@ -12,6 +12,7 @@ pub type Milestone = breed | calve
 
 pub type Ground =
   | too_young(parent: AnimalId, to: Milestone, until: Int)
+  | event(parent: AnimalId, Event)
   | dead(parent: AnimalId, day: Int)
   | sibling(AnimalId)
   | stay(animal: AnimalId, Stay)
@@ -61,7 +62,7 @@ fn heifer_grounds(herd: Herd, link: Link, siblings: [AnimalId], limits: Limits) 
     + dam_grounds(herd, link, siblings, limits).filter(ground => ground is not :too_young(_, _, _))
 }
 
-// The parent's birth and death, where they rule out any of the calf's days.
+// The parent's birth, castration and death, where they rule out any of the calf's days.
 pub fn age_grounds(herd: Herd, link: Link, limits: Limits) -> List<Ground> {
   born = herd.animals[link.calf].life.born
   life_grounds(herd, herd.known_parent(link), link.role, born, limits)
@@ -86,7 +87,11 @@ fn life_grounds(
     grounds.push(:too_young(parent, milestone, able.first))
   }
 
-  if able.last < needed.last { grounds.push(:dead(parent, able.last)) }
+  if role is :sire and life.castrated is some(event) and event.day < needed.last {
+    grounds.push(:event(parent, event))
+  }
+
+  if life.died is some(day) and day < needed.last { grounds.push(:dead(parent, day)) }
   grounds
 }
 

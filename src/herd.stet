@@ -18,11 +18,11 @@ pub data Link { calf: AnimalId, role: Role }
 // What a calf's row says about one of its parents.
 pub type Parent = blank | unknown_tag(Text) | known(AnimalId)
 
-pub table EventKind | sex: Sex {
-  castrated         | :male
-  spayed            | :female
-  empty             | :female
-  pregnant          | :female
+pub table EventKind | sex: Sex | verb: Str         | noun: Str {
+  castrated         | :male    | "was castrated"   | "castration"
+  spayed            | :female  | "was spayed"      | "spaying"
+  empty             | :female  | "tested empty"    | "pregnancy test"
+  pregnant          | :female  | "tested pregnant" | "pregnancy test"
 }
 
 // A row of events.csv.

@@ -458,3 +458,60 @@ test "a cow can't be empty and pregnant on one day" with scenarios {
       == CommandResult { exit_code: 2, stderr }
   })
 }
+
+const after_castration = """
+    Sire S is excluded.
+      - The calf was conceived between 2022-10-31 and 2023-02-13, outside the sire's breeding life.
+          S was castrated on 2022-10-30 (events.csv line 2).
+
+  """
+
+test "a steer may sire a calf until the day of his castration, if that's recorded" with scenarios {
+  scenarios.run(
+    main,
+    autostart: false,
+    files: [("herd/tags.csv", "old_tag,new_tag\nV0,V\n")],
+    () => {
+      animals = "{adults("steer", "S U V W")}K,F,2023-09-01,2023-10-31,,S\n"
+      events = """
+        S,2022-10-30,castrated
+        U,2022-10-31,castrated
+        v0,2019-06-01,Castrated
+        S,2022-10-30,castrated
+        """
+      stdout = """
+        Read 5 animals: 1 with a replaced tag, 0 with movements and 0 with marker results.
+        Read 4 yard records.
+        Found 1 doubtful parent.
+
+        Entries most likely to be wrong
+          1. the sire of K, recorded as S (animals.csv line 6): explains 1 conflict
+
+        K, born between 2023-09-01 and 2023-10-31 (animals.csv line 6)
+        {after_castration}    Most likely wrong: this entry.
+            2 other animals could still fit:
+              U
+              W
+
+        """
+      expect run_with_events(animals, events) == CommandResult { exit_code: 1, stdout }
+    },
+  )
+}
+
+test "four calves by a steer point to the row of his castration" with scenarios {
+  scenarios.run(main, autostart: false, () => {
+    entry = "the castration of S (events.csv line 2)"
+    var animals = adults("M", "S")
+    var stdout = "{overview(5)}Read 1 yard record.\nFound 4 doubtful parents.\n\n"
+      + "Entries most likely to be wrong\n  1. {entry}: explains 4 conflicts\n"
+    for at, tag in ["K", "L", "M", "N"] {
+      animals += "{tag},F,2023-09-01,2023-10-31,,S\n"
+      stdout += "\n{tag}, born between 2023-09-01 and 2023-10-31 (animals.csv line {at + 3})\n"
+        + "{after_castration}    Most likely wrong: {entry}.\n    No other animal could fit.\n"
+    }
+
+    expect run_with_events(animals, "S,2022-10-30,castrated\n")
+      == CommandResult { exit_code: 1, stdout }
+  })
+}

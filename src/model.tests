@@ -30,8 +30,9 @@ data Beast {
   died: Int?,
   is_twin: Bool,
   parents: [Int?; 2],
-  moves: List<(Int, Int)>,  // each a day and a paddock
-  copies: List<[Int; 2]>,   // of each marker
+  moves: List<(Int, Int)>,         // each a day and a paddock
+  copies: List<[Int; 2]>,          // of each marker
+  events: List<(Int, Text)> = [],  // each a day and what events.csv calls it
 }
 
 data Model { beasts: List<Beast>, limits: Limits, ignored: Set<(Int, Int)> = Set() }
@@ -106,6 +107,7 @@ fn any_spelling(edit rng: random.Rng, allele: Int) -> Text {
 fn Model.as_herd(self, seed: u64, is_reversed: Bool = false, spelling: u64 = 0) -> Herd {
   var rng = random.new(~seed), speller = random.new(seed ^ spelling), animals = List<Text>()
   var movements = List<Text>(), results = List<Text>(), changes = List<Text>()
+  var events = List<Text>()
   for number, beast in @beasts {
     cells: List<Text> = [
       @any_tag(edit rng, number),
@@ -124,6 +126,10 @@ fn Model.as_herd(self, seed: u64, is_reversed: Bool = false, spelling: u64 = 0) 
       movements.push("{@any_tag(edit rng, number)},{day_text(day)},{name}\n")
     }
 
+    for (day, event) in beast.events {
+      events.push("{@any_tag(edit rng, number)},{day_text(day)},{event}\n")
+    }
+
     for marker, copies in beast.copies {
       spelled = copies.map(allele => any_spelling(edit speller, allele))
       results.push("{@any_tag(edit rng, number)},M{marker},{spelled.join(",")}\n")
@@ -133,8 +139,9 @@ fn Model.as_herd(self, seed: u64, is_reversed: Bool = false, spelling: u64 = 0) 
   rng.shuffle(edit movements)
   rng.shuffle(edit results)
   rng.shuffle(edit changes)
+  rng.shuffle(edit events)
   if is_reversed { animals.reverse() }
-  herd_of(animals.join(""), movements.join(""), results.join(""), changes.join(""))
+  herd_of(animals.join(""), movements.join(""), results.join(""), changes.join(""), events.join(""))
 }
 
 fn Model.parent(self, calf: Int, role: Int) -> Int? {
@@ -154,6 +161,10 @@ fn Beast.could_be_in(self, paddock: Int, day: Int) -> Bool {
 }
 
 fn Beast.is_of_age(self, day: Int, limits: Limits) -> Bool { day - @born[0] >= limits.breeding_age }
+
+fn Beast.has_event(self, name: Str, when: fn(Int) -> Bool) -> Bool {
+  @events.any(((day, event)) => event == name and when(day))
+}
 
 fn Beast.could_calve(self, day: Int, limits: Limits) -> Bool {
   not (@died is some(died) and died < day) and @is_of_age(day - limits.min_gestation, limits)
@@ -217,6 +228,7 @@ fn Model.sire_works(self, sire: Int, dam: Int?, day: Int, any_dam_age: Bool = fa
   days_from(day - @limits.max_gestation, day - @limits.min_gestation).any(conceived => {
     if bull.died is some(died) and died < conceived { return false }
     if not bull.is_of_age(conceived, @limits) { return false }
+    if bull.has_event("castrated", date => date < conceived) { return false }
     cow = @beasts[dam else return true]
     if not (any_dam_age or cow.is_of_age(conceived, @limits)) { return false }
     [1, 2, 3, 4].any(
@@ -276,14 +288,14 @@ fn Model.rules_out(self, calf: Int, role: Int) -> Bool {
     })
 }
 
-fn draw(seed: u64) -> Model {
+fn draw_herd(seed: u64) -> Model {
   var rng = random.new(seed)
   beasts = everyone.map(number => draw_beast(edit rng, number))
   Model { beasts, limits: draw_limits(edit rng) }
 }
 
 // One cow, and calves whose ranges are mostly wide enough for any two of them to fit.
-fn draw_family(seed: u64) -> Model {
+fn draw_cow_and_calves(seed: u64) -> Model {
   var rng = random.new(seed)
   spread = 1 + rng.below(30)
   beasts = everyone.map(number => {
@@ -303,6 +315,28 @@ fn draw_family(seed: u64) -> Model {
 
   Model { beasts, limits: draw_limits(edit rng) }
 }
+
+fn draw_events(edit rng: random.Rng, beast: Beast) -> List<(Int, Text)> {
+  from = max(beast.born[0], 0)
+  var events = List<(Int, Text)>()
+  if not beast.is_female and rng.chance(0.4) { events.push((from + rng.below(15), "castrated")) }
+  if rng.chance(0.2) { events + events } else { events }
+}
+
+fn Model.with_events(self, seed: u64) -> Model {
+  var model = self, rng = random.new(seed +% 1)
+  for edit beast in model.beasts { beast.events = draw_events(edit rng, beast) }
+  model
+}
+
+// Each herd is tried without yard records, and then with some.
+fn Model.with_any_events(self, seed: u64) -> Model {
+  if each(false, true) { @with_events(seed) } else { self }
+}
+
+fn draw(seed: u64) -> Model { draw_herd(seed).with_any_events(seed) }
+
+fn draw_family(seed: u64) -> Model { draw_cow_and_calves(seed).with_any_events(seed) }
 
 fn draw_either(seed: u64) -> Model {
   if each(false, true) { draw_family(seed) } else { draw(seed) }
@@ -591,6 +625,15 @@ fn correct(edit herd: Herd, entry: Entry) {
     :birth(id) => herd.animals[id].life.born = all_time
     :sex(id) => herd.animals[id].sex = if herd.animals[id].sex is :male { :female } else { :male }
     :death(id) => herd.animals[id].life.died = none
+    :event(id, event) => {
+      edit animal = herd.animals[id]
+      match event.kind {
+        :castrated => animal.life.castrated = none
+        :spayed => animal.life.spayed = none
+        :empty => animal.life.empty_tests.retain(test => test.day != event.day)
+        :pregnant => animal.pregnant_tests.retain(test => test.day != event.day)
+      }
+    }
     :move(id, line, paddock) => {
       edit stays = herd.animals[id].stays
       days = stays.first_where(stay => stay.move?.line == line)?.days else panic("it's his move")
@@ -616,12 +659,19 @@ fn is_settled_by(take herd: Herd, conflict: Conflict, entry: Entry, limits: Limi
   })
 }
 
+fn dates_of(herd: Herd, id: AnimalId) -> List<Entry> {
+  animal = herd.animals[id]
+  events = [animal.life.castrated, animal.life.spayed].filter_map(event => event)
+    + animal.life.empty_tests
+    + animal.pregnant_tests
+  [Entry.birth(id), Entry.death(id)] + events.map(event => Entry.event(id, event))
+}
+
 test "correcting a suspect settles a calf's conflict, and no other date would" (seed: u64) {
   model = draw_either(seed)
   herd = model.as_herd(seed)
-  dates = everyone
-    .map(number => AnimalId.at(herd.animals, number))
-    .flat_map(id => [Entry.birth(id), Entry.death(id)])
+  dates =
+    everyone.map(number => AnimalId.at(herd.animals, number)).flat_map(id => dates_of(herd, id))
   for conflict in find_conflicts(herd, model.limits) {
     if conflict.reason is :ancestry_loop(_) | :crowded_group { continue }
     suspected = suspects(herd, conflict, model.limits)
@@ -661,7 +711,7 @@ test "the report has the verdict on each doubtful parent, under its calf" (seed:
 test "the drawn herds have every kind of conflict that a few known animals can" {
   var kinds = Set<Text>()
   for seed in 0..1000 {
-    model = draw(u64(seed))
+    model = draw_herd(u64(seed))
     for conflict in Review(model.as_herd(u64(seed)), model.limits).conflicts {
       kinds.add(kind_of(conflict))
     }

@@ -249,11 +249,11 @@ fn read_event(row: Row, animal: Animal) -> Event {
 fn first_of(earlier: Event?, event: Event, tag: Str) -> Event {
   first = earlier else return event
   if first.day != event.day {
-    fail BadRow { message: "{tag} was {first.kind} on a different date on line {first.line}" }
+    fail BadRow { message: "{tag} {first.kind.verb} on a different date on line {first.line}" }
   }
 
   if first.kind != event.kind {
-    fail BadRow { message: "{tag} tested {first.kind} on the same date on line {first.line}" }
+    fail BadRow { message: "{tag} {first.kind.verb} on the same date on line {first.line}" }
   }
 
   first
