@@ -23,7 +23,7 @@ pub type Twins = any_sibling | marked_only
 
 pub type DamFit = fits | only_as_twin | no_day
 
-pub type PairFit = fits | never_met | no_shared_day | dam_too_young
+pub type PairFit = fits | never_met | no_shared_day | dam_too_young | dam_events
 
 // The rules for one day at a time, which the claims hold the code to.
 
@@ -35,8 +35,14 @@ spec fn is_of_age(life: Life, day: Int, limits: Limits) -> Bool {
   day - life.born.first >= limits.breeding_age
 }
 
+spec fn could_conceive(dam: Life, conceived: Int, limits: Limits) -> Bool {
+  is_of_age(dam, conceived, limits) and not is_after(conceived, dam.spayed)
+}
+
 pub spec fn could_calve(dam: Life, day: Int, limits: Limits) -> Bool {
-  is_alive(dam, day) and is_of_age(dam, day - limits.min_gestation, limits)
+  is_alive(dam, day) and any conceived in day - limits.max_gestation..=day - limits.min_gestation {
+    could_conceive(dam, conceived, limits)
+  }
 }
 
 spec fn are_spaced(day: Int, other_day: Int, may_be_twins: Bool, limits: Limits) -> Bool {
@@ -75,7 +81,7 @@ pub spec fn suits_mating(day: Int, dam: Animal, sire: Animal, limits: Limits) ->
 }
 
 // The dam has to be old enough on the very day that she meets the sire.
-spec fn suits_conception(day: Int, dam: Animal, sire: Animal, limits: Limits) -> Bool {
+spec fn suits_mating_of_age(day: Int, dam: Animal, sire: Animal, limits: Limits) -> Bool {
   any conceived in day - limits.max_gestation..=day - limits.min_gestation {
     could_sire(sire.life, conceived, limits)
       and is_of_age(dam.life, conceived, limits)
@@ -83,12 +89,30 @@ spec fn suits_conception(day: Int, dam: Animal, sire: Animal, limits: Limits) ->
   }
 }
 
-// The days on which a cow was old enough to calve, and not yet dead.
-pub fn calving_life(dam: Life, limits: Limits) -> Span {
-  Span {
-    first: first_breeding_day(dam, limits) + limits.min_gestation,
-    last: dam.died else Int.max_value(),
+// That same day has to suit her yard records too.
+spec fn suits_conception(day: Int, dam: Animal, sire: Animal, limits: Limits) -> Bool {
+  any conceived in day - limits.max_gestation..=day - limits.min_gestation {
+    could_sire(sire.life, conceived, limits)
+      and could_conceive(dam.life, conceived, limits)
+      and could_meet(sire.stays, dam.stays, conceived)
   }
+}
+
+// The days on which a cow was old enough to conceive, and not yet spayed.
+fn conceiving_life(dam: Life, limits: Limits) -> Span {
+  Span { first: first_breeding_day(dam, limits), last: dam.spayed?.day else Int.max_value() }
+}
+
+// The days on which a cow could calve from such a conception, and was not yet dead.
+pub fn calving_life(dam: Life, limits: Limits) -> Span {
+  first = first_breeding_day(dam, limits)
+  var last = dam.died else Int.max_value()
+  if dam.spayed?.day is some(spayed) {
+    // A heifer that was spayed before she could breed has no pregnancy to finish.
+    last = min(last, if spayed < first { spayed } else { spayed + limits.max_gestation })
+  }
+
+  Span { first: first + limits.min_gestation, last }
 }
 
 // The days that are within the calving gap of every day on which a calf may have been born.
@@ -210,11 +234,18 @@ pub fn mating_days(born: Span, dam: Animal, sire: Animal, limits: Limits) -> Day
 // The mating days that don't need the dam to have conceived before she was old enough.
 fn mating_days_of_age(born: Span, dam: Animal, sire: Animal, limits: Limits) -> Days {
   claim every day: Int {
-    result.has(day) == (born.has(day) and suits_conception(day, dam, sire, limits))
+    result.has(day) == (born.has(day) and suits_mating_of_age(day, dam, sire, limits))
   }
 
   met = meetings(sire.stays, dam.stays, breeding_window(born, dam.life, sire.life, limits))
   met.later_by(limits.min_gestation, limits.max_gestation).within(born)
+}
+
+// Whether the dam's yard records let a mating with this sire lead to one of the days in `calved`.
+fn events_allow(born: Span, calved: Days, dam: Animal, sire: Animal, limits: Limits) -> Bool {
+  window = siring_window(born, sire.life, limits).intersection(conceiving_life(dam.life, limits))
+  met = meetings(sire.stays, dam.stays, window)
+  met.later_by(limits.min_gestation, limits.max_gestation).overlaps(calved)
 }
 
 pub fn pair_fit(
@@ -240,7 +271,12 @@ pub fn pair_fit(
   calved = calving_days(born, dam.life, siblings, :any_sibling, limits)
   if not mated.overlaps(calved) { return :no_shared_day }
 
-  // Most dams were old enough all along, and a search needn't compare their stays twice.
-  if first_breeding_day(dam.life, limits) <= conception_window(born, limits).first { return :fits }
-  if mating_days_of_age(born, dam, sire, limits).overlaps(calved) { :fits } else { :dam_too_young }
+  // Most dams were old enough all along, and a search needn't compare their stays again for that.
+  if first_breeding_day(dam.life, limits) > conception_window(born, limits).first
+      and not mating_days_of_age(born, dam, sire, limits).overlaps(calved) {
+    return :dam_too_young
+  }
+
+  if dam.life.spayed is none { return :fits }
+  if events_allow(born, calved, dam, sire, limits) { :fits } else { :dam_events }
 }

@@ -73,13 +73,19 @@ pub fn Calvings.near(
   near
 }
 
-// What's left of a calf's birth range by its dam's age and her death. It's none for a marked twin,
+// What's left of a calf's birth range by its dam's breeding life. It's none for a marked twin,
 // and if blank dates leave either end open.
 spec fn own_range(herd: Herd, calf: AnimalId, dam: AnimalId, limits: Limits) -> Span? {
   animal = try herd.animal(calf)
   cow = (try herd.animal(dam)).life
   first = max(animal.life.born.first, cow.born.first + limits.breeding_age + limits.min_gestation)
-  last = min(animal.life.born.last, cow.died else far_future)
+  due_by = match cow.spayed?.day {
+    none => far_future
+    some(day) if day < cow.born.first + limits.breeding_age => day
+    some(day) => day + limits.max_gestation
+  }
+
+  last = min(min(animal.life.born.last, due_by), cow.died else far_future)
   if animal.is_twin or first <= long_ago / 2 or last >= far_future / 2 { return none }
   Span { first, last }
 }

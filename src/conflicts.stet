@@ -13,7 +13,7 @@ pub type Reason =
   | unknown_tag
   | wrong_sex
   | ancestry_loop(number: Int)
-  | wrong_age  // too young, or already dead
+  | wrong_age  // too young, or already castrated, spayed or dead
   | too_close(siblings: List<AnimalId>)
   | only_as_twin(siblings: List<AnimalId>)
   | crowded(sibling_count: Int)  // too close to a great many
@@ -22,6 +22,7 @@ pub type Reason =
   | elsewhere
   | no_shared_day(siblings: List<AnimalId>)
   | dam_too_young(siblings: List<AnimalId>)  // whenever this sire could have got the calf
+  | dam_events(siblings: List<AnimalId>)     // her yard records rule out a calf by this sire
 
 // Whether it would still stand if there were twins that nobody recorded. Among a great many calves
 // that clash, any one could be the cow's own.
@@ -55,7 +56,7 @@ pub spec fn Conflict.is_fair(self, herd: Herd, limits: Limits) -> Bool {
 
 // Whether this only shows that a calf's dam and sire can't both be right.
 pub fn Conflict.is_about_pair(self) -> Bool {
-  @reason is :elsewhere | :no_shared_day(_) | :dam_too_young(_)
+  @reason is :elsewhere | :no_shared_day(_) | :dam_too_young(_) | :dam_events(_)
     or (@reason is :markers(_) and @links.size == 2)
 }
 
@@ -204,6 +205,8 @@ fn against_pair(herd: Herd, calvings: Calvings, calf: AnimalId, limits: Limits) 
     }
     :dam_too_young =>
       found.push(Conflict { links: [dam_link, sire_link], reason: :dam_too_young(needed) })
+    :dam_events =>
+      found.push(Conflict { links: [dam_link, sire_link], reason: :dam_events(needed) })
   }
 
   // If one parent fails by itself, that's reason enough for the pair to, and says nothing of the

@@ -19,8 +19,9 @@ pub fn could_settle(herd: Herd, conflict: Conflict, entry: Entry, limits: Limits
     :too_close(siblings) => corrected.dam_fit(siblings) is not :no_day
     :only_as_twin(siblings) => corrected.dam_fit(siblings) is :fits
     :elsewhere => corrected.pair_fit([]) is not :never_met
-    :no_shared_day(siblings) => corrected.pair_fit(siblings) is :fits | :dam_too_young
-    :dam_too_young(siblings) => corrected.pair_fit(siblings) is :fits
+    :no_shared_day(siblings) => corrected.pair_fit(siblings) is :fits | :dam_too_young | :dam_events
+    :dam_too_young(siblings) => corrected.pair_fit(siblings) is :fits | :dam_events
+    :dam_events(siblings) => corrected.pair_fit(siblings) is :fits
     :unknown_tag | :wrong_sex | :ancestry_loop(_) | :markers(_) => true
     // It may take several corrections to make room for so many calves.
     :crowded(_) | :crowded_group => true
@@ -59,6 +60,7 @@ fn Corrected.parent(self, role: Role) -> Animal {
   if @entry == :death(id) { parent.life.died = none }
   if @entry is :event(_, event) {
     if parent.life.castrated == event { parent.life.castrated = none }
+    if parent.life.spayed == event { parent.life.spayed = none }
   }
 
   // The other stays are left out, since they've already been found not to help.

@@ -70,6 +70,7 @@ fn summary(herd: Herd, conflict: Conflict, limits: Limits) -> Text {
     }
     :dam_too_young(_) =>
       "The dam could only have had this calf by this sire if she conceived too young."
+    :dam_events(_) => "The dam's yard records leave no day on which she could have conceived this calf by this sire."
   }
 }
 

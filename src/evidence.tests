@@ -281,3 +281,42 @@ test "a castration is shown just before a death, if it costs a day" {
   expect findings(herd_of(animals, movements, events: "S,2023-05-16,castrated"))
     == findings(herd_of(animals, movements))
 }
+
+test "a heifer that was spayed before she could breed has no calf, and both dates are shown" {
+  animals = "D,F,2020-01-01,2020-01-01,,,,\nC,F,2021-04-01,2021-04-01,D,,,"
+  expect findings(herd_of(animals, events: "D,2020-06-29,spayed")).is_empty()
+  expect findings(herd_of(animals, events: "D,2020-06-28,spayed")) == [
+    "dam of C: No day in the birth range falls in the dam's breeding life.",
+    "D was born on 2020-01-01 (animals.csv line 2), and was too young to breed before 2020-06-29.",
+    "D was spayed on 2020-06-28 (events.csv line 2).",
+  ]
+}
+
+test "a spaying can crowd a cow's calves, and is shown just before her death" {
+  calves = ["A", "B", "C"].map(tag => "{tag},M,2022-01-01,2023-12-31,D,,,\n").join("")
+  animals = "D,F,,,,,2023-12-01,\n{calves}"
+  expect findings(herd_of(animals, events: "D,2022-09-13,spayed")).is_empty()
+  expect findings(herd_of(animals, events: "D,2022-09-12,spayed"))[4..] == [
+    "D was spayed on 2022-09-12 (events.csv line 2).",
+    "D died on 2023-12-01 (animals.csv line 2).",
+  ]
+}
+
+test "parents that only met after the dam was spayed are both in doubt" {
+  animals = "D,F,,,,,,\nS,M,,,,,,\nC,F,2024-01-01,2024-01-31,D,S,,"
+  movements = "D,2022-01-01,North\nS,2022-01-01,Hill\nS,2023-04-15,North"
+  expect findings(herd_of(animals, movements, events: "D,2023-04-15,spayed")).is_empty()
+  expect findings(herd_of(animals, movements, events: "D,2023-04-14,spayed")) == [
+    "dam of C, sire of C: The dam's yard records leave no day on which she could have conceived this calf by this sire.",
+    "D was spayed on 2023-04-14 (events.csv line 2).",
+    "S was in Hill between 2022-01-01 and 2023-04-15 (movements.csv line 3).",
+    "S was in North on or after 2023-04-15 (movements.csv line 4).",
+    "D was in North on or after 2022-01-01 (movements.csv line 2).",
+  ]
+}
+
+test "parents in each other's column are only of the wrong sex, whatever was done to them" {
+  animals = "D,F,,,,,,\nS,M,,,,,,\nC,F,2024-01-01,2024-01-31,S,D,,"
+  expect findings(herd_of(animals, events: "D,2020-01-01,spayed\nS,2020-01-01,castrated"))
+    == findings(herd_of(animals))
+}

@@ -1,10 +1,8 @@
 // The records that a conflict rests on, apart from the calf's own row.
-import ./breeding {
-  Limits, calving_life, conception_window, first_breeding_day, siring_life, siring_window,
-}
+import ./breeding { Limits, calving_life, conception_window, first_breeding_day, siring_window }
 import ./conflicts { Conflict }
 import ./days { Span, long_ago }
-import ./herd { AnimalId, Event, Herd, Link, Role }
+import ./herd { AnimalId, Event, Herd, Life, Link, Role }
 import ./markers { MarkerId }
 import ./paddocks { Stay }
 
@@ -38,6 +36,8 @@ pub fn grounds_of(herd: Herd, conflict: Conflict, limits: Limits) -> List<Ground
       dam_grounds(herd, link, siblings, limits) + mating_grounds(herd, link.calf, limits)
     :dam_too_young(siblings) =>
       heifer_grounds(herd, link, siblings, limits) + mating_grounds(herd, link.calf, limits)
+    :dam_events(siblings) =>
+      yard_grounds(herd, link, siblings, limits) + mating_grounds(herd, link.calf, limits)
   }
 }
 
@@ -45,13 +45,14 @@ fn dam_grounds(herd: Herd, link: Link, siblings: [AnimalId], limits: Limits) -> 
   siblings.map(sibling => Ground.sibling(sibling)) + age_grounds(herd, link, limits)
 }
 
-// The calves' births, and then the dam's birth and death if they cost any calf a day.
+// The calves' births, and then the dam's own dates if they cost any calf a day.
 fn group_grounds(herd: Herd, links: [Link], limits: Limits) -> List<Ground> {
   var born = herd.animals[links[0].calf].life.born
   for link in links { born = born.hull(herd.animals[link.calf].life.born) }
 
+  dam = herd.known_parent(links[0])
   links.map(link => Ground.sibling(link.calf))
-    + life_grounds(herd, herd.known_parent(links[0]), :dam, born, limits)
+    + calving_grounds(dam, herd.animals[dam].life, born, limits)
 }
 
 // Says when the dam could first breed, in place of when she could first calve.
@@ -62,36 +63,71 @@ fn heifer_grounds(herd: Herd, link: Link, siblings: [AnimalId], limits: Limits) 
     + dam_grounds(herd, link, siblings, limits).filter(ground => ground is not :too_young(_, _, _))
 }
 
-// The parent's birth, castration and death, where they rule out any of the calf's days.
-pub fn age_grounds(herd: Herd, link: Link, limits: Limits) -> List<Ground> {
+// All of the dam's records that limit when she conceived the calf, or when she had it.
+fn yard_grounds(herd: Herd, link: Link, siblings: [AnimalId], limits: Limits) -> List<Ground> {
   born = herd.animals[link.calf].life.born
-  life_grounds(herd, herd.known_parent(link), link.role, born, limits)
+  dam = herd.known_parent(link)
+  life = herd.animals[dam].life
+  siblings.map(sibling => Ground.sibling(sibling))
+    + conception_grounds(dam, life, :dam, born, limits)
 }
 
-// The same, for any range of birth dates.
-fn life_grounds(
-  herd: Herd,
+// The dates that begin and end the parent's breeding life, where they cost the calf a day.
+pub fn age_grounds(herd: Herd, link: Link, limits: Limits) -> List<Ground> {
+  born = herd.animals[link.calf].life.born
+  parent = herd.known_parent(link)
+  life = herd.animals[parent].life
+  match link.role {
+    :dam => calving_grounds(parent, life, born, limits)
+    :sire => conception_grounds(parent, life, :sire, born, limits)
+  }
+}
+
+// A dam's own dates, where they rule out a day of birth.
+fn calving_grounds(dam: AnimalId, life: Life, born: Span, limits: Limits) -> List<Ground> {
+  // If she was spayed just before she could breed, it's only the day of conception that shows it.
+  window = conception_window(born, limits)
+  if life.spayed is some(event)
+      and window.first <= event.day < first_breeding_day(life, limits) <= window.last {
+    return conception_grounds(dam, life, :dam, born, limits)
+  }
+
+  var grounds = List<Ground>()
+  until = calving_life(life, limits).first
+  if life.born.first != long_ago and until > born.first {
+    grounds.push(:too_young(dam, :calve, until))
+  }
+
+  if life.spayed is some(event) and event.day + limits.max_gestation < born.last {
+    grounds.push(:event(dam, event))
+  }
+
+  if life.died is some(day) and day < born.last { grounds.push(:dead(dam, day)) }
+  grounds
+}
+
+// A parent's own dates, where they rule out a day of conception. A dam has to live until the birth.
+fn conception_grounds(
   parent: AnimalId,
+  life: Life,
   role: Role,
   born: Span,
   limits: Limits,
 ) -> List<Ground> {
-  life = herd.animals[parent].life
-  (milestone, needed, able) = match role {
-    :dam => (Milestone.calve, born, calving_life(life, limits))
-    :sire => (Milestone.breed, conception_window(born, limits), siring_life(life, limits))
+  window = conception_window(born, limits)
+  (operation, needed_until) = match role {
+    :dam => (life.spayed, born.last)
+    :sire => (life.castrated, window.last)
   }
 
   var grounds = List<Ground>()
-  if life.born.first != long_ago and able.first > needed.first {
-    grounds.push(:too_young(parent, milestone, able.first))
+  until = first_breeding_day(life, limits)
+  if life.born.first != long_ago and until > window.first {
+    grounds.push(:too_young(parent, :breed, until))
   }
 
-  if role is :sire and life.castrated is some(event) and event.day < needed.last {
-    grounds.push(:event(parent, event))
-  }
-
-  if life.died is some(day) and day < needed.last { grounds.push(:dead(parent, day)) }
+  if operation is some(event) and event.day < window.last { grounds.push(:event(parent, event)) }
+  if life.died is some(day) and day < needed_until { grounds.push(:dead(parent, day)) }
   grounds
 }
 

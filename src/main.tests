@@ -515,3 +515,29 @@ test "four calves by a steer point to the row of his castration" with scenarios 
       == CommandResult { exit_code: 1, stdout }
   })
 }
+
+const calf_of_d = "K,M,2023-09-01,2023-10-31,D,\n"
+
+test "a spayed cow may still calve from an earlier conception" with scenarios {
+  scenarios.run(main, autostart: false, () => {
+    events = "D,2022-10-30,spayed\nE,2022-10-31,spayed\nG,2020-05-01,spayed\n"
+    stdout = """
+      {overview(4)}Read 3 yard records.
+      Found 1 doubtful parent.
+
+      Entries most likely to be wrong
+        1. the dam of K, recorded as D (animals.csv line 5): explains 1 conflict
+
+      K, born between 2023-09-01 and 2023-10-31 (animals.csv line 5)
+        Dam D is excluded.
+          - No day in the birth range falls in the dam's breeding life.
+              D was spayed on 2022-10-30 (events.csv line 2).
+          Most likely wrong: this entry.
+          1 other animal could still fit:
+            E
+
+      """
+    expect run_with_events(adults("F", "D E G") + calf_of_d, events)
+      == CommandResult { exit_code: 1, stdout }
+  })
+}

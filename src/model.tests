@@ -166,8 +166,17 @@ fn Beast.has_event(self, name: Str, when: fn(Int) -> Bool) -> Bool {
   @events.any(((day, event)) => event == name and when(day))
 }
 
+fn conceptions_for(day: Int, limits: Limits) -> List<Int> {
+  days_from(day - limits.max_gestation, day - limits.min_gestation)
+}
+
+fn Beast.could_conceive(self, day: Int, limits: Limits) -> Bool {
+  @is_of_age(day, limits) and not @has_event("spayed", date => date < day)
+}
+
 fn Beast.could_calve(self, day: Int, limits: Limits) -> Bool {
-  not (@died is some(died) and died < day) and @is_of_age(day - limits.min_gestation, limits)
+  not (@died is some(died) and died < day)
+    and conceptions_for(day, limits).any(conceived => @could_conceive(conceived, limits))
 }
 
 fn Model.calves_of(self, dam: Int) -> List<Int> { everyone.filter(calf => @parent(calf, 0) == dam) }
@@ -223,14 +232,15 @@ fn Model.dam_works(self, calf: Int, dam: Int, day: Int, any_twin: Bool) -> Bool 
   true
 }
 
-fn Model.sire_works(self, sire: Int, dam: Int?, day: Int, any_dam_age: Bool = false) -> Bool {
+// With `just_meeting`, the dam's own dates are left aside.
+fn Model.sire_works(self, sire: Int, dam: Int?, day: Int, just_meeting: Bool = false) -> Bool {
   bull = @beasts[sire]
-  days_from(day - @limits.max_gestation, day - @limits.min_gestation).any(conceived => {
+  conceptions_for(day, @limits).any(conceived => {
     if bull.died is some(died) and died < conceived { return false }
     if not bull.is_of_age(conceived, @limits) { return false }
     if bull.has_event("castrated", date => date < conceived) { return false }
     cow = @beasts[dam else return true]
-    if not (any_dam_age or cow.is_of_age(conceived, @limits)) { return false }
+    if not (just_meeting or cow.could_conceive(conceived, @limits)) { return false }
     [1, 2, 3, 4].any(
       paddock => bull.could_be_in(paddock, conceived) and cow.could_be_in(paddock, conceived)
     )
@@ -284,7 +294,7 @@ fn Model.rules_out(self, calf: Int, role: Int) -> Bool {
     or markers.any(marker => not @inherits(calf, parent, none, marker))
     or not @beasts[calf].born.any(day => {
       if role == 0 { return @dam_works(calf, parent, day, any_twin: true) }
-      @sire_works(parent, @parent(calf, 0), day, any_dam_age: true)
+      @sire_works(parent, @parent(calf, 0), day, just_meeting: true)
     })
 }
 
@@ -319,7 +329,10 @@ fn draw_cow_and_calves(seed: u64) -> Model {
 fn draw_events(edit rng: random.Rng, beast: Beast) -> List<(Int, Text)> {
   from = max(beast.born[0], 0)
   var events = List<(Int, Text)>()
-  if not beast.is_female and rng.chance(0.4) { events.push((from + rng.below(15), "castrated")) }
+  if rng.chance(0.4) {
+    events.push((from + rng.below(15), if beast.is_female { "spayed" } else { "castrated" }))
+  }
+
   if rng.chance(0.2) { events + events } else { events }
 }
 
@@ -484,6 +497,10 @@ test "a group is crowded by just the dates that are shown, each of which costs a
       expected.push("{herd.animals[0].tag} was born")
     }
 
+    if cow.has_event("spayed", date => days.any(day => day - model.limits.max_gestation > date)) {
+      expected.push("{herd.animals[0].tag} was spayed")
+    }
+
     if cow.died is some(died) and days.any(day => day > died) {
       expected.push("{herd.animals[0].tag} died")
     }
@@ -505,6 +522,9 @@ fn Model.as_shown(self, herd: Herd, lines: [Text]) -> Model {
       if birth.contains(day_text(last)) { last } else { horizon },
     )
     if not own.any(line => line.contains(" died on {date_cell(beast.died)}")) { beast.died = none }
+    beast.events.retain(
+      ((day, event)) => own.any(line => line.contains(" {event} on {day_text(day)}"))
+    )
   }
 
   shown
@@ -711,14 +731,16 @@ test "the report has the verdict on each doubtful parent, under its calf" (seed:
 test "the drawn herds have every kind of conflict that a few known animals can" {
   var kinds = Set<Text>()
   for seed in 0..1000 {
-    model = draw_herd(u64(seed))
-    for conflict in Review(model.as_herd(u64(seed)), model.limits).conflicts {
-      kinds.add(kind_of(conflict))
+    plain = draw_herd(u64(seed))
+    for model in [plain, plain.with_events(u64(seed))] {
+      for conflict in Review(model.as_herd(u64(seed)), model.limits).conflicts {
+        kinds.add(kind_of(conflict))
+      }
     }
   }
 
   expect kinds.keys().sorted() == [
-    "ancestry_loop", "crowded_group", "dam_too_young", "elsewhere", "markers", "no_shared_day",
-    "only_as_twin", "too_close", "wrong_age", "wrong_sex",
+    "ancestry_loop", "crowded_group", "dam_events", "dam_too_young", "elsewhere", "markers",
+    "no_shared_day", "only_as_twin", "too_close", "wrong_age", "wrong_sex",
   ]
 }
