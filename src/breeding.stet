@@ -10,6 +10,7 @@ pub data Limits {
   max_gestation: DayCount = 305,
   calving_gap: DayCount = 280,   // the least time between two calvings of one cow
   breeding_age: DayCount = 180,  // the least age at a conception
+  detection_age: DayCount = 60,  // the youngest pregnancy that a test can't miss
 } where min_gestation <= max_gestation
 
 // Twins may be born on either side of midnight.
@@ -39,9 +40,27 @@ spec fn could_conceive(dam: Life, conceived: Int, limits: Limits) -> Bool {
   is_of_age(dam, conceived, limits) and not is_after(conceived, dam.spayed)
 }
 
+// Whether the day is in her breeding life, which leaves her tests aside.
 pub spec fn could_calve(dam: Life, day: Int, limits: Limits) -> Bool {
   is_alive(dam, day) and any conceived in day - limits.max_gestation..=day - limits.min_gestation {
     could_conceive(dam, conceived, limits)
+  }
+}
+
+spec fn would_find(test: Event, conceived: Int, day: Int, limits: Limits) -> Bool {
+  test.day - conceived >= limits.detection_age and day > test.day
+}
+
+// Whether a pregnancy from `conceived` to `day` suits all of the cow's own records.
+spec fn could_carry(dam: Life, conceived: Int, day: Int, limits: Limits) -> Bool {
+  could_conceive(dam, conceived, limits)
+    and is_alive(dam, day)
+    and every test in dam.empty_tests { not would_find(test, conceived, day, limits) }
+}
+
+pub spec fn could_deliver(dam: Life, day: Int, limits: Limits) -> Bool {
+  any conceived in day - limits.max_gestation..=day - limits.min_gestation {
+    could_carry(dam, conceived, day, limits)
   }
 }
 
@@ -58,7 +77,7 @@ pub spec fn leaves_room(sibling: Sibling, day: Int, twins: Twins, limits: Limits
 }
 
 spec fn suits_dam(day: Int, dam: Life, siblings: [Sibling], twins: Twins, limits: Limits) -> Bool {
-  could_calve(dam, day, limits)
+  could_deliver(dam, day, limits)
     and every sibling in siblings { leaves_room(sibling, day, twins, limits) }
 }
 
@@ -93,7 +112,7 @@ spec fn suits_mating_of_age(day: Int, dam: Animal, sire: Animal, limits: Limits)
 spec fn suits_conception(day: Int, dam: Animal, sire: Animal, limits: Limits) -> Bool {
   any conceived in day - limits.max_gestation..=day - limits.min_gestation {
     could_sire(sire.life, conceived, limits)
-      and could_conceive(dam.life, conceived, limits)
+      and could_carry(dam.life, conceived, day, limits)
       and could_meet(sire.stays, dam.stays, conceived)
   }
 }
@@ -113,6 +132,47 @@ pub fn calving_life(dam: Life, limits: Limits) -> Span {
   }
 
   Span { first: first + limits.min_gestation, last }
+}
+
+// The days of birth that an empty test rules out, for a calf that's conceived by `latest`. A test
+// is likeliest to miss the last conception that a day allows.
+fn ruled_out_by(test: Event, latest: Int, limits: Limits) -> Span {
+  found_by = test.day - limits.detection_age
+  last = if latest <= found_by {
+    latest + limits.max_gestation
+  } else {
+    found_by + limits.min_gestation
+  }
+
+  Span { first: test.day + 1, last }
+}
+
+// Whether an empty test rules out any pregnancy at all that ends in this range.
+pub fn bears_on(test: Event, born: Span, limits: Limits) -> Bool {
+  ruled_out_by(test, test.day - limits.detection_age, limits).overlaps(born)
+}
+
+// The days in the birth range on which the cow could have had a calf that's conceived in `window`.
+fn births_from(window: Span, born: Span, dam: Life, limits: Limits) -> Days {
+  claim every day: Int {
+    result.has(day)
+      == (born.has(day)
+        and any conceived in day - limits.max_gestation..=day - limits.min_gestation {
+          window.has(conceived) and could_carry(dam, conceived, day, limits)
+        })
+  }
+
+  fertile = window.intersection(conceiving_life(dam, limits))
+  if fertile.is_empty() { return Days() }
+  due = Span {
+    first: fertile.first + limits.min_gestation,
+    last: min(fertile.last + limits.max_gestation, dam.died else Int.max_value()),
+  }
+
+  var days = Days.of(born.intersection(due))
+  for test in dam.empty_tests { days.remove(ruled_out_by(test, fertile.last, limits)) }
+
+  days
 }
 
 // The days that are within the calving gap of every day on which a calf may have been born.
@@ -159,7 +219,7 @@ pub fn calving_days(
     result.has(day) == (born.has(day) and suits_dam(day, dam, siblings, twins, limits))
   }
 
-  var days = Days.of(born.intersection(calving_life(dam, limits)))
+  var days = births_from(conception_window(born, limits), born, dam, limits)
   for sibling in siblings { make_room(edit days, sibling, twins, limits) }
 
   days
@@ -243,9 +303,8 @@ fn mating_days_of_age(born: Span, dam: Animal, sire: Animal, limits: Limits) -> 
 
 // Whether the dam's yard records let a mating with this sire lead to one of the days in `calved`.
 fn events_allow(born: Span, calved: Days, dam: Animal, sire: Animal, limits: Limits) -> Bool {
-  window = siring_window(born, sire.life, limits).intersection(conceiving_life(dam.life, limits))
-  met = meetings(sire.stays, dam.stays, window)
-  met.later_by(limits.min_gestation, limits.max_gestation).overlaps(calved)
+  met = meetings(sire.stays, dam.stays, siring_window(born, sire.life, limits))
+  met.spans.any(window => births_from(window, born, dam.life, limits).overlaps(calved))
 }
 
 pub fn pair_fit(
@@ -268,7 +327,7 @@ pub fn pair_fit(
 
   mated = mating_days(born, dam, sire, limits)
   if mated.is_empty() { return :never_met }
-  calved = calving_days(born, dam.life, siblings, :any_sibling, limits)
+  calved = calving_days(born, dam.life.without_tests(), siblings, :any_sibling, limits)
   if not mated.overlaps(calved) { return :no_shared_day }
 
   // Most dams were old enough all along, and a search needn't compare their stays again for that.
@@ -277,6 +336,6 @@ pub fn pair_fit(
     return :dam_too_young
   }
 
-  if dam.life.spayed is none { return :fits }
+  if dam.life.spayed is none and dam.life.empty_tests.is_empty() { return :fits }
   if events_allow(born, calved, dam, sire, limits) { :fits } else { :dam_events }
 }

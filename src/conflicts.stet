@@ -1,6 +1,6 @@
 // Finds the places where the records contradict a recorded parent.
 import ./ancestry
-import ./breeding { DamFit, Limits, PairFit, dam_fit, pair_fit, sire_fits }
+import ./breeding { DamFit, Limits, PairFit, calving_life, dam_fit, pair_fit, sire_fits }
 import ./calvings { Calvings, as_siblings, could_bear, crowded_groups }
 import ./exclusion {
   fails_a_marker, fails_alone, has_day_beside, is_own_parent, is_ruled_out, pair_fails_a_marker,
@@ -14,6 +14,7 @@ pub type Reason =
   | wrong_sex
   | ancestry_loop(number: Int)
   | wrong_age  // too young, or already castrated, spayed or dead
+  | tested_empty
   | too_close(siblings: List<AnimalId>)
   | only_as_twin(siblings: List<AnimalId>)
   | crowded(sibling_count: Int)  // too close to a great many
@@ -108,7 +109,7 @@ pub fn find_conflicts(herd: Herd, limits: Limits) -> List<Conflict> {
     found += against_calf(herd, calvings, calf, limits)
   }
 
-  found + against_groups(herd, found, limits)
+  found + against_groups(herd, calvings, found, limits)
 }
 
 fn against_calf(herd: Herd, calvings: Calvings, calf: AnimalId, limits: Limits) -> List<Conflict> {
@@ -134,8 +135,14 @@ spec fn has_calf_of(herd: Herd, dam: AnimalId, group: [AnimalId]) -> Bool {
 }
 
 // Calves may each fit beside their siblings' whole ranges, and still not all fit at once. Those
-// that the `known` conflicts already show not to fit their dam's dates are left out.
-fn against_groups(herd: Herd, known: [Conflict], limits: Limits) -> List<Conflict> {
+// that the `known` conflicts already show not to fit their dam's dates are left out, unless that
+// takes a pregnancy test.
+fn against_groups(
+  herd: Herd,
+  calvings: Calvings,
+  known: [Conflict],
+  limits: Limits,
+) -> List<Conflict> {
   claim every conflict in result { conflict.reason is :crowded_group }
   claim every dam: AnimalId {
     if Int(dam) < herd.animals.size { is_spaced_or_doubted(dam, known + result, herd, limits) }
@@ -143,13 +150,18 @@ fn against_groups(herd: Herd, known: [Conflict], limits: Limits) -> List<Conflic
 
   var misfits = Set<Link>()
   for conflict in known {
-    if conflict.reason is :wrong_age | :too_close(_) | :only_as_twin(_) | :crowded(_) {
+    if conflict.reason is :wrong_age
+          | :tested_empty
+          | :too_close(_)
+          | :only_as_twin(_)
+          | :crowded(_)
+        and not only_fails_tests(herd, calvings, conflict.links[0], limits) {
       misfits.extend(conflict.links)
     }
   }
 
   prove every link in misfits { puts_in_doubt(known, link) }
-  calvings = Calvings(herd, link => not misfits.has(link))
+  remaining = Calvings(herd, link => not misfits.has(link))
   var groups = List<List<AnimalId>>()
   for dam: AnimalId, _ in herd.animals {
     invariant every done: AnimalId {
@@ -159,7 +171,7 @@ fn against_groups(herd: Herd, known: [Conflict], limits: Limits) -> List<Conflic
       }
     }
 
-    groups += crowded_groups(herd, dam, calvings.by_dam[dam], limits)
+    groups += crowded_groups(herd, dam, remaining.by_dam[dam], limits)
   }
 
   groups.sort_by(calves => Int(calves[0]))
@@ -167,6 +179,15 @@ fn against_groups(herd: Herd, known: [Conflict], limits: Limits) -> List<Conflic
     links: calves.map(calf => Link { calf, role: :dam }),
     reason: :crowded_group,
   })
+}
+
+// Takes a calf that doesn't fit its dam's dates, and says whether it would without her tests.
+fn only_fails_tests(herd: Herd, calvings: Calvings, link: Link, limits: Limits) -> Bool {
+  dam = herd.known_parent(link)
+  life = herd.animals[dam].life
+  if life.empty_tests.is_empty() { return false }
+  siblings = as_siblings(herd, link.calf, calvings.near(herd, link.calf, dam, limits))
+  dam_fit(herd.animals[link.calf].life.born, life.without_tests(), siblings, limits) is :fits
 }
 
 // What's wrong with two parents together, beyond what's wrong with each.
@@ -195,18 +216,13 @@ fn against_pair(herd: Herd, calvings: Calvings, calf: AnimalId, limits: Limits) 
   })
 
   var found = List<Conflict>()
-  match fit {
-    :fits => {}
-    :never_met => if sire_fits(born, herd.animals[sire].life, limits) {
-      found.push(Conflict { links: [sire_link], reason: :elsewhere })
-    }
-    :no_shared_day => if fit_beside(herd, calf, dam, siblings, limits) is not :no_day {
-      found.push(Conflict { links: [dam_link, sire_link], reason: :no_shared_day(needed) })
-    }
-    :dam_too_young =>
-      found.push(Conflict { links: [dam_link, sire_link], reason: :dam_too_young(needed) })
-    :dam_events =>
-      found.push(Conflict { links: [dam_link, sire_link], reason: :dam_events(needed) })
+  if fit is :never_met and sire_fits(born, herd.animals[sire].life, limits) {
+    found.push(Conflict { links: [sire_link], reason: :elsewhere })
+  }
+
+  if against_both(fit, needed) is some(reason)
+      and fit_beside(herd, calf, dam, siblings, limits) is not :no_day {
+    found.push(Conflict { links: [dam_link, sire_link], reason })
   }
 
   // If one parent fails by itself, that's reason enough for the pair to, and says nothing of the
@@ -223,6 +239,15 @@ fn against_pair(herd: Herd, calvings: Calvings, calf: AnimalId, limits: Limits) 
   }
 
   found
+}
+
+fn against_both(fit: PairFit, siblings: [AnimalId]) -> Reason? {
+  match fit {
+    :fits | :never_met => none
+    :no_shared_day => :no_shared_day(siblings)
+    :dam_too_young => :dam_too_young(siblings)
+    :dam_events => :dam_events(siblings)
+  }
 }
 
 inline fn pair_fit_beside(
@@ -288,7 +313,10 @@ fn against_dam_dates(
 
   verdict = fit_beside(herd, calf, dam, siblings, limits)
   if verdict is :fits { return [] }
-  if fit_beside(herd, calf, dam, [], limits) is :no_day { return [:wrong_age] }
+  if fit_beside(herd, calf, dam, [], limits) is :no_day {
+    able = calving_life(herd.animals[dam].life, limits)
+    return if able.overlaps(herd.animals[calf].life.born) { [:tested_empty] } else { [:wrong_age] }
+  }
 
   // Each sibling that's a conflict by itself gets its own, since mending one leaves the others.
   var reasons = List<Reason>(), is_explained = false

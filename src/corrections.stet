@@ -1,5 +1,5 @@
 // Works out whether a conflict would go away if one entry were corrected.
-import ./breeding { DamFit, Limits, PairFit, Sibling, dam_fit, pair_fit, sire_fits }
+import ./breeding { DamFit, Limits, PairFit, Sibling, calving_life, dam_fit, pair_fit, sire_fits }
 import ./conflicts { Conflict }
 import ./days { Span, all_time }
 import ./entries { Entry }
@@ -15,7 +15,8 @@ pub fn could_settle(herd: Herd, conflict: Conflict, entry: Entry, limits: Limits
   corrected = Corrected { herd, calf, entry, limits }
   match conflict.reason {
     :wrong_age if role is :sire => corrected.sire_fits()
-    :wrong_age => corrected.dam_fit([]) is :fits
+    :wrong_age => calving_life(corrected.parent(:dam).life, limits).overlaps(corrected.born(calf))
+    :tested_empty => corrected.dam_fit([]) is :fits
     :too_close(siblings) => corrected.dam_fit(siblings) is not :no_day
     :only_as_twin(siblings) => corrected.dam_fit(siblings) is :fits
     :elsewhere => corrected.pair_fit([]) is not :never_met
@@ -23,8 +24,10 @@ pub fn could_settle(herd: Herd, conflict: Conflict, entry: Entry, limits: Limits
     :dam_too_young(siblings) => corrected.pair_fit(siblings) is :fits | :dam_events
     :dam_events(siblings) => corrected.pair_fit(siblings) is :fits
     :unknown_tag | :wrong_sex | :ancestry_loop(_) | :markers(_) => true
+    // Only the recorded dam is suspected for a calf that clashes with a great many.
+    :crowded(_) => false
     // It may take several corrections to make room for so many calves.
-    :crowded(_) | :crowded_group => true
+    :crowded_group => true
   }
 }
 
@@ -61,6 +64,7 @@ fn Corrected.parent(self, role: Role) -> Animal {
   if @entry is :event(_, event) {
     if parent.life.castrated == event { parent.life.castrated = none }
     if parent.life.spayed == event { parent.life.spayed = none }
+    parent.life.empty_tests.retain(test => test != event)
   }
 
   // The other stays are left out, since they've already been found not to help.

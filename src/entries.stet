@@ -25,8 +25,12 @@ pub fn suspects(herd: Herd, conflict: Conflict, limits: Limits) -> Set<Entry> {
   match conflict.reason {
     :unknown_tag | :ancestry_loop(_) | :crowded(_) | :markers(_) => {}
     :wrong_sex => found.extend([:sex(herd.known_parent(link))])
-    :wrong_age | :too_close(_) | :no_shared_day(_) | :dam_too_young(_) | :dam_events(_) =>
-      found.extend([:birth(link.calf)])
+    :wrong_age
+      | :tested_empty
+      | :too_close(_)
+      | :no_shared_day(_)
+      | :dam_too_young(_)
+      | :dam_events(_) => found.extend([:birth(link.calf)])
     :elsewhere => found.extend([:parent(Link { ..link, role: :dam }), :birth(link.calf)])
     :only_as_twin(siblings) => {
       found.extend([:birth(link.calf)])

@@ -92,3 +92,12 @@ test "a move is only borne out by the calves that a bull sired beyond doubt" {
   expect trust_in(herd, hers) == base_trust(hers)
   expect trust_in(herd_of(animals, movements, "S,M1,A,A\nC,M1,B,B"), his) == base_trust(his)
 }
+
+test "a spaying or a test is suspected if correcting it alone would leave a day" {
+  animals = "D,F,,,,,,\nC,F,2024-01-01,2024-01-31,D,,,"
+  events = "D,2023-04-15,spayed\nD,2023-06-14,empty\n"
+  spaying = "the spaying of D (events.csv line 2)"
+  expect suspected(herd_of(animals, events: events))[2..]
+    == ["the pregnancy test of D (events.csv line 3)", spaying]
+  expect suspected(herd_of(animals, events: "{events}D,2023-06-15,empty"))[2..] == [spaying]
+}

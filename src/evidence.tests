@@ -320,3 +320,69 @@ test "parents in each other's column are only of the wrong sex, whatever was don
   expect findings(herd_of(animals, events: "D,2020-01-01,spayed\nS,2020-01-01,castrated"))
     == findings(herd_of(animals))
 }
+
+test "each test that rules out some pregnancy is shown, and then the dates that cost a day" {
+  animals = "D,F,2022-10-20,,,,2024-01-30,\nC,F,2024-01-01,2024-01-31,D,,,"
+  events = """
+    D,2024-01-31,empty
+    D,2024-01-30,empty
+    D,2023-10-01,empty
+    D,2023-05-01,empty
+    D,2023-04-30,empty
+    D,2023-12-01,spayed
+    """
+  expect findings(herd_of(animals, events: events)) == [
+    "dam of C: No day in the birth range fits her pregnancy tests.",
+    "D tested empty on 2023-05-01 (events.csv line 5).",
+    "D tested empty on 2023-10-01 (events.csv line 4).",
+    "D tested empty on 2024-01-30 (events.csv line 3).",
+    "D was born on or after 2022-10-20 (animals.csv line 2), and was too young to calve before 2024-01-03.",
+    "D died on 2024-01-30 (animals.csv line 2).",
+  ]
+}
+
+test "one day of conception has to suit both a spaying and a test" {
+  animals = "D,F,,,,,,\nC,F,2024-01-01,2024-01-31,D,,,"
+  spaying = "D,2023-04-15,spayed\n"
+  expect findings(herd_of(animals, events: "{spaying}D,2023-06-13,empty")).is_empty()
+  expect findings(herd_of(animals, events: "{spaying}D,2023-06-14,empty")) == [
+    "dam of C: No day in the birth range fits her pregnancy tests.",
+    "D tested empty on 2023-06-14 (events.csv line 3).",
+    "D was spayed on 2023-04-15 (events.csv line 2).",
+  ]
+}
+
+test "a test may leave only days that are too close to another calf, or that need twins" {
+  animals = "D,F,,,,,,\nC,F,2023-01-01,2023-12-31,D,,,\n"
+  events = "D,2022-12-01,empty"
+  expect findings(herd_of("{animals}A,F,2024-02-01,2024-02-01,D,,,", events: events)) == [
+    "dam of C: No day that fits her pregnancy tests is 280 days clear of her other calves.",
+    "A was born on 2024-02-01 (animals.csv line 4).",
+    "D tested empty on 2022-12-01 (events.csv line 2).",
+  ]
+  expect findings(herd_of("{animals}A,F,2023-12-01,2023-12-01,D,,,", events: events)) == [
+    "dam of C: Her pregnancy tests leave the calf too close to another of hers, unless they're twins.",
+    "A was born on 2023-12-01 (animals.csv line 4).",
+    "D tested empty on 2022-12-01 (events.csv line 2).",
+  ]
+
+  many = List.filled_by(11, at => "A{at},F,2024-02-01,2024-02-01,D,,,yes\n").join("")
+  expect findings(herd_of(animals + many, events: events)) == [
+    "dam of C: The calf is too close to 11 other calves of hers.",
+    "D tested empty on 2022-12-01 (events.csv line 2).",
+  ]
+
+  anyway = "{animals}A,F,2023-07-01,2023-07-01,D,,,"
+  expect findings(herd_of(anyway, events: events)) == findings(herd_of(anyway))
+}
+
+test "a test neither crowds a cow's calves, nor takes one out of a crowded group" {
+  events = "D,2022-12-01,empty\n"
+  expect findings(herd_of("D,F,,,,,,\n{born_in(2023, "A B")}", events: events)).is_empty()
+
+  animals = "D,F,,,,,,\n{born_in(2023, "A B")}C,M,2022-12-02,2023-06-01,D,,,"
+  expect summaries(herd_of(animals, events: events)) == [
+    "dam of C: No day in the birth range fits her pregnancy tests.",
+    "dam of A, dam of B, dam of C: These 3 calves of hers can't all be 280 days apart.",
+  ]
+}

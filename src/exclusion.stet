@@ -1,5 +1,5 @@
 // What it means for the records to rule a parent out. Only claims use this.
-import ./breeding { Limits, Sibling, Twins, could_calve, leaves_room, suits_mating, suits_sire }
+import ./breeding { Limits, Sibling, Twins, could_deliver, leaves_room, suits_mating, suits_sire }
 import ./days { Span }
 import ./herd { Animal, AnimalId, Herd, Link, Parent }
 import ./markers { Readings, MarkerId, agrees, genotype_at, untested }
@@ -46,7 +46,8 @@ pub spec fn fails_a_marker(calf: Readings, parent: Readings) -> Bool {
   }
 }
 
-// Whether some day in the birth range suits the dam's age, her death and each of these calves.
+// Whether some day in the birth range suits the dam's breeding life, her tests and each of these
+// calves.
 pub spec fn has_day_beside(
   herd: Herd,
   calf: AnimalId,
@@ -59,7 +60,7 @@ pub spec fn has_day_beside(
   own = herd.animal(calf) else return false
   cow = herd.animal(dam) else return false
   any day: Int {
-    own.life.born.has(day) and could_calve(cow.life, day, limits) and every other in calves {
+    own.life.born.has(day) and could_deliver(cow.life, day, limits) and every other in calves {
       if herd.animal(other) is some(sibling) {
         leaves_room(as_sibling(own, sibling), day, twins, limits)
       }

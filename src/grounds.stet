@@ -1,5 +1,9 @@
 // The records that a conflict rests on, apart from the calf's own row.
-import ./breeding { Limits, calving_life, conception_window, first_breeding_day, siring_window }
+import ./breeding {
+  Limits, bears_on, calving_days, calving_life, conception_window, dam_fit, first_breeding_day,
+  siring_window,
+}
+import ./calvings { as_siblings }
 import ./conflicts { Conflict }
 import ./days { Span, long_ago }
 import ./herd { AnimalId, Event, Herd, Life, Link, Role }
@@ -22,9 +26,18 @@ pub const most_listed = 10
 pub fn grounds_of(herd: Herd, conflict: Conflict, limits: Limits) -> List<Ground> {
   link = conflict.links[0]
   match conflict.reason {
-    :unknown_tag | :wrong_sex | :ancestry_loop(_) | :crowded(_) => []
+    :unknown_tag | :wrong_sex | :ancestry_loop(_) => []
     :wrong_age => age_grounds(herd, link, limits)
-    :too_close(siblings) | :only_as_twin(siblings) => dam_grounds(herd, link, siblings, limits)
+    :tested_empty => tested_grounds(herd, link, [], limits)
+    :too_close(siblings) | :only_as_twin(siblings) => if takes_tests(
+      herd, link.calf, siblings, limits,
+    ) {
+      tested_grounds(herd, link, siblings, limits)
+    } else {
+      dam_grounds(herd, link, siblings, limits)
+    }
+    :crowded(_) if tests_cost_a_day(herd, link, limits) => tested_grounds(herd, link, [], limits)
+    :crowded(_) => []
     :crowded_group if conflict.links.size > most_listed => []
     :crowded_group => group_grounds(herd, conflict.links, limits)
     :markers(failed) => {
@@ -45,6 +58,40 @@ fn dam_grounds(herd: Herd, link: Link, siblings: [AnimalId], limits: Limits) -> 
   siblings.map(sibling => Ground.sibling(sibling)) + age_grounds(herd, link, limits)
 }
 
+// Whether a calf's conflict with these siblings would be milder, or gone, without its dam's tests.
+pub fn takes_tests(herd: Herd, calf: AnimalId, others: [AnimalId], limits: Limits) -> Bool {
+  born = herd.animals[calf].life.born
+  life = herd.animals[herd.known_parent(Link { calf, role: :dam })].life
+  siblings = as_siblings(herd, calf, others)
+  dam_fit(born, life, siblings, limits) != dam_fit(born, life.without_tests(), siblings, limits)
+}
+
+fn tests_cost_a_day(herd: Herd, link: Link, limits: Limits) -> Bool {
+  life = herd.animals[herd.known_parent(link)].life
+  leaves_fewer_days(life, life.without_tests(), herd.animals[link.calf].life.born, limits)
+}
+
+// `eased` is the same dam's life, with some of her records left out.
+fn leaves_fewer_days(life: Life, eased: Life, born: Span, limits: Limits) -> Bool {
+  calving_days(born, life, [], :any_sibling, limits)
+    != calving_days(born, eased, [], :any_sibling, limits)
+}
+
+// The siblings, then the dam's tests, and then her own dates.
+fn tested_grounds(herd: Herd, link: Link, siblings: [AnimalId], limits: Limits) -> List<Ground> {
+  born = herd.animals[link.calf].life.born
+  dam = herd.known_parent(link)
+  life = herd.animals[dam].life
+  siblings.map(sibling => Ground.sibling(sibling))
+    + tests_bearing_on(dam, life, born, limits)
+    + calving_grounds(dam, life, born, limits)
+}
+
+fn tests_bearing_on(dam: AnimalId, life: Life, born: Span, limits: Limits) -> List<Ground> {
+  tests = life.empty_tests.filter(test => bears_on(test, born, limits))
+  tests.sorted_by(test => test.day).map(test => Ground.event(dam, test))
+}
+
 // The calves' births, and then the dam's own dates if they cost any calf a day.
 fn group_grounds(herd: Herd, links: [Link], limits: Limits) -> List<Ground> {
   var born = herd.animals[links[0].calf].life.born
@@ -52,7 +99,7 @@ fn group_grounds(herd: Herd, links: [Link], limits: Limits) -> List<Ground> {
 
   dam = herd.known_parent(links[0])
   links.map(link => Ground.sibling(link.calf))
-    + calving_grounds(dam, herd.animals[dam].life, born, limits)
+    + calving_grounds(dam, herd.animals[dam].life.without_tests(), born, limits)
 }
 
 // Says when the dam could first breed, in place of when she could first calve.
@@ -69,6 +116,7 @@ fn yard_grounds(herd: Herd, link: Link, siblings: [AnimalId], limits: Limits) ->
   dam = herd.known_parent(link)
   life = herd.animals[dam].life
   siblings.map(sibling => Ground.sibling(sibling))
+    + tests_bearing_on(dam, life, born, limits)
     + conception_grounds(dam, life, :dam, born, limits)
 }
 
@@ -78,7 +126,7 @@ pub fn age_grounds(herd: Herd, link: Link, limits: Limits) -> List<Ground> {
   parent = herd.known_parent(link)
   life = herd.animals[parent].life
   match link.role {
-    :dam => calving_grounds(parent, life, born, limits)
+    :dam => calving_grounds(parent, life.without_tests(), born, limits)
     :sire => conception_grounds(parent, life, :sire, born, limits)
   }
 }
@@ -98,7 +146,10 @@ fn calving_grounds(dam: AnimalId, life: Life, born: Span, limits: Limits) -> Lis
     grounds.push(:too_young(dam, :calve, until))
   }
 
-  if life.spayed is some(event) and event.day + limits.max_gestation < born.last {
+  // A spaying may also cost a day by leaving only conceptions that a test would have found.
+  if life.spayed is some(event)
+      and (event.day + limits.max_gestation < born.last
+        or leaves_fewer_days(life, Life { ..life, spayed: none }, born, limits)) {
     grounds.push(:event(dam, event))
   }
 

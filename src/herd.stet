@@ -37,6 +37,8 @@ pub data Life {
   empty_tests: List<Event> = [],
 } where long_ago <= born.first <= born.last <= far_future
 
+pub fn Life.without_tests(self) -> Life { Life { ..self, empty_tests: [] } }
+
 pub data Animal {
   tag: Text,  // the one that it wears now
   former_tags: List<Text> = [],

@@ -22,6 +22,8 @@ data Options {
   max_gestation: DayCount = Limits {}.max_gestation,  // the longest pregnancy
   calving_gap: DayCount = Limits {}.calving_gap,  // the least time between two calvings of one cow
   breeding_age: DayCount = Limits {}.breeding_age,  // the least age of a parent at conception
+  // the youngest pregnancy that a test can't miss
+  detection_age: DayCount = Limits {}.detection_age,
 } where min_gestation <= max_gestation, "--min-gestation is above --max-gestation"
 
 Options is cli.Cli {
@@ -30,7 +32,8 @@ Options is cli.Cli {
   min_gestation as "--min-gestation DAYS",
   max_gestation as "--max-gestation DAYS",
   calving_gap as "--calving-gap DAYS",
-  breeding_age as "--breeding-age DAYS"
+  breeding_age as "--breeding-age DAYS",
+  detection_age as "--detection-age DAYS"
 }
 
 fn Options.limits(self) -> Limits {
@@ -39,6 +42,7 @@ fn Options.limits(self) -> Limits {
     max_gestation: @max_gestation,
     calving_gap: @calving_gap,
     breeding_age: @breeding_age,
+    detection_age: @detection_age,
   }
 }
 
@@ -69,6 +73,7 @@ fn print_report(herd: Herd, options: Options) -> u8 {
       and limits.max_gestation == options.max_gestation
       and limits.calving_gap == options.calving_gap
       and limits.breeding_age == options.breeding_age
+      and limits.detection_age == options.detection_age
   }
 
   review = Review(herd, options.limits())

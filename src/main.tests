@@ -104,6 +104,7 @@ test "a breeding limit is from 1 to 9,999 days" with scenarios {
     "--min-gestation 1 --max-gestation",
     "--calving-gap",
     "--breeding-age",
+    "--detection-age",
   )
   scenarios.run(main, autostart: false, () => {
     expect exit_codes("A,F,,,,,", option, [0, 1, 9_999, 10_000]) == [2, 0, 0, 2]
@@ -539,5 +540,58 @@ test "a spayed cow may still calve from an earlier conception" with scenarios {
       """
     expect run_with_events(adults("F", "D E G") + calf_of_d, events)
       == CommandResult { exit_code: 1, stdout }
+  })
+}
+
+test "two empty tests may leave no day between them, and are shown by date" with scenarios {
+  scenarios.run(main, autostart: false, () => {
+    events = "D,2023-06-20,empty\nD,2021-06-01,empty\nD,2022-12-15,empty\n"
+    stdout = """
+      {overview(2)}Read 3 yard records.
+      Found 1 doubtful parent.
+
+      Entries most likely to be wrong
+        1. the dam of K, recorded as D (animals.csv line 3): explains 1 conflict
+
+      K, born between 2023-01-01 and 2023-12-31 (animals.csv line 3)
+        Dam D is excluded.
+          - No day in the birth range fits her pregnancy tests.
+              D tested empty on 2022-12-15 (events.csv line 4).
+              D tested empty on 2023-06-20 (events.csv line 2).
+          Most likely wrong: this entry.
+          No other animal could fit.
+
+      """
+    expect run_with_events("{adults("F", "D")}K,M,2023-01-01,2023-12-31,D,\n", events)
+      == CommandResult { exit_code: 1, stdout }
+  })
+}
+
+test "a bull is only listed if he was with the dam late enough for her test to miss it"
+    with scenarios {
+  movements = """
+    tag,date,paddock
+    D,2022-06-01,North
+    A,2022-06-01,North
+    A,2022-12-31,River
+    B,2022-06-01,North
+    B,2023-01-01,River
+    """
+  scenarios.run(main, autostart: false, files: [("herd/movements.csv", movements)], () => {
+    animals = adults("F", "D") + adults("M", "A B") + calf_of_d
+    stdout = """
+      Read 4 animals: 0 with a replaced tag, 3 with movements and 0 with marker results.
+      Read 1 yard record.
+
+      K, born between 2023-09-01 and 2023-10-31 (animals.csv line 5)
+        Dam D is not in doubt.
+          No other animal could fit.
+        Sire is not recorded.
+          1 other animal could still fit, with D as the other parent:
+            B: in the same paddock
+
+      """
+    expect run_with_events(animals, "D,2023-03-01,empty\n", "--animal K")
+      == CommandResult { stdout }
   })
 }

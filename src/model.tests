@@ -179,6 +179,11 @@ fn Beast.could_calve(self, day: Int, limits: Limits) -> Bool {
     and conceptions_for(day, limits).any(conceived => @could_conceive(conceived, limits))
 }
 
+fn Beast.could_carry(self, conceived: Int, day: Int, limits: Limits) -> Bool {
+  @could_conceive(conceived, limits)
+    and not @has_event("empty", date => conceived + limits.detection_age <= date < day)
+}
+
 fn Model.calves_of(self, dam: Int) -> List<Int> { everyone.filter(calf => @parent(calf, 0) == dam) }
 
 fn Model.narrowest_first(self, calves: [Int]) -> List<Int> {
@@ -218,7 +223,12 @@ fn Model.would_crowd(self, calf: Int, cow: Int, any_twin: Bool = false) -> Bool 
 }
 
 fn Model.dam_works(self, calf: Int, dam: Int, day: Int, any_twin: Bool) -> Bool {
-  if not @beasts[dam].could_calve(day, @limits) { return false }
+  cow = @beasts[dam]
+  if not cow.could_calve(day, @limits) { return false }
+  if not conceptions_for(day, @limits).any(conceived => cow.could_carry(conceived, day, @limits)) {
+    return false
+  }
+
   for other, sibling in @beasts {
     if other == calf or @parent(other, 0) != dam { continue }
     are_twins = any_twin or (sibling.is_twin and @beasts[calf].is_twin)
@@ -232,6 +242,10 @@ fn Model.dam_works(self, calf: Int, dam: Int, day: Int, any_twin: Bool) -> Bool 
   true
 }
 
+fn Model.has_day(self, calf: Int, dam: Int, any_twin: Bool) -> Bool {
+  @beasts[calf].born.any(day => @dam_works(calf, dam, day, any_twin))
+}
+
 // With `just_meeting`, the dam's own dates are left aside.
 fn Model.sire_works(self, sire: Int, dam: Int?, day: Int, just_meeting: Bool = false) -> Bool {
   bull = @beasts[sire]
@@ -240,7 +254,7 @@ fn Model.sire_works(self, sire: Int, dam: Int?, day: Int, just_meeting: Bool = f
     if not bull.is_of_age(conceived, @limits) { return false }
     if bull.has_event("castrated", date => date < conceived) { return false }
     cow = @beasts[dam else return true]
-    if not (just_meeting or cow.could_conceive(conceived, @limits)) { return false }
+    if not (just_meeting or cow.could_carry(conceived, day, @limits)) { return false }
     [1, 2, 3, 4].any(
       paddock => bull.could_be_in(paddock, conceived) and cow.could_be_in(paddock, conceived)
     )
@@ -333,12 +347,30 @@ fn draw_events(edit rng: random.Rng, beast: Beast) -> List<(Int, Text)> {
     events.push((from + rng.below(15), if beast.is_female { "spayed" } else { "castrated" }))
   }
 
+  if beast.is_female {
+    for day in Set.of(List.filled_by(rng.below(8), _ => from + rng.below(22))) {
+      events.push((day, if rng.chance(0.8) { "empty" } else { "pregnant" }))
+    }
+  }
+
   if rng.chance(0.2) { events + events } else { events }
 }
 
 fn Model.with_events(self, seed: u64) -> Model {
   var model = self, rng = random.new(seed +% 1)
   for edit beast in model.beasts { beast.events = draw_events(edit rng, beast) }
+
+  // A test only costs a day of birth if it can find even the shortest pregnancy.
+  longer = rng.below(4)
+  model.limits.max_gestation += longer
+  model.limits.min_gestation += longer
+  model.limits.detection_age = rng.between(1, 3)
+  model
+}
+
+fn Model.without(self, name: Str) -> Model {
+  var model = self
+  for edit beast in model.beasts { beast.events.retain(((_, event)) => event != name) }
   model
 }
 
@@ -454,7 +486,10 @@ test "the calves that a cow is left with can all be spaced, and she loses none i
       in_turn,
       (a, b) => model.beasts[a].is_twin and model.beasts[b].is_twin,
     ) {
-      expect undoubted == calves
+      // Her tests may still put a calf in doubt by itself.
+      is_tested = model.beasts[dam].has_event("empty", _ => true)
+      expect undoubted
+        == calves.filter(calf => not is_tested or model.has_day(calf, dam, any_twin: false))
     }
   }
 }
@@ -463,6 +498,7 @@ test "a group is crowded, has no calf that's clear of the rest, and excludes nob
   model = draw_either(seed)
   herd = model.as_herd(seed)
   review = Review(herd, model.limits)
+  untested = find_conflicts(model.without("empty").as_herd(seed), model.limits)
   for conflict in review.conflicts.filter(conflict => conflict.reason is :crowded_group) {
     calves = conflict.links.map(link => Int(link.calf))
     dam = Int(herd.known_parent(conflict.links[0]))
@@ -475,10 +511,19 @@ test "a group is crowded, has no calf that's clear of the rest, and excludes nob
       )
 
       link = link_at(herd, calf, 0)
-      expect review.conflicts.count(each => is_about_dates(each) and each.links.has(link)) == 1
+      expect untested.count(each => is_about_dates(each) and each.links.has(link)) == 1
       expect not (review.is_excluded(link) and model.fits(calf, 0, dam, model.parent(calf, 1)))
     }
   }
+}
+
+test "the crowded groups are the same without the pregnancy tests" (seed: u64) {
+  tested = draw_cow_and_calves(seed).with_events(seed)
+  groups = [tested, tested.without("empty")].map(model => {
+    find_conflicts(model.as_herd(seed), model.limits).filter(each => each.reason is :crowded_group)
+  })
+
+  expect groups[0] == groups[1]
 }
 
 test "a group is crowded by just the dates that are shown, each of which costs a day" (seed: u64) {
@@ -665,7 +710,7 @@ fn correct(edit herd: Herd, entry: Entry) {
 }
 
 // A calf that the evidence doesn't name may be a second cause, so those are left out.
-fn is_settled_by(take herd: Herd, conflict: Conflict, entry: Entry, limits: Limits) -> Bool {
+fn is_settled_by(take herd: Herd, conflict: Conflict, entries: [Entry], limits: Limits) -> Bool {
   grounds = grounds_of(herd, conflict, limits)
   for link in herd.links() {
     if link.calf != conflict.links[0].calf and not grounds.has(:sibling(link.calf)) {
@@ -673,7 +718,7 @@ fn is_settled_by(take herd: Herd, conflict: Conflict, entry: Entry, limits: Limi
     }
   }
 
-  correct(edit herd, entry)
+  for entry in entries { correct(edit herd, entry) }
   not find_conflicts(herd, limits).any(left => {
     left.links == conflict.links and kind_of(left) == kind_of(conflict)
   })
@@ -696,8 +741,22 @@ test "correcting a suspect settles a calf's conflict, and no other date would" (
     if conflict.reason is :ancestry_loop(_) | :crowded_group { continue }
     suspected = suspects(herd, conflict, model.limits)
     for entry in suspected.keys() + dates {
-      expect suspected.has(entry) == is_settled_by(herd, conflict, entry, model.limits)
+      expect suspected.has(entry) == is_settled_by(herd, conflict, [entry], model.limits)
     }
+  }
+}
+
+test "a conflict stands on just the yard records that its evidence cites" (seed: u64) {
+  model = draw_either(seed)
+  herd = model.as_herd(seed)
+  dates = everyone.flat_map(number => dates_of(herd, AnimalId.at(herd.animals, number)))
+  for conflict in find_conflicts(herd, model.limits) {
+    if conflict.reason is :ancestry_loop(_) | :crowded_group { continue }
+    text = evidence.describe(herd, conflict, model.limits).join("")
+    uncited = dates.filter(
+      entry => entry is :event(_, event) and not text.contains("(events.csv line {event.line})")
+    )
+    expect not is_settled_by(herd, conflict, uncited, model.limits)
   }
 }
 
@@ -741,6 +800,6 @@ test "the drawn herds have every kind of conflict that a few known animals can" 
 
   expect kinds.keys().sorted() == [
     "ancestry_loop", "crowded_group", "dam_events", "dam_too_young", "elsewhere", "markers",
-    "no_shared_day", "only_as_twin", "too_close", "wrong_age", "wrong_sex",
+    "no_shared_day", "only_as_twin", "tested_empty", "too_close", "wrong_age", "wrong_sex",
   ]
 }

@@ -64,3 +64,15 @@ test "when either of two calves would squeeze a third out, the rows' order doesn
   (one, other) = ("A1,F,2023-01-01,2023-01-01,D,,,yes\n", "A2,F,2023-01-01,2023-01-01,D,,,yes\n")
   expect verdicts(herd_of("{rest}{one}{other}")) == verdicts(herd_of("{rest}{other}{one}"))
 }
+
+test "if only her yard records keep a dam from fitting with the sire, neither is excluded" {
+  animals = "D,F,,,,,,\nS,M,,,,,,\nC,F,2024-01-01,2024-01-31,D,S,,"
+  castration = "S,2023-04-15,castrated\n"
+  expect verdicts(herd_of(animals, events: "{castration}D,2023-06-13,empty")).is_empty()
+  expect verdicts(herd_of(animals, events: "{castration}D,2023-06-14,empty"))
+    == ["dam of C doubtful", "sire of C doubtful"]
+
+  // A test that rules her out by itself says nothing of him.
+  expect verdicts(herd_of(animals, events: "{castration}D,2023-10-01,empty"))
+    == ["dam of C excluded"]
+}
