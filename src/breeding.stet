@@ -152,6 +152,11 @@ pub fn bears_on(test: Event, born: Span, limits: Limits) -> Bool {
   ruled_out_by(test, test.day - limits.detection_age, limits).overlaps(born)
 }
 
+// Whether a test that found a pregnancy could have found this calf.
+pub fn could_have_found(test: Event, born: Span, limits: Limits) -> Bool {
+  born.first - limits.max_gestation + limits.detection_age <= test.day <= born.last
+}
+
 // The days in the birth range on which the cow could have had a calf that's conceived in `window`.
 fn births_from(window: Span, born: Span, dam: Life, limits: Limits) -> Days {
   claim every day: Int {

@@ -1,6 +1,8 @@
 // Lists the animals that could still be a calf's dam or sire.
 import graph
-import ./breeding { DamFit, Limits, Sibling, breeding_window, dam_fit, pair_fit, sire_fits }
+import ./breeding {
+  DamFit, Limits, Sibling, breeding_window, could_have_found, dam_fit, pair_fit, sire_fits,
+}
 import ./calvings { Calvings, as_siblings, range_to_space }
 import ./days { Span }
 import ./herd { AnimalId, Herd, Link, Role }
@@ -9,8 +11,9 @@ import ./spacing { can_space, can_space_as_twins }
 
 pub data Candidate {
   id: AnimalId,
-  backing: Int,          // how many markers agree
-  shared_paddock: Bool,  // recorded with the other parent, and not merely unaccounted for
+  backing: Int,           // how many markers agree
+  tested_pregnant: Bool,  // while she could have been carrying this calf
+  shared_paddock: Bool,   // recorded with the other parent, and not merely unaccounted for
   is_only_as_twin: Bool,
 }
 
@@ -62,7 +65,12 @@ pub fn Search.candidates(self, herd: Herd, link: Link) -> List<Candidate> {
   }
 
   found.sort_by(
-    each => (-min(each.backing, ample_backing), each.is_only_as_twin, not each.shared_paddock)
+    each => (
+      -min(each.backing, ample_backing),
+      each.is_only_as_twin,
+      not each.tested_pregnant,
+      not each.shared_paddock,
+    )
   )
   found
 }
@@ -109,6 +117,7 @@ fn Search.try_parent(self, herd: Herd, link: Link, id: AnimalId, mate: AnimalId?
   Candidate {
     id,
     backing: count_backing(calf.readings, parent.readings),
+    tested_pregnant: parent.pregnant_tests.any(test => could_have_found(test, born, @limits)),
     shared_paddock,
     is_only_as_twin,
   }

@@ -595,3 +595,65 @@ test "a bull is only listed if he was with the dam late enough for her test to m
       == CommandResult { stdout }
   })
 }
+
+test "a pregnancy test holds to the day, by the detection age that's in use" with scenarios {
+  scenarios.run(main, autostart: false, () => {
+    animals = adults("F", "D E G H J") + calf_of_d
+    events = """
+      D,2023-04-14,empty
+      E,2023-04-13,empty
+      G,2023-08-31,empty
+      H,2023-09-01,empty
+      H,2022-12-29,pregnant
+      J,2022-12-30,pregnant
+      """
+    stdout = """
+      {overview(6)}Read 6 yard records.
+      Found 1 doubtful parent.
+
+      Entries most likely to be wrong
+        1. the dam of K, recorded as D (animals.csv line 7): explains 1 conflict
+
+      K, born between 2023-09-01 and 2023-10-31 (animals.csv line 7)
+        Dam D is excluded.
+          - No day in the birth range fits her pregnancy tests.
+              D tested empty on 2023-04-14 (events.csv line 2).
+          Most likely wrong: this entry.
+          3 other animals could still fit:
+            J: tested pregnant
+            E
+            H
+
+      """
+    expect run_with_events(animals, events) == CommandResult { exit_code: 1, stdout }
+    expect run_with_events(animals, events, "--detection-age 61") == CommandResult {
+      stdout: "{overview(6)}Read 6 yard records.\nNo recorded parent conflicts with these records.\n",
+    }
+  })
+}
+
+test "testing pregnant counts after markers and twins, and before the paddock" with scenarios {
+  scenarios.run(main, autostart: false, () => {
+    moves = ["S", "Near", "Twin", "All"].map(tag => "{tag},2022-01-01,North\n").join("")
+    scenarios.write_file("herd/movements.csv", "tag,date,paddock\n{moves}")
+    scenarios.write_file("herd/markers.csv", "tag,marker,allele1,allele2\nK,M,1,1\nAll,M,1,1\n")
+    animals = adults("F", "Twin Plain Near Tested All")
+      + adults("M", "S")
+      + "K,M,2023-09-01,2023-10-31,,S\nL,M,2023-09-01,2023-10-31,Twin,\nN,M,2023-09-01,2023-10-31,All,\n"
+    events = """
+      Twin,2023-04-01,pregnant
+      All,2023-04-01,pregnant
+      Tested,2023-10-31,pregnant
+      Plain,2023-11-01,pregnant
+      """
+    expect run_with_events(animals, events, "--animal K").stdout.contains("""
+      5 other animals could still fit, with S as the other parent:
+            All: 1 marker agrees, tested pregnant, in the same paddock, only if the calf is a twin
+            Tested: tested pregnant
+            Near: in the same paddock
+            Plain
+            Twin: tested pregnant, in the same paddock, only if the calf is a twin
+
+      """)
+  })
+}

@@ -107,7 +107,9 @@ fn any_spelling(edit rng: random.Rng, allele: Int) -> Text {
 fn Model.as_herd(self, seed: u64, is_reversed: Bool = false, spelling: u64 = 0) -> Herd {
   var rng = random.new(~seed), speller = random.new(seed ^ spelling), animals = List<Text>()
   var movements = List<Text>(), results = List<Text>(), changes = List<Text>()
-  var events = List<Text>()
+
+  // The other files come out the same, whatever yard records there are.
+  var events = List<Text>(), yard_rng = random.new(seed)
   for number, beast in @beasts {
     cells: List<Text> = [
       @any_tag(edit rng, number),
@@ -127,7 +129,7 @@ fn Model.as_herd(self, seed: u64, is_reversed: Bool = false, spelling: u64 = 0) 
     }
 
     for (day, event) in beast.events {
-      events.push("{@any_tag(edit rng, number)},{day_text(day)},{event}\n")
+      events.push("{@any_tag(edit yard_rng, number)},{day_text(day)},{event}\n")
     }
 
     for marker, copies in beast.copies {
@@ -139,7 +141,7 @@ fn Model.as_herd(self, seed: u64, is_reversed: Bool = false, spelling: u64 = 0) 
   rng.shuffle(edit movements)
   rng.shuffle(edit results)
   rng.shuffle(edit changes)
-  rng.shuffle(edit events)
+  yard_rng.shuffle(edit events)
   if is_reversed { animals.reverse() }
   herd_of(animals.join(""), movements.join(""), results.join(""), changes.join(""), events.join(""))
 }
@@ -526,6 +528,14 @@ test "the crowded groups are the same without the pregnancy tests" (seed: u64) {
   expect groups[0] == groups[1]
 }
 
+test "a test that finds a cow pregnant raises no doubt, and settles none" (seed: u64) {
+  tested = draw_herd(seed).with_events(seed)
+  conflicts = [tested, tested.without("pregnant")].map(
+    model => find_conflicts(model.as_herd(seed), model.limits)
+  )
+  expect conflicts[0] == conflicts[1]
+}
+
 test "a group is crowded by just the dates that are shown, each of which costs a day" (seed: u64) {
   model = draw_family(seed)
   herd = model.as_herd(seed)
@@ -595,6 +605,12 @@ test "the animals that could still fit are just those that the model allows" (se
         expect candidate.backing == model.backing(calf, Int(candidate.id))
 
         cow = Int(candidate.id)
+        expect candidate.tested_pregnant == model.beasts[cow].has_event("pregnant", date => {
+          days = model.beasts[calf].born
+          date - (days[0] - model.limits.max_gestation) >= model.limits.detection_age
+            and days.any(day => day >= date)
+        })
+
         expect candidate.is_only_as_twin
           == (role == 0
             and (model.would_crowd(calf, cow)

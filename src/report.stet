@@ -189,6 +189,7 @@ fn candidate_line(herd: Herd, candidate: Candidate) -> Text {
     notes.push(candidate.backing.with_noun("marker agrees", "markers agree"))
   }
 
+  if candidate.tested_pregnant { notes.push("tested pregnant") }
   if candidate.shared_paddock { notes.push("in the same paddock") }
   if candidate.is_only_as_twin { notes.push("only if the calf is a twin") }
   name = herd.animals[candidate.id].full_name()
