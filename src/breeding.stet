@@ -266,9 +266,26 @@ pub fn siring_window(born: Span, sire: Life, limits: Limits) -> Span {
 }
 
 // The part of the siring window in which the dam was old enough too.
-pub fn breeding_window(born: Span, dam: Life, sire: Life, limits: Limits) -> Span {
+fn breeding_window(born: Span, dam: Life, sire: Life, limits: Limits) -> Span {
   window = siring_window(born, sire, limits)
   Span { ..window, first: max(window.first, first_breeding_day(dam, limits)) }
+}
+
+// The days in the breeding window that the dam's yard records leave for the conception.
+pub fn conception_days(born: Span, dam: Life, sire: Life, limits: Limits) -> Days {
+  var days = Days.of(siring_window(born, sire, limits).intersection(conceiving_life(dam, limits)))
+  for test in dam.empty_tests {
+    // A calf that was conceived before `first` could have been born by the day of the test.
+    first = if test.day < born.first {
+      born.first - limits.max_gestation
+    } else {
+      test.day - limits.min_gestation + 1
+    }
+
+    days.remove(Span { first, last: test.day - limits.detection_age })
+  }
+
+  days
 }
 
 pub fn sire_fits(born: Span, sire: Life, limits: Limits) -> Bool {

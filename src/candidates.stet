@@ -1,7 +1,7 @@
 // Lists the animals that could still be a calf's dam or sire.
 import graph
 import ./breeding {
-  DamFit, Limits, Sibling, breeding_window, could_have_found, dam_fit, pair_fit, sire_fits,
+  DamFit, Limits, Sibling, conception_days, could_have_found, dam_fit, pair_fit, sire_fits,
 }
 import ./calvings { Calvings, as_siblings, range_to_space }
 import ./days { Span }
@@ -104,8 +104,8 @@ fn Search.try_parent(self, herd: Herd, link: Link, id: AnimalId, mate: AnimalId?
       return none
     }
 
-    window = breeding_window(born, dam.life, sire.life, @limits)
-    shared_paddock = sire.stays.any(stay => stay.is_shared(dam.stays, window))
+    shared_paddock = conception_days(born, dam.life, sire.life, @limits).spans
+      .any(window => { sire.stays.any(stay => stay.is_shared(dam.stays, window)) })
   }
 
   if link.role is :dam {

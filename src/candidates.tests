@@ -116,3 +116,24 @@ test "twins make room by a raised calving gap too" {
   expect listed(herd, :dam, "X", Limits { calving_gap: 395 }) == ["D"]
   expect listed(herd, :dam, "X", Limits { calving_gap: 396 }).is_empty()
 }
+
+test "a bull gets no credit for the days that the yard records rule out" {
+  animals = "D,F,,,,,,\nC,F,2024-01-01,2024-01-31,D,,,\nUntracked,M,,,,,,\nVisitor,M,,,,,,"
+  movements = "D,2022-01-01,North\nVisitor,2023-04-16,North\nVisitor,2023-04-17,"
+  (leaves_a_day, leaves_none) = each(
+    ("Visitor,2023-04-16,castrated", "Visitor,2023-04-15,castrated"),
+    ("D,2023-04-16,spayed", "D,2023-04-15,spayed"),
+    ("D,2023-06-15,empty", "D,2023-06-16,empty"),
+  )
+  expect listed(herd_of(animals, movements, events: leaves_a_day), :sire, "C")
+    == ["Visitor", "Untracked"]
+  expect listed(herd_of(animals, movements, events: leaves_none), :sire, "C")
+    == ["Untracked", "Visitor"]
+}
+
+test "a test in the birth range takes a bull's credit if his calf wouldn't yet have been born" {
+  animals = "D,F,,,,,,\nC,F,2024-01-01,2024-01-31,D,,,\nUntracked,M,,,,,,\nLate,M,,,,,,"
+  (arrival, first) = each(("2023-04-16", "Late"), ("2023-04-17", "Untracked"))
+  herd = herd_of(animals, "D,2022-01-01,North\nLate,{arrival},North", events: "D,2024-01-01,empty")
+  expect listed(herd, :sire, "C")[0] == first
+}
