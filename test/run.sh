@@ -67,6 +67,17 @@ expect_exit 1 "$PROGRAM" herd
 expect_text out 'Found 1,502 doubtful parents'
 expect_text out "The calf is too close to another of hers, unless they're twins."
 
+# She's also tested empty on most days for three years, which rules out every calf.
+awk 'BEGIN {
+  print "tag,date,event"
+  for (year = 2022; year <= 2024; year++)
+    for (month = 1; month <= 12; month++)
+      for (day = 1; day <= 28; day++) printf "D,%d-%02d-%02d,empty\n", year, month, day
+}' > herd/events.csv
+expect_exit 1 "$PROGRAM" herd
+grep -c 'No day in the birth range fits her pregnancy tests' out > count
+expect_text count 1502
+
 expect_exit 2 "$PROGRAM" missing
 expect_text err 'no such file or folder'
 

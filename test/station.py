@@ -2,13 +2,15 @@
 """Breeds a station whose true pedigree is known, and runs the built program, $PROGRAM, on its records.
 
 True records must raise no doubt. Once some parents are replaced by guesses, the program must blame
-mostly those, and must list the true parent. With births dated by year alone, it must report every cow
-that has too many calves. Give a number of founding cows to try another size.
+mostly those, and must list the true parent. The same goes with yard records, which must shorten the
+lists. With births dated by year alone, it must report every cow that has too many calves. Give a number
+of founding cows to try another size.
 """
 import datetime
 import os
 import random
 import re
+import statistics
 import subprocess
 import sys
 import time
@@ -25,6 +27,7 @@ class Animal:
     def __init__(self, sex, born, dam=None, sire=None):
         self.number, self.sex, self.born = len(animals), sex, born
         self.parents = {"dam": dam, "sire": sire}
+        self.pregnancies = []
         self.range = (born - rng.randrange(60), born + rng.randrange(60))
         self.died = born + rng.randrange(3000, 4500)
         self.tags = [f"A{self.number}"] + [f"R{self.number}"] * (rng.random() < 0.1)
@@ -53,6 +56,7 @@ def breed():
             conceived = start + rng.randrange(61)
             if rng.random() < 0.8 and conceived <= sire.died:
                 calf = Animal(rng.choice("FM"), conceived + rng.randrange(273, 294), cow, sire)
+                cow.pregnancies.append((conceived, calf.born))
                 if calf.sex == "F" and rng.random() < 0.4:
                     cows.append(calf)
                 else:
@@ -109,19 +113,58 @@ for calf in animals:
         if guess is not calf.parents[role]:
             guesses[calf.number, role] = guess
 
-save_animals(guesses)
-found = run()
-assert found.returncode == 1
 
-ranked = found.stdout.split("\n\n")[1].splitlines()[1:]
-blamed = [re.search(r"the (dam|sire) of [AR](\d+)", line) for line in ranked if ": explains" in line]
-right = [(int(m[2]), m[1]) for m in blamed if m and (int(m[2]), m[1]) in guesses]
-print(f"{len(guesses)} wrong guesses, {len(blamed)} entries blamed, {len(right)} of them rightly")
-assert len(right) >= 0.9 * len(blamed) and len(right) >= 0.8 * len(guesses)
+def check_guesses(sampler):
+    """Returns the length of a typical list of dams, and of sires."""
+    save_animals(guesses)
+    found = run()
+    assert found.returncode == 1
 
-for number, role in rng.sample(right, 10):
-    listed = run("--animal", f"A{number}").stdout
-    assert re.search(rf"^      {animals[number].parents[role].tags[-1]}\b", listed, re.M), listed[:2000]
+    ranked = found.stdout.split("\n\n")[1].splitlines()[1:]
+    blamed = [re.search(r"the (dam|sire) of [AR](\d+)", line) for line in ranked if ": explains" in line]
+    right = [(int(m[2]), m[1]) for m in blamed if m and (int(m[2]), m[1]) in guesses]
+    print(f"{len(guesses)} wrong guesses, {len(blamed)} entries blamed, {len(right)} of them rightly")
+    assert len(right) >= 0.9 * len(blamed) and len(right) >= 0.8 * len(guesses)
+
+    for number, role in sampler.sample(right, 10):
+        listed = run("--animal", f"A{number}").stdout
+        assert re.search(rf"^      {animals[number].parents[role].tags[-1]}\b", listed, re.M), listed[:2000]
+
+    sizes = {"Dam": [], "Sire": []}
+    for role, size in re.findall(r"^  (Dam|Sire) .*?^    (No|[\d,]+) other", found.stdout, re.M | re.S):
+        sizes[role].append(0 if size == "No" else int(size.replace(",", "")))
+    dams, sires = map(statistics.median_low, sizes.values())
+    print(f"a typical list has {dams} dams or {sires} sires")
+    return dams, sires
+
+
+def yard_records():
+    yard = random.Random(2)
+    for animal in animals:
+        if animal.sex == "M":
+            if animal.parents["dam"]:
+                yield animal, animal.born + yard.randrange(60, 180), "castrated"
+            continue
+        if yard.random() < 0.2:
+            last_needed = animal.pregnancies[-1][0] if animal.pregnancies else animal.born
+            yield animal, last_needed + yard.randrange(300), "spayed"
+        for day in range(110, YEARS * 365, 365):
+            if animal.born <= day <= animal.died:
+                # Every pregnancy that's younger than the detection age is missed.
+                is_found = any(conceived + 60 <= day < born for conceived, born in animal.pregnancies)
+                yield animal, day, "pregnant" if is_found else "empty"
+
+
+dams, sires = check_guesses(rng)
+
+save("events", "tag,date,event", ((a.tags[0], date(day), event) for a, day, event in yard_records()))
+save_animals({})
+clean = run()
+assert clean.returncode == 0, clean.stdout[:2000]
+
+fewer_dams, fewer_sires = check_guesses(random.Random(3))
+assert fewer_dams < dams and fewer_sires < sires / 10
+os.remove("station/events.csv")
 
 
 def year_of(day):
