@@ -1,5 +1,5 @@
 // The rules about dates. Each works out which days in a calf's birth range a parent leaves open.
-import ./days { Days, Span }
+import ./days { Day, Days, Span }
 import ./herd { Animal, Event, Life }
 import ./paddocks { could_meet, meetings }
 
@@ -124,11 +124,20 @@ fn conceiving_life(dam: Life, limits: Limits) -> Span {
 
 // The days on which a cow could calve from such a conception, and was not yet dead.
 pub fn calving_life(dam: Life, limits: Limits) -> Span {
+  claim every day: Day { result.has(day) == could_calve(dam, day, limits) }
+
   first = first_breeding_day(dam, limits)
   var last = dam.died else Int.max_value()
   if dam.spayed?.day is some(spayed) {
     // A heifer that was spayed before she could breed has no pregnancy to finish.
     last = min(last, if spayed < first { spayed } else { spayed + limits.max_gestation })
+  }
+
+  prove every day: Day {
+    if first + limits.min_gestation <= day <= last {
+      could_conceive(dam, max(first, day - limits.max_gestation), limits)
+        and could_calve(dam, day, limits)
+    }
   }
 
   Span { first: first + limits.min_gestation, last }
@@ -175,7 +184,22 @@ fn births_from(window: Span, born: Span, dam: Life, limits: Limits) -> Days {
   }
 
   var days = Days.of(born.intersection(due))
-  for test in dam.empty_tests { days.remove(ruled_out_by(test, fertile.last, limits)) }
+  for at, test in dam.empty_tests {
+    invariant every day: Int {
+      days.has(day)
+        == (born.has(day) and due.has(day) and every done in dam.empty_tests[..at] {
+          not would_find(done, min(fertile.last, day - limits.min_gestation), day, limits)
+        })
+    }
+
+    days.remove(ruled_out_by(test, fertile.last, limits))
+  }
+
+  prove every day: Int {
+    if days.has(day) {
+      could_carry(dam, min(fertile.last, day - limits.min_gestation), day, limits)
+    }
+  }
 
   days
 }
