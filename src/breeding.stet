@@ -109,7 +109,7 @@ spec fn suits_mating_of_age(day: Int, dam: Animal, sire: Animal, limits: Limits)
 }
 
 // That same day has to suit her yard records too.
-spec fn suits_conception(day: Int, dam: Animal, sire: Animal, limits: Limits) -> Bool {
+pub spec fn suits_conception(day: Int, dam: Animal, sire: Animal, limits: Limits) -> Bool {
   any conceived in day - limits.max_gestation..=day - limits.min_gestation {
     could_sire(sire.life, conceived, limits)
       and could_carry(dam.life, conceived, day, limits)
@@ -158,6 +158,12 @@ fn ruled_out_by(test: Event, latest: Int, limits: Limits) -> Span {
 
 // Whether an empty test rules out any pregnancy at all that ends in this range.
 pub fn bears_on(test: Event, born: Span, limits: Limits) -> Bool {
+  claim result == any day: Int {
+    born.has(day) and would_find(test, day - limits.max_gestation, day, limits)
+  }
+
+  spec first = max(born.first, test.day + 1)
+  prove if first <= born.last { born.has(first) }
   ruled_out_by(test, test.day - limits.detection_age, limits).overlaps(born)
 }
 
@@ -246,6 +252,18 @@ pub fn calving_days(
 ) -> Days {
   claim every day: Int {
     result.has(day) == (born.has(day) and suits_dam(day, dam, siblings, twins, limits))
+  }
+
+  // Nothing that's done to a cow once she has calved can take that calf from her.
+  claim every day: Int {
+    if siblings.is_empty()
+        and not is_after(day, dam.spayed)
+        and every test in dam.empty_tests { test.day >= day } {
+      result.has(day)
+        == (born.has(day)
+          and is_alive(dam, day)
+          and is_of_age(dam, day - limits.min_gestation, limits))
+    }
   }
 
   var days = births_from(conception_window(born, limits), born, dam, limits)

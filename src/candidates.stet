@@ -5,6 +5,7 @@ import ./breeding {
 }
 import ./calvings { Calvings, as_siblings, range_to_space }
 import ./days { Span }
+import ./exclusion { has_day_as }
 import ./herd { AnimalId, Herd, Link, Role }
 import ./markers { all_agree, ample_backing, count_backing }
 import ./spacing { can_space, can_space_as_twins }
@@ -53,6 +54,11 @@ pub fn Search.mate(self, herd: Herd, link: Link) -> AnimalId? {
 
 // Every animal that fits, other than the recorded one, with the best supported first.
 pub fn Search.candidates(self, herd: Herd, link: Link) -> List<Candidate> {
+  // No animal is listed that its dates or its yard records rule out.
+  claim every candidate in result {
+    has_day_as(herd, link, candidate.id, @mate(herd, link), @limits)
+  }
+
   own_line = graph.reachable([link.calf], id => @offspring[id])
   recorded = herd.parent(link)
   mate = @mate(herd, link)
@@ -76,6 +82,10 @@ pub fn Search.candidates(self, herd: Herd, link: Link) -> List<Candidate> {
 }
 
 fn Search.try_parent(self, herd: Herd, link: Link, id: AnimalId, mate: AnimalId?) -> Candidate? {
+  claim if result is some(candidate) {
+    candidate.id == id and has_day_as(herd, link, id, mate, @limits)
+  }
+
   calf = herd.animals[link.calf]
   parent = herd.animals[id]
   born = calf.life.born

@@ -4,7 +4,7 @@ import ./breeding { DamFit, Limits, PairFit, calving_life, dam_fit, pair_fit, si
 import ./calvings { Calvings, as_siblings, could_bear, crowded_groups }
 import ./exclusion {
   fails_a_marker, fails_alone, has_day_beside, is_own_parent, is_ruled_out, pair_fails_a_marker,
-  was_elsewhere,
+  pair_has_no_day, was_elsewhere,
 }
 import ./herd { AnimalId, Herd, Link }
 import ./markers { MarkerId, disagreements }
@@ -65,13 +65,13 @@ pub spec fn puts_in_doubt(conflicts: [Conflict], link: Link) -> Bool {
   any conflict in conflicts { conflict.links.has(link) }
 }
 
-// Whether each parent that's ruled out is in doubt, and one is if the two fail a marker together.
+// Whether each parent that's ruled out is in doubt, and one is if the two can't both be right.
 pub spec fn is_covered(calf: AnimalId, conflicts: [Conflict], herd: Herd, limits: Limits) -> Bool {
   dam = Link { calf, role: :dam }
   sire = Link { calf, role: :sire }
   (if is_ruled_out(herd, dam, limits) { puts_in_doubt(conflicts, dam) })
     and (if is_ruled_out(herd, sire, limits) { puts_in_doubt(conflicts, sire) })
-    and if pair_fails_a_marker(herd, calf) {
+    and if pair_fails_a_marker(herd, calf) or pair_has_no_day(herd, calf, limits) {
       puts_in_doubt(conflicts, dam) or puts_in_doubt(conflicts, sire)
     }
 }
@@ -192,13 +192,14 @@ fn only_fails_tests(herd: Herd, calvings: Calvings, link: Link, limits: Limits) 
 
 // What's wrong with two parents together, beyond what's wrong with each.
 fn against_pair(herd: Herd, calvings: Calvings, calf: AnimalId, limits: Limits) -> List<Conflict> {
+  proved require calvings.is_whole(herd)
   claim every conflict in result { conflict.is_fair(herd, limits) }
   claim if was_elsewhere(herd, calf, limits)
       and not fails_alone(herd, Link { calf, role: :sire }, limits) {
     puts_in_doubt(result, Link { calf, role: :sire })
   }
 
-  claim if pair_fails_a_marker(herd, calf) {
+  claim if pair_fails_a_marker(herd, calf) or pair_has_no_day(herd, calf, limits) {
     fails_alone(herd, Link { calf, role: :dam }, limits)
       or fails_alone(herd, Link { calf, role: :sire }, limits)
       or puts_in_doubt(result, Link { calf, role: :sire })

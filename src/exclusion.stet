@@ -1,5 +1,7 @@
 // What it means for the records to rule a parent out. Only claims use this.
-import ./breeding { Limits, Sibling, Twins, could_deliver, leaves_room, suits_mating, suits_sire }
+import ./breeding {
+  Limits, Sibling, Twins, could_deliver, leaves_room, suits_conception, suits_mating, suits_sire,
+}
 import ./days { Span }
 import ./herd { Animal, AnimalId, Herd, Link, Parent }
 import ./markers { Readings, MarkerId, agrees, genotype_at, untested }
@@ -72,7 +74,20 @@ pub spec fn as_sibling(calf: Animal, other: Animal) -> Sibling {
   Sibling { born: other.life.born, is_marked_twin: calf.is_twin and other.is_twin }
 }
 
-spec fn has_day_for_sire(calf: Animal, sire: Animal, limits: Limits) -> Bool {
+pub spec fn has_day_for_dam(calf: Animal, dam: Animal, limits: Limits) -> Bool {
+  any day: Int {
+    calf.life.born.has(day) and could_deliver(dam.life, day, limits)
+  }
+}
+
+// Whether one day of conception and one of birth suit both parents' own records.
+pub spec fn has_day_for_pair(calf: Animal, dam: Animal, sire: Animal, limits: Limits) -> Bool {
+  any day: Int {
+    calf.life.born.has(day) and suits_conception(day, dam, sire, limits)
+  }
+}
+
+pub spec fn has_day_for_sire(calf: Animal, sire: Animal, limits: Limits) -> Bool {
   any day: Int {
     calf.life.born.has(day) and suits_sire(day, sire.life, limits)
   }
@@ -90,6 +105,39 @@ pub spec fn was_elsewhere(herd: Herd, id: AnimalId, limits: Limits) -> Bool {
   sire = known_animal(herd, calf.sire) else return false
   not any day: Int {
     calf.life.born.has(day) and suits_mating(day, dam, sire, limits)
+  }
+}
+
+pub spec fn pair_has_no_day(herd: Herd, id: AnimalId, limits: Limits) -> Bool {
+  opaque
+  calf = herd.animal(id) else return false
+  dam = known_animal(herd, calf.dam) else return false
+  sire = known_animal(herd, calf.sire) else return false
+  not has_day_for_pair(calf, dam, sire, limits)
+}
+
+// Whether the animal's own dates and yard records let it be this parent, along with any mate's.
+pub spec fn has_day_as(
+  herd: Herd,
+  link: Link,
+  id: AnimalId,
+  mate: AnimalId?,
+  limits: Limits,
+) -> Bool {
+  opaque
+  calf = herd.animal(link.calf) else return false
+  parent = herd.animal(id) else return false
+  if mate is some(mate_id) {
+    other = herd.animal(mate_id) else return false
+    return match link.role {
+      :dam => has_day_for_pair(calf, parent, other, limits)
+      :sire => has_day_for_pair(calf, other, parent, limits)
+    }
+  }
+
+  match link.role {
+    :dam => has_day_for_dam(calf, parent, limits)
+    :sire => has_day_for_sire(calf, parent, limits)
   }
 }
 

@@ -4,7 +4,7 @@ import ./breeding { Limits }
 import ./calvings { could_bear }
 import ./conflicts { Conflict, find_conflicts, puts_in_doubt }
 import ./entries { suspects }
-import ./exclusion { is_own_parent, is_ruled_out, pair_fails_a_marker }
+import ./exclusion { is_own_parent, is_ruled_out, pair_fails_a_marker, pair_has_no_day }
 import ./herd { AnimalId, Herd, Link, Role }
 
 pub type Review {
@@ -34,6 +34,13 @@ pub fn Review.new(herd: Herd, limits: Limits) -> Review {
   // So is at least one of two parents that can't each have given the calf a copy of a marker.
   claim every calf: AnimalId {
     if pair_fails_a_marker(herd, calf) {
+      result.doubts.has(Link { calf, role: :dam }) or result.doubts.has(Link { calf, role: :sire })
+    }
+  }
+
+  // And so is at least one of two whose records leave no pregnancy that suits them both.
+  claim every calf: AnimalId {
+    if pair_has_no_day(herd, calf, limits) {
       result.doubts.has(Link { calf, role: :dam }) or result.doubts.has(Link { calf, role: :sire })
     }
   }
