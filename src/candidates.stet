@@ -1,12 +1,13 @@
 // Lists the animals that could still be a calf's dam or sire.
 import graph
 import ./breeding {
-  DamFit, Limits, Sibling, conception_days, could_have_found, dam_fit, pair_fit, sire_fits,
+  DamFit, Limits, Sibling, calving_life, conception_days, could_have_found, dam_fit, pair_fit,
+  sire_fits,
 }
 import ./calvings { Calvings, as_siblings, range_to_space }
 import ./days { Span }
 import ./exclusion { has_day_as }
-import ./herd { AnimalId, Herd, Link, Role }
+import ./herd { AnimalId, Herd, Link, Role, Sex }
 import ./markers { all_agree, ample_backing, count_backing }
 import ./spacing { can_space, can_space_as_twins }
 
@@ -26,6 +27,7 @@ pub type Search {
   calvings: Calvings,
   ranges_to_space: SideTable<AnimalId, List<Span>>,  // of each cow's calves
   offspring: SideTable<AnimalId, List<AnimalId>>,
+  by_sex: Map<Sex, List<AnimalId>>,  // so that a search needn't read the other half of the herd
 }
 
 pub fn Search.new(herd: Herd, take set_aside: Set<Link>, limits: Limits) -> Search {
@@ -43,7 +45,10 @@ pub fn Search.new(herd: Herd, take set_aside: Set<Link>, limits: Limits) -> Sear
     ranges_to_space.push(calves.filter_map(calf => range_to_space(herd, calf, dam, limits)))
   }
 
-  Search { limits, set_aside, calvings, ranges_to_space, offspring }
+  var by_sex = Map.of(Sex.all, sex => (sex, List<AnimalId>()))
+  for id: AnimalId, animal in herd.animals { by_sex[animal.sex].push(id) }
+
+  Search { limits, set_aside, calvings, ranges_to_space, offspring, by_sex }
 }
 
 // The calf's other parent, if that one is still relied on.
@@ -63,8 +68,8 @@ pub fn Search.candidates(self, herd: Herd, link: Link) -> List<Candidate> {
   recorded = herd.parent(link)
   mate = @mate(herd, link)
   var found = List<Candidate>()
-  for id: AnimalId, animal in herd.animals {
-    if animal.sex != link.role.sex or id == recorded { continue }
+  for id in @by_sex[link.role.sex] {
+    if id == recorded { continue }
     if @try_parent(herd, link, id, mate) is some(candidate) and not own_line.has(id) {
       found.push(candidate)
     }
@@ -81,7 +86,13 @@ pub fn Search.candidates(self, herd: Herd, link: Link) -> List<Candidate> {
   found
 }
 
-fn Search.try_parent(self, herd: Herd, link: Link, id: AnimalId, mate: AnimalId?) -> Candidate? {
+inline fn Search.try_parent(
+  self,
+  herd: Herd,
+  link: Link,
+  id: AnimalId,
+  mate: AnimalId?,
+) -> Candidate? {
   claim if result is some(candidate) {
     candidate.id == id and has_day_as(herd, link, id, mate, @limits)
   }
@@ -89,7 +100,10 @@ fn Search.try_parent(self, herd: Herd, link: Link, id: AnimalId, mate: AnimalId?
   calf = herd.animals[link.calf]
   parent = herd.animals[id]
   born = calf.life.born
+
+  // Most animals weren't breeding at the time, and that's the quickest thing to find out.
   if link.role is :sire and not sire_fits(born, parent.life, @limits) { return none }
+  if link.role is :dam and not calving_life(parent.life, @limits).overlaps(born) { return none }
 
   do_markers_agree = if mate is some(other) {
     all_agree(calf.readings, parent.readings, herd.animals[other].readings)
@@ -127,7 +141,8 @@ fn Search.try_parent(self, herd: Herd, link: Link, id: AnimalId, mate: AnimalId?
   Candidate {
     id,
     backing: count_backing(calf.readings, parent.readings),
-    tested_pregnant: parent.pregnant_tests.any(test => could_have_found(test, born, @limits)),
+    tested_pregnant: link.role is :dam
+      and parent.pregnant_tests.any(test => could_have_found(test, born, @limits)),
     shared_paddock,
     is_only_as_twin,
   }
