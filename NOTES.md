@@ -41,7 +41,8 @@ None.
 - A cow that was spayed before she was of breeding age has no breeding life at all.
 - A castration only counts against a sire, and a spaying or a test against a dam, even where the
   recorded parent is of the wrong sex.
-- A conflict with a dam's other calves shows her tests only if it would be milder or gone without them.
+- A conflict that names a calf's siblings shows the dam's tests only if it would be milder or gone
+  without them.
 - A spaying also costs a day, and is shown, where it only does so along with her age or a test.
 - A yard record may be dated after its animal's death. A row that's refused contradicts no later one.
 - A repeated yard record counts as a row that was read, but it's one entry with the first for blame.
@@ -58,7 +59,8 @@ None.
   Its evidence lists the births in the file's order. With more than ten it only counts them, and only
   their recorded dam can be blamed.
 - A calf that clashes with more than ten others of its dam's gets one conflict, which counts them.
-  It makes the dam doubtful, and never excludes her.
+  It makes the dam doubtful, and never excludes her. Her tests are shown if they cost the calf a day,
+  but aren't suspected.
 - A conflict that takes several records together names just the siblings that it needs. Where either
   of two would do, it names the one whose tag sorts last, so correcting that one brings up the other.
 - The trust placed in each kind of entry is a judgment, and isn't fitted to a real station's records.
