@@ -1,7 +1,11 @@
 # Notes
 
 ## Open questions
-None.
+- **What does a dam or sire of `0` or `NA` mean, in a herd where an animal has worn that very tag?** The
+  ticket on placeholders makes no exception for it. But a blank would silently cut that animal off from
+  its calves, against rules 1, 5, 8 and 15. So for now the cell names the animal. The cost is that such a
+  herd can't use that spelling for an unknown parent, even if the tag is only a stand-in row in
+  animals.csv, or a lost tag that's written `?` in tags.csv. Should such tags be refused instead?
 
 ## Rules that must always hold
 1. An animal keeps one identity through every tag change, and two listed animals are never taken for one.
@@ -22,6 +26,9 @@ None.
 15. A parent that the yard records rule out is always in doubt, and is never listed as fitting.
 16. Without events.csv, the rules about yard records change nothing in any report.
 17. A `pregnant` test never raises a doubt.
+18. Writing a placeholder for something that isn't known gives the same report as leaving it blank.
+    A dam or a sire that's some animal's tag, old or current, isn't a placeholder.
+19. In records with no placeholder, the rules about placeholders change nothing in any report.
 
 ## Other rules
 - The default breeding limits are wide, so that they don't exclude a true parent.
@@ -66,6 +73,7 @@ None.
 - The trust placed in each kind of entry is a judgment, and isn't fitted to a real station's records.
 - Of two entries that explain as much for their trust, the one that's trusted less is blamed first.
 - A column that's read may only appear once. A stray quote ends the reading of its file.
+- A row with only blanks, and placeholders in columns that take them, is skipped as an empty one is.
 - Tags are matched to animals once every row of animals.csv and tags.csv can be read. A change that's
   dated before a birth is listed then, among any that join two animals or belong to none.
 - A broken link in place of an optional file is an error, and not a file that was left out.
