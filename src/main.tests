@@ -657,3 +657,50 @@ test "testing pregnant counts after markers and twins, and before the paddock" w
       """)
   })
 }
+
+test "a placeholder may stand for a birth, a death, a twin or a change's date" with scenarios {
+  animals = """
+    tag,sex,born_from,born_to,dam,sire,died,twin
+    D,F,unknown,?,,,-,N/A
+    S,M,2018-01-01,unk,,,?,?
+    K,F,2023-09-01,2023-09-01,D2,S,NA,--
+    """
+  scenarios.run(main, autostart: false, files: [("herd/animals.csv", animals)], () => {
+    scenarios.write_file("herd/tags.csv", "old_tag,new_tag,date\nD,D2,unknown\n")
+    stdout = """
+      Read 3 animals: 1 with a replaced tag, 0 with movements and 0 with marker results.
+      No recorded parent conflicts with these records.
+
+      """
+    expect run_command("herd") == CommandResult { stdout }
+  })
+}
+
+const calf_and_parents = """
+  D,F,2018-01-01,2018-01-01,,,
+  S,M,2018-01-01,2018-01-01,,,
+  K,F,2023-09-01,2023-09-01,D,S,
+
+  """
+
+test "an unknown paddock or copy doesn't exclude a sire" with scenarios {
+  scenarios.run(main, autostart: false, () => {
+    movements = "D,2020-01-01,North\nS,2020-01-01,River\nS,2022-12-15,Unknown\n"
+    markers = "K,M1,178,180\nS,M1,unknown,UNK\nK,M2,90,92\nS,M2,90,94\n"
+    stdout = """
+      Read 3 animals: 0 with a replaced tag, 2 with movements and 2 with marker results.
+      No recorded parent conflicts with these records.
+
+      """
+    expect run_on(calf_and_parents, "", movements, markers) == CommandResult { stdout }
+  })
+}
+
+test "the date of a move has to be known, though that of a death doesn't" with scenarios {
+  scenarios.run(main, autostart: false, () => {
+    stderr =
+      "pedigree: movements.csv line 2: date is \"unknown\", and not a date such as 2024-03-31\n"
+    expect run_on("D,F,2018-01-01,2018-01-01,,,?\n", movements: "D,unknown,North\n")
+      == CommandResult { exit_code: 2, stderr }
+  })
+}

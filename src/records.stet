@@ -157,8 +157,8 @@ fn read_markers(edit herd: Herd, text: Str) -> List<Problem> {
 fn read_allele(row: Row, column: Str, edit alleles: Numbering) -> Allele? {
   name = try row.name(column)
 
-  // Laboratories write these for a copy that they couldn't read.
-  if name.key is "-" | "--" | "?" | "." | "na" | "n/a" { return none }
+  // Laboratories write a placeholder or a point for a copy that they couldn't read.
+  if name.key == "." { return none }
   if not is_number(name.key) { return Allele(alleles.number(name)) }
 
   // They also write zero, or a negative number.

@@ -102,7 +102,7 @@ test "a marker may be tested again, but not with a different result" {
 }
 
 test "an animal whose copies weren't read is untested, however the laboratory writes that" {
-  blank = each("", "0", "-", "--", "?", ".", "NA", "N/A")
+  blank = each("", "0", "-", "--", "?", ".", "NA", "N/A", "unknown", "UNK")
   markers = "tag,marker,allele1,allele2\nA,M,{blank},{blank}\n"
   expect read_herd(Files { animals: "{header}A,F,,,,\n", markers }).animals[0].readings.is_empty()
 }
@@ -373,4 +373,63 @@ test "of a yard record and its repeat, the first is kept" {
   expect bull.life.castrated?.line == 2 and cow.life.spayed?.line == 3
   expect cow.life.empty_tests.map(test => test.line) == [4]
   expect cow.pregnant_tests.map(test => test.line) == [5]
+}
+
+fn each_placeholder() -> Text { each("unknown", "unk", "?", "-", "--", "NA", "N/A") }
+
+fn each_spelling(word: Str) -> Text {
+  each(word.lower_ascii(), word.upper_ascii(), " {word}\t", "\"\u{a0}{word} \"")
+}
+
+// Has this cell wherever something may be unknown.
+fn files_with_unknowns(cell: Str) -> Files {
+  Files {
+    animals: "died,twin,{header}{cell},{cell},A,F,{cell},{cell},,\n",
+    tags: "old_tag,new_tag,date\nA,B,{cell}\n",
+    movements: "tag,date,paddock\nA,2020-01-01,North\nA,2021-01-01,{cell}\n",
+    markers: "tag,marker,allele1,allele2\nA,M,{cell},1\nA,N,1,{cell}\n",
+  }
+}
+
+test "a placeholder is read as a blank, in any case and with spaces around it" {
+  expect read_herd(files_with_unknowns(each_spelling(each_placeholder())))
+    == read_herd(files_with_unknowns(""))
+}
+
+test "a placeholder is refused where something has to be known, and is shown as typed" {
+  word = each_placeholder()
+  expect problems(Files { animals: "{header}A,{word},,,,\n" })
+    == ["animals.csv line 2: sex is \"{word}\", and not F or M"]
+
+  files = Files {
+    animals: "{header}A,F,,,,\n",
+    movements: "tag,date,paddock\nA,{word},North\n",
+    events: "tag,date,event\nA,{word},empty\nA,2021-01-01,{word}\n",
+  }
+
+  expect problems(files) == [
+    "movements.csv line 2: date is \"{word}\", and not a date such as 2024-03-31",
+    "events.csv line 2: date is \"{word}\", and not a date such as 2024-03-31",
+    "events.csv line 3: event is \"{word}\", and not castrated, spayed, empty or pregnant",
+  ]
+}
+
+test "a tag or a marker may be spelled like a placeholder" {
+  word = each_placeholder()
+  herd = read_herd(Files {
+    animals: "{header}{word},F,,,,\n",
+    markers: "tag,marker,allele1,allele2\n{word},{word},1,2\n",
+  })
+
+  expect herd.animals[0].tag == word and herd.markers == [word]
+}
+
+test "what's nearly a placeholder names a paddock, and is refused as a date or a twin" {
+  word = each("Unknown Creek", "B17?", "??", "---", "N / A", "none", ".", "0")
+  movements = "tag,date,paddock\nA,2020-01-01,{word}\n"
+  expect read_herd(Files { animals: "{header}A,F,,,,\n", movements }).paddocks == [word]
+  expect problems(Files { animals: "died,twin,{header}{word},,A,F,,,,\n,{word},B,F,,,,\n" }) == [
+    "animals.csv line 2: died is \"{word}\", and not a date such as 2024-03-31",
+    "animals.csv line 3: twin is \"{word}\", and not yes or no",
+  ]
 }

@@ -12,6 +12,19 @@ pub table Sheet | file: Str       | required_columns: Str                | optio
   events        | "events.csv"    | "tag date event"                     | ""
 }
 
+table may_be_unknown(sheet: Sheet, column: Str) -> Bool {
+  :animals   | "born_from" or "born_to" or "died" or "twin" => true
+  :tags      | "date"                 => true
+  :movements | "paddock"              => true
+  :markers   | "allele1" or "allele2" => true
+  _          | _                      => false
+}
+
+// Whether a cell with this key stands for a blank. In other columns, the same words are just text.
+fn Sheet.is_placeholder(self, column: Str, key: Str) -> Bool {
+  key is "unknown" | "unk" | "?" | "-" | "--" | "na" | "n/a" and may_be_unknown(self, column)
+}
+
 // Something that has to be mended before the records can be checked.
 pub data Problem { sheet: Sheet, line: Int, message: Text }
 
@@ -20,14 +33,14 @@ pub fn Problem.text(self) -> Text { "{@sheet.file} line {@line}: {@message}" }
 // What's wrong with the row that's being read.
 pub data BadRow { message: Text }
 
-pub type Row { pub readonly line: Int, names: [Text], cells: [Text] }
+pub type Row { sheet: Sheet, pub readonly line: Int, names: [Text], cells: [Text] }
 
-fn Row.new(line: Int, names: [Text], cells: [Text]) -> Row {
+fn Row.new(sheet: Sheet, line: Int, names: [Text], cells: [Text]) -> Row {
   if cells.size != names.size {
     fail BadRow { message: "a row has a different number of cells than the header" }
   }
 
-  Row { line, names, cells }
+  Row { sheet, line, names, cells }
 }
 
 // A name as it was typed, which is safe to print, and the key that all its spellings share.
@@ -37,10 +50,10 @@ pub fn Name.new(typed: Str) -> Name {
   Name { text: printf.replace_control_chars(unicode.trim(typed)), key: unicode.name_key(typed) }
 }
 
-// Returns none if the cell is blank, or the column is an optional one that was left out.
+// Returns none for a blank, a placeholder, or an optional column that was left out.
 pub fn Row.name(self, column: Str) -> Name? {
   name = Name(@cells[try @names.find(column)])
-  if name.key.is_empty() { none } else { name }
+  if name.key.is_empty() or @sheet.is_placeholder(column, name.key) { none } else { name }
 }
 
 pub fn Row.required_name(self, column: Str) -> Name {
@@ -88,7 +101,7 @@ pub fn read_rows(sheet: Sheet, text: Str, handle: fn(Row) fails BadRow) -> List<
     if not problems.is_empty() { return problems }
     while reader.next() {
       if reader.row.all(cell => cell.is_blank()) { continue }
-      handle(Row(reader.line, names, reader.row)) catch bad {
+      handle(Row(sheet, reader.line, names, reader.row)) catch bad {
         problems.push(Problem { sheet, line: reader.line, message: bad.message })
       }
     }
