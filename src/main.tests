@@ -704,3 +704,100 @@ test "the date of a move has to be known, though that of a death doesn't" with s
       == CommandResult { exit_code: 2, stderr }
   })
 }
+
+test "placeholders for parents raise no doubt, and aren't counted" with scenarios {
+  scenarios.run(main, autostart: false, () => {
+    animals = """
+      D,F,2018-01-01,2018-01-01,0,0,
+      S,M,2018-01-01,2018-01-01,n/a,NA,
+      K1,F,2022-09-01,2022-09-01,D, Unknown ,
+      K2,F,2023-09-01,2023-09-01,?,UNK,
+      K3,M,2023-09-01,2023-09-01,-,--,
+      """
+    expect run_on(animals) == clean_report(5)
+  })
+}
+
+test "an unknown sire is not recorded, and the bulls that could fit are listed" with scenarios {
+  animals = """
+    {header}D,F,2018-01-01,2018-01-01,,
+    S,M,2018-01-01,2018-01-01,,
+    K,F,2023-09-01,2023-09-01,D,unknown
+    """
+  scenarios.run(main, autostart: false, files: [("herd/animals.csv", animals)], () => {
+    stdout = """
+      {overview(3)}
+      K, born on 2023-09-01 (animals.csv line 4)
+        Dam D is not in doubt.
+          No other animal could fit.
+        Sire is not recorded.
+          1 other animal could still fit, with D as the other parent:
+            S
+
+      """
+    expect run_command("herd --animal K") == CommandResult { stdout }
+  })
+}
+
+test "Unknown Creek and 0 are paddocks, and a bull who went to ? could be anywhere" with scenarios {
+  scenarios.run(main, autostart: false, () => {
+    movements = """
+      D,2020-01-01,Unknown Creek
+      S,2020-01-01,0
+      B,2020-01-01,River
+      B,2021-01-01,?
+      """
+    stdout = """
+      Read 4 animals: 0 with a replaced tag, 3 with movements and 0 with marker results.
+      Found 1 doubtful parent.
+
+      Entries most likely to be wrong
+        1. the sire of K, recorded as S (animals.csv line 4): explains 1 conflict
+
+      K, born on 2023-09-01 (animals.csv line 4)
+        Sire S is excluded.
+          - S was never with the dam, D, while he could have sired the calf: between 2022-10-31 and 2022-12-15.
+              S was in 0 on or after 2020-01-01 (movements.csv line 3).
+              D was in Unknown Creek on or after 2020-01-01 (movements.csv line 2).
+          Most likely wrong: this entry.
+          1 other animal could still fit, with D as the other parent:
+            B
+
+      """
+    expect run_on("{calf_and_parents}B,M,2018-01-01,2018-01-01,?,?,\n", movements: movements)
+      == CommandResult { exit_code: 1, stdout }
+  })
+}
+
+test "a sire that's nearly a placeholder is still reported" with scenarios {
+  (bull_parent, dam, sire) = each(("0", "?", "B17?"), ("", "0", "00"))
+  scenarios.run(main, autostart: false, () => {
+    animals = """
+      B17,M,2018-01-01,2018-01-01,{bull_parent},{bull_parent},
+      K,F,2023-09-01,2023-09-01,{dam},{sire},
+      """
+    stdout = """
+      {overview(2)}Found 1 doubtful parent.
+
+      Entries most likely to be wrong
+        1. the sire of K, recorded as {sire} (animals.csv line 3): explains 1 conflict
+
+      K, born on 2023-09-01 (animals.csv line 3)
+        Sire {sire} is excluded.
+          - No animal has this tag, or ever had it.
+          Most likely wrong: this entry.
+          1 other animal could still fit:
+            B17
+
+      """
+    expect run_on(animals) == CommandResult { exit_code: 1, stdout }
+  })
+}
+
+test "a cow who once wore 0 is still in doubt for calves under her two tags" with scenarios {
+  scenarios.run(main, autostart: false, () => {
+    animals = "D,F,,,?,?,\nA,M,2023-01-01,2023-01-01,D,?,\nB,M,2023-04-01,2023-04-01,0,?,\n"
+    result = run_on(animals, "0,D,\n")
+    expect result.exit_code == 1 and result == run_on(animals.replace(",0,", ",D,"), "0,D,\n")
+  })
+}

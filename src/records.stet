@@ -1,9 +1,9 @@
 // Turns the text of the station's files into a Herd.
 import ./days { Day, Span, far_future, long_ago }
-import ./herd { Animal, AnimalId, Event, EventKind, Herd, Life, Parent, Sex }
+import ./herd { Animal, AnimalId, Event, EventKind, Herd, Life, Parent, Role, Sex }
 import ./markers { Allele, Genotype, MarkerId, Reading, untested }
 import ./paddocks { Move, PaddockId, stays_of }
-import ./sheet { BadRow, Name, Numbering, Problem, Row, read_rows }
+import ./sheet { BadRow, Name, Numbering, Problem, Row, Sheet, read_rows }
 import ./tags { Change, Clash, Clashes, Listing }
 
 // A file that's none isn't there.
@@ -57,8 +57,8 @@ fn read_identities(files: Files) -> Herd {
 
   for tag, id in owners { herd.by_tag[tag] = AnimalId.at(herd.animals, id) }
   for id, row in rows {
-    herd.animals[id].dam = find_parent(herd, row.dam)
-    herd.animals[id].sire = find_parent(herd, row.sire)
+    herd.animals[id].dam = find_parent(herd, :dam, row.dam)
+    herd.animals[id].sire = find_parent(herd, :sire, row.sire)
   }
 
   herd
@@ -111,9 +111,11 @@ fn retag(edit animal: Animal, changes: [ChangeRow]) {
   }
 }
 
-fn find_parent(herd: Herd, tag: Name?) -> Parent {
+// Tags come before placeholders, or a bull who wears 0 would silently lose his calves.
+fn find_parent(herd: Herd, role: Role, tag: Name?) -> Parent {
   name = tag else return :blank
-  if herd.by_tag.get(name.key) is some(id) { :known(id) } else { :unknown_tag(name.text) }
+  if herd.by_tag.get(name.key) is some(id) { return :known(id) }
+  if Sheet.animals.is_placeholder(role.name, name.key) { :blank } else { :unknown_tag(name.text) }
 }
 
 // A row about an unknown animal is refused, since leaving out a move could exclude a true sire.
@@ -278,7 +280,12 @@ fn read_animal(row: Row) -> AnimalRow {
     is_twin: read_is_twin(row),
   }
 
-  AnimalRow { animal, tag, dam: row.name("dam"), sire: row.name("sire") }
+  AnimalRow {
+    animal,
+    tag,
+    dam: row.name_or_placeholder("dam"),
+    sire: row.name_or_placeholder("sire"),
+  }
 }
 
 fn read_sex(row: Row) -> Sex {

@@ -384,7 +384,7 @@ fn each_spelling(word: Str) -> Text {
 // Has this cell wherever something may be unknown.
 fn files_with_unknowns(cell: Str) -> Files {
   Files {
-    animals: "died,twin,{header}{cell},{cell},A,F,{cell},{cell},,\n",
+    animals: "died,twin,{header}{cell},{cell},A,F,{cell},{cell},{cell},{cell}\n",
     tags: "old_tag,new_tag,date\nA,B,{cell}\n",
     movements: "tag,date,paddock\nA,2020-01-01,North\nA,2021-01-01,{cell}\n",
     markers: "tag,marker,allele1,allele2\nA,M,{cell},1\nA,N,1,{cell}\n",
@@ -432,4 +432,28 @@ test "what's nearly a placeholder names a paddock, and is refused as a date or a
     "animals.csv line 2: died is \"{word}\", and not a date such as 2024-03-31",
     "animals.csv line 3: twin is \"{word}\", and not yes or no",
   ]
+}
+
+fn parents_read(cell: Str) -> [Parent; 2] {
+  animal = read_herd(Files { animals: "{header}A,F,,,{cell},{cell}\n" }).animals[0]
+  [animal.dam, animal.sire]
+}
+
+test "a parent of 0 is blank, and one that's nearly a placeholder is an unknown tag" {
+  expect parents_read(each_spelling("0")) == [:blank, :blank]
+  for word in ["00", "0.0", "-0", ".", "??", "B17?", "unknown bull"] {
+    expect parents_read(word) == [:unknown_tag(word), :unknown_tag(word)]
+  }
+}
+
+test "a parent that's spelled like a placeholder is the animal that has worn that tag" {
+  word = if each(false, true) { "0" } else { each_placeholder() }
+  (listed, changes) = each((word, ""), (word, "{word},B"), ("B", "{word},B"), ("B", "B,{word}"))
+  herd = read_herd(Files {
+    animals: "{header}K,F,,,{word},{word}\n{listed},F,,,,\n",
+    tags: "old_tag,new_tag\n{changes}",
+  })
+
+  expect herd.animals[0].dam is :known(dam) and Int(dam) == 1
+  expect herd.animals[0].sire == herd.animals[0].dam
 }

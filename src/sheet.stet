@@ -13,16 +13,22 @@ pub table Sheet | file: Str       | required_columns: Str                | optio
 }
 
 table may_be_unknown(sheet: Sheet, column: Str) -> Bool {
-  :animals   | "born_from" or "born_to" or "died" or "twin" => true
-  :tags      | "date"                 => true
-  :movements | "paddock"              => true
-  :markers   | "allele1" or "allele2" => true
-  _          | _                      => false
+  :animals   | "dam" or "sire"          => true
+  :animals   | "born_from" or "born_to" => true
+  :animals   | "died" or "twin"         => true
+  :tags      | "date"                   => true
+  :movements | "paddock"                => true
+  :markers   | "allele1" or "allele2"   => true
+  _          | _                        => false
 }
 
 // Whether a cell with this key stands for a blank. In other columns, the same words are just text.
-fn Sheet.is_placeholder(self, column: Str, key: Str) -> Bool {
-  key is "unknown" | "unk" | "?" | "-" | "--" | "na" | "n/a" and may_be_unknown(self, column)
+pub fn Sheet.is_placeholder(self, column: Str, key: Str) -> Bool {
+  match key {
+    "unknown" | "unk" | "?" | "-" | "--" | "na" | "n/a" => may_be_unknown(self, column)
+    "0" => self is :animals and column is "dam" | "sire"  // as in a breed society's files
+    else => false
+  }
 }
 
 // Something that has to be mended before the records can be checked.
@@ -50,10 +56,16 @@ pub fn Name.new(typed: Str) -> Name {
   Name { text: printf.replace_control_chars(unicode.trim(typed)), key: unicode.name_key(typed) }
 }
 
-// Returns none for a blank, a placeholder, or an optional column that was left out.
-pub fn Row.name(self, column: Str) -> Name? {
+// Returns none if the cell is blank, or the column is an optional one that was left out.
+pub fn Row.name_or_placeholder(self, column: Str) -> Name? {
   name = Name(@cells[try @names.find(column)])
-  if name.key.is_empty() or @sheet.is_placeholder(column, name.key) { none } else { name }
+  if name.key.is_empty() { none } else { name }
+}
+
+// Returns none for a placeholder too.
+pub fn Row.name(self, column: Str) -> Name? {
+  name = try @name_or_placeholder(column)
+  if @sheet.is_placeholder(column, name.key) { none } else { name }
 }
 
 pub fn Row.required_name(self, column: Str) -> Name {
