@@ -457,3 +457,23 @@ test "a parent that's spelled like a placeholder is the animal that has worn tha
   expect herd.animals[0].dam is :known(dam) and Int(dam) == 1
   expect herd.animals[0].sire == herd.animals[0].dam
 }
+
+test "a row that would be empty without its placeholders is skipped" {
+  cell = each_spelling(each_placeholder())
+  files = Files {
+    animals: "died,twin,{header}{cell},{cell},,,{cell},{cell},0,{cell}\n",
+    tags: "old_tag,new_tag,date\n,,{cell}\n",
+    movements: "tag,date,paddock\n,,{cell}\n",
+    markers: "tag,marker,allele1,allele2\n,,{cell},{cell}\n",
+  }
+
+  expect read_herd(files) == read_herd(Files { animals: header })
+}
+
+test "a row with no tag is refused if it has anything else" {
+  row = each(",?,,,,,", ",,0,,,,", ",,,,?,S,", ",,,,?,?,?")
+  expect problems(Files { animals: "{header.trim()},notes\n{row}\n" })
+    == ["animals.csv line 2: tag is blank"]
+  expect problems(Files { animals: "{header},,,,,,?\n" })
+    == ["animals.csv line 2: a row has a different number of cells than the header"]
+}

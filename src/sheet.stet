@@ -112,7 +112,7 @@ pub fn read_rows(sheet: Sheet, text: Str, handle: fn(Row) fails BadRow) -> List<
 
     if not problems.is_empty() { return problems }
     while reader.next() {
-      if reader.row.all(cell => cell.is_blank()) { continue }
+      if is_empty_row(sheet, names, reader.row) { continue }
       handle(Row(sheet, reader.line, names, reader.row)) catch bad {
         problems.push(Problem { sheet, line: reader.line, message: bad.message })
       }
@@ -122,6 +122,19 @@ pub fn read_rows(sheet: Sheet, text: Str, handle: fn(Row) fails BadRow) -> List<
   }
 
   problems
+}
+
+fn is_empty_row(sheet: Sheet, names: [Text], cells: [Text]) -> Bool {
+  for at, cell in cells {
+    if cell.is_blank() { continue }
+    column = names.get(at) else return false
+
+    // This settles most rows, without the cost of making a key.
+    if not may_be_unknown(sheet, column) { return false }
+    if not sheet.is_placeholder(column, Name(cell).key) { return false }
+  }
+
+  true
 }
 
 fn header_problems(sheet: Sheet, names: [Text]) -> List<Text> {
