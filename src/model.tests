@@ -104,7 +104,16 @@ fn any_spelling(edit rng: random.Rng, allele: Int) -> Text {
   "{sign}{size.zero_pad(rng.between(1, 3))}{["", ".0", ".00"][rng.below(3)]}"
 }
 
+// The rows of each file, without its header.
+data Rows { animals: Text, movements: Text, markers: Text, tags: Text, events: Text }
+
+fn Rows.as_herd(self) -> Herd { herd_of(@animals, @movements, @markers, @tags, @events) }
+
 fn Model.as_herd(self, seed: u64, is_reversed: Bool = false, spelling: u64 = 0) -> Herd {
+  @as_rows(seed, is_reversed, spelling).as_herd()
+}
+
+fn Model.as_rows(self, seed: u64, is_reversed: Bool = false, spelling: u64 = 0) -> Rows {
   var rng = random.new(~seed), speller = random.new(seed ^ spelling), animals = List<Text>()
   var movements = List<Text>(), results = List<Text>(), changes = List<Text>()
 
@@ -143,7 +152,13 @@ fn Model.as_herd(self, seed: u64, is_reversed: Bool = false, spelling: u64 = 0) 
   rng.shuffle(edit changes)
   yard_rng.shuffle(edit events)
   if is_reversed { animals.reverse() }
-  herd_of(animals.join(""), movements.join(""), results.join(""), changes.join(""), events.join(""))
+  Rows {
+    animals: animals.join(""),
+    movements: movements.join(""),
+    markers: results.join(""),
+    tags: changes.join(""),
+    events: events.join(""),
+  }
 }
 
 fn Model.parent(self, calf: Int, role: Int) -> Int? {
@@ -693,6 +708,44 @@ test "how a number is written changes no verdict, no blame and nobody who could 
   })
 
   expect outcomes[0] == outcomes[1]
+}
+
+fn with_placeholders(edit rng: random.Rng, rows: Str, is_unknown: fn(Str) -> Bool) -> Text {
+  words = ["unknown", " Unknown ", "unk", "UNK", "?", "-", "--", "NA", "na", "N/A"]
+  lines = rows.lines().map(row => {
+    row.split(',')
+      .map(cell => if is_unknown(cell) { words[rng.below(words.size)] } else { cell })
+      .join(",")
+  })
+
+  lines.join("\n")
+}
+
+// The whole herd's report, and then each animal's.
+fn all_reports(herd: Herd, limits: Limits) -> Text {
+  review = Review(herd, limits)
+  var text = ""
+  report.write_report(herd, review, true, piece => text += piece.utf8_lossy())
+  for id: AnimalId, _ in herd.animals { text += report.animal_report(herd, review, id) }
+  text
+}
+
+test "placeholders give the same reports as blanks" (seed: u64) {
+  model = draw(seed)
+  rows = model.as_rows(seed)
+  var rng = random.new(seed)
+  filled = Rows {
+    ..rows,
+    animals: with_placeholders(edit rng, rows.animals, cell => cell.is_empty()),
+    movements: with_placeholders(edit rng, rows.movements, cell => cell.is_empty()),
+    markers: with_placeholders(
+      edit rng,
+      rows.markers,
+      cell => cell.to_float() is some(size) and size <= 0.0,
+    ),
+  }
+
+  expect all_reports(filled.as_herd(), model.limits) == all_reports(rows.as_herd(), model.limits)
 }
 
 fn kind_of(conflict: Conflict) -> Text { "{conflict.reason}".cut('(').0 }

@@ -3,10 +3,11 @@
 
 True records must raise no doubt. Once some parents are replaced by guesses, the program must blame
 mostly those, and must list the true parent. The same goes with yard records, which must shorten the
-lists. With births dated by year alone, it must report every cow that has too many calves. Give a number
-of founding cows to try another size.
+lists. With births dated by year alone, it must report every cow that has too many calves. Placeholders
+must give the same report as blanks. Give a number of founding cows to try another size.
 """
 import datetime
+import itertools
 import os
 import random
 import re
@@ -155,7 +156,18 @@ def yard_records():
                 yield animal, day, "pregnant" if is_found else "empty"
 
 
+def check_placeholders():
+    with_blanks = run().stdout
+    with open("station/animals.csv") as file:
+        header, *rows = file.read().splitlines()
+    # Only parents are blank here, so 0 will do too.
+    words = itertools.cycle(["unknown", "unk", "?", "-", "--", "NA", "N/A", "0"])
+    save("animals", header, ([cell or next(words) for cell in row.split(",")] for row in rows))
+    assert run().stdout == with_blanks
+
+
 dams, sires = check_guesses(rng)
+check_placeholders()
 
 save("events", "tag,date,event", ((a.tags[0], date(day), event) for a, day, event in yard_records()))
 save_animals({})
