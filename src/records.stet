@@ -113,6 +113,19 @@ fn retag(edit animal: Animal, changes: [ChangeRow]) {
 
 // Tags come before placeholders, or a bull who wears 0 would silently lose his calves.
 fn find_parent(herd: Herd, role: Role, tag: Name?) -> Parent {
+  // A tag that an animal has worn always names that animal.
+  claim if tag is some(typed) and herd.by_tag.get(typed.key) is some(wearer) {
+    result == :known(wearer)
+  }
+
+  // Any other is kept as an unknown tag, unless it's one of the placeholders.
+  claim if tag is some(typed) and not herd.by_tag.has(typed.key) {
+    result == match typed.key {
+      "unknown" | "unk" | "?" | "-" | "--" | "na" | "n/a" | "0" => Parent.blank
+      else => Parent.unknown_tag(typed.text)
+    }
+  }
+
   name = tag else return :blank
   if herd.by_tag.get(name.key) is some(id) { return :known(id) }
   if Sheet.animals.is_placeholder(role.name, name.key) { :blank } else { :unknown_tag(name.text) }
