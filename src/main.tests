@@ -801,3 +801,26 @@ test "a cow who once wore 0 is still in doubt for calves under her two tags" wit
     expect result.exit_code == 1 and result == run_on(animals.replace(",0,", ",D,"), "0,D,\n")
   })
 }
+
+fn needs_a_name(place: Str, column: Str, typed: Str) -> CommandResult {
+  message = "{column} is \"{typed}\", which is a placeholder, but the tag needs a name of its own"
+  CommandResult { exit_code: 2, stderr: "pedigree: {place}: {message}\n" }
+}
+
+test "a lost tag that's written ? is refused" with scenarios {
+  scenarios.run(main, autostart: false, () => {
+    animals = "A,F,2018-01-01,2018-01-01,,,\nK,F,2023-09-01,2023-09-01,?,,\n"
+    expect run_on(animals, "?,A,\n") == needs_a_name("tags.csv line 2", "old_tag", "?")
+  })
+}
+
+test "a stand-in row called Unknown is refused" with scenarios {
+  scenarios.run(main, autostart: false, () => {
+    animals = """
+      Unknown,F,,,,,
+      K1,F,2023-03-01,2023-03-31,unknown,,
+      K2,F,2023-03-01,2023-03-31,unknown,,
+      """
+    expect run_on(animals) == needs_a_name("animals.csv line 2", "tag", "Unknown")
+  })
+}
