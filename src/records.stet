@@ -113,16 +113,15 @@ fn retag(edit animal: Animal, changes: [ChangeRow]) {
 
 // Tags come before placeholders, or a bull who wears 0 would silently lose his calves.
 fn find_parent(herd: Herd, role: Role, tag: Name?) -> Parent {
-  // A tag that an animal has worn always names that animal.
-  claim if tag is some(typed) and herd.by_tag.get(typed.key) is some(wearer) {
-    result == :known(wearer)
-  }
-
-  // Any other is kept as an unknown tag, unless it's one of the placeholders.
-  claim if tag is some(typed) and not herd.by_tag.has(typed.key) {
+  // A placeholder is never taken for an animal. Anything else names its wearer, if it has one.
+  claim if tag is some(typed) {
     result == match typed.key {
       "unknown" | "unk" | "?" | "-" | "--" | "na" | "n/a" | "0" => Parent.blank
-      else => Parent.unknown_tag(typed.text)
+      else => if herd.by_tag.get(typed.key) is some(wearer) {
+        Parent.known(wearer)
+      } else {
+        Parent.unknown_tag(typed.text)
+      }
     }
   }
 

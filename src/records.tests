@@ -458,6 +458,34 @@ test "a parent that's spelled like a placeholder is the animal that has worn tha
   expect herd.animals[0].sire == herd.animals[0].dam
 }
 
+// The files give an animal this tag in one of the three columns that can, and name it as a dam.
+fn each_wearing(tag: Str) -> (Files, Text) {
+  (listed, changes, place) = each(
+    (tag, "", "animals.csv line 3: tag"),
+    ("B", "{tag},B", "tags.csv line 2: old_tag"),
+    ("B", "B,{tag}", "tags.csv line 2: new_tag"),
+  )
+  files = Files {
+    animals: "{header}K,F,,,{tag},\n{listed},F,,,,\n",
+    tags: "old_tag,new_tag\n{changes}",
+  }
+
+  (files, place)
+}
+
+test "no animal can wear a placeholder or 0, however it's spelled" {
+  word = if each(false, true) { "0" } else { each_placeholder() }
+  (files, place) = each_wearing(each_spelling(word))
+  expect problems(files) is [problem]
+    and problem.starts_with(place)
+    and problem.ends_with("the tag needs a name of its own")
+}
+
+test "what's nearly a placeholder is a tag, and names its wearer" {
+  (files, _) = each_wearing(each("00", "0.0", "B17?", "??", "---", ".", "Unknown 2"))
+  expect read_herd(files).animals[0].dam is :known(dam) and Int(dam) == 1
+}
+
 test "a row that would be empty without its placeholders is skipped" {
   cell = each_spelling(each_placeholder())
   files = Files {
