@@ -1,11 +1,7 @@
 # Notes
 
 ## Open questions
-- **What does a dam or sire of `0` or `NA` mean, in a herd where an animal has worn that very tag?** The
-  ticket on placeholders makes no exception for it. But a blank would silently cut that animal off from
-  its calves, against rules 1, 5, 8 and 15. So for now the cell names the animal. The cost is that such a
-  herd can't use that spelling for an unknown parent, even if the tag is only a stand-in row in
-  animals.csv, or a lost tag that's written `?` in tags.csv. Should such tags be refused instead?
+None.
 
 ## Rules that must always hold
 1. An animal keeps one identity through every tag change, and two listed animals are never taken for one.
@@ -27,7 +23,7 @@
 16. Without events.csv, the rules about yard records change nothing in any report.
 17. A `pregnant` test never raises a doubt.
 18. Writing a placeholder for something that isn't known gives the same report as leaving it blank.
-    A dam or a sire that's some animal's tag, old or current, isn't a placeholder.
+    A placeholder for a parent is never taken for an animal.
 19. In records with no placeholder, the rules about placeholders change nothing in any report.
 
 ## Other rules

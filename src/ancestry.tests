@@ -26,7 +26,7 @@ fn leads_to(herd: Herd, from: AnimalId, to: AnimalId, steps: Int) -> Bool {
 
 test "every link on a loop is shown, and every loop is real" (parents: [(Tag?, Tag?); 6]) {
   var rows = ""
-  for tag, (dam, sire) in parents { rows += "{tag},F,,,{dam else -1},{sire else -1},,\n" }
+  for tag, (dam, sire) in parents { rows += "T{tag},F,,,T{dam else -1},T{sire else -1},,\n" }
   herd = herd_of(rows)
   loops = find_loops(herd)
   for link in herd.links() {

@@ -794,11 +794,11 @@ test "a sire that's nearly a placeholder is still reported" with scenarios {
   })
 }
 
-test "a cow who once wore 0 is still in doubt for calves under her two tags" with scenarios {
+test "a cow who once wore 00 is still in doubt for calves under her two tags" with scenarios {
   scenarios.run(main, autostart: false, () => {
-    animals = "D,F,,,?,?,\nA,M,2023-01-01,2023-01-01,D,?,\nB,M,2023-04-01,2023-04-01,0,?,\n"
-    result = run_on(animals, "0,D,\n")
-    expect result.exit_code == 1 and result == run_on(animals.replace(",0,", ",D,"), "0,D,\n")
+    animals = "D,F,,,?,?,\nA,M,2023-01-01,2023-01-01,D,?,\nB,M,2023-04-01,2023-04-01,00,?,\n"
+    result = run_on(animals, "00,D,\n")
+    expect result.exit_code == 1 and result == run_on(animals.replace(",00,", ",D,"), "00,D,\n")
   })
 }
 

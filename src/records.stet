@@ -111,7 +111,6 @@ fn retag(edit animal: Animal, changes: [ChangeRow]) {
   }
 }
 
-// Tags come before placeholders, or a bull who wears 0 would silently lose his calves.
 fn find_parent(herd: Herd, role: Role, tag: Name?) -> Parent {
   // A placeholder is never taken for an animal. Anything else names its wearer, if it has one.
   claim if tag is some(typed) {
@@ -126,8 +125,8 @@ fn find_parent(herd: Herd, role: Role, tag: Name?) -> Parent {
   }
 
   name = tag else return :blank
-  if herd.by_tag.get(name.key) is some(id) { return :known(id) }
-  if Sheet.animals.is_placeholder(role.name, name.key) { :blank } else { :unknown_tag(name.text) }
+  if Sheet.animals.is_placeholder(role.name, name.key) { return :blank }
+  if herd.by_tag.get(name.key) is some(id) { :known(id) } else { :unknown_tag(name.text) }
 }
 
 // A row about an unknown animal is refused, since leaving out a move could exclude a true sire.
@@ -273,17 +272,28 @@ fn first_of(earlier: Event?, event: Event, tag: Str) -> Event {
   first
 }
 
+// An animal whose tag stands for an unknown parent could never be named as one.
+fn read_tag(row: Row, column: Str) -> Name {
+  tag = row.required_name(column)
+  if Sheet.animals.is_placeholder("dam", tag.key) {
+    problem = "{column} is \"{tag.text}\", which is a placeholder"
+    fail BadRow { message: "{problem}, but the tag needs a name of its own" }
+  }
+
+  tag
+}
+
 fn read_change(row: Row) -> ChangeRow {
   ChangeRow {
     line: row.line,
     day: row.day("date"),
-    old_tag: row.required_name("old_tag"),
-    new_tag: row.required_name("new_tag"),
+    old_tag: read_tag(row, "old_tag"),
+    new_tag: read_tag(row, "new_tag"),
   }
 }
 
 fn read_animal(row: Row) -> AnimalRow {
-  tag = row.required_name("tag")
+  tag = read_tag(row, "tag")
   animal = Animal {
     tag: tag.text,
     line: row.line,

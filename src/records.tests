@@ -414,14 +414,14 @@ test "a placeholder is refused where something has to be known, and is shown as 
   ]
 }
 
-test "a tag or a marker may be spelled like a placeholder" {
+test "a marker may be spelled like a placeholder" {
   word = each_placeholder()
   herd = read_herd(Files {
-    animals: "{header}{word},F,,,,\n",
-    markers: "tag,marker,allele1,allele2\n{word},{word},1,2\n",
+    animals: "{header}A,F,,,,\n",
+    markers: "tag,marker,allele1,allele2\nA,{word},1,2\n",
   })
 
-  expect herd.animals[0].tag == word and herd.markers == [word]
+  expect herd.markers == [word]
 }
 
 test "what's nearly a placeholder names a paddock, and is refused as a date or a twin" {
@@ -444,18 +444,6 @@ test "a parent of 0 is blank, and one that's nearly a placeholder is an unknown 
   for word in ["00", "0.0", "-0", ".", "??", "B17?", "unknown bull"] {
     expect parents_read(word) == [:unknown_tag(word), :unknown_tag(word)]
   }
-}
-
-test "a parent that's spelled like a placeholder is the animal that has worn that tag" {
-  word = if each(false, true) { "0" } else { each_placeholder() }
-  (listed, changes) = each((word, ""), (word, "{word},B"), ("B", "{word},B"), ("B", "B,{word}"))
-  herd = read_herd(Files {
-    animals: "{header}K,F,,,{word},{word}\n{listed},F,,,,\n",
-    tags: "old_tag,new_tag\n{changes}",
-  })
-
-  expect herd.animals[0].dam is :known(dam) and Int(dam) == 1
-  expect herd.animals[0].sire == herd.animals[0].dam
 }
 
 // The files give an animal this tag in one of the three columns that can, and name it as a dam.
