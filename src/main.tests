@@ -824,3 +824,55 @@ test "a stand-in row called Unknown is refused" with scenarios {
     expect run_on(animals) == needs_a_name("animals.csv line 2", "tag", "Unknown")
   })
 }
+
+// Calves C0 to C4 of a bull S, born each March from 2019, whose dam 417 was copied as 471.
+fn calves_of_471(last_cells: Str = "") -> Text {
+  List
+    .filled_by(5, at => "C{at},F,{2019 + at}-03-01,{2019 + at}-03-31,471,S{last_cells}\n")
+    .join("")
+}
+
+test "a sire who was never with a dam that had died is only doubtful" with scenarios {
+  movements = "tag,date,paddock\n471,2010-01-01,River\n417,2015-01-01,North\nS,2010-01-01,North\n"
+  scenarios.run(main, autostart: false, files: [("herd/movements.csv", movements)], () => {
+    adults = "471,F,,,,,2012-01-01\n417,F,,,,,\nS,M,,,,,\n"
+    scenarios.write_file("herd/animals.csv", "{header.trim()},died\n{adults}{calves_of_471(",")}")
+    stdout = """
+      Read 8 animals: 0 with a replaced tag, 3 with movements and 0 with marker results.
+
+      Entries most likely to be wrong
+        1. the date of death of 471 (animals.csv line 2): explains 5 conflicts
+        2. a move of S, which may have gone to River then or later (movements.csv line 4): explains 5 conflicts
+           or, just as likely, a move of 471, which may have gone to North then or later (movements.csv line 2)
+
+      C0, born between 2019-03-01 and 2019-03-31 (animals.csv line 5)
+        Dam 471 is excluded.
+          - No day in the birth range falls in the dam's breeding life.
+              471 died on 2012-01-01 (animals.csv line 2).
+          Most likely wrong: the date of death of 471 (animals.csv line 2).
+          1 other animal could still fit, with S as the other parent:
+            417: in the same paddock
+        Sire S is doubtful.
+          - S was never with the dam, 471, while he could have sired the calf: between 2018-04-30 and 2018-07-14.
+              S was in North on or after 2010-01-01 (movements.csv line 4).
+              471 was in River on or after 2010-01-01 (movements.csv line 2).
+          Most likely wrong: one of those at no. 2 above.
+          No other animal could fit.
+
+      """
+    expect run_command("herd --animal C0") == CommandResult { exit_code: 1, stdout }
+  })
+}
+
+fn run_with_steer_as_dam() -> CommandResult {
+  movements = "tag,date,paddock\n471,2015-01-01,Steers\n417,2015-01-01,North\nS,2015-01-01,North\n"
+  scenarios.write_file("herd/movements.csv", movements)
+  run_with_events("471,M,,,,\n417,F,,,,\nS,M,,,,\n{calves_of_471()}", "471,2015-01-01,castrated\n")
+}
+
+test "a sire who was never with a dam that's a steer is only doubtful" with scenarios {
+  scenarios.run(main, autostart: false, () => {
+    stdout = run_with_steer_as_dam().stdout
+    expect stdout.count("Dam 471 is excluded.") == 5 and stdout.count("Sire S is doubtful.") == 5
+  })
+}
