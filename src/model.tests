@@ -481,6 +481,16 @@ test "a parent that's excluded is still ruled out without the others that are bl
   }
 }
 
+test "if the dam is excluded, the sire is excluded just when he would be with no dam" (seed: u64) {
+  var model = draw(seed)
+  herd = model.as_herd(seed)
+  review = Review(herd, model.limits)
+  for calf in everyone.filter(each => review.is_excluded(link_at(herd, each, 0))) {
+    model.ignored = Set.of([(calf, 0)])
+    expect review.is_excluded(link_at(herd, calf, 1)) == model.rules_out(calf, 1)
+  }
+}
+
 fn is_about_dates(conflict: Conflict) -> Bool {
   not conflict.is_about_pair()
     and conflict.reason is not :unknown_tag | :wrong_sex | :ancestry_loop(_) | :markers(_)

@@ -4,7 +4,9 @@ import ./breeding { Limits }
 import ./calvings { could_bear }
 import ./conflicts { Conflict, find_conflicts, puts_in_doubt }
 import ./entries { suspects }
-import ./exclusion { is_own_parent, is_ruled_out, pair_fails_a_marker, pair_has_no_day }
+import ./exclusion {
+  fails_alone, is_own_parent, is_ruled_out, pair_fails_a_marker, pair_has_no_day,
+}
 import ./herd { AnimalId, Herd, Link, Role }
 
 pub type Review {
@@ -23,6 +25,14 @@ pub fn Review.new(herd: Herd, limits: Limits) -> Review {
   claim every link: Link {
     if result.is_excluded(link) {
       is_own_parent(herd, link) or is_ruled_out(herd, link, limits)
+    }
+  }
+
+  // If the dam is excluded, the sire is only excluded for something that doesn't depend on her.
+  claim every calf: AnimalId {
+    sire = Link { calf, role: :sire }
+    if result.is_excluded(Link { calf, role: :dam }) and result.is_excluded(sire) {
+      is_own_parent(herd, sire) or fails_alone(herd, sire, limits)
     }
   }
 
