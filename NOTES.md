@@ -25,6 +25,7 @@ None.
 18. Writing a placeholder for something that isn't known gives the same report as leaving it blank.
     A placeholder for a parent is never taken for an animal.
 19. In records with no placeholder, the rules about placeholders change nothing in any report.
+20. No sire is excluded for never being with a dam who is excluded for that calf.
 
 ## Other rules
 - The default breeding limits are wide, so that they don't exclude a true parent.

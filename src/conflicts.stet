@@ -46,11 +46,16 @@ pub fn Conflict.relies_on(self) -> List<Link> {
   }
 }
 
-// Whether any parent that this excludes really can't be right.
+// Whether any parent that this excludes really can't be right. Only a sire who was elsewhere
+// might be right with another mate.
 pub spec fn Conflict.is_fair(self, herd: Herd, limits: Limits) -> Bool {
   every link in @links {
     if @excludes(link) {
-      is_own_parent(herd, link) or is_ruled_out(herd, link, limits)
+      if @reason is :elsewhere {
+        link.role is :sire and was_elsewhere(herd, link.calf, limits)
+      } else {
+        is_own_parent(herd, link) or fails_alone(herd, link, limits)
+      }
     }
   }
 }
@@ -275,6 +280,7 @@ fn against_parent(herd: Herd, calvings: Calvings, link: Link, limits: Limits) ->
   proved require calvings.is_whole(herd)
   claim if result.any(reason => reason.rules_out()) { fails_alone(herd, link, limits) }
   claim if fails_alone(herd, link, limits) { not result.is_empty() }
+  claim every reason in result { reason is not :elsewhere }
 
   parent = match herd.recorded(link) {
     :blank => return []
@@ -308,6 +314,7 @@ fn against_dam_dates(
   limits: Limits,
 ) -> List<Reason> {
   claim result.is_empty() == has_day_beside(herd, calf, dam, siblings, :marked_only, limits)
+  claim every reason in result { reason is not :elsewhere }
   claim if result.any(reason => reason.rules_out()) {
     not has_day_beside(herd, calf, dam, siblings, :any_sibling, limits)
   }

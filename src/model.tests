@@ -462,7 +462,9 @@ test "a parent is only excluded if it can't be right, and is whenever it alone i
         blame.links().all(blamed => blamed == link or not rivals.has(:parent(blamed)))
       })
 
-      if is_alone or review.is_excluded(link) {
+      // A sire whose dam is excluded has a test of its own.
+      has_no_dam = role == 1 and review.is_excluded(link_at(herd, calf, 0))
+      if (is_alone and not has_no_dam) or review.is_excluded(link) {
         expect review.is_excluded(link) == model.rules_out(calf, role)
       }
     }

@@ -90,12 +90,20 @@ pub fn Review.new(herd: Herd, limits: Limits) -> Review {
   Review { limits, conflicts, blames, blame_for, blamed_links, doubts }
 }
 
+// Never being with the dam says nothing against a sire if she's excluded herself.
+pub fn Review.is_excluded(self, link: Link) -> Bool {
+  @has_exclusion(link, counts_elsewhere: false)
+    or (@has_exclusion(link, counts_elsewhere: true)
+      and not @has_exclusion(Link { ..link, role: :dam }, counts_elsewhere: false))
+}
+
 // A conflict may rest on another recorded parent, such as the dam that a bull was never with. It
 // excludes this one only if no such parent is blamed, for this conflict or any other.
-pub fn Review.is_excluded(self, link: Link) -> Bool {
+fn Review.has_exclusion(self, link: Link, counts_elsewhere: Bool) -> Bool {
   positions = @doubts.get(link) else return false
   positions.any(at => {
     @conflicts[at].excludes(link)
+      and (counts_elsewhere or @conflicts[at].reason is not :elsewhere)
       and not @conflicts[at].relies_on().any(other => @blamed_links.has(other))
   })
 }
