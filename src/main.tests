@@ -876,3 +876,29 @@ test "a sire who was never with a dam that's a steer is only doubtful" with scen
     expect stdout.count("Dam 471 is excluded.") == 5 and stdout.count("Sire S is doubtful.") == 5
   })
 }
+
+test "a bull's sex isn't blamed when as many calves have him as their sire" with scenarios {
+  scenarios.run(main, autostart: false, () => {
+    var animals = "S,M,,,,,\n", blames = "", sections = ""
+    for at in 0..3 {
+      (first, last) = ("{2019 + at}-03-01", "{2019 + at}-03-31")
+      line = "(animals.csv line {at + 3})"
+      animals += "C{at},M,{first},{last},S,,\n"
+      blames += "  {at + 1}. the dam of C{at}, recorded as S {line}: explains 1 conflict\n"
+      sections += """
+
+        C{at}, born between {first} and {last} {line}
+          Dam S is excluded.
+            - S is male (animals.csv line 2).
+            Most likely wrong: this entry.
+            No other animal could fit.
+
+        """
+    }
+
+    for at in 3..6 { animals += "C{at},M,2019-03-01,2019-03-31,,S,\n" }
+    stdout = "{overview(7)}Found 3 doubtful parents.\n\n"
+      + "Entries most likely to be wrong\n{blames}{sections}"
+    expect run_on(animals) == CommandResult { exit_code: 1, stdout }
+  })
+}
