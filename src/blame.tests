@@ -1,6 +1,7 @@
 import ./conflicts { find_conflicts }
 import ./days { day_text }
 import ./helpers { herd_of, link_name }
+import ./herd { EventKind, Role }
 
 fn entry_name(herd: Herd, entry: Entry) -> Text {
   match entry {
@@ -189,4 +190,26 @@ test "a castration is trusted like a death, and isn't blamed if he was dead in a
   expect blamed(herd_of("S,M,,,,,,\n" + calves_of_s(4), events: events)) == ["castration of S"]
   expect blamed(herd_of("S,M,,,,,2022-06-01,\n" + calves_of_s(4), events: events))
     == ["sire of C0", "sire of C1", "sire of C2", "sire of C3"]
+}
+
+// Rows for undated calves that name this parent, in just one column.
+fn calves_naming(parent: Str, role: Role, count: Int) -> Text {
+  parents = if role is :dam { "{parent}," } else { ",{parent}" }
+  List.filled_by(count, at => "{role}{at},F,,,{parents},,\n").join("")
+}
+
+test "a sex is only blamed if changing it leaves fewer doubts, and no yard record to refuse" {
+  (own, other) = each((Role.dam, Role.sire), (Role.sire, Role.dam))
+  kinds = EventKind.all.filter(kind => kind.sex == own.sex)
+  events = each(kinds.map(kind => "X,2020-01-01,{kind}") + [""])
+
+  // Four calves are enough to outweigh the trust in a sex. Some use the animal's old tag.
+  calves = calves_naming("X", other, each(4..7)) + calves_naming("W", own, each(0..8))
+  [herd, changed] = [
+    herd_of("X,{own.sex},,,,,,\n{calves}", tags: "W,X", events: events),
+    herd_of("X,{other.sex},,,,,,\n{calves}", tags: "W,X"),
+  ]
+
+  helps = find_conflicts(changed, Limits {}).size < find_conflicts(herd, Limits {}).size
+  expect blamed(herd).has("sex of X") == (helps and events.is_empty())
 }
