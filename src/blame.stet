@@ -1,7 +1,7 @@
 // Chooses the entries that are most likely to be wrong.
 import ./breeding { Limits }
 import ./conflicts { Conflict }
-import ./entries { Entry, Trust, suspects }
+import ./entries { Entry, Trust }
 import ./herd { Herd, Link }
 
 pub data Blame {
@@ -32,13 +32,14 @@ type Tally {
 }
 
 fn Tally.new(herd: Herd, conflicts: [Conflict], limits: Limits) -> Tally {
-  involved = conflicts.map(conflict => suspects(herd, conflict, limits))
+  trust = Trust(herd, conflicts, limits)
+  involved = conflicts.map(conflict => trust.blamable(herd, conflict, limits))
   var unexplained = Map<Entry, Set<Int>>()
   for at, entries in involved {
     for entry in entries { unexplained.get_or_insert(entry, Set()).add(at) }
   }
 
-  Tally { trust: Trust(herd, conflicts, limits), involved, unexplained }
+  Tally { trust, involved, unexplained }
 }
 
 fn Tally.standing(self, entry: Entry) -> (Int, Int) { (@unexplained[entry].size, @trust.of(entry)) }

@@ -118,6 +118,8 @@ fn base_trust(entry: Entry) -> Int {
 pub type Trust {
   extra: Map<Entry, Int> = Map(),
   matings: Map<Int, Int> = Map(),  // how many calves bear out each line of movements.csv
+  // How many more calves name each animal as the parent that suits its sex than as the other.
+  sex_margins: Map<AnimalId, Int> = Map(),
 }
 
 pub fn Trust.new(herd: Herd, conflicts: [Conflict], limits: Limits) -> Trust {
@@ -131,6 +133,9 @@ pub fn Trust.new(herd: Herd, conflicts: [Conflict], limits: Limits) -> Trust {
   var trust = Trust {}
   for link in herd.links() {
     parent = herd.parent(link) else continue
+    suits_sex = herd.animals[parent].sex == link.role.sex
+    trust.sex_margins.get_or_insert(parent, 0) += if suits_sex { 1 } else { -1 }
+
     backing = count_backing(herd.animals[link.calf].readings, herd.animals[parent].readings)
     trust.weigh_markers(link, parent, backing, failed_markers.get(link) else 0)
     if link.role is :sire and not doubted.has(link) {
@@ -144,6 +149,17 @@ pub fn Trust.new(herd: Herd, conflicts: [Conflict], limits: Limits) -> Trust {
 pub fn Trust.of(self, entry: Entry) -> Int {
   if entry is :move(_, line, _) { return base_trust(entry) * (1 + (@matings.get(line) else 0)) }
   base_trust(entry) + (@extra.get(entry) else 0)
+}
+
+// The conflict's suspects, apart from a sex that the other records bear out.
+pub fn Trust.blamable(self, herd: Herd, conflict: Conflict, limits: Limits) -> Set<Entry> {
+  var found = suspects(herd, conflict, limits)
+  found.retain(entry => {
+    :sex(id) = entry else return true
+    @sex_margins[id] < 0 and not herd.animals[id].has_yard_record()
+  })
+
+  found
 }
 
 fn Trust.raise(edit self, entry: Entry, points: Int) { @extra.get_or_insert(entry, 0) += points }

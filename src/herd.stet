@@ -58,6 +58,13 @@ pub fn Animal.full_name(self) -> Text {
   if @former_tags.is_empty() { @tag } else { "{@tag} (was {@former_tags.join(", ")})" }
 }
 
+pub fn Animal.has_yard_record(self) -> Bool {
+  @life.castrated is not none
+    or @life.spayed is not none
+    or not @life.empty_tests.is_empty()
+    or not @pregnant_tests.is_empty()
+}
+
 pub data Herd {
   animals: List<Animal>,
   by_tag: Map<Text, AnimalId> = Map(),  // has the key of every tag, old or current
