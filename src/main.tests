@@ -877,6 +877,49 @@ test "a sire who was never with a dam that's a steer is only doubtful" with scen
   })
 }
 
+test "no move is blamed for what the dam entries explain anyway" with scenarios {
+  scenarios.run(main, autostart: false, () => {
+    var blames = "", sections = ""
+    for at, (heifers, conceived) in [
+      ("", "2018-04-30 and 2018-07-14"),
+      ("", "2019-05-01 and 2019-07-15"),
+      ("C0", "2020-04-30 and 2020-07-14"),
+      ("C0 C1", "2021-04-30 and 2021-07-14"),
+      ("C0 C1 C2", "2022-04-30 and 2022-07-14"),
+    ] {
+      entry = "the dam of C{at}, recorded as 471 (animals.csv line {at + 5})"
+      others = heifers.words().map(tag => "\n      {tag}")
+      blames += "  {at + 1}. {entry}: explains 2 conflicts\n"
+      sections += """
+
+        C{at}, born between {2019 + at}-03-01 and {2019 + at}-03-31 (animals.csv line {at + 5})
+          Dam 471 is excluded.
+            - 471 is male (animals.csv line 2).
+            Most likely wrong: this entry.
+            {(1 + others.size).with_noun("other animal")} could still fit, with S as the other parent:
+              417: in the same paddock{others.join("")}
+          Sire S is doubtful.
+            - S was never with the dam, 471, while he could have sired the calf: between {conceived}.
+                S was in North on or after 2015-01-01 (movements.csv line 4).
+                471 was in Steers on or after 2015-01-01 (movements.csv line 2).
+            Most likely wrong: {entry}.
+            No other animal could fit.
+
+        """
+    }
+
+    stdout = """
+      Read 8 animals: 0 with a replaced tag, 3 with movements and 0 with marker results.
+      Read 1 yard record.
+      Found 10 doubtful parents.
+
+      Entries most likely to be wrong
+      {blames}{sections}
+      """
+    expect run_with_steer_as_dam() == CommandResult { exit_code: 1, stdout }
+  })
+}
+
 test "a bull's sex isn't blamed when as many calves have him as their sire" with scenarios {
   scenarios.run(main, autostart: false, () => {
     var animals = "S,M,,,,,\n", blames = "", sections = ""
@@ -899,6 +942,71 @@ test "a bull's sex isn't blamed when as many calves have him as their sire" with
     for at in 3..6 { animals += "C{at},M,2019-03-01,2019-03-31,,S,\n" }
     stdout = "{overview(7)}Found 3 doubtful parents.\n\n"
       + "Entries most likely to be wrong\n{blames}{sections}"
+    expect run_on(animals) == CommandResult { exit_code: 1, stdout }
+  })
+}
+
+test "an impossible dam that makes two loops is blamed alone" with scenarios {
+  scenarios.run(main, autostart: false, () => {
+    animals = """
+      G,F,2010-03-01,2010-03-31,K,,
+      A,F,2013-03-01,2013-03-31,G,,
+      B,M,2014-03-01,2014-03-31,G,,
+      S,M,2017-03-01,2017-03-31,A,B,
+      K,F,2020-03-01,2020-03-31,,S,
+      """
+    entry = "the dam of G, recorded as K (animals.csv line 2)"
+    stdout = """
+      {overview(5)}Found 6 doubtful parents.
+
+      Entries most likely to be wrong
+        1. {entry}: explains 3 conflicts
+
+      Ancestry loops
+        1. G's dam is K, whose sire is S, whose dam is A, whose dam is G.
+        2. B's dam is G, whose dam is K, whose sire is S, whose sire is B.
+
+      G, born between 2010-03-01 and 2010-03-31 (animals.csv line 2)
+        Dam K is excluded.
+          - This makes the calf its own ancestor: see loop 1.
+          - This makes the calf its own ancestor: see loop 2.
+          - No day in the birth range falls in the dam's breeding life.
+              K was born between 2020-03-01 and 2020-03-31 (animals.csv line 6), and was too young to calve before 2021-05-15.
+          Most likely wrong: this entry.
+          No other animal could fit.
+
+      A, born between 2013-03-01 and 2013-03-31 (animals.csv line 3)
+        Dam G is doubtful.
+          - This makes the calf its own ancestor: see loop 1.
+          Most likely wrong: {entry}.
+          No other animal could fit.
+
+      B, born between 2014-03-01 and 2014-03-31 (animals.csv line 4)
+        Dam G is doubtful.
+          - This makes the calf its own ancestor: see loop 2.
+          Most likely wrong: {entry}.
+          No other animal could fit.
+
+      S, born between 2017-03-01 and 2017-03-31 (animals.csv line 5)
+        Dam A is doubtful.
+          - This makes the calf its own ancestor: see loop 1.
+          Most likely wrong: {entry}.
+          1 other animal could still fit:
+            G
+        Sire B is doubtful.
+          - This makes the calf its own ancestor: see loop 2.
+          Most likely wrong: {entry}.
+          No other animal could fit.
+
+      K, born between 2020-03-01 and 2020-03-31 (animals.csv line 6)
+        Sire S is doubtful.
+          - This makes the calf its own ancestor: see loop 1.
+          - This makes the calf its own ancestor: see loop 2.
+          Most likely wrong: {entry}.
+          1 other animal could still fit:
+            B
+
+      """
     expect run_on(animals) == CommandResult { exit_code: 1, stdout }
   })
 }
