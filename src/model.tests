@@ -670,6 +670,24 @@ test "every conflict is put down to just one entry or tie, which has a part in i
   }
 }
 
+test "nothing is blamed if the other untied entries explain all that it does" (seed: u64) {
+  model = draw_either(seed)
+  herd = model.as_herd(seed)
+  review = Review(herd, model.limits)
+  untied = review.blames.filter(blame => blame.ties.is_empty()).map(blame => blame.entry)
+  involved = review.conflicts.map(conflict => suspects(herd, conflict, model.limits))
+  for blame in review.blames {
+    others = Set.of(untied.filter(entry => entry != blame.entry))
+    expect blame.explains.any(at => not involved[at].has_any(others))
+
+    // A conflict that no tie has counts for the first entry that explains it.
+    if not blame.ties.is_empty() { continue }
+    for at in blame.explains {
+      expect untied.first_where(entry => involved[at].has(entry)) == blame.entry
+    }
+  }
+}
+
 test "the same entries are blamed, and the same ones tie, whatever the order" (seed: u64) {
   model = draw_either(seed)
   herd = model.as_herd(seed)
