@@ -26,6 +26,7 @@ None.
     A placeholder for a parent is never taken for an animal.
 19. In records with no placeholder, the rules about placeholders change nothing in any report.
 20. No sire is excluded for never being with a dam who is excluded for that calf.
+21. No entry is blamed when the other untied entries that are blamed explain all that it does.
 
 ## Other rules
 - The default breeding limits are wide, so that they don't exclude a true parent.
@@ -69,6 +70,10 @@ None.
   of two would do, it names the one whose tag sorts last, so correcting that one brings up the other.
 - The trust placed in each kind of entry is a judgment, and isn't fitted to a real station's records.
 - Of two entries that explain as much for their trust, the one that's trusted less is blamed first.
+- Where either of two that are trusted alike could be left out, a tie goes first, then the entry with a
+  part in fewer conflicts, and then the one whose wording sorts last. The rest keep their order.
+- If only some entries of a tie are needless, the conflicts that untied entries explain count for those,
+  and the tie's other conflicts are weighed again.
 - A column that's read may only appear once. A stray quote ends the reading of its file.
 - A row with only blanks, and placeholders in columns that take them, is skipped as an empty one is.
 - Tags are matched to animals once every row of animals.csv and tags.csv can be read. A change that's

@@ -2,6 +2,7 @@
 import ./breeding { Limits }
 import ./conflicts { Conflict }
 import ./entries { Entry, Trust }
+import ./evidence { describe_entry }
 import ./herd { Herd, Link }
 
 pub data Blame {
@@ -11,9 +12,11 @@ pub data Blame {
   explains: List<Int>,  // the positions of the conflicts that any of them explains
 }
 
+fn Blame.entries(self) -> List<Entry> { [@entry] + @ties }
+
 // The recorded parents among the entries that are blamed.
 pub fn Blame.links(self) -> List<Link> {
-  ([@entry] + @ties).filter_map(entry => if entry is :parent(link) { link } else { none })
+  @entries().filter_map(entry => if entry is :parent(link) { link } else { none })
 }
 
 data Suspect { entry: Entry, trust: Int, count: Int, order: Int }
@@ -76,16 +79,16 @@ fn Tally.blame(edit self, tied: [Entry]) -> Blame {
 }
 
 // Takes the likeliest entry, sets aside the conflicts that it explains, and repeats until none are
-// left. The result has the likeliest first, and any ties last.
-pub fn assign_blame(herd: Herd, conflicts: [Conflict], limits: Limits) -> List<Blame> {
-  var tally = Tally(herd, conflicts, limits), queue = Heap<Suspect>(), blames = List<Blame>()
-  for entry, _ in tally.unexplained {
-    (count, trust) = tally.standing(entry)
+// left.
+fn Tally.blame_the_rest(edit self) -> List<Blame> {
+  var queue = Heap<Suspect>(), blames = List<Blame>()
+  for entry, _ in @unexplained {
+    (count, trust) = @standing(entry)
     queue.push(Suspect { entry, trust, count, order: queue.size }, is_likelier)
   }
 
   while queue.pop(is_likelier) is some(suspect) {
-    count = tally.unexplained[suspect.entry].size
+    count = @unexplained[suspect.entry].size
     if count == 0 { continue }
 
     // A count only ever falls, so it's enough to bring one up to date when it reaches the front.
@@ -93,10 +96,72 @@ pub fn assign_blame(herd: Herd, conflicts: [Conflict], limits: Limits) -> List<B
     if count < suspect.count { continue }
 
     // Equals are judged together, or the order of the rows would choose between them.
-    equals = tally.equals_of(suspect.entry)
-    needed = equals.keys().filter(entry => tally.is_needed(entry, equals))
-    if needed.is_empty() { blames.push(tally.blame(equals.keys())) }
-    for entry in needed { blames.push(tally.blame([entry])) }
+    equals = @equals_of(suspect.entry)
+    needed = equals.keys().filter(entry => @is_needed(entry, equals))
+    if needed.is_empty() { blames.push(@blame(equals.keys())) }
+    for entry in needed { blames.push(@blame([entry])) }
+  }
+
+  blames
+}
+
+// The positions of the blames, with the first to be left out last. Among those that are trusted
+// alike, the order of the rows mustn't choose.
+fn Tally.by_trust(self, herd: Herd, blames: [Blame]) -> List<Int> {
+  var parts = Map<Entry, Int>()
+  for entries in @involved {
+    for entry in entries { parts.increment(entry) }
+  }
+
+  keys = blames.map(blame => {
+    entry = blame.entry
+    (@trust.of(entry), not blame.ties.is_empty(), -parts[entry], describe_entry(herd, entry))
+  })
+
+  List.filled_by(blames.size, rank => rank).sorted_by(rank => keys[rank])
+}
+
+// The first blame that explains the conflict, among the `untied` ones other than this `rank`.
+fn Tally.heir_to(self, at: Int, rank: Int, untied: Map<Entry, Int>) -> Int? {
+  @involved[at].filter_map(entry => untied.get(entry)).filter(other => other != rank).min()
+}
+
+// Leaves out each blame with an entry that explains nothing but what other untied ones do, and
+// gives them its conflicts. Any that only the rest of its tie explained become unexplained again.
+fn Tally.leave_out_needless(edit self, herd: Herd, edit blames: List<Blame>) {
+  var untied = Map<Entry, Int>()
+  for rank, blame in blames {
+    if blame.ties.is_empty() { untied[blame.entry] = rank }
+  }
+
+  for rank in reverse @by_trust(herd, blames) {
+    own = blames[rank].explains.filter(at => @heir_to(at, rank, untied) is none)
+    needed = Set.of(own.flat_map(at => @involved[at].keys()))
+    if blames[rank].entries().all(entry => needed.has(entry)) { continue }
+
+    _ = untied.swap_remove(blames[rank].entry)
+    for at in replace(edit blames[rank].explains, []) {
+      if @heir_to(at, rank, untied) is some(heir) {
+        blames[heir].explains.push(at)
+        blames[heir].count += 1
+      } else {
+        for entry in @involved[at] { @unexplained[entry].add(at) }
+      }
+    }
+  }
+
+  blames.retain(blame => not blame.explains.is_empty())
+  for edit blame in blames { blame.explains.sort() }
+}
+
+// The result has the likeliest first, and any ties last.
+pub fn assign_blame(herd: Herd, conflicts: [Conflict], limits: Limits) -> List<Blame> {
+  var tally = Tally(herd, conflicts, limits), blames = List<Blame>()
+
+  // Only a tie gives conflicts back, and fewer than it took, so this ends.
+  while tally.unexplained.any((_, positions) => not positions.is_empty()) {
+    blames += tally.blame_the_rest()
+    tally.leave_out_needless(herd, edit blames)
   }
 
   blames.sorted_by(blame => not blame.ties.is_empty())

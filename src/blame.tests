@@ -1,6 +1,6 @@
 import ./conflicts { find_conflicts }
 import ./days { day_text }
-import ./helpers { herd_of, link_name }
+import ./helpers { herd_of, id_of, link_name }
 import ./herd { EventKind, Role }
 
 fn entry_name(herd: Herd, entry: Entry) -> Text {
@@ -212,4 +212,44 @@ test "a sex is only blamed if changing it leaves fewer doubts, and no yard recor
 
   helps = find_conflicts(changed, Limits {}).size < find_conflicts(herd, Limits {}).size
   expect blamed(herd).has("sex of X") == (helps and events.is_empty())
+}
+
+test "an entry leaves a tie if another that's blamed explains all that it does" {
+  animals = """
+    D,F,,,,,,
+    S,M,,,,,2020-01-01,
+    A,F,2024-01-01,2024-01-01,D,S,,
+    B,F,2024-03-01,2024-03-01,D,,,
+    C,F,2024-05-01,2024-05-01,D,,,
+    """
+  expect blamed(herd_of(animals, markers: alike("S A", "x")))
+    == ["birth of A", "dam of B or dam of C"]
+}
+
+// Blames made-up loops, each through the dams of these calves, who need no other records for that.
+fn blamed_for_loops(loops: [Str], markers: Str = "") -> List<Text> {
+  calves = "A B C D E F".words().map(tag => "{tag},F,,,X{tag},,,\nX{tag},F,,,,,,\n")
+  herd = herd_of(calves.join(""), markers: markers)
+  conflicts = loops.map(tags => Conflict {
+    links: tags.words().map(tag => Link { calf: id_of(herd, tag), role: :dam }),
+    reason: :ancestry_loop(1),
+  })
+
+  assign_blame(herd, conflicts, Limits {})
+    .map(blame => { "{entry_name(herd, blame.entry)}: {blame.count}" })
+}
+
+test "where either of two entries could be left out, it's the one that's trusted more" {
+  // The dams of C to F are each needed, and leave just the first loop for A or B to explain.
+  var loops: List<Str> = ["A B", "A C", "A C", "A D", "A D", "B E", "B E", "B F", "B F"]
+  loops += ["C", "D", "E", "F"]
+  if each(false, true) { loops.reverse() }
+  keeps_a = ["A: 5", "C: 1", "D: 1", "E: 3", "F: 3"].map(line => "dam of {line}")
+  keeps_b = ["B: 5", "C: 3", "D: 3", "E: 1", "F: 1"].map(line => "dam of {line}")
+  expect blamed_for_loops(loops, alike("A XA", "x", 1)).sorted() == keeps_b
+  expect blamed_for_loops(loops, alike("B XB", "x", 1)).sorted() == keeps_a
+
+  // If they're trusted alike, the one with a part in more conflicts stays, and then the first tag.
+  expect blamed_for_loops(loops + ["B E"]).has("dam of B: 6")
+  expect blamed_for_loops(loops).sorted() == keeps_a
 }

@@ -678,7 +678,9 @@ test "nothing is blamed if the other untied entries explain all that it does" (s
   involved = review.conflicts.map(conflict => suspects(herd, conflict, model.limits))
   for blame in review.blames {
     others = Set.of(untied.filter(entry => entry != blame.entry))
-    expect blame.explains.any(at => not involved[at].has_any(others))
+    for entry in [blame.entry] + blame.ties {
+      expect blame.explains.any(at => involved[at].has(entry) and not involved[at].has_any(others))
+    }
 
     // A conflict that no tie has counts for the first entry that explains it.
     if not blame.ties.is_empty() { continue }
