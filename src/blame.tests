@@ -253,3 +253,52 @@ test "where either of two entries could be left out, it's the one that's trusted
   expect blamed_for_loops(loops + ["B E"]).has("dam of B: 6")
   expect blamed_for_loops(loops).sorted() == keeps_a
 }
+
+// Some calves of S, all born in one range, to dams of their own in one paddock.
+data Crop { name: Text, size: Int, first: Int, last: Int, paddock: Text }
+
+// Takes S's one recorded move to be to North.
+fn herd_of_crops(crops: [Crop]) -> Herd {
+  var animals = "S,M,,,,,,\n", movements = "S,1960-01-01,North\n"
+  for crop in crops {
+    for at in 0..crop.size {
+      calf = "{crop.name}{at}"
+      animals += "D{calf},F,,,,,,\n{calf},F,{day_text(crop.first)},{day_text(crop.last)},D{calf},S,,\n"
+      movements += "D{calf},1960-01-01,{crop.paddock}\n"
+    }
+  }
+
+  herd_of(animals, movements)
+}
+
+type CropSize = Int where 0 <= it <= 30
+type CropDay = Int where 0 <= it <= 3
+
+test "calves that bear out a move have no say about those born after them all" (
+  north: List<(CropDay, CropDay)>,
+  size: CropSize,
+  first: CropDay,
+) {
+  vouching = List.filled_by(north.size, at => {
+    (from, width) = north[at]
+    Crop { name: "N{at}-", size: 1, first: from - width, last: from, paddock: "North" }
+  })
+
+  south = Crop { name: "K", size, first, last: 9, paddock: "South" }
+  found = blamed(herd_of_crops(vouching + [south]))
+  if vouching.all(crop => crop.last < first) {
+    expect found == blamed(herd_of_crops([south]))
+  } else {
+    expect found == blamed(herd_of_crops(vouching.map(crop => Crop { ..crop, last: 9 }) + [south]))
+  }
+}
+
+test "a move that's blamed in spite of the calves that bear it out is listed once, for them all" {
+  herd = herd_of_crops([
+    Crop { name: "N", size: 1, first: 0, last: 0, paddock: "North" },
+    Crop { name: "Early", size: 8, first: 0, last: 0, paddock: "South" },
+    Crop { name: "Late", size: each(0, 2, 20), first: 400, last: 400, paddock: "South" },
+  ])
+
+  expect blamed(herd) == ["move of S"]
+}
