@@ -70,6 +70,9 @@ None.
   of two would do, it names the one whose tag sorts last, so correcting that one brings up the other.
 - The trust placed in each kind of entry is a judgment, and isn't fitted to a real station's records.
 - Of two entries that explain as much for their trust, the one that's trusted less is blamed first.
+- A calf with a blank `born_to` vouches for a move for good, and one with a blank `born_from` is never later.
+- A move that's blamed in spite of the calves that bear it out explains earlier and later calves alike.
+  If it's blamed that way in a tie, it may also be listed for the later calves alone.
 - Where either of two that are trusted alike could be left out, a tie goes first, then the entry with a
   part in fewer conflicts, and then the one whose wording sorts last. The rest keep their order.
 - If only some entries of a tie are needless, the conflicts that untied entries explain count for those,

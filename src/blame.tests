@@ -11,7 +11,7 @@ fn entry_name(herd: Herd, entry: Entry) -> Text {
     :sex(id) => "sex of {herd.animals[id].tag}"
     :death(id) => "death of {herd.animals[id].tag}"
     :event(id, event) => "{event.kind.noun} of {herd.animals[id].tag}"
-    :move(id, _, _) => "move of {herd.animals[id].tag}"
+    :move(id, _, _) | :later_move(id, _, _) => "move of {herd.animals[id].tag}"
     :sample(id) => "sample of {herd.animals[id].tag}"
     :reading(id, _) => "reading of {herd.animals[id].tag}"
   }

@@ -15,7 +15,8 @@ pub type Entry =
   | death(AnimalId)
   | event(AnimalId, Event)
   | move(AnimalId, line: Int, instead: PaddockId)  // it was really in `instead`, then or later
-  | sample(AnimalId)                               // all of an animal's marker results
+  | later_move(AnimalId, line: Int, instead: PaddockId)  // after the calves that bear it out
+  | sample(AnimalId)  // all of an animal's marker results
   | reading(AnimalId, MarkerId)
 
 // The entries that could each be the mistake behind a conflict.
@@ -109,15 +110,18 @@ fn base_trust(entry: Entry) -> Int {
     :twin_marks(_, _) => 4
     :birth(_) => 5
     :sex(_) => 6
-    :death(_) | :event(_, _) | :move(_, _, _) | :sample(_) => 7
+    :death(_) | :event(_, _) | :move(_, _, _) | :later_move(_, _, _) | :sample(_) => 7
     :reading(_, _) => 9
   }
 }
 
+// The calves that bear out a bull's move, and the last day on which any of them could be born.
+data Matings { count: Int, until: Int }
+
 // What the rest of the records say in favor of each entry.
 pub type Trust {
   extra: Map<Entry, Int> = Map(),
-  matings: Map<Int, Int> = Map(),  // how many calves bear out each line of movements.csv
+  matings: Map<Int, Matings> = Map(),  // by the line of movements.csv
   // How many more calves name each animal as the parent that suits its sex than as the other.
   sex_margins: Map<AnimalId, Int> = Map(),
 }
@@ -147,17 +151,30 @@ pub fn Trust.new(herd: Herd, conflicts: [Conflict], limits: Limits) -> Trust {
 }
 
 pub fn Trust.of(self, entry: Entry) -> Int {
-  if entry is :move(_, line, _) { return base_trust(entry) * (1 + (@matings.get(line) else 0)) }
+  if entry is :move(_, line, _) {
+    return base_trust(entry) * (1 + (@matings.get(line)?.count else 0))
+  }
+
   base_trust(entry) + (@extra.get(entry) else 0)
 }
 
-// The conflict's suspects, apart from a sex that the other records bear out.
+// The conflict's suspects, apart from a sex that the other records bear out. If the calf is later
+// than all that bear a move out, the bull may also have moved on after them.
 pub fn Trust.blamable(self, herd: Herd, conflict: Conflict, limits: Limits) -> Set<Entry> {
   var found = suspects(herd, conflict, limits)
   found.retain(entry => {
     :sex(id) = entry else return true
     @sex_margins[id] < 0 and not herd.animals[id].has_yard_record()
   })
+
+  born = herd.animals[conflict.links[0].calf].life.born
+  for entry in found.keys() {
+    if entry is :move(id, line, instead)
+        and @matings.get(line) is some(matings)
+        and born.first > matings.until {
+      found.add(:later_move(id, line, instead))
+    }
+  }
 
   found
 }
@@ -178,10 +195,13 @@ fn Trust.weigh_markers(edit self, link: Link, parent: AnimalId, backing: Int, fa
 // A bull's move is borne out by each calf whose dam was in the same paddock at conception.
 fn Trust.weigh_mating(edit self, herd: Herd, calf: AnimalId, sire: AnimalId, limits: Limits) {
   dam = herd.parent(Link { calf, role: :dam }) else return
-  window = conception_window(herd.animals[calf].life.born, limits)
+  born = herd.animals[calf].life.born
+  window = conception_window(born, limits)
   for stay in herd.animals[sire].stays {
     if stay.move is some(move) and stay.is_shared(herd.animals[dam].stays, window) {
-      @matings.increment(move.line)
+      edit matings = @matings.get_or_insert(move.line, Matings { count: 0, until: born.last })
+      matings.count += 1
+      matings.until = max(matings.until, born.last)
     }
   }
 }

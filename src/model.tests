@@ -6,7 +6,7 @@ import ./breeding { Limits }
 import ./candidates { Search }
 import ./conflicts { Conflict, find_conflicts }
 import ./days { all_time, day_text }
-import ./entries { Entry, suspects }
+import ./entries { Entry, Trust, suspects }
 import ./evidence
 import ./grounds { grounds_of }
 import ./helpers { herd_of, link_name }
@@ -647,6 +647,17 @@ test "the animals that could still fit are just those that the model allows" (se
   }
 }
 
+// The entries that could be blamed for each conflict.
+fn blamable(herd: Herd, review: Review) -> List<Set<Entry>> {
+  trust = Trust(herd, review.conflicts, review.limits)
+  review.conflicts.map(conflict => trust.blamable(herd, conflict, review.limits))
+}
+
+// A later move is put right by the same correction as any other.
+fn as_suspect(entry: Entry) -> Entry {
+  if entry is :later_move(id, line, instead) { :move(id, line, instead) } else { entry }
+}
+
 test "every conflict is put down to just one entry or tie, which has a part in it" (seed: u64) {
   model = draw_either(seed)
   herd = model.as_herd(seed)
@@ -655,10 +666,11 @@ test "every conflict is put down to just one entry or tie, which has a part in i
     expect review.blames.count(blame => blame.explains.has(at)) == 1
     blame = review.blames[review.blame_for[at]]
     expect blame.explains.has(at)
-    expect suspects(herd, conflict, model.limits).has_any(Set.of([blame.entry] + blame.ties))
+    blamed = ([blame.entry] + blame.ties).map(entry => as_suspect(entry))
+    expect suspects(herd, conflict, model.limits).has_any(Set.of(blamed))
   }
 
-  involved = review.conflicts.map(conflict => suspects(herd, conflict, model.limits))
+  involved = blamable(herd, review)
   for blame in review.blames {
     for entry in [blame.entry] + blame.ties {
       expect blame.explains.count(at => involved[at].has(entry)) == blame.count
@@ -675,7 +687,7 @@ test "nothing is blamed if the other untied entries explain all that it does" (s
   herd = model.as_herd(seed)
   review = Review(herd, model.limits)
   untied = review.blames.filter(blame => blame.ties.is_empty()).map(blame => blame.entry)
-  involved = review.conflicts.map(conflict => suspects(herd, conflict, model.limits))
+  involved = blamable(herd, review)
   for blame in review.blames {
     others = Set.of(untied.filter(entry => entry != blame.entry))
     for entry in [blame.entry] + blame.ties {
@@ -800,7 +812,7 @@ fn correct(edit herd: Herd, entry: Entry) {
         :pregnant => animal.pregnant_tests.retain(test => test.day != event.day)
       }
     }
-    :move(id, line, paddock) => {
+    :move(id, line, paddock) | :later_move(id, line, paddock) => {
       edit stays = herd.animals[id].stays
       days = stays.first_where(stay => stay.move?.line == line)?.days else panic("it's his move")
       stays.push(Stay { days, move: Move { day: days.first, paddock, line } })
