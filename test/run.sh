@@ -78,6 +78,25 @@ expect_exit 1 "$PROGRAM" herd
 grep -c 'No day in the birth range fits her pregnancy tests' out > count
 expect_text count 1502
 
+# Each of 1,000 bulls sired 10 calves in North, and 30 the next year after a move that's missing.
+mkdir bulls
+awk 'BEGIN {
+  print "tag,sex,born_from,born_to,dam,sire"
+  print "tag,date,paddock" > "bulls/movements.csv"
+  for (bull = 0; bull < 1000; bull++) {
+    print "S" bull ",M,,,,"
+    print "S" bull ",2020-01-01,North" > "bulls/movements.csv"
+    for (i = bull * 40; i < bull * 40 + 40; i++) {
+      year = i % 40 < 10 ? 2022 : 2023
+      print "D" i ",F,,,,\nK" i ",F," year "-03-01," year "-03-31,D" i ",S" bull
+      print "D" i ",2020-01-01," (year == 2022 ? "North" : "South") > "bulls/movements.csv"
+    }
+  }
+}' > bulls/animals.csv
+expect_exit 1 "$PROGRAM" bulls
+[ "$(grep -c ': explains' out)" = 1000 ]
+[ "$(grep -c 'a move of S.* to South .*: explains 30 conflicts' out)" = 1000 ]
+
 expect_exit 2 "$PROGRAM" missing
 expect_text err 'no such file or folder'
 
