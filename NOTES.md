@@ -1,7 +1,12 @@
 # Notes
 
 ## Open questions
-None.
+- **Should one needless entry be taken out of a tie?** The ticket leaves out "an entry, or a whole tie",
+  but rule 21 is about every entry. So for now it's taken out. If three of a cow's calves clash, and one's
+  birth range is blamed anyway, the tie is between the dam entries of the other two.
+- **May a `pregnant` test move the blame?** It's a yard record, so it keeps a cow's sex from being blamed
+  when many calves name her as their sire. The blame then falls differently, and on rare records reaches
+  a dam who wasn't listed as doubtful. Rule 17 is taken to mean that it adds no conflict.
 
 ## Rules that must always hold
 1. An animal keeps one identity through every tag change, and two listed animals are never taken for one.

@@ -1,5 +1,8 @@
 # Reviews
 
+Since these reviews, the second one's bugs 1 to 3 have been mended, and so have two of the gaps: a lost
+tag that's written `?`, and a bull's forgotten move. The rest still stand.
+
 ## 2027-01-08, at 146c9a0
 
 Three bugs were found. None of them gives a wrong verdict on a parent.
