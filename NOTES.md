@@ -4,9 +4,6 @@
 - **Should one needless entry be taken out of a tie?** The ticket leaves out "an entry, or a whole tie",
   but rule 21 is about every entry. So for now it's taken out. If three of a cow's calves clash, and one's
   birth range is blamed anyway, the tie is between the dam entries of the other two.
-- **May a `pregnant` test move the blame?** It's a yard record, so it keeps a cow's sex from being blamed
-  when many calves name her as their sire. The blame then falls differently, and on rare records reaches
-  a dam who wasn't listed as doubtful. Rule 17 is taken to mean that it adds no conflict.
 
 ## Rules that must always hold
 1. An animal keeps one identity through every tag change, and two listed animals are never taken for one.
@@ -75,6 +72,8 @@
   of two would do, it names the one whose tag sorts last, so correcting that one brings up the other.
 - The trust placed in each kind of entry is a judgment, and isn't fitted to a real station's records.
 - Of two entries that explain as much for their trust, the one that's trusted less is blamed first.
+- A `pregnant` test is a yard record, so the cow's sex isn't blamed. If the blame would then reach a parent
+  who's in no doubt without such tests, it's chosen again without those parents, to keep rule 17.
 - A calf with a blank `born_to` vouches for a move for good, and one with a blank `born_from` is never later.
 - A move that's blamed in spite of the calves that bear it out explains earlier and later calves alike.
   If it's blamed that way in a tie, it may also be listed for the later calves alone.

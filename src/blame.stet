@@ -34,9 +34,9 @@ type Tally {
   unexplained: Map<Entry, Set<Int>>,
 }
 
-fn Tally.new(herd: Herd, conflicts: [Conflict], limits: Limits) -> Tally {
+fn Tally.new(herd: Herd, conflicts: [Conflict], limits: Limits, spared: Set<Entry>) -> Tally {
   trust = Trust(herd, conflicts, limits)
-  involved = conflicts.map(conflict => trust.blamable(herd, conflict, limits))
+  involved = conflicts.map(conflict => trust.blamable(herd, conflict, limits).difference(spared))
   var unexplained = Map<Entry, Set<Int>>()
   for at, entries in involved {
     for entry in entries { unexplained.get_or_insert(entry, Set()).add(at) }
@@ -154,9 +154,13 @@ fn Tally.leave_out_needless(edit self, herd: Herd, edit blames: List<Blame>) {
   for edit blame in blames { blame.explains.sort() }
 }
 
-// The result has the likeliest first, and any ties last.
-pub fn assign_blame(herd: Herd, conflicts: [Conflict], limits: Limits) -> List<Blame> {
-  var tally = Tally(herd, conflicts, limits), blames = List<Blame>()
+fn blame_all(
+  herd: Herd,
+  conflicts: [Conflict],
+  limits: Limits,
+  spared: Set<Entry> = Set(),
+) -> List<Blame> {
+  var tally = Tally(herd, conflicts, limits, spared), blames = List<Blame>()
 
   // Only a tie gives conflicts back, and fewer than it took, so this ends.
   while tally.unexplained.any((_, positions) => not positions.is_empty()) {
@@ -165,4 +169,27 @@ pub fn assign_blame(herd: Herd, conflicts: [Conflict], limits: Limits) -> List<B
   }
 
   blames.sorted_by(blame => not blame.ties.is_empty())
+}
+
+fn has_pregnant_sire(herd: Herd, conflict: Conflict) -> Bool {
+  conflict.reason is :wrong_sex
+    and not herd.animals[herd.known_parent(conflict.links[0])].pregnant_tests.is_empty()
+}
+
+// The result has the likeliest first, and any ties last.
+pub fn assign_blame(herd: Herd, conflicts: [Conflict], limits: Limits) -> List<Blame> {
+  blames = blame_all(herd, conflicts, limits)
+  if not conflicts.any(conflict => has_pregnant_sire(herd, conflict)) { return blames }
+
+  // Testing pregnant keeps a cow's sex from being blamed. The blame that then falls elsewhere
+  // mustn't reach a parent who'd otherwise be in no doubt.
+  var untested = herd
+  for edit animal in untested.animals { animal.pregnant_tests.clear() }
+
+  var doubted = Set.of(conflicts.flat_map(conflict => conflict.links))
+  doubted.extend(blame_all(untested, conflicts, limits).flat_map(blame => blame.links()))
+  if blames.all(blame => blame.links().all(link => doubted.has(link))) { return blames }
+
+  spared = herd.links().filter(link => not doubted.has(link)).map(link => Entry.parent(link))
+  blame_all(herd, conflicts, limits, Set.of(spared))
 }

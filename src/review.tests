@@ -76,3 +76,29 @@ test "if only her yard records keep a dam from fitting with the sire, neither is
   expect verdicts(herd_of(animals, events: "{castration}D,2023-10-01,empty"))
     == ["dam of C excluded"]
 }
+
+test "a pregnant test that clears a cow's sex puts no other parent in doubt" {
+  var animals = """
+    X,F,,,,,,
+    B,M,,,,,,
+    D,F,,,,,,
+    C0,M,2019-03-01,2019-03-31,D,X,,
+    C1,M,2020-03-01,2020-03-31,D,B,,
+    C2,M,2021-03-01,2021-03-31,D,B,,
+
+    """
+  for at in 0..each(0..9) { animals += "Z{at},M,2019-03-01,2019-03-31,,X,,\n" }
+
+  var markers = ""
+  for (tags, count) in [("X C0", each(0..5)), ("B C1 C2", 3)] {
+    for tag in tags.words() {
+      for marker in 0..count { markers += "{tag},M{marker},1,1\n" }
+    }
+  }
+
+  movements = "D,2000-01-01,North\nX,2000-01-01,South\nB,2000-01-01,South"
+  untested = Review(herd_of(animals, movements, markers), Limits {})
+  tested = Review(herd_of(animals, movements, markers, events: "X,2018-01-01,pregnant"), Limits {})
+  expect tested.doubtful_links().all(link => untested.doubts.has(link))
+  expect tested.blames.all(blame => blame.entry is not :sex(_))
+}
