@@ -1,34 +1,28 @@
 # Notes
 
-## Open questions
-- **Should one needless entry be taken out of a tie?** The ticket leaves out "an entry, or a whole tie",
-  but rule 21 is about every entry. So for now it's taken out. If three of a cow's calves clash, and one's
-  birth range is blamed anyway, the tie is between the dam entries of the other two.
-
 ## Rules that must always hold
 1. An animal keeps one identity through every tag change, and two listed animals are never taken for one.
-2. A parent is excluded on dates only if no day in the calf's birth range works.
+   No animal is given a tag by a change that's dated before its birth range.
+2. A parent is excluded on dates or yard records only if no day in the calf's birth range works together
+   with a day of conception.
 3. A marker agrees only when the calf could have received one copy from each parent.
-4. What wasn't recorded proves nothing. An untested marker neither excludes a parent nor backs one,
+4. How a number is written in a marker's copy never changes a verdict, a blame or who could fit.
+5. What wasn't recorded proves nothing. An untested marker neither excludes a parent nor backs one,
    and an animal whose whereabouts are unknown is never "elsewhere".
-5. Every recorded parent that makes an animal its own ancestor is reported.
-6. The animals listed for a doubtful parent are all of those that could still fit, and no others.
-7. Every doubt is put down to an entry that has a part in it, or to a tie that includes one.
-8. A cow whose calves, marked twins aside, can't all be spaced is always reported.
-9. Calves that can all be spaced are never called too close.
-10. No parent is excluded on the strength of another recorded parent that's blamed.
-11. How a number is written never changes a verdict, a blame or who could fit.
-12. No animal is given a tag by a change that's dated before its birth range.
-13. The dates shown for a crowded group of up to ten are enough to see that its calves can't be spaced.
-14. Yard records exclude a parent only if no day of conception and day of birth work together.
-15. A parent that the yard records rule out is always in doubt, and is never listed as fitting.
-16. Without events.csv, the rules about yard records change nothing in any report.
-17. A `pregnant` test never raises a doubt.
-18. Writing a placeholder for something that isn't known gives the same report as leaving it blank.
-    A placeholder for a parent is never taken for an animal.
-19. In records with no placeholder, the rules about placeholders change nothing in any report.
-20. No sire is excluded for never being with a dam who is excluded for that calf.
-21. No entry is blamed when the other untied entries that are blamed explain all that it does.
+6. Writing a placeholder for something that isn't known gives the same report as leaving it blank.
+   A placeholder for a parent is never taken for an animal.
+7. Every recorded parent that makes an animal its own ancestor is reported.
+8. A cow whose calves, marked twins aside, can't all be spaced is always reported, and calves that can
+   all be spaced are never called too close.
+9. The dates shown for a crowded group of up to ten are enough to see that its calves can't be spaced.
+10. A parent that the yard records rule out is always in doubt.
+11. A `pregnant` test never raises a doubt.
+12. No parent is excluded on the strength of another recorded parent that's blamed, and no sire for never
+    being with a dam who is excluded for that calf.
+13. Every doubt is put down to an entry that has a part in it, or to a tie that includes one.
+14. No entry is blamed, even in a tie, when the other untied entries that are blamed explain all that it does.
+15. The animals listed for a doubtful parent are all of those that could still fit, and no others. So one
+    that the yard records rule out is never listed.
 
 ## Other rules
 - The default breeding limits are wide, so that they don't exclude a true parent.
@@ -73,14 +67,15 @@
 - The trust placed in each kind of entry is a judgment, and isn't fitted to a real station's records.
 - Of two entries that explain as much for their trust, the one that's trusted less is blamed first.
 - A `pregnant` test is a yard record, so the cow's sex isn't blamed. If the blame would then reach a parent
-  who's in no doubt without such tests, it's chosen again without those parents, to keep rule 17.
+  who's in no doubt without such tests, it's chosen again without those parents, to keep rule 11.
 - A calf with a blank `born_to` vouches for a move for good, and one with a blank `born_from` is never later.
 - A move that's blamed in spite of the calves that bear it out explains earlier and later calves alike.
   If it's blamed that way in a tie, it may also be listed for the later calves alone.
 - Where either of two that are trusted alike could be left out, a tie goes first, then the entry with a
   part in fewer conflicts, and then the one whose wording sorts last. The rest keep their order.
-- If only some entries of a tie are needless, the conflicts that untied entries explain count for those,
-  and the tie's other conflicts are weighed again.
+- One needless entry does leave a tie. The conflicts that untied entries explain count for those, and the
+  tie's other conflicts are weighed again. So if three of a cow's calves clash, and one's birth range is
+  blamed anyway, the tie is between the dam entries of the other two.
 - A column that's read may only appear once. A stray quote ends the reading of its file.
 - A row with only blanks, and placeholders in columns that take them, is skipped as an empty one is.
 - Tags are matched to animals once every row of animals.csv and tags.csv can be read. A change that's
