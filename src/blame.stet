@@ -1,9 +1,10 @@
 // Chooses the entries that are most likely to be wrong.
 import ./breeding { Limits }
 import ./conflicts { Conflict }
-import ./entries { Entry, Trust }
+import ./entries { Entry }
 import ./evidence { describe_entry }
 import ./herd { Herd, Link }
+import ./trust { Trust }
 
 pub data Blame {
   entry: Entry,

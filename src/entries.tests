@@ -1,15 +1,11 @@
 import ./conflicts { find_conflicts }
 import ./evidence { describe_entry }
-import ./helpers { herd_of, id_of }
+import ./helpers { herd_of }
 
 // The entries that have a part in the herd's first conflict, as the report words them.
 fn suspected(herd: Herd) -> List<Text> {
   conflict = find_conflicts(herd, Limits {})[0]
   suspects(herd, conflict, Limits {}).map(entry => describe_entry(herd, entry))
-}
-
-fn trust_in(herd: Herd, entry: Entry) -> Int {
-  Trust(herd, find_conflicts(herd, Limits {}), Limits {}).of(entry)
 }
 
 test "a parent's sex or death is suspected along with the calf's row" {
@@ -71,26 +67,6 @@ test "only the recorded dams are suspected in a crowded group of more than ten" 
   entries = suspected(herd_of("D,F,,,,,,\n{calves}"))
   expect entries.all(entry => entry.starts_with("the dam of")) == (count == 11)
   expect entries.any(entry => entry.starts_with("the twin column")) == (count == 10)
-}
-
-test "markers that agree add no trust once two others fail" {
-  agreeing = "S,M1,A,A\nC,M1,A,A\n"
-  backed = herd_of(sire_and_calf, markers: agreeing)
-  failing = herd_of(sire_and_calf, markers: "{agreeing}S,M2,A,A\nC,M2,B,B\nS,M3,A,A\nC,M3,B,B")
-  entry = Entry.parent(Link { calf: id_of(backed, "C"), role: :sire })
-  expect trust_in(backed, entry) > base_trust(entry)
-  expect trust_in(failing, entry) == base_trust(entry)
-}
-
-test "a move is only borne out by the calves that a bull sired beyond doubt" {
-  animals = "D,F,,,,,,\nS,M,,,,,,\nC,F,2024-01-01,2024-01-31,D,S,,"
-  movements = "S,2022-01-01,North\nD,2022-01-01,North"
-  herd = herd_of(animals, movements)
-  his = Entry.move(id_of(herd, "S"), 2, PaddockId(0))
-  hers = Entry.move(id_of(herd, "D"), 3, PaddockId(0))
-  expect trust_in(herd, his) > base_trust(his)
-  expect trust_in(herd, hers) == base_trust(hers)
-  expect trust_in(herd_of(animals, movements, "S,M1,A,A\nC,M1,B,B"), his) == base_trust(his)
 }
 
 test "a spaying or a test is suspected if correcting it alone would leave a day" {

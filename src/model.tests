@@ -6,7 +6,7 @@ import ./breeding { Limits }
 import ./candidates { Search }
 import ./conflicts { Conflict, find_conflicts }
 import ./days { all_time, day_text }
-import ./entries { Entry, Trust, suspects }
+import ./entries { Entry, suspects }
 import ./evidence
 import ./grounds { grounds_of }
 import ./helpers { herd_of, link_name }
@@ -14,6 +14,7 @@ import ./herd { AnimalId, Herd, Link, Role }
 import ./paddocks { Move, Stay }
 import ./report
 import ./review { Review }
+import ./trust { Trust }
 
 const herd_size = 7
 const everyone = List.filled_by(herd_size, number => number)
