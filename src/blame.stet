@@ -1,29 +1,30 @@
 // Chooses the entries that are most likely to be wrong.
 import ./breeding { Limits }
 import ./conflicts { Conflict }
-import ./entries { Entry }
+import ./entries { Entry, suspected_entries }
 import ./evidence { describe_entry }
 import ./herd { Herd, Link }
-import ./trust { Trust }
+import ./trust { Suspect, Trust }
 
 pub data Blame {
-  entry: Entry,
-  ties: List<Entry>,    // the other entries that are just as likely
-  count: Int,           // how many conflicts each of them explains
-  explains: List<Int>,  // the positions of the conflicts that any of them explains
+  suspects: List<Suspect>,  // just one, or several that are as likely as each other
+  count: Int,               // how many conflicts each of them explains
+  explains: List<Int>,      // the positions of the conflicts that any of them explains
 }
 
-fn Blame.entries(self) -> List<Entry> { [@entry] + @ties }
+pub fn Blame.is_tie(self) -> Bool { @suspects.size > 1 }
+
+pub fn Blame.entries(self) -> List<Entry> { @suspects.map(suspect => suspect.entry) }
 
 // The recorded parents among the entries that are blamed.
 pub fn Blame.links(self) -> List<Link> {
   @entries().filter_map(entry => if entry is :parent(link) { link } else { none })
 }
 
-data Suspect { entry: Entry, trust: Int, count: Int, order: Int }
+data Queued { suspect: Suspect, trust: Int, count: Int, order: Int }
 
 // Compares conflicts explained for each point of trust, and then trust alone.
-fn is_likelier(one: Suspect, other: Suspect) -> Bool {
+fn is_likelier(one: Queued, other: Queued) -> Bool {
   (one.count * other.trust, other.trust, other.order)
     > (other.count * one.trust, one.trust, one.order)
 }
@@ -31,29 +32,46 @@ fn is_likelier(one: Suspect, other: Suspect) -> Bool {
 // Which conflicts are still to be explained, and by what.
 type Tally {
   trust: Trust,
-  involved: List<Set<Entry>>,  // each conflict's suspects
-  unexplained: Map<Entry, Set<Int>>,
+  involved: List<Set<Suspect>>,  // each conflict's suspects
+  unexplained: Map<Suspect, Set<Int>>,
+}
+
+// The suspects that could be blamed for each conflict.
+pub fn line_up(
+  herd: Herd,
+  conflicts: [Conflict],
+  trust: Trust,
+  limits: Limits,
+) -> List<Set<Suspect>> {
+  conflicts.map(conflict => {
+    entries =
+      suspected_entries(herd, conflict, limits).filter(entry => not trust.confirms(herd, entry))
+    Set.of(trust.ways_to_weigh(entries, herd.animals[conflict.links[0].calf].life.born))
+  })
 }
 
 fn Tally.new(herd: Herd, conflicts: [Conflict], limits: Limits, spared: Set<Entry>) -> Tally {
   trust = Trust(herd, conflicts, limits)
-  involved = conflicts.map(conflict => trust.blamable(herd, conflict, limits).difference(spared))
-  var unexplained = Map<Entry, Set<Int>>()
-  for at, entries in involved {
-    for entry in entries { unexplained.get_or_insert(entry, Set()).add(at) }
+  involved = line_up(herd, conflicts, trust, limits)
+    .map(suspects => suspects.filter(suspect => not spared.has(suspect.entry)))
+  var unexplained = Map<Suspect, Set<Int>>()
+  for at, suspects in involved {
+    for suspect in suspects { unexplained.get_or_insert(suspect, Set()).add(at) }
   }
 
   Tally { trust, involved, unexplained }
 }
 
-fn Tally.standing(self, entry: Entry) -> (Int, Int) { (@unexplained[entry].size, @trust.of(entry)) }
+fn Tally.standing(self, suspect: Suspect) -> (Int, Int) {
+  (@unexplained[suspect].size, @trust.of(suspect))
+}
 
-// This entry, and those of the same standing that shared conflicts lead to.
-fn Tally.equals_of(self, first: Entry) -> Set<Entry> {
+// This suspect, and those of the same standing that shared conflicts lead to.
+fn Tally.equals_of(self, first: Suspect) -> Set<Suspect> {
   standing = @standing(first)
-  var equals = Set.of([first]), waiting: List<Entry> = [first], seen = Set<Int>()
-  while waiting.pop() is some(entry) {
-    for at in @unexplained[entry] {
+  var equals = Set.of([first]), waiting: List<Suspect> = [first], seen = Set<Int>()
+  while waiting.pop() is some(suspect) {
+    for at in @unexplained[suspect] {
       if not seen.add(at) { continue }
       for other in @involved[at] {
         if @standing(other) == standing and equals.add(other) { waiting.push(other) }
@@ -64,43 +82,45 @@ fn Tally.equals_of(self, first: Entry) -> Set<Entry> {
   equals
 }
 
-// Whether the entry explains a conflict that none of its equals does.
-fn Tally.is_needed(self, entry: Entry, equals: Set<Entry>) -> Bool {
-  @unexplained[entry].any(at => @involved[at].all(other => other == entry or not equals.has(other)))
+// Whether the suspect explains a conflict that none of its equals does.
+fn Tally.is_needed(self, suspect: Suspect, equals: Set<Suspect>) -> Bool {
+  @unexplained[suspect].any(
+    at => @involved[at].all(other => other == suspect or not equals.has(other))
+  )
 }
 
-fn Tally.blame(edit self, tied: [Entry]) -> Blame {
-  count = @unexplained[tied[0]].size
-  explains = Set.of(tied.flat_map(entry => @unexplained[entry].keys())).keys().sorted()
+fn Tally.blame(edit self, suspects: [Suspect]) -> Blame {
+  count = @unexplained[suspects[0]].size
+  explains = Set.of(suspects.flat_map(suspect => @unexplained[suspect].keys())).keys().sorted()
   for at in explains {
-    for entry in @involved[at] { _ = @unexplained[entry].swap_remove(at) }
+    for suspect in @involved[at] { _ = @unexplained[suspect].swap_remove(at) }
   }
 
-  Blame { entry: tied[0], ties: tied[1..], count, explains }
+  Blame { suspects, count, explains }
 }
 
-// Takes the likeliest entry, sets aside the conflicts that it explains, and repeats until none are
-// left.
+// Takes the likeliest suspect, sets aside the conflicts that it explains, and repeats until none
+// are left.
 fn Tally.blame_the_rest(edit self) -> List<Blame> {
-  var queue = Heap<Suspect>(), blames = List<Blame>()
-  for entry, _ in @unexplained {
-    (count, trust) = @standing(entry)
-    queue.push(Suspect { entry, trust, count, order: queue.size }, is_likelier)
+  var queue = Heap<Queued>(), blames = List<Blame>()
+  for suspect, _ in @unexplained {
+    (count, trust) = @standing(suspect)
+    queue.push(Queued { suspect, trust, count, order: queue.size }, is_likelier)
   }
 
-  while queue.pop(is_likelier) is some(suspect) {
-    count = @unexplained[suspect.entry].size
+  while queue.pop(is_likelier) is some(next) {
+    count = @unexplained[next.suspect].size
     if count == 0 { continue }
 
     // A count only ever falls, so it's enough to bring one up to date when it reaches the front.
-    queue.push(Suspect { ..suspect, count }, is_likelier)
-    if count < suspect.count { continue }
+    queue.push(Queued { ..next, count }, is_likelier)
+    if count < next.count { continue }
 
     // Equals are judged together, or the order of the rows would choose between them.
-    equals = @equals_of(suspect.entry)
-    needed = equals.keys().filter(entry => @is_needed(entry, equals))
+    equals = @equals_of(next.suspect)
+    needed = equals.keys().filter(suspect => @is_needed(suspect, equals))
     if needed.is_empty() { blames.push(@blame(equals.keys())) }
-    for entry in needed { blames.push(@blame([entry])) }
+    for suspect in needed { blames.push(@blame([suspect])) }
   }
 
   blames
@@ -109,44 +129,44 @@ fn Tally.blame_the_rest(edit self) -> List<Blame> {
 // The positions of the blames, with the first to be left out last. Among those that are trusted
 // alike, the order of the rows mustn't choose.
 fn Tally.by_trust(self, herd: Herd, blames: [Blame]) -> List<Int> {
-  var parts = Map<Entry, Int>()
-  for entries in @involved {
-    for entry in entries { parts.increment(entry) }
+  var parts = Map<Suspect, Int>()
+  for suspects in @involved {
+    for suspect in suspects { parts.increment(suspect) }
   }
 
   keys = blames.map(blame => {
-    entry = blame.entry
-    (@trust.of(entry), not blame.ties.is_empty(), -parts[entry], describe_entry(herd, entry))
+    first = blame.suspects[0]
+    (@trust.of(first), blame.is_tie(), -parts[first], describe_entry(herd, first.entry))
   })
 
   List.filled_by(blames.size, rank => rank).sorted_by(rank => keys[rank])
 }
 
 // The first blame that explains the conflict, among the `untied` ones other than this `rank`.
-fn Tally.heir_to(self, at: Int, rank: Int, untied: Map<Entry, Int>) -> Int? {
-  @involved[at].filter_map(entry => untied.get(entry)).filter(other => other != rank).min()
+fn Tally.heir_to(self, at: Int, rank: Int, untied: Map<Suspect, Int>) -> Int? {
+  @involved[at].filter_map(suspect => untied.get(suspect)).filter(other => other != rank).min()
 }
 
 // Leaves out each blame with an entry that explains nothing but what other untied ones do, and
 // gives them its conflicts. Any that only the rest of its tie explained become unexplained again.
 fn Tally.leave_out_needless(edit self, herd: Herd, edit blames: List<Blame>) {
-  var untied = Map<Entry, Int>()
+  var untied = Map<Suspect, Int>()
   for rank, blame in blames {
-    if blame.ties.is_empty() { untied[blame.entry] = rank }
+    if blame.suspects is [only] { untied[only] = rank }
   }
 
   for rank in reverse @by_trust(herd, blames) {
     own = blames[rank].explains.filter(at => @heir_to(at, rank, untied) is none)
     needed = Set.of(own.flat_map(at => @involved[at].keys()))
-    if blames[rank].entries().all(entry => needed.has(entry)) { continue }
+    if blames[rank].suspects.all(suspect => needed.has(suspect)) { continue }
 
-    _ = untied.swap_remove(blames[rank].entry)
+    _ = untied.swap_remove(blames[rank].suspects[0])
     for at in replace(edit blames[rank].explains, []) {
       if @heir_to(at, rank, untied) is some(heir) {
         blames[heir].explains.push(at)
         blames[heir].count += 1
       } else {
-        for entry in @involved[at] { @unexplained[entry].add(at) }
+        for suspect in @involved[at] { @unexplained[suspect].add(at) }
       }
     }
   }
@@ -169,7 +189,7 @@ fn blame_all(
     tally.leave_out_needless(herd, edit blames)
   }
 
-  blames.sorted_by(blame => not blame.ties.is_empty())
+  blames.sorted_by(blame => blame.is_tie())
 }
 
 fn has_pregnant_sire(herd: Herd, conflict: Conflict) -> Bool {

@@ -11,7 +11,7 @@ fn entry_name(herd: Herd, entry: Entry) -> Text {
     :sex(id) => "sex of {herd.animals[id].tag}"
     :death(id) => "death of {herd.animals[id].tag}"
     :event(id, event) => "{event.kind.noun} of {herd.animals[id].tag}"
-    :move(id, _, _) | :later_move(id, _, _) => "move of {herd.animals[id].tag}"
+    :move(id, _, _) => "move of {herd.animals[id].tag}"
     :sample(id) => "sample of {herd.animals[id].tag}"
     :reading(id, _) => "reading of {herd.animals[id].tag}"
   }
@@ -19,7 +19,7 @@ fn entry_name(herd: Herd, entry: Entry) -> Text {
 
 fn blamed(herd: Herd) -> List<Text> {
   assign_blame(herd, find_conflicts(herd, Limits {}), Limits {}).map(blame => {
-    ([blame.entry] + blame.ties).map(entry => entry_name(herd, entry)).join(" or ")
+    blame.entries().map(entry => entry_name(herd, entry)).join(" or ")
   })
 }
 
@@ -236,7 +236,7 @@ fn blamed_for_loops(loops: [Str], markers: Str = "") -> List<Text> {
   })
 
   assign_blame(herd, conflicts, Limits {})
-    .map(blame => { "{entry_name(herd, blame.entry)}: {blame.count}" })
+    .map(blame => { "{entry_name(herd, blame.entries()[0])}: {blame.count}" })
 }
 
 test "where either of two entries could be left out, it's the one that's trusted more" {

@@ -15,12 +15,11 @@ pub type Entry =
   | death(AnimalId)
   | event(AnimalId, Event)
   | move(AnimalId, line: Int, instead: PaddockId)  // it was really in `instead`, then or later
-  | later_move(AnimalId, line: Int, instead: PaddockId)  // after the calves that bear it out
-  | sample(AnimalId)  // all of an animal's marker results
+  | sample(AnimalId)                               // all of an animal's marker results
   | reading(AnimalId, MarkerId)
 
 // The entries that could each be the mistake behind a conflict.
-pub fn suspects(herd: Herd, conflict: Conflict, limits: Limits) -> Set<Entry> {
+pub fn suspected_entries(herd: Herd, conflict: Conflict, limits: Limits) -> Set<Entry> {
   link = conflict.links[0]
   var found = Set.of(conflict.links.map(each => Entry.parent(each)))
   match conflict.reason {

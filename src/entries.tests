@@ -5,7 +5,7 @@ import ./helpers { herd_of }
 // The entries that have a part in the herd's first conflict, as the report words them.
 fn suspected(herd: Herd) -> List<Text> {
   conflict = find_conflicts(herd, Limits {})[0]
-  suspects(herd, conflict, Limits {}).map(entry => describe_entry(herd, entry))
+  suspected_entries(herd, conflict, Limits {}).map(entry => describe_entry(herd, entry))
 }
 
 test "a parent's sex or death is suspected along with the calf's row" {

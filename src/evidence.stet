@@ -145,7 +145,7 @@ pub fn describe_entry(herd: Herd, entry: Entry) -> Text {
     :death(id) => cell_of(herd.animals[id], "date of death")
     :event(id, event) =>
       "the {event.kind.noun} of {herd.animals[id].tag} (events.csv line {event.line})"
-    :move(id, line, instead) | :later_move(id, line, instead) => {
+    :move(id, line, instead) => {
       paddock = herd.paddocks[Int(instead)]
       "a move of {herd.animals[id].tag}, which may have gone to {paddock} then or later (movements.csv line {line})"
     }

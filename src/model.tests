@@ -1,12 +1,12 @@
 // Compares the whole checker with a slow model that tries every day and every pair of copies. The
 // model is written from the spec, and only shares the way that a date is printed.
 import random
-import ./blame { assign_blame }
+import ./blame { assign_blame, line_up }
 import ./breeding { Limits }
 import ./candidates { Search }
 import ./conflicts { Conflict, find_conflicts }
 import ./days { all_time, day_text }
-import ./entries { Entry, suspects }
+import ./entries { Entry, suspected_entries }
 import ./evidence
 import ./grounds { grounds_of }
 import ./helpers { herd_of, link_name }
@@ -14,7 +14,7 @@ import ./herd { AnimalId, Herd, Link, Role }
 import ./paddocks { Move, Stay }
 import ./report
 import ./review { Review }
-import ./trust { Trust }
+import ./trust { Suspect, Trust }
 
 const herd_size = 7
 const everyone = List.filled_by(herd_size, number => number)
@@ -458,7 +458,7 @@ test "a parent is only excluded if it can't be right, and is whenever it alone i
       link = link_at(herd, calf, role)
       rivals = review.conflicts
         .filter(conflict => conflict.links.has(link))
-        .flat_map(conflict => suspects(herd, conflict, model.limits).keys())
+        .flat_map(conflict => suspected_entries(herd, conflict, model.limits).keys())
       is_alone = review.blames.all(blame => {
         blame.links().all(blamed => blamed == link or not rivals.has(:parent(blamed)))
       })
@@ -648,15 +648,9 @@ test "the animals that could still fit are just those that the model allows" (se
   }
 }
 
-// The entries that could be blamed for each conflict.
-fn blamable(herd: Herd, review: Review) -> List<Set<Entry>> {
-  trust = Trust(herd, review.conflicts, review.limits)
-  review.conflicts.map(conflict => trust.blamable(herd, conflict, review.limits))
-}
-
-// A later move is put right by the same correction as any other.
-fn as_suspect(entry: Entry) -> Entry {
-  if entry is :later_move(id, line, instead) { :move(id, line, instead) } else { entry }
+// The suspects that could be blamed for each conflict.
+fn blamable(herd: Herd, review: Review) -> List<Set<Suspect>> {
+  line_up(herd, review.conflicts, Trust(herd, review.conflicts, review.limits), review.limits)
 }
 
 test "every conflict is put down to just one entry or tie, which has a part in it" (seed: u64) {
@@ -667,19 +661,19 @@ test "every conflict is put down to just one entry or tie, which has a part in i
     expect review.blames.count(blame => blame.explains.has(at)) == 1
     blame = review.blames[review.blame_for[at]]
     expect blame.explains.has(at)
-    blamed = ([blame.entry] + blame.ties).map(entry => as_suspect(entry))
-    expect suspects(herd, conflict, model.limits).has_any(Set.of(blamed))
+    expect suspected_entries(herd, conflict, model.limits).has_any(Set.of(blame.entries()))
   }
 
   involved = blamable(herd, review)
   for blame in review.blames {
-    for entry in [blame.entry] + blame.ties {
-      expect blame.explains.count(at => involved[at].has(entry)) == blame.count
+    for suspect in blame.suspects {
+      expect blame.explains.count(at => involved[at].has(suspect)) == blame.count
     }
   }
 
   for link, positions in review.doubts {
-    expect not positions.is_empty() and positions.all(at => involved[at].has(:parent(link)))
+    suspect = Suspect { entry: :parent(link) }
+    expect not positions.is_empty() and positions.all(at => involved[at].has(suspect))
   }
 }
 
@@ -687,18 +681,20 @@ test "nothing is blamed if the other untied entries explain all that it does" (s
   model = draw_either(seed)
   herd = model.as_herd(seed)
   review = Review(herd, model.limits)
-  untied = review.blames.filter(blame => blame.ties.is_empty()).map(blame => blame.entry)
+  untied = review.blames.filter(blame => not blame.is_tie()).map(blame => blame.suspects[0])
   involved = blamable(herd, review)
   for blame in review.blames {
-    others = Set.of(untied.filter(entry => entry != blame.entry))
-    for entry in [blame.entry] + blame.ties {
-      expect blame.explains.any(at => involved[at].has(entry) and not involved[at].has_any(others))
+    others = Set.of(untied.filter(suspect => suspect != blame.suspects[0]))
+    for suspect in blame.suspects {
+      expect blame.explains.any(
+        at => involved[at].has(suspect) and not involved[at].has_any(others)
+      )
     }
 
     // A conflict that no tie has counts for the first entry that explains it.
-    if not blame.ties.is_empty() { continue }
+    if blame.is_tie() { continue }
     for at in blame.explains {
-      expect untied.first_where(entry => involved[at].has(entry)) == blame.entry
+      expect untied.first_where(suspect => involved[at].has(suspect)) == blame.suspects[0]
     }
   }
 }
@@ -712,11 +708,11 @@ test "the same entries are blamed, and the same ones tie, whatever the order" (s
   expect tie_counts(herd, conflicts, model.limits) == in_order
 }
 
-// Each entry that's blamed, with how many others it ties with.
-fn tie_counts(herd: Herd, conflicts: [Conflict], limits: Limits) -> Map<Entry, Int> {
-  var counts = Map<Entry, Int>()
+// Each suspect that's blamed, with how many others it ties with.
+fn tie_counts(herd: Herd, conflicts: [Conflict], limits: Limits) -> Map<Suspect, Int> {
+  var counts = Map<Suspect, Int>()
   for blame in assign_blame(herd, conflicts, limits) {
-    for entry in [blame.entry] + blame.ties { counts[entry] = blame.ties.size }
+    for suspect in blame.suspects { counts[suspect] = blame.suspects.size - 1 }
   }
 
   counts
@@ -813,7 +809,7 @@ fn correct(edit herd: Herd, entry: Entry) {
         :pregnant => animal.pregnant_tests.retain(test => test.day != event.day)
       }
     }
-    :move(id, line, paddock) | :later_move(id, line, paddock) => {
+    :move(id, line, paddock) => {
       edit stays = herd.animals[id].stays
       days = stays.first_where(stay => stay.move?.line == line)?.days else panic("it's his move")
       stays.push(Stay { days, move: Move { day: days.first, paddock, line } })
@@ -853,7 +849,7 @@ test "correcting a suspect settles a calf's conflict, and no other date would" (
     everyone.map(number => AnimalId.at(herd.animals, number)).flat_map(id => dates_of(herd, id))
   for conflict in find_conflicts(herd, model.limits) {
     if conflict.reason is :ancestry_loop(_) | :crowded_group { continue }
-    suspected = suspects(herd, conflict, model.limits)
+    suspected = suspected_entries(herd, conflict, model.limits)
     for entry in suspected.keys() + dates {
       expect suspected.has(entry) == is_settled_by(herd, conflict, [entry], model.limits)
     }

@@ -77,11 +77,9 @@ fn blame_section(herd: Herd, review: Review, is_shown: fn(Int) -> Bool) -> Text 
   var text = ""
   for rank, blame in review.blames {
     if not blame.explains.any(is_shown) { continue }
-    explained = blame.count.with_noun("conflict")
-    text += "  {rank + 1}. {evidence.describe_entry(herd, blame.entry)}: explains {explained}\n"
-    for tie in blame.ties {
-      text += "     or, just as likely, {evidence.describe_entry(herd, tie)}\n"
-    }
+    entries = blame.entries().map(entry => evidence.describe_entry(herd, entry))
+    text += "  {rank + 1}. {entries[0]}: explains {blame.count.with_noun("conflict")}\n"
+    for tied in entries[1..] { text += "     or, just as likely, {tied}\n" }
   }
 
   titled("Entries most likely to be wrong", text)
@@ -159,12 +157,9 @@ fn subject(herd: Herd, conflict: Conflict, link: Link) -> Text {
 
 fn blame_in_brief(herd: Herd, review: Review, rank: Int, link: Link) -> Text {
   blame = review.blames[rank]
-  if not blame.ties.is_empty() { return "one of those at no. {rank + 1} above" }
-  if blame.entry == :parent(link) {
-    "this entry"
-  } else {
-    evidence.describe_entry(herd, blame.entry)
-  }
+  if blame.is_tie() { return "one of those at no. {rank + 1} above" }
+  entry = blame.suspects[0].entry
+  if entry == :parent(link) { "this entry" } else { evidence.describe_entry(herd, entry) }
 }
 
 fn candidates_section(herd: Herd, search: Search, link: Link, list_all: Bool) -> Text {

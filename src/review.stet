@@ -3,7 +3,7 @@ import ./blame { Blame, assign_blame }
 import ./breeding { Limits }
 import ./calvings { could_bear }
 import ./conflicts { Conflict, find_conflicts, puts_in_doubt }
-import ./entries { suspects }
+import ./entries { suspected_entries }
 import ./exclusion {
   fails_alone, is_own_parent, is_ruled_out, pair_fails_a_marker, pair_has_no_day,
 }
@@ -77,8 +77,9 @@ pub fn Review.new(herd: Herd, limits: Limits) -> Review {
     // elsewhere.
     for link in blame.links() {
       if doubts.has(link) { continue }
-      doubts[link] =
-        blame.explains.filter(at => suspects(herd, conflicts[at], limits).has(:parent(link)))
+      doubts[link] = blame.explains.filter(
+        at => suspected_entries(herd, conflicts[at], limits).has(:parent(link))
+      )
     }
   }
 

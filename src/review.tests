@@ -100,5 +100,5 @@ test "a pregnant test that clears a cow's sex puts no other parent in doubt" {
   untested = Review(herd_of(animals, movements, markers), Limits {})
   tested = Review(herd_of(animals, movements, markers, events: "X,2018-01-01,pregnant"), Limits {})
   expect tested.doubtful_links().all(link => untested.doubts.has(link))
-  expect tested.blames.all(blame => blame.entry is not :sex(_))
+  expect tested.blames.all(blame => blame.entries().all(entry => entry is not :sex(_)))
 }

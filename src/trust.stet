@@ -1,9 +1,14 @@
 // How far each entry in the records is trusted.
 import ./breeding { Limits, conception_window }
 import ./conflicts { Conflict }
-import ./entries { Entry, suspects }
+import ./days { Span }
+import ./entries { Entry }
 import ./herd { AnimalId, Herd, Link }
 import ./markers { ample_backing, count_backing }
+
+// An entry, as it's weighed for blame. Calves only vouch for a bull's move up to the last of their
+// births, so for later calves the same move is also weighed as `is_unvouched`.
+pub data Suspect { entry: Entry, is_unvouched: Bool = false }
 
 // Parents are often a guess, and births an estimate. The rest is seen or measured.
 fn base_trust(entry: Entry) -> Int {
@@ -12,7 +17,7 @@ fn base_trust(entry: Entry) -> Int {
     :twin_marks(_, _) => 4
     :birth(_) => 5
     :sex(_) => 6
-    :death(_) | :event(_, _) | :move(_, _, _) | :later_move(_, _, _) | :sample(_) => 7
+    :death(_) | :event(_, _) | :move(_, _, _) | :sample(_) => 7
     :reading(_, _) => 9
   }
 }
@@ -52,33 +57,33 @@ pub fn Trust.new(herd: Herd, conflicts: [Conflict], limits: Limits) -> Trust {
   trust
 }
 
-pub fn Trust.of(self, entry: Entry) -> Int {
-  if entry is :move(_, line, _) {
+pub fn Trust.of(self, suspect: Suspect) -> Int {
+  entry = suspect.entry
+  if entry is :move(_, line, _) and not suspect.is_unvouched {
     return base_trust(entry) * (1 + (@matings.get(line)?.count else 0))
   }
 
   base_trust(entry) + (@extra.get(entry) else 0)
 }
 
-// The conflict's suspects, apart from a sex that the other records bear out. If the calf is later
-// than all that bear a move out, the bull may also have moved on after them.
-pub fn Trust.blamable(self, herd: Herd, conflict: Conflict, limits: Limits) -> Set<Entry> {
-  var found = suspects(herd, conflict, limits)
-  found.retain(entry => {
-    :sex(id) = entry else return true
-    @sex_margins[id] < 0 and not herd.animals[id].has_yard_record()
-  })
-
-  born = herd.animals[conflict.links[0].calf].life.born
-  for entry in found.keys() {
-    if entry is :move(id, line, instead)
+// Takes the entries behind a conflict, and its calf's birth range. If the calf is later than all
+// that bear a move out, the bull may also have moved on after them.
+pub fn Trust.ways_to_weigh(self, entries: Set<Entry>, born: Span) -> List<Suspect> {
+  var found = entries.map(entry => Suspect { entry })
+  for entry in entries {
+    if entry is :move(_, line, _)
         and @matings.get(line) is some(matings)
         and born.first > matings.until {
-      found.add(:later_move(id, line, instead))
+      found.push(Suspect { entry, is_unvouched: true })
     }
   }
 
   found
+}
+
+// Whether the entry is a sex that the other records bear out, which is never blamed.
+pub fn Trust.confirms(self, herd: Herd, entry: Entry) -> Bool {
+  entry is :sex(id) and (@sex_margins[id] >= 0 or herd.animals[id].has_yard_record())
 }
 
 fn Trust.raise(edit self, entry: Entry, points: Int) { @extra.get_or_insert(entry, 0) += points }

@@ -3,7 +3,7 @@ import ./helpers { herd_of, id_of }
 import ./paddocks { PaddockId }
 
 fn trust_in(herd: Herd, entry: Entry) -> Int {
-  Trust(herd, find_conflicts(herd, Limits {}), Limits {}).of(entry)
+  Trust(herd, find_conflicts(herd, Limits {}), Limits {}).of(Suspect { entry })
 }
 
 test "markers that agree add no trust once two others fail" {
