@@ -2,8 +2,8 @@
 import ./breeding { Limits }
 import ./conflicts { Conflict }
 import ./entries { Entry, suspected_entries }
-import ./evidence { describe_entry }
 import ./herd { Herd, Link }
+import ./needless { leave_out_needless }
 import ./trust { Suspect, Trust }
 
 pub data Blame {
@@ -126,53 +126,11 @@ fn Tally.blame_the_rest(edit self) -> List<Blame> {
   blames
 }
 
-// The positions of the blames, with the first to be left out last. Among those that are trusted
-// alike, the order of the rows mustn't choose.
-fn Tally.by_trust(self, herd: Herd, blames: [Blame]) -> List<Int> {
-  var parts = Map<Suspect, Int>()
-  for suspects in @involved {
-    for suspect in suspects { parts.increment(suspect) }
+// Takes the positions of conflicts that have lost their blame.
+fn Tally.reopen(edit self, positions: [Int]) {
+  for at in positions {
+    for suspect in @involved[at] { @unexplained[suspect].add(at) }
   }
-
-  keys = blames.map(blame => {
-    first = blame.suspects[0]
-    (@trust.of(first), blame.is_tie(), -parts[first], describe_entry(herd, first.entry))
-  })
-
-  List.filled_by(blames.size, rank => rank).sorted_by(rank => keys[rank])
-}
-
-// The first blame that explains the conflict, among the `untied` ones other than this `rank`.
-fn Tally.heir_to(self, at: Int, rank: Int, untied: Map<Suspect, Int>) -> Int? {
-  @involved[at].filter_map(suspect => untied.get(suspect)).filter(other => other != rank).min()
-}
-
-// Leaves out each blame with an entry that explains nothing but what other untied ones do, and
-// gives them its conflicts. Any that only the rest of its tie explained become unexplained again.
-fn Tally.leave_out_needless(edit self, herd: Herd, edit blames: List<Blame>) {
-  var untied = Map<Suspect, Int>()
-  for rank, blame in blames {
-    if blame.suspects is [only] { untied[only] = rank }
-  }
-
-  for rank in reverse @by_trust(herd, blames) {
-    own = blames[rank].explains.filter(at => @heir_to(at, rank, untied) is none)
-    needed = Set.of(own.flat_map(at => @involved[at].keys()))
-    if blames[rank].suspects.all(suspect => needed.has(suspect)) { continue }
-
-    _ = untied.swap_remove(blames[rank].suspects[0])
-    for at in replace(edit blames[rank].explains, []) {
-      if @heir_to(at, rank, untied) is some(heir) {
-        blames[heir].explains.push(at)
-        blames[heir].count += 1
-      } else {
-        for suspect in @involved[at] { @unexplained[suspect].add(at) }
-      }
-    }
-  }
-
-  blames.retain(blame => not blame.explains.is_empty())
-  for edit blame in blames { blame.explains.sort() }
 }
 
 fn blame_all(
@@ -186,7 +144,8 @@ fn blame_all(
   // Only a tie gives conflicts back, and fewer than it took, so this ends.
   while tally.unexplained.any((_, positions) => not positions.is_empty()) {
     blames += tally.blame_the_rest()
-    tally.leave_out_needless(herd, edit blames)
+    orphans = leave_out_needless(edit blames, tally.involved, herd, tally.trust)
+    tally.reopen(orphans)
   }
 
   blames.sorted_by(blame => blame.is_tie())
