@@ -23,6 +23,12 @@ fn blamed(herd: Herd) -> List<Text> {
   })
 }
 
+// The suspects that could be blamed for each conflict.
+pub fn blamable(herd: Herd, conflicts: [Conflict], limits: Limits) -> List<Set<Suspect>> {
+  lineup = Lineup(herd, conflicts, limits)
+  lineup.without(entry => lineup.confirmed.has(entry))
+}
+
 // Rows that give these animals the same result at each of `count` markers.
 fn alike(tags: Str, allele: Str, count: Int = 10) -> Text {
   var rows = ""
@@ -212,6 +218,24 @@ test "a sex is only blamed if changing it leaves fewer doubts, and no yard recor
 
   helps = find_conflicts(changed, Limits {}).size < find_conflicts(herd, Limits {}).size
   expect blamed(herd).has("sex of X") == (helps and events.is_empty())
+}
+
+test "a pregnant test that raises no doubt leaves the blame as it was first ranked" {
+  animals = """
+    X,F,,,,,,
+    D,F,,,,,,
+    E,F,,,,,,
+    A1,M,2020-03-01,2020-03-31,D,X,,
+    A2,M,2022-03-01,2022-03-31,D,X,,
+    B,M,,,,X,,
+    C,M,2020-03-01,2020-03-31,E,X,,
+    """
+  movements = "X,2000-01-01,North\nD,2000-01-01,South\nE,2000-01-01,South"
+  markers = alike("X C", "x", 4) + alike("A1 A2 B", "x", 2)
+
+  // C's dam is picked, and is then needless. If she were never a suspect, C would come before B.
+  expect blamed(herd_of(animals, movements, markers, events: "X,2018-01-01,pregnant"))
+    == ["sire of A1", "sire of A2", "sire of B", "sire of C"]
 }
 
 test "an entry leaves a tie if another that's blamed explains all that it does" {

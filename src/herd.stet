@@ -39,6 +39,11 @@ pub data Life {
 
 pub fn Life.without_tests(self) -> Life { Life { ..self, empty_tests: [] } }
 
+// This doesn't count a pregnant test, which limits nothing and so is no part of a Life.
+pub fn Life.has_yard_record(self) -> Bool {
+  @castrated is not none or @spayed is not none or not @empty_tests.is_empty()
+}
+
 pub data Animal {
   tag: Text,  // the one that it wears now
   former_tags: List<Text> = [],
@@ -56,13 +61,6 @@ pub data Animal {
 // The animal's tag, with any others that the records may know it by.
 pub fn Animal.full_name(self) -> Text {
   if @former_tags.is_empty() { @tag } else { "{@tag} (was {@former_tags.join(", ")})" }
-}
-
-pub fn Animal.has_yard_record(self) -> Bool {
-  @life.castrated is not none
-    or @life.spayed is not none
-    or not @life.empty_tests.is_empty()
-    or not @pregnant_tests.is_empty()
 }
 
 pub data Herd {

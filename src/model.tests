@@ -1,7 +1,7 @@
 // Compares the whole checker with a slow model that tries every day and every pair of copies. The
 // model is written from the spec, and only shares the way that a date is printed.
 import random
-import ./blame { assign_blame, line_up }
+import ./blame { assign_blame, blamable }
 import ./breeding { Limits }
 import ./candidates { Search }
 import ./conflicts { Conflict, find_conflicts }
@@ -14,7 +14,7 @@ import ./herd { AnimalId, Herd, Link, Role }
 import ./paddocks { Move, Stay }
 import ./report
 import ./review { Review }
-import ./trust { Suspect, Trust }
+import ./trust { Suspect }
 
 const herd_size = 7
 const everyone = List.filled_by(herd_size, number => number)
@@ -648,11 +648,6 @@ test "the animals that could still fit are just those that the model allows" (se
   }
 }
 
-// The suspects that could be blamed for each conflict.
-fn blamable(herd: Herd, review: Review) -> List<Set<Suspect>> {
-  line_up(herd, review.conflicts, Trust(herd, review.conflicts, review.limits), review.limits)
-}
-
 test "every conflict is put down to just one entry or tie, which has a part in it" (seed: u64) {
   model = draw_either(seed)
   herd = model.as_herd(seed)
@@ -664,7 +659,7 @@ test "every conflict is put down to just one entry or tie, which has a part in i
     expect suspected_entries(herd, conflict, model.limits).has_any(Set.of(blame.entries()))
   }
 
-  involved = blamable(herd, review)
+  involved = blamable(herd, review.conflicts, review.limits)
   for blame in review.blames {
     for suspect in blame.suspects {
       expect blame.explains.count(at => involved[at].has(suspect)) == blame.count
@@ -682,7 +677,7 @@ test "nothing is blamed if the other untied entries explain all that it does" (s
   herd = model.as_herd(seed)
   review = Review(herd, model.limits)
   untied = review.blames.filter(blame => not blame.is_tie()).map(blame => blame.suspects[0])
-  involved = blamable(herd, review)
+  involved = blamable(herd, review.conflicts, review.limits)
   for blame in review.blames {
     others = Set.of(untied.filter(suspect => suspect != blame.suspects[0]))
     for suspect in blame.suspects {

@@ -81,9 +81,14 @@ pub fn Trust.ways_to_weigh(self, entries: Set<Entry>, born: Span) -> List<Suspec
   found
 }
 
-// Whether the entry is a sex that the other records bear out, which is never blamed.
-pub fn Trust.confirms(self, herd: Herd, entry: Entry) -> Bool {
-  entry is :sex(id) and (@sex_margins[id] >= 0 or herd.animals[id].has_yard_record())
+// What shows that an animal's recorded sex is right.
+pub type Confirmation = pregnant_test_alone | other_records
+
+// Any yard record confirms a sex, and so do at least half of the calves that name the animal.
+pub fn Trust.confirmation_of_sex(self, herd: Herd, parent: AnimalId) -> Confirmation? {
+  animal = herd.animals[parent]
+  if @sex_margins[parent] >= 0 or animal.life.has_yard_record() { return :other_records }
+  if animal.pregnant_tests.is_empty() { none } else { :pregnant_test_alone }
 }
 
 fn Trust.raise(edit self, entry: Entry, points: Int) { @extra.get_or_insert(entry, 0) += points }
