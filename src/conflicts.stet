@@ -66,6 +66,15 @@ pub fn Conflict.is_about_pair(self) -> Bool {
     or (@reason is :markers(_) and @links.size == 2)
 }
 
+// Whether this is a clash with siblings that would be milder, or gone, without the dam's tests.
+pub fn Conflict.is_milder_without_tests(self, herd: Herd, limits: Limits) -> Bool {
+  match @reason {
+    :too_close(siblings) => fit_without_tests(herd, @links[0].calf, siblings, limits) is not :no_day
+    :only_as_twin(siblings) => fit_without_tests(herd, @links[0].calf, siblings, limits) is :fits
+    else => false
+  }
+}
+
 pub spec fn puts_in_doubt(conflicts: [Conflict], link: Link) -> Bool {
   any conflict in conflicts { conflict.links.has(link) }
 }
@@ -155,14 +164,7 @@ fn against_groups(
 
   var misfits = Set<Link>()
   for conflict in known {
-    if conflict.reason is :wrong_age
-          | :tested_empty
-          | :too_close(_)
-          | :only_as_twin(_)
-          | :crowded(_)
-        and not only_fails_tests(herd, calvings, conflict.links[0], limits) {
-      misfits.extend(conflict.links)
-    }
+    if is_misfit_without_tests(herd, calvings, conflict, limits) { misfits.extend(conflict.links) }
   }
 
   prove every link in misfits { puts_in_doubt(known, link) }
@@ -186,13 +188,28 @@ fn against_groups(
   })
 }
 
-// Takes a calf that doesn't fit its dam's dates, and says whether it would without her tests.
-fn only_fails_tests(herd: Herd, calvings: Calvings, link: Link, limits: Limits) -> Bool {
+// Whether the conflict is about a calf that doesn't fit its dam's dates, even without her tests.
+fn is_misfit_without_tests(
+  herd: Herd,
+  calvings: Calvings,
+  conflict: Conflict,
+  limits: Limits,
+) -> Bool {
+  link = conflict.links[0]
+  is_about_dates =
+    conflict.reason is :wrong_age | :tested_empty | :too_close(_) | :only_as_twin(_) | :crowded(_)
+  if link.role is :sire or not is_about_dates { return false }
+
   dam = herd.known_parent(link)
-  life = herd.animals[dam].life
-  if life.empty_tests.is_empty() { return false }
-  siblings = as_siblings(herd, link.calf, calvings.near(herd, link.calf, dam, limits))
-  dam_fit(herd.animals[link.calf].life.born, life.without_tests(), siblings, limits) is :fits
+  herd.animals[dam].life.empty_tests.is_empty()
+    or fit_without_tests(herd, link.calf, calvings.near(herd, link.calf, dam, limits), limits)
+      is not :fits
+}
+
+// How the calf would fit its recorded dam and these siblings, if she had never tested empty.
+fn fit_without_tests(herd: Herd, calf: AnimalId, siblings: [AnimalId], limits: Limits) -> DamFit {
+  life = herd.animals[herd.known_parent(Link { calf, role: :dam })].life.without_tests()
+  dam_fit(herd.animals[calf].life.born, life, as_siblings(herd, calf, siblings), limits)
 }
 
 // What's wrong with two parents together, beyond what's wrong with each.

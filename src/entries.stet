@@ -2,7 +2,7 @@
 import ./breeding { Limits, could_be_twins }
 import ./conflicts { Conflict }
 import ./corrections { could_settle }
-import ./grounds { Ground, age_grounds, grounds_of, most_listed }
+import ./grounds { Ground, ParentRecords, grounds_of, most_listed }
 import ./herd { AnimalId, Event, Herd, Link }
 import ./markers { MarkerId }
 import ./paddocks { PaddockId, Stay }
@@ -60,7 +60,7 @@ fn group_suspects(herd: Herd, links: [Link], limits: Limits) -> List<Entry> {
       }
     }
 
-    grounds = age_grounds(herd, link, limits)
+    grounds = ParentRecords(herd, link, limits).breeding_life_dates()
     found += grounds.flat_map(ground => entries_behind(ground, grounds))
   }
 

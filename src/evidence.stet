@@ -4,7 +4,7 @@ import ./calvings { as_siblings }
 import ./conflicts { Conflict }
 import ./days { day_text }
 import ./entries { Entry }
-import ./grounds { Ground, grounds_of, takes_tests }
+import ./grounds { Ground, grounds_of }
 import ./herd { Animal, AnimalId, Herd, Link, Role }
 import ./markers { Allele, MarkerId }
 import ./paddocks { Stay }
@@ -40,11 +40,11 @@ fn summary(herd: Herd, conflict: Conflict, limits: Limits) -> Text {
       "The calf was conceived {conceived}, outside the sire's breeding life."
     }
     :tested_empty => "No day in the birth range fits her pregnancy tests."
-    :too_close(others) if takes_tests(herd, calf, others, limits) =>
+    :too_close(_) if conflict.is_milder_without_tests(herd, limits) =>
       "No day that fits her pregnancy tests is {limits.calving_gap} days clear of her other calves."
     :too_close(_) =>
       "No day in the birth range is {limits.calving_gap} days clear of her other calves."
-    :only_as_twin(others) if takes_tests(herd, calf, others, limits) =>
+    :only_as_twin(_) if conflict.is_milder_without_tests(herd, limits) =>
       "Her pregnancy tests leave the calf too close to another of hers, unless they're twins."
     :only_as_twin(_) => "The calf is too close to another of hers, unless they're twins."
     :crowded(count) => "The calf is too close to {count.with_commas()} other calves of hers."

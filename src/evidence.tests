@@ -132,6 +132,18 @@ test "parents that only met before the dam was old enough are both in doubt" {
   ]
 }
 
+test "a heifer's age is shown ahead of a sibling that rules out her later matings" {
+  herd = herd_of(
+    "D,F,2020-01-01,2020-01-01,,,,\nS,M,,,,,,\nC,F,2021-03-01,2021-12-31,D,S,,\nA,F,2022-03-01,2022-03-01,D,,,",
+    "D,2020-01-01,North\nS,2020-01-01,North\nS,2020-06-28,Hill\nS,2021-02-01,North",
+  )
+  expect findings(herd)[..3] == [
+    "dam of C, sire of C: The dam could only have had this calf by this sire if she conceived too young.",
+    "D was born on 2020-01-01 (animals.csv line 2), and was too young to breed before 2020-06-29.",
+    "A was born on 2022-03-01 (animals.csv line 5).",
+  ]
+}
+
 const trio = "D,F,,,,,,\nS,M,,,,,,\nC,F,,,D,S,,"
 
 test "a marker that excludes one parent leaves the other alone" {
