@@ -313,7 +313,7 @@ fn breeding_window(born: Span, dam: Life, sire: Life, limits: Limits) -> Span {
   Span { ..window, first: max(window.first, first_breeding_day(dam, limits)) }
 }
 
-// The days in the breeding window that the dam's yard records leave for the conception.
+// The days in the siring window that the dam's age and yard records leave for the conception.
 pub fn conception_days(born: Span, dam: Life, sire: Life, limits: Limits) -> Days {
   var days = Days.of(siring_window(born, sire, limits).intersection(conceiving_life(dam, limits)))
   for test in dam.empty_tests {

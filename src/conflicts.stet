@@ -13,12 +13,12 @@ pub type Reason =
   | unknown_tag
   | wrong_sex
   | ancestry_loop(number: Int)
-  | wrong_age  // too young, or already castrated, spayed or dead
+  | outside_breeding_life  // too young, or already castrated, spayed or dead
   | tested_empty
   | too_close(siblings: List<AnimalId>)
   | only_as_twin(siblings: List<AnimalId>)
-  | crowded(sibling_count: Int)  // too close to a great many
-  | crowded_group                // the calves in `links` can't all be spaced
+  | too_close_to_many(sibling_count: Int)  // more than `most_paired`
+  | crowded_group                          // the calves in `links` can't all be spaced
   | markers(List<MarkerId>)
   | elsewhere
   | no_shared_day(siblings: List<AnimalId>)
@@ -27,7 +27,9 @@ pub type Reason =
 
 // Whether it would still stand if there were twins that nobody recorded. Among a great many calves
 // that clash, any one could be the cow's own.
-fn Reason.rules_out(self) -> Bool { self is not :only_as_twin(_) | :crowded(_) | :crowded_group }
+fn Reason.rules_out(self) -> Bool {
+  self is not :only_as_twin(_) | :too_close_to_many(_) | :crowded_group
+}
 
 // `links` has the recorded parents that the conflict puts in doubt.
 pub data Conflict { links: List<Link>, reason: Reason }
@@ -196,8 +198,11 @@ fn is_misfit_without_tests(
   limits: Limits,
 ) -> Bool {
   link = conflict.links[0]
-  is_about_dates =
-    conflict.reason is :wrong_age | :tested_empty | :too_close(_) | :only_as_twin(_) | :crowded(_)
+  is_about_dates = conflict.reason is :outside_breeding_life
+    | :tested_empty
+    | :too_close(_)
+    | :only_as_twin(_)
+    | :too_close_to_many(_)
   if link.role is :sire or not is_about_dates { return false }
 
   dam = herd.known_parent(link)
@@ -311,7 +316,7 @@ fn against_parent(herd: Herd, calvings: Calvings, link: Link, limits: Limits) ->
     siblings = calvings.near(herd, link.calf, parent, limits)
     reasons += against_dam_dates(herd, link.calf, parent, siblings, limits)
   } else if not sire_fits(herd.animals[link.calf].life.born, herd.animals[parent].life, limits) {
-    reasons.push(:wrong_age)
+    reasons.push(:outside_breeding_life)
   }
 
   failed = mismatches(herd, link.calf, parent)
@@ -340,7 +345,11 @@ fn against_dam_dates(
   if verdict is :fits { return [] }
   if fit_beside(herd, calf, dam, [], limits) is :no_day {
     able = calving_life(herd.animals[dam].life, limits)
-    return if able.overlaps(herd.animals[calf].life.born) { [:tested_empty] } else { [:wrong_age] }
+    return if able.overlaps(herd.animals[calf].life.born) {
+      [:tested_empty]
+    } else {
+      [:outside_breeding_life]
+    }
   }
 
   // Each sibling that's a conflict by itself gets its own, since mending one leaves the others.
@@ -348,15 +357,15 @@ fn against_dam_dates(
   for sibling in siblings {
     fit = fit_beside(herd, calf, dam, [sibling], limits)
     if fit == verdict { is_explained = true }
-    if crowding(fit, [sibling]) is some(reason) { reasons.push(reason) }
+    if clash_with(fit, [sibling]) is some(reason) { reasons.push(reason) }
   }
 
-  if reasons.size > most_paired { return [:crowded(reasons.size)] }
+  if reasons.size > most_paired { return [:too_close_to_many(reasons.size)] }
   if is_explained { return reasons }
 
   // It takes several siblings together.
   needed = needed_of(herd, siblings, fewer => fit_beside(herd, calf, dam, fewer, limits) == verdict)
-  if crowding(verdict, needed) is some(reason) { reasons.push(reason) }
+  if clash_with(verdict, needed) is some(reason) { reasons.push(reason) }
   reasons
 }
 
@@ -393,7 +402,8 @@ fn fit_beside(
   dam_fit(born, herd.animals[dam].life, as_siblings(herd, calf, siblings), limits)
 }
 
-fn crowding(fit: DamFit, siblings: [AnimalId]) -> Reason? {
+// What's wrong with a calf that fits its dam and these siblings in this way, if anything is.
+fn clash_with(fit: DamFit, siblings: [AnimalId]) -> Reason? {
   match fit {
     :fits => none
     :only_as_twin => :only_as_twin(siblings)

@@ -14,8 +14,9 @@ pub fn could_settle(herd: Herd, conflict: Conflict, entry: Entry, limits: Limits
   Link { calf, role } = conflict.links[0]
   corrected = Corrected { herd, calf, entry, limits }
   match conflict.reason {
-    :wrong_age if role is :sire => corrected.sire_fits()
-    :wrong_age => calving_life(corrected.parent(:dam).life, limits).overlaps(corrected.born(calf))
+    :outside_breeding_life if role is :sire => corrected.sire_fits()
+    :outside_breeding_life =>
+      calving_life(corrected.parent(:dam).life, limits).overlaps(corrected.born(calf))
     :tested_empty => corrected.dam_fit([]) is :fits
     :too_close(siblings) => corrected.dam_fit(siblings) is not :no_day
     :only_as_twin(siblings) => corrected.dam_fit(siblings) is :fits
@@ -25,7 +26,7 @@ pub fn could_settle(herd: Herd, conflict: Conflict, entry: Entry, limits: Limits
     :dam_events(siblings) => corrected.pair_fit(siblings) is :fits
     :unknown_tag | :wrong_sex | :ancestry_loop(_) | :markers(_) => true
     // Only the recorded dam is suspected for a calf that clashes with a great many.
-    :crowded(_) => false
+    :too_close_to_many(_) => false
     // It may take several corrections to make room for so many calves.
     :crowded_group => true
   }

@@ -23,9 +23,9 @@ pub fn suspected_entries(herd: Herd, conflict: Conflict, limits: Limits) -> Set<
   link = conflict.links[0]
   var found = Set.of(conflict.links.map(each => Entry.parent(each)))
   match conflict.reason {
-    :unknown_tag | :ancestry_loop(_) | :crowded(_) | :markers(_) => {}
+    :unknown_tag | :ancestry_loop(_) | :too_close_to_many(_) | :markers(_) => {}
     :wrong_sex => found.extend([:sex(herd.known_parent(link))])
-    :wrong_age
+    :outside_breeding_life
       | :tested_empty
       | :too_close(_)
       | :no_shared_day(_)

@@ -34,8 +34,9 @@ fn summary(herd: Herd, conflict: Conflict, limits: Limits) -> Text {
       "{animal.tag} is {animal.sex} (animals.csv line {animal.line})."
     }
     :ancestry_loop(number) => "This makes the calf its own ancestor: see loop {number}."
-    :wrong_age if role is :dam => "No day in the birth range falls in the dam's breeding life."
-    :wrong_age => {
+    :outside_breeding_life if role is :dam =>
+      "No day in the birth range falls in the dam's breeding life."
+    :outside_breeding_life => {
       conceived = conception_window(born, limits).words()
       "The calf was conceived {conceived}, outside the sire's breeding life."
     }
@@ -47,7 +48,8 @@ fn summary(herd: Herd, conflict: Conflict, limits: Limits) -> Text {
     :only_as_twin(_) if conflict.is_milder_without_tests(herd, limits) =>
       "Her pregnancy tests leave the calf too close to another of hers, unless they're twins."
     :only_as_twin(_) => "The calf is too close to another of hers, unless they're twins."
-    :crowded(count) => "The calf is too close to {count.with_commas()} other calves of hers."
+    :too_close_to_many(count) =>
+      "The calf is too close to {count.with_commas()} other calves of hers."
     :crowded_group => {
       count = conflict.links.size.with_commas()
       "These {count} calves of hers can't all be {limits.calving_gap} days apart."

@@ -28,7 +28,7 @@ pub fn grounds_of(herd: Herd, conflict: Conflict, limits: Limits) -> List<Ground
   parent = ParentRecords(herd, link, limits)
   match conflict.reason {
     :unknown_tag | :wrong_sex | :ancestry_loop(_) => []
-    :wrong_age => parent.breeding_life_dates()
+    :outside_breeding_life => parent.breeding_life_dates()
     :tested_empty => parent.empty_tests() + parent.calving_dates()
     :too_close(siblings) | :only_as_twin(siblings) => {
       if conflict.is_milder_without_tests(herd, limits) {
@@ -37,8 +37,9 @@ pub fn grounds_of(herd: Herd, conflict: Conflict, limits: Limits) -> List<Ground
         births(siblings) + parent.breeding_life_dates()
       }
     }
-    :crowded(_) if parent.tests_cost_a_day() => parent.empty_tests() + parent.calving_dates()
-    :crowded(_) => []
+    :too_close_to_many(_) if parent.tests_cost_a_day() =>
+      parent.empty_tests() + parent.calving_dates()
+    :too_close_to_many(_) => []
     :crowded_group if conflict.links.size > most_listed => []
     :crowded_group => {
       calves = conflict.links.map(each => each.calf)

@@ -905,6 +905,7 @@ test "the drawn herds have every kind of conflict that a few known animals can" 
 
   expect kinds.keys().sorted() == [
     "ancestry_loop", "crowded_group", "dam_events", "dam_too_young", "elsewhere", "markers",
-    "no_shared_day", "only_as_twin", "tested_empty", "too_close", "wrong_age", "wrong_sex",
+    "no_shared_day", "only_as_twin", "outside_breeding_life", "tested_empty", "too_close",
+    "wrong_sex",
   ]
 }
