@@ -2,7 +2,7 @@
 import ./blame { Blame, assign_blame }
 import ./breeding { Limits }
 import ./calvings { could_bear }
-import ./conflicts { Conflict, find_conflicts, puts_in_doubt }
+import ./conflicts { Conflict, Reason, find_conflicts, puts_in_doubt }
 import ./entries { suspected_entries }
 import ./exclusion {
   fails_alone, is_own_parent, is_ruled_out, pair_fails_a_marker, pair_has_no_day,
@@ -91,20 +91,27 @@ pub fn Review.new(herd: Herd, limits: Limits) -> Review {
   Review { limits, conflicts, blames, blame_for, blamed_links, doubts }
 }
 
-// Never being with the dam says nothing against a sire if she's excluded herself.
 pub fn Review.is_excluded(self, link: Link) -> Bool {
-  @has_exclusion(link, counts_elsewhere: false)
-    or (@has_exclusion(link, counts_elsewhere: true)
-      and not @has_exclusion(Link { ..link, role: :dam }, counts_elsewhere: false))
+  if @is_excluded_alone(link) { return true }
+
+  // A sire may also never have been with the dam, but that says nothing if she's excluded herself.
+  link.role is :sire
+    and @is_excluded_for(link, reason => reason is :elsewhere)
+    and not @is_excluded_alone(Link { ..link, role: :dam })
+}
+
+// Whether the parent is excluded whoever the other may be. That's the only way that a dam can be.
+fn Review.is_excluded_alone(self, link: Link) -> Bool {
+  @is_excluded_for(link, reason => reason is not :elsewhere)
 }
 
 // A conflict may rest on another recorded parent, such as the dam that a bull was never with. It
 // excludes this one only if no such parent is blamed, for this conflict or any other.
-fn Review.has_exclusion(self, link: Link, counts_elsewhere: Bool) -> Bool {
+fn Review.is_excluded_for(self, link: Link, counts: fn(Reason) -> Bool) -> Bool {
   positions = @doubts.get(link) else return false
   positions.any(at => {
     @conflicts[at].excludes(link)
-      and (counts_elsewhere or @conflicts[at].reason is not :elsewhere)
+      and counts(@conflicts[at].reason)
       and not @conflicts[at].relies_on().any(other => @blamed_links.has(other))
   })
 }
