@@ -18,7 +18,12 @@ pub data Files {
 pub data BadRecords { problems: List<Problem> }
 
 // An animal whose tags haven't been looked up yet.
-data AnimalRow { animal: Animal, tag: Name, dam: Name?, sire: Name? }
+type AnimalRow { animal: Animal, tag: Name, dam: Name?, sire: Name? }
+  claim is_tag_or_none(@dam) and is_tag_or_none(@sire)
+
+spec fn is_tag_or_none(parent: Name?) -> Bool {
+  not (parent is some(name) and name.means_no_parent())
+}
 
 data ChangeRow { line: Int, day: Day?, old_tag: Name, new_tag: Name }
 
@@ -57,8 +62,8 @@ fn read_identities(files: Files) -> Herd {
 
   for tag, id in owners { herd.by_tag[tag] = AnimalId.at(herd.animals, id) }
   for id, row in rows {
-    herd.animals[id].dam = find_parent(herd, :dam, row.dam)
-    herd.animals[id].sire = find_parent(herd, :sire, row.sire)
+    herd.animals[id].dam = find_parent(herd, row.dam)
+    herd.animals[id].sire = find_parent(herd, row.sire)
   }
 
   herd
@@ -111,21 +116,16 @@ fn retag(edit animal: Animal, changes: [ChangeRow]) {
   }
 }
 
-fn find_parent(herd: Herd, role: Role, tag: Name?) -> Parent {
+fn find_parent(herd: Herd, tag: Name?) -> Parent {
   // A placeholder is never taken for an animal. Anything else names its wearer, if it has one.
-  claim if tag is some(typed) {
-    result == match typed.key {
-      "unknown" | "unk" | "?" | "-" | "--" | "na" | "n/a" | "0" => Parent.blank
-      else => if herd.by_tag.get(typed.key) is some(wearer) {
-        Parent.known(wearer)
-      } else {
-        Parent.unknown_tag(typed.text)
-      }
-    }
+  proved require is_tag_or_none(tag)
+  claim result == match tag {
+    none => Parent.blank
+    some(typed) if herd.by_tag.get(typed.key) is some(wearer) => Parent.known(wearer)
+    some(typed) => Parent.unknown_tag(typed.text)
   }
 
   name = tag else return :blank
-  if Sheet.animals.is_placeholder(role.name, name.key) { return :blank }
   if herd.by_tag.get(name.key) is some(id) { :known(id) } else { :unknown_tag(name.text) }
 }
 
@@ -272,28 +272,24 @@ fn first_of(earlier: Event?, event: Event, tag: Str) -> Event {
   first
 }
 
-// An animal whose tag stands for an unknown parent could never be named as one.
-fn read_tag(row: Row, column: Str) -> Name {
-  tag = row.required_name(column)
-  if Sheet.animals.is_placeholder("dam", tag.key) {
-    problem = "{column} is \"{tag.text}\", which is a placeholder"
-    fail BadRow { message: "{problem}, but the tag needs a name of its own" }
-  }
-
-  tag
-}
-
 fn read_change(row: Row) -> ChangeRow {
   ChangeRow {
     line: row.line,
     day: row.day("date"),
-    old_tag: read_tag(row, "old_tag"),
-    new_tag: read_tag(row, "new_tag"),
+    old_tag: row.required_name("old_tag"),
+    new_tag: row.required_name("new_tag"),
   }
 }
 
 fn read_animal(row: Row) -> AnimalRow {
-  tag = read_tag(row, "tag")
+  require row.sheet is :animals
+
+  // A placeholder for a parent is taken as blank, and any other tag is kept.
+  claim if succeeds {
+    result.dam == row.parent_tag("dam") and result.sire == row.parent_tag("sire")
+  }
+
+  tag = row.required_name("tag")
   animal = Animal {
     tag: tag.text,
     line: row.line,
@@ -302,12 +298,7 @@ fn read_animal(row: Row) -> AnimalRow {
     is_twin: read_is_twin(row),
   }
 
-  AnimalRow {
-    animal,
-    tag,
-    dam: row.name_or_placeholder("dam"),
-    sire: row.name_or_placeholder("sire"),
-  }
+  AnimalRow { animal, tag, dam: row.name("dam"), sire: row.name("sire") }
 }
 
 fn read_sex(row: Row) -> Sex {

@@ -12,21 +12,29 @@ pub table Sheet | file: Str       | required_columns: Str                | optio
   events        | "events.csv"    | "tag date event"                     | ""
 }
 
-table may_be_unknown(sheet: Sheet, column: Str) -> Bool {
-  :animals   | "dam" or "sire"          => true
-  :animals   | "born_from" or "born_to" => true
-  :animals   | "died" or "twin"         => true
-  :tags      | "date"                   => true
-  :movements | "paddock"                => true
-  :markers   | "allele1" or "allele2"   => true
-  _          | _                        => false
+// What a column makes of a placeholder.
+type ColumnKind =
+  | may_be_unknown  // it's a blank
+  | parent          // it's a blank, and so is 0, as in a breed society's files
+  | worn_tag        // it's refused, and so is 0, since the wearer could never be named as a parent
+  | plain           // it's just text
+
+table kind_of(sheet: Sheet, column: Str) -> ColumnKind {
+  :animals   | "tag"                    => :worn_tag
+  :animals   | "dam" or "sire"          => :parent
+  :animals   | "born_from" or "born_to" => :may_be_unknown
+  :animals   | "died" or "twin"         => :may_be_unknown
+  :tags      | "old_tag" or "new_tag"   => :worn_tag
+  :tags      | "date"                   => :may_be_unknown
+  :movements | "paddock"                => :may_be_unknown
+  :markers   | "allele1" or "allele2"   => :may_be_unknown
+  _          | _                        => :plain
 }
 
-// Whether a cell with this key stands for a blank. In other columns, the same words are just text.
-pub fn Sheet.is_placeholder(self, column: Str, key: Str) -> Bool {
+fn is_placeholder(key: Str, kind: ColumnKind) -> Bool {
   match key {
-    "unknown" | "unk" | "?" | "-" | "--" | "na" | "n/a" => may_be_unknown(self, column)
-    "0" => self is :animals and column is "dam" | "sire"  // as in a breed society's files
+    "unknown" | "unk" | "?" | "-" | "--" | "na" | "n/a" => kind is not :plain
+    "0" => kind is :parent | :worn_tag
     else => false
   }
 }
@@ -39,7 +47,7 @@ pub fn Problem.text(self) -> Text { "{@sheet.file} line {@line}: {@message}" }
 // What's wrong with the row that's being read.
 pub data BadRow { message: Text }
 
-pub type Row { sheet: Sheet, pub readonly line: Int, names: [Text], cells: [Text] }
+pub type Row { pub readonly sheet: Sheet, pub readonly line: Int, names: [Text], cells: [Text] }
 
 fn Row.new(sheet: Sheet, line: Int, names: [Text], cells: [Text]) -> Row {
   if cells.size != names.size {
@@ -56,16 +64,34 @@ pub fn Name.new(typed: Str) -> Name {
   Name { text: printf.replace_control_chars(unicode.trim(typed)), key: unicode.name_key(typed) }
 }
 
-// Returns none if the cell is blank, or the column is an optional one that was left out.
-pub fn Row.name_or_placeholder(self, column: Str) -> Name? {
-  name = Name(@cells[try @names.find(column)])
-  if name.key.is_empty() { none } else { name }
+pub spec fn Name.means_no_parent(self) -> Bool {
+  @key is "" | "unknown" | "unk" | "?" | "-" | "--" | "na" | "n/a" | "0"
 }
 
-// Returns none for a placeholder too.
+// The tag in a parent's cell, unless that's blank or a placeholder.
+pub spec fn Row.parent_tag(self, column: Str) -> Name? {
+  typed = Name(try @cells.get(try @names.find(column)))
+  if typed.means_no_parent() { none } else { typed }
+}
+
+// Every cell is read here. This returns none for a blank, for a placeholder that stands for one,
+// and for an optional column that was left out.
 pub fn Row.name(self, column: Str) -> Name? {
-  name = try @name_or_placeholder(column)
-  if @sheet.is_placeholder(column, name.key) { none } else { name }
+  claim if @sheet is :animals and column is "dam" | "sire" {
+    succeeds and result == @parent_tag(column)
+  }
+
+  name = Name(@cells[try @names.find(column)])
+  if name.key.is_empty() { return none }
+
+  kind = kind_of(@sheet, column)
+  if not is_placeholder(name.key, kind) { return name }
+  if kind is :worn_tag {
+    problem = "{column} is \"{name.text}\", which is a placeholder"
+    fail BadRow { message: "{problem}, but the tag needs a name of its own" }
+  }
+
+  none
 }
 
 pub fn Row.required_name(self, column: Str) -> Name {
@@ -127,11 +153,11 @@ pub fn read_rows(sheet: Sheet, text: Str, handle: fn(Row) fails BadRow) -> List<
 fn is_empty_row(sheet: Sheet, names: [Text], cells: [Text]) -> Bool {
   for at, cell in cells {
     if cell.is_blank() { continue }
-    column = names.get(at) else return false
+    kind = kind_of(sheet, names.get(at) else return false)
 
     // This settles most rows, without the cost of making a key.
-    if not may_be_unknown(sheet, column) { return false }
-    if not sheet.is_placeholder(column, Name(cell).key) { return false }
+    if kind is :worn_tag | :plain { return false }
+    if not is_placeholder(Name(cell).key, kind) { return false }
   }
 
   true
