@@ -1,6 +1,6 @@
 import ./conflicts { find_conflicts }
 import ./days { day_text }
-import ./helpers { herd_of, id_of, link_name }
+import ./helpers { alike, herd_of, id_of, link_name }
 import ./herd { EventKind, Role }
 
 fn entry_name(herd: Herd, entry: Entry) -> Text {
@@ -27,16 +27,6 @@ fn blamed(herd: Herd) -> List<Text> {
 pub fn blamable(herd: Herd, conflicts: [Conflict], limits: Limits) -> List<Set<Suspect>> {
   lineup = Lineup(herd, conflicts, limits)
   lineup.without(entry => lineup.confirmed.has(entry))
-}
-
-// Rows that give these animals the same result at each of `count` markers.
-fn alike(tags: Str, allele: Str, count: Int = 10) -> Text {
-  var rows = ""
-  for tag in tags.words() {
-    for marker in 0..count { rows += "{tag},M{marker},{allele},{allele}\n" }
-  }
-
-  rows
 }
 
 // Rows for calves C0, C1 and so on, born in January 2024 to S and to dams D0, D1 and so on.

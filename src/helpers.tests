@@ -24,3 +24,13 @@ pub fn herd_of(
 pub fn id_of(herd: Herd, tag: Str) -> AnimalId { herd.by_tag[tag.lower_ascii()] }
 
 pub fn link_name(herd: Herd, link: Link) -> Text { "{link.role} of {herd.animals[link.calf].tag}" }
+
+// Rows that give these animals the same result at each of `count` markers.
+pub fn alike(tags: Str, allele: Str, count: Int = 10) -> Text {
+  var rows = ""
+  for tag in tags.words() {
+    for marker in 0..count { rows += "{tag},M{marker},{allele},{allele}\n" }
+  }
+
+  rows
+}

@@ -1,5 +1,6 @@
 // Which entries the command names as most likely to be wrong.
 import server/scenarios { CommandResult }
+import ../helpers { alike }
 import ../main { overview, run_on }
 
 with scenarios
@@ -26,6 +27,45 @@ test "a bull's sex isn't blamed when as many calves have him as their sire" {
   stdout = "{overview(7)}Found 3 doubtful parents.\n\n"
     + "Entries most likely to be wrong\n{blames}{sections}"
   expect run_on(animals) == CommandResult { exit_code: 1, stdout }
+}
+
+test "the blame that a pregnant test takes off a sex doesn't reach a dam who's in no doubt" {
+  animals = """
+    X,F,,,,,,
+    B,M,,,,,,
+    D,F,,,,,,
+    C0,M,2019-03-01,2019-03-31,D,X,,
+    C1,M,2020-03-01,2020-03-31,D,B,,
+    C2,M,2021-03-01,2021-03-31,D,B,,
+    Z0,M,2019-03-01,2019-03-31,,X,,
+    Z1,M,2019-03-01,2019-03-31,,X,,
+    Z2,M,2019-03-01,2019-03-31,,X,,
+    """
+  movements = "D,2000-01-01,North\nX,2000-01-01,South\nB,2000-01-01,South\n"
+  markers = alike("X C0", "1", 2) + alike("B C1 C2", "1", 3)
+  events = "X,2018-01-01,pregnant\n"
+  stdout = """
+    Read 9 animals: 0 with a replaced tag, 3 with movements and 5 with marker results.
+    Read 1 yard record.
+
+    Entries most likely to be wrong
+      5. a move of D, which may have gone to South then or later (movements.csv line 2): explains 2 conflicts
+         or, just as likely, a move of B, which may have gone to North then or later (movements.csv line 4)
+
+    C1, born between 2020-03-01 and 2020-03-31 (animals.csv line 6)
+      Dam D is not in doubt.
+        1 other animal could still fit, with B as the other parent:
+          X: 2 markers agree, in the same paddock
+      Sire B is excluded.
+        - B was never with the dam, D, while he could have sired the calf: between 2019-05-01 and 2019-07-15.
+            B was in South on or after 2000-01-01 (movements.csv line 4).
+            D was in North on or after 2000-01-01 (movements.csv line 2).
+        Most likely wrong: one of those at no. 5 above.
+        No other animal could fit, with D as the other parent.
+
+    """
+  expect run_on(animals, movements, markers, events: events, options: "--animal C1")
+    == CommandResult { exit_code: 1, stdout }
 }
 
 test "an impossible dam that makes two loops is blamed alone" {
@@ -91,6 +131,62 @@ test "an impossible dam that makes two loops is blamed alone" {
   expect run_on(animals) == CommandResult { exit_code: 1, stdout }
 }
 
+test "one needless entry leaves a tie" {
+  animals = """
+    D,F,,,,,,
+    S,M,,,,,2020-01-01,
+    A,F,2024-01-01,2024-01-01,D,S,,
+    B,F,2024-03-01,2024-03-01,D,,,
+    C,F,2024-05-01,2024-05-01,D,,,
+    """
+  markers = alike("S A", "1")
+  stdout = """
+    Read 5 animals: 0 with a replaced tag, 0 with movements and 2 with marker results.
+    Found 4 doubtful parents.
+
+    Entries most likely to be wrong
+      1. the birth range of A (animals.csv line 4): explains 5 conflicts
+      2. the dam of B, recorded as D (animals.csv line 5): explains 2 conflicts
+         or, just as likely, the dam of C, recorded as D (animals.csv line 6)
+
+    A, born on 2024-01-01 (animals.csv line 4)
+      Dam D is doubtful.
+        - No day in the birth range is 280 days clear of her other calves.
+            B was born on 2024-03-01 (animals.csv line 5).
+        - No day in the birth range is 280 days clear of her other calves.
+            C was born on 2024-05-01 (animals.csv line 6).
+        Most likely wrong: the birth range of A (animals.csv line 4).
+        No other animal could fit.
+      Sire S is excluded.
+        - The calf was conceived between 2023-03-02 and 2023-04-16, outside the sire's breeding life.
+            S died on 2020-01-01 (animals.csv line 3).
+        Most likely wrong: the birth range of A (animals.csv line 4).
+        No other animal could fit.
+
+    B, born on 2024-03-01 (animals.csv line 5)
+      Dam D is excluded.
+        - No day in the birth range is 280 days clear of her other calves.
+            A was born on 2024-01-01 (animals.csv line 4).
+        - No day in the birth range is 280 days clear of her other calves.
+            C was born on 2024-05-01 (animals.csv line 6).
+        Most likely wrong: the birth range of A (animals.csv line 4).
+        Most likely wrong: one of those at no. 2 above.
+        No other animal could fit.
+
+    C, born on 2024-05-01 (animals.csv line 6)
+      Dam D is excluded.
+        - No day in the birth range is 280 days clear of her other calves.
+            A was born on 2024-01-01 (animals.csv line 4).
+        - No day in the birth range is 280 days clear of her other calves.
+            B was born on 2024-03-01 (animals.csv line 5).
+        Most likely wrong: the birth range of A (animals.csv line 4).
+        Most likely wrong: one of those at no. 2 above.
+        No other animal could fit.
+
+    """
+  expect run_on(animals, markers: markers) == CommandResult { exit_code: 1, stdout }
+}
+
 // S sired K0 and K1 in North. K2 to K6 are recorded as his too, though their dams were in South.
 fn run_with_bull_in_north(k1_born_to: Str) -> CommandResult {
   var cows = "", calves = "", movements = "S,2020-01-01,North\n"
@@ -145,4 +241,36 @@ test "a forgotten move is blamed for the calves born after those that bear out t
 test "a calf that may be as late as the others still vouches for the bull's move" {
   blames = List.filled_by(5, at => sire_blamed(at + 1, at + 2)).join("")
   expect run_with_bull_in_north("2023-03-01") == bull_in_north_report(blames, "this entry")
+}
+
+test "a move that's blamed in spite of a calf that bears it out explains the later calves too" {
+  var cows = "", calves = "", movements = "S,2020-01-01,North\n"
+  for at in 0..=10 {
+    year = if at < 9 { 2022 } else { 2023 }
+    cows += "D{at},F,,,,,,\n"
+    calves += "K{at},F,{year}-03-01,{year}-03-31,D{at},S,,\n"
+    movements += "D{at},2020-01-01,{if at == 0 { "North" } else { "South" }}\n"
+  }
+
+  animals = "S,M,,,,,,\n{cows}{calves}"
+  stdout = """
+    Read 23 animals: 0 with a replaced tag, 12 with movements and 0 with marker results.
+
+    Entries most likely to be wrong
+      1. a move of S, which may have gone to South then or later (movements.csv line 2): explains 10 conflicts
+
+    K10, born between 2023-03-01 and 2023-03-31 (animals.csv line 24)
+      Dam D10 is not in doubt.
+        1 other animal could still fit, with S as the other parent:
+          D0: in the same paddock
+      Sire S is excluded.
+        - S was never with the dam, D10, while he could have sired the calf: between 2022-04-30 and 2022-07-14.
+            S was in North on or after 2020-01-01 (movements.csv line 2).
+            D10 was in South on or after 2020-01-01 (movements.csv line 13).
+        Most likely wrong: a move of S, which may have gone to South then or later (movements.csv line 2).
+        No other animal could fit, with D10 as the other parent.
+
+    """
+  expect run_on(animals, movements, options: "--animal K10")
+    == CommandResult { exit_code: 1, stdout }
 }

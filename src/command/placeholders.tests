@@ -117,6 +117,33 @@ test "a sire that's nearly a placeholder is still reported" {
   expect run_on(animals) == CommandResult { exit_code: 1, stdout }
 }
 
+test "a row of placeholders is skipped, and the evidence still cites the right lines" {
+  animals = """
+    D,F,2020-01-01,2020-01-01,0,0,,
+    ,,?,?,0,unknown,,
+    K,F,2021-04-01,2021-04-01,D,?,,
+    """
+  events = "D,2020-06-28,spayed\n"
+  stdout = """
+    Read 2 animals: 0 with a replaced tag, 0 with movements and 0 with marker results.
+    Read 1 yard record.
+    Found 1 doubtful parent.
+
+    Entries most likely to be wrong
+      1. the dam of K, recorded as D (animals.csv line 4): explains 1 conflict
+
+    K, born on 2021-04-01 (animals.csv line 4)
+      Dam D is excluded.
+        - No day in the birth range falls in the dam's breeding life.
+            D was born on 2020-01-01 (animals.csv line 2), and was too young to breed before 2020-06-29.
+            D was spayed on 2020-06-28 (events.csv line 2).
+        Most likely wrong: this entry.
+        No other animal could fit.
+
+    """
+  expect run_on(animals, events: events) == CommandResult { exit_code: 1, stdout }
+}
+
 test "the date of a move has to be known, though that of a death doesn't" {
   stderr =
     "pedigree: movements.csv line 2: date is \"unknown\", and not a date such as 2024-03-31\n"
@@ -141,4 +168,9 @@ test "a stand-in row called Unknown is refused" {
     K2,F,2023-03-01,2023-03-31,unknown,,,
     """
   expect run_on(animals) == needs_a_name("animals.csv line 2", "tag", "Unknown")
+}
+
+test "a new tag that's written 0 is refused" {
+  expect run_on("A,F,,,,,,\n", tags: "A,0,2020-01-01\n")
+    == needs_a_name("tags.csv line 2", "new_tag", "0")
 }

@@ -117,6 +117,44 @@ test "two empty tests may leave no day between them, and are shown by date" {
     == CommandResult { exit_code: 1, stdout }
 }
 
+test "a test that leaves a calf too close to another is shown between the sibling and the dam" {
+  animals = """
+    D,F,2021-12-01,2021-12-01,,,,
+    K,F,2023-01-01,2023-12-31,D,,,
+    L,F,2024-02-01,2024-02-01,D,,,
+    """
+  events = "D,2022-12-01,empty\n"
+  stdout = """
+    Read 3 animals: 0 with a replaced tag, 0 with movements and 0 with marker results.
+    Read 1 yard record.
+    Found 2 doubtful parents.
+
+    Entries most likely to be wrong
+      1. the dam of K, recorded as D (animals.csv line 3): explains 1 conflict
+         or, just as likely, the dam of L, recorded as D (animals.csv line 4)
+
+    K, born between 2023-01-01 and 2023-12-31 (animals.csv line 3)
+      Dam D is doubtful.
+        - No day that fits her pregnancy tests is 280 days clear of her other calves.
+            L was born on 2024-02-01 (animals.csv line 4).
+            D tested empty on 2022-12-01 (events.csv line 2).
+            D was born on 2021-12-01 (animals.csv line 2), and was too young to calve before 2023-02-14.
+        Most likely wrong: one of those at no. 1 above.
+        No other animal could fit.
+
+    L, born on 2024-02-01 (animals.csv line 4)
+      Dam D is doubtful.
+        - For her calf K: No day that fits her pregnancy tests is 280 days clear of her other calves.
+            L was born on 2024-02-01 (animals.csv line 4).
+            D tested empty on 2022-12-01 (events.csv line 2).
+            D was born on 2021-12-01 (animals.csv line 2), and was too young to calve before 2023-02-14.
+        Most likely wrong: one of those at no. 1 above.
+        No other animal could fit.
+
+    """
+  expect run_on(animals, events: events) == CommandResult { exit_code: 1, stdout }
+}
+
 test "a bull is only listed if he was with the dam late enough for her test to miss it" {
   movements = """
     D,2022-06-01,North
