@@ -52,6 +52,65 @@ test "a file of the wrong shape is refused" {
     == ["animals.csv line 2: a row has a different number of cells than the header"]
 }
 
+test "a row of the wrong length doesn't hide the bad rows after it" {
+  expect problems(Files { animals: "{header}A,F\nB,X,,,,\n" }) == [
+    "animals.csv line 2: a row has a different number of cells than the header",
+    "animals.csv line 3: sex is \"X\", and not F or M",
+  ]
+}
+
+test "a line of spaces is skipped, as an empty one is" {
+  expect problems(Files { animals: "{header}A,F,,,,\n  \n" }).is_empty()
+}
+
+test "two columns may have one name, unless it's one that is read" {
+  expect problems(Files { animals: "weight,Weight,{header}200,300,A,F,,,,\n" }).is_empty()
+  expect problems(Files { animals: "{each("Sire", "died,died", "twin,Twin")},{header}" })
+    == ["animals.csv line 1: two columns have the same name"]
+  expect problems(Files { animals: header, tags: "date,old_tag,new_tag,date\n" })
+    == ["tags.csv line 1: two columns have the same name"]
+}
+
+type Line = sound | empty | spaces | short | long | bad_cell
+type OtherColumn = notes | weight
+
+test "just the bad rows are listed, whatever other rows and columns there are" (
+  lines: List<Line>,
+  others: List<OtherColumn>,
+) {
+  var animals = others.map(name => "{name},").join("") + header, bad = List<Text>()
+  cells = "x,".repeat(others.size)
+  for at, line in lines {
+    animals += match line {
+      :sound => "{cells}A{at},F,,,,\n"
+      :empty => "\n"
+      :spaces => " \n"
+      :short => "{cells}A{at},F,,,\n"
+      :long => "{cells}A{at},F,,,,,x\n"
+      :bad_cell => "{cells}A{at},X,,,,\n"
+    }
+
+    if line is :short | :long | :bad_cell { bad.push("animals.csv line {at + 2}") }
+  }
+
+  expect problems(Files { animals }).map(problem => "{problem.cut(':').0}") == bad
+  if bad.is_empty() {
+    expect read_herd(Files { animals }).animals.size == lines.count(line => line is :sound)
+  }
+}
+
+test "each word for a sex or a twin is understood" {
+  for word in "F Female cow heifer M Male bull steer".words() {
+    herd = read_herd(Files { animals: "{header}A,{word},,,,\n" })
+    expect (herd.animals[0].sex is :female) == "F Female cow heifer".words().has(word)
+  }
+
+  for word in "Y yes N no".words() {
+    herd = read_herd(Files { animals: "twin,{header}{word},A,F,,,,\n" })
+    expect herd.animals[0].is_twin == (word is "Y" | "yes")
+  }
+}
+
 test "two animals can't share a tag" {
   expect problems(Files { animals: "{header}a1,F,,,,\nA1,M,,,,\n" })
     == ["animals.csv line 3: A1 is already on line 2"]
@@ -73,6 +132,68 @@ test "a tag change has to belong to just one animal" {
   expect problems(Files { animals, tags: "old_tag,new_tag\nA,C\nB,C\nX,Y\n" }) == [
     "tags.csv line 3: this makes one animal of B and A, on lines 3 and 2 of animals.csv",
     "tags.csv line 4: no animal has the tag X or Y",
+  ]
+}
+
+fn current_tag(changes: Str) -> Text {
+  files = Files { animals: "{header}a,F,,,,\n", tags: "old_tag,new_tag,date\n{changes}" }
+  read_herd(files).animals[0].tag
+}
+
+test "a tag that was put back is the current one, even if an earlier row is repeated or missing" {
+  expect current_tag("a,b,2020-01-01\na,b,2020-01-01\nb,a,2022-01-01\n") == "a"
+  expect current_tag("a,b,2020-01-01\nc,a,2022-01-01\n") == "a"
+}
+
+type Tag = a | b | c
+
+test "an animal is named by its latest dated change, whatever the others say" (
+  changes: List<(Tag, Tag)>,
+) {
+  var rows: List<Text> = ["a,b,1969-01-01\n", "b,c,1969-01-02\n"]
+  for day, (from, to) in changes { rows.push("{from},{to},{day_text(day)}\n") }
+  if each(false, true) { rows.reverse() }
+  expect current_tag(rows.join("")) == "{changes.last().map(((_, to)) => to) else Tag.c}"
+}
+
+test "an undated change may be the latest, or the earliest" {
+  expect current_tag("b,c,\na,b,2020-01-01\n") == "c"
+  expect current_tag("b,c,2020-01-01\na,b,\n") == "c"
+}
+
+type NearDay = Int where -2 <= it <= 2
+
+// An animal, and the date of each change in turn. Any date may be blank, or out of order.
+data Wearer { born_from: NearDay?, changed: List<NearDay?>, listed_under: u8 }
+
+fn date_cell(day: Int?) -> Text { day.map(known => day_text(known)) else "" }
+
+test "just the changes before an animal's birth range are refused, under any of its tags" (
+  wearers: List<Wearer>,
+) {
+  var animals: Text = header, changes = "old_tag,new_tag,date\n", early = List<Text>()
+  for id, wearer in wearers {
+    listed = Int(wearer.listed_under) % (wearer.changed.size + 1)
+    animals += "{id}-{listed},F,{date_cell(wearer.born_from)},{day_text(2)},,\n"
+    for worn, date in wearer.changed {
+      changes += "{id}-{worn},{id}-{worn + 1},{date_cell(date)}\n"
+      if date is some(day) and wearer.born_from is some(born) and day < born {
+        animal = "the animal on line {id + 2} of animals.csv"
+        early.push("tags.csv line {changes.count("\n")}: this is dated before {animal} was born")
+      }
+    }
+  }
+
+  expect problems(Files { animals, tags: changes }) == early
+}
+
+test "a change before the birth is listed among the others that fit no animal" {
+  animals = "{header}A,F,2020-01-01,,,\nB,F,2020-01-01,,,\n"
+  changes = "old_tag,new_tag,date\nX,Y,2012-01-01\nA,C,2012-01-01\nA,B,2012-01-01\n"
+  expect problems(Files { animals, tags: changes }) == [
+    "tags.csv line 2: no animal has the tag X or Y",
+    "tags.csv line 3: this is dated before the animal on line 2 of animals.csv was born",
+    "tags.csv line 4: this makes one animal of A and B, on lines 2 and 3 of animals.csv",
   ]
 }
 
@@ -186,127 +307,6 @@ test "a copy that isn't quite a number is compared as text" {
   ]
   expect copies_read(typed) == typed.map(spelling => some(spelling))
   expect copies_read(["5A", "5a", " 05 ", "5"]) == ["5A", "5A", "05", "05"]
-}
-
-test "each word for a sex or a twin is understood" {
-  for word in "F Female cow heifer M Male bull steer".words() {
-    herd = read_herd(Files { animals: "{header}A,{word},,,,\n" })
-    expect (herd.animals[0].sex is :female) == "F Female cow heifer".words().has(word)
-  }
-
-  for word in "Y yes N no".words() {
-    herd = read_herd(Files { animals: "twin,{header}{word},A,F,,,,\n" })
-    expect herd.animals[0].is_twin == (word is "Y" | "yes")
-  }
-}
-
-test "a row of the wrong length doesn't hide the bad rows after it" {
-  expect problems(Files { animals: "{header}A,F\nB,X,,,,\n" }) == [
-    "animals.csv line 2: a row has a different number of cells than the header",
-    "animals.csv line 3: sex is \"X\", and not F or M",
-  ]
-}
-
-test "a line of spaces is skipped, as an empty one is" {
-  expect problems(Files { animals: "{header}A,F,,,,\n  \n" }).is_empty()
-}
-
-test "two columns may have one name, unless it's one that is read" {
-  expect problems(Files { animals: "weight,Weight,{header}200,300,A,F,,,,\n" }).is_empty()
-  expect problems(Files { animals: "{each("Sire", "died,died", "twin,Twin")},{header}" })
-    == ["animals.csv line 1: two columns have the same name"]
-  expect problems(Files { animals: header, tags: "date,old_tag,new_tag,date\n" })
-    == ["tags.csv line 1: two columns have the same name"]
-}
-
-type Line = sound | empty | spaces | short | long | bad_cell
-type OtherColumn = notes | weight
-
-test "just the bad rows are listed, whatever other rows and columns there are" (
-  lines: List<Line>,
-  others: List<OtherColumn>,
-) {
-  var animals = others.map(name => "{name},").join("") + header, bad = List<Text>()
-  cells = "x,".repeat(others.size)
-  for at, line in lines {
-    animals += match line {
-      :sound => "{cells}A{at},F,,,,\n"
-      :empty => "\n"
-      :spaces => " \n"
-      :short => "{cells}A{at},F,,,\n"
-      :long => "{cells}A{at},F,,,,,x\n"
-      :bad_cell => "{cells}A{at},X,,,,\n"
-    }
-
-    if line is :short | :long | :bad_cell { bad.push("animals.csv line {at + 2}") }
-  }
-
-  expect problems(Files { animals }).map(problem => "{problem.cut(':').0}") == bad
-  if bad.is_empty() {
-    expect read_herd(Files { animals }).animals.size == lines.count(line => line is :sound)
-  }
-}
-
-fn current_tag(changes: Str) -> Text {
-  files = Files { animals: "{header}a,F,,,,\n", tags: "old_tag,new_tag,date\n{changes}" }
-  read_herd(files).animals[0].tag
-}
-
-test "a tag that was put back is the current one, even if an earlier row is repeated or missing" {
-  expect current_tag("a,b,2020-01-01\na,b,2020-01-01\nb,a,2022-01-01\n") == "a"
-  expect current_tag("a,b,2020-01-01\nc,a,2022-01-01\n") == "a"
-}
-
-type Tag = a | b | c
-
-test "an animal is named by its latest dated change, whatever the others say" (
-  changes: List<(Tag, Tag)>,
-) {
-  var rows: List<Text> = ["a,b,1969-01-01\n", "b,c,1969-01-02\n"]
-  for day, (from, to) in changes { rows.push("{from},{to},{day_text(day)}\n") }
-  if each(false, true) { rows.reverse() }
-  expect current_tag(rows.join("")) == "{changes.last().map(((_, to)) => to) else Tag.c}"
-}
-
-test "an undated change may be the latest, or the earliest" {
-  expect current_tag("b,c,\na,b,2020-01-01\n") == "c"
-  expect current_tag("b,c,2020-01-01\na,b,\n") == "c"
-}
-
-type NearDay = Int where -2 <= it <= 2
-
-// An animal, and the date of each change in turn. Any date may be blank, or out of order.
-data Wearer { born_from: NearDay?, changed: List<NearDay?>, listed_under: u8 }
-
-fn date_cell(day: Int?) -> Text { day.map(known => day_text(known)) else "" }
-
-test "just the changes before an animal's birth range are refused, under any of its tags" (
-  wearers: List<Wearer>,
-) {
-  var animals: Text = header, changes = "old_tag,new_tag,date\n", early = List<Text>()
-  for id, wearer in wearers {
-    listed = Int(wearer.listed_under) % (wearer.changed.size + 1)
-    animals += "{id}-{listed},F,{date_cell(wearer.born_from)},{day_text(2)},,\n"
-    for worn, date in wearer.changed {
-      changes += "{id}-{worn},{id}-{worn + 1},{date_cell(date)}\n"
-      if date is some(day) and wearer.born_from is some(born) and day < born {
-        animal = "the animal on line {id + 2} of animals.csv"
-        early.push("tags.csv line {changes.count("\n")}: this is dated before {animal} was born")
-      }
-    }
-  }
-
-  expect problems(Files { animals, tags: changes }) == early
-}
-
-test "a change before the birth is listed among the others that fit no animal" {
-  animals = "{header}A,F,2020-01-01,,,\nB,F,2020-01-01,,,\n"
-  changes = "old_tag,new_tag,date\nX,Y,2012-01-01\nA,C,2012-01-01\nA,B,2012-01-01\n"
-  expect problems(Files { animals, tags: changes }) == [
-    "tags.csv line 2: no animal has the tag X or Y",
-    "tags.csv line 3: this is dated before the animal on line 2 of animals.csv was born",
-    "tags.csv line 4: this makes one animal of A and B, on lines 2 and 3 of animals.csv",
-  ]
 }
 
 // A cow D, who was D0, and a bull S, with these rows of events.csv.
