@@ -26,9 +26,9 @@ pub fn assign_blame(herd: Herd, conflicts: [Conflict], limits: Limits) -> List<B
   lineup = Lineup(herd, conflicts, limits)
   blames = lineup.blame_without(herd, entry => lineup.confirmed.has(entry))
 
-  // A pregnant test never raises a doubt, so if it has, the blame is chosen again. Those parents
-  // can't be left out from the start, since even one that ends up needless affects the others'
-  // ranks.
+  // A pregnant test mustn't raise a doubt, so the blame is chosen again if it reaches a protected
+  // parent. They can't be left out from the start, since even one that ends up needless affects how
+  // the others are ranked.
   protected = lineup.protected_parents(herd, conflicts)
   if not blames.any(blame => blame.entries().any(entry => protected.has(entry))) { return blames }
   lineup.blame_without(herd, entry => lineup.confirmed.has(entry) or protected.has(entry))
